@@ -1,0 +1,31 @@
+# Notes
+
+## Open questions
+SPEC.md doesn't settle these. Each has the answer that the program gives today.
+
+1. **How are days counted?** The day of referral isn't counted, and an agency may act until the end
+   of its last counted day, in the desk's time zone. A limit is in working days (Monday to Friday,
+   less holidays) or in calendar days. One in calendar days can end on a weekend or a holiday.
+2. **Which days does a pause take out?** Those after the day of the request, up to and including the
+   day of the answer. An agency that asked on its last day still gets one counted day after the
+   answer. Otherwise an applicant could answer at 23:59, and be approved by default at midnight.
+3. **What happens to a request that breaks the rules?** It's refused, and never reaches the applicant.
+4. **Does a change of limits apply to cases under way?** No. A referral keeps the terms that it was
+   made under. Holidays do apply at once, but only those after today can be added or removed.
+5. **What if a tie is recorded after the officer has decided?** The decision stands, and is flagged
+   for clerks and administrators. It doesn't block the license.
+6. **Who are a business's owners?** Those that its application lists, and any that a clerk adds to
+   that case. They aren't taken from a register, or from the business's other cases.
+7. **Does a license issue by itself?** No, a clerk issues it, and can add a forgotten agency until then.
+8. **Does one refusal stop the other agencies?** No. The case is refused for good, but their clocks
+   run on, so that the applicant learns every objection. There are no appeals.
+
+## What must always hold
+1. No license issues unless every agency that the case was referred to has approved.
+2. An officer with a recorded tie to the business or one of its owners never decides its case.
+3. When an agency's counted time runs out, its default takes effect, dated that day, however late
+   anyone looks. It never takes effect sooner, and no officer can decide afterward.
+4. Only a request that meets the agency's rules pauses a clock. It pauses that agency's alone, until
+   the applicant answers.
+5. A decision is never changed, and nothing is ever taken out of a case's history.
+6. An applicant sees only their own cases, and an officer only those referred to their agency.
