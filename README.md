@@ -1,0 +1,3 @@
+# License application referral desk
+
+An HTTP service where clerks refer business license applications to several agencies.

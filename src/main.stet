@@ -1,0 +1,43 @@
+// The license application referral desk. NOTES.md lists what must always hold.
+//
+// Settings: ADMIN_TOKENS (name:token pairs, one for each administrator), HOST, PORT, HOSTS (the
+// names that the server answers to) and DATA (the folder for its data).
+
+import cores
+import settings
+import system
+import server/auth
+import server/config
+import server/http
+import server/saved_state
+import ./routes/agencies
+import ./state { database }
+
+fn add_routes(edit router: http.Router<Text>) {
+  agencies.add_routes(edit router)
+  router.health("/healthz", () => true)
+}
+
+pub fn main() {
+  system.private_file_modes()  // so that this machine's other users can't read what it saves
+  host = settings.host("HOST") else "127.0.0.1"
+  port = settings.port("PORT") else 8080
+  http_config = http.Config { max_body: 65_536 }
+
+  // Check the settings first, since opening the data may upgrade it, and that can't be undone.
+  http_config.validate(host)
+  administrators = config.tokens_from_env("ADMIN_TOKENS")
+  with saved_state.Store = database.open() {
+    cores.each(config.core_count(port), _ => {
+      http.serve(
+        host,
+        port,
+        http_config,
+        request => auth.by_token(request.bearer(), administrators),
+        http.coded_errors,
+        add_routes,
+        store: database.upkeep(),
+      )
+    })
+  }
+}
