@@ -6,14 +6,16 @@
 import cores
 import settings
 import system
-import server/auth
 import server/config
 import server/http
 import server/saved_state
 import ./routes/agencies
+import ./access
+import ./routes/accounts
 import ./state { database }
 
 fn add_routes(edit router: http.Router<Text>) {
+  accounts.add_routes(edit router)
   agencies.add_routes(edit router)
   router.health("/healthz", () => true)
 }
@@ -33,7 +35,7 @@ pub fn main() {
         host,
         port,
         http_config,
-        request => auth.by_token(request.bearer(), administrators),
+        request => access.sign_in(request, administrators),
         http.coded_errors,
         add_routes,
         store: database.upkeep(),

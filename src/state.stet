@@ -1,14 +1,18 @@
 // The stored data, and the rules that every change to it has to pass.
+import error
 import json { Json }
 import server/saved_state { Tx }
 import server/store
 import ./terms { Terms }
+import ./people { Person, PersonIndexes }
 import ./words { Name }
 
 pub data Agency is Json { name: Name, terms: Terms }
 
 pub type State {
   pub agencies: store.Table<Text, Agency> = store.Table(),  // by handle
+  // by handle
+  pub people: store.Table<Text, Person, store.InMemory, PersonIndexes> = store.Table(),
 }
 
 pub State is store.Tables
@@ -16,10 +20,20 @@ pub State is store.Tables
 pub const database = saved_state.Database<State>.new()
 
 pub State is saved_state.Stored {
+  // A token may be revoked while a request that used it is still running.
+  fn check_caller(self, user: saved_state.AppUser, _now: Moment) {
+    hash = user.key_hash else return
+    if @people.get(user.id)?.token_hash != hash { fail error.new(401, code: "token_revoked") }
+  }
+
   fn rules(before: State, after: State, edit tx: Tx) {
-    State { agencies } = after
+    State { agencies, people } = after
 
     agencies_stay = agencies.all_changes(before.agencies, (_, _, agency) => agency is not none)
     tx.guard_rule("an agency is never removed", agencies_stay)
+
+    // A handle is never given to someone else, so a history names the right person.
+    people_stay = people.all_changes(before.people, (_, _, person) => person is not none)
+    tx.guard_rule("a person is never removed", people_stay)
   }
 }

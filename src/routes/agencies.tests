@@ -9,6 +9,7 @@ test "an agency survives a crash" {
     expect admin().put("/agencies/fire", fire).status() == 201
     kill()
     start([])
+    expect admin().get("/agencies").int_at("items.0.terms.limit_days") == 10
     expect admin().put("/agencies/fire", fire).status() == 200
   })
 }

@@ -1,0 +1,51 @@
+// Who is calling, and what they may do and see.
+import codec
+import error
+import server/auth
+import server/config
+import server/http
+import ./people { Role }
+import ./state { State, database }
+
+// No person's handle has a colon, so nobody can be given an administrator's id.
+const administrator_prefix: Str = "admin:"
+
+pub fn sign_in(request: http.SignInRequest, administrators: config.Tokens) -> auth.SignIn<Text> {
+  if auth.verify_token(request.bearer(), administrators) is some(proof) {
+    return auth.by_proof_lookup(proof, proved => :found("{administrator_prefix}{proved.id}", 0))
+  }
+
+  auth.by_hash(request.bearer(), hash => {
+    (id, _) =
+      database.state().people.find(it => it.token_hash, codec.hex(hash)) else return :unknown
+    :found(id, 0)
+  })
+}
+
+pub type Action = look | set_rules | add_applicant | manage_people | list_people
+
+table may(role: Role, action: Action) -> Bool {
+  _                        | :look                          => true
+  :administrator           | :set_rules or :manage_people   => true
+  :administrator or :clerk | :add_applicant or :list_people => true
+  _                        | _                              => false
+}
+
+// Someone whose role allows what they're doing. Only an officer has an agency.
+pub check Caller { pub id: Text, pub role: Role, pub agency: Text? }
+
+// Fails with 403 unless the signed-in user's role allows the action.
+pub fn permit(state: State, user_id: Str, action: Action) -> Caller {
+  caller = if user_id.starts_with(administrator_prefix) {
+    Caller { id: user_id, role: :administrator, agency: none }
+  } else {
+    person = state.people.get(user_id) else panic("people are never removed")
+    Caller { id: user_id, role: person.role, agency: person.agency }
+  }
+
+  if not may(caller.role, action) {
+    fail error.forbidden("your role doesn't allow that", code: "not_allowed")
+  }
+
+  caller
+}

@@ -1,0 +1,88 @@
+// Adding people, and issuing and revoking their tokens.
+import codec
+import error
+import json { Json }
+import server/auth
+import server/http { Request, Response, SignedIn }
+import server/verbs { Verbs }
+import ../access { Action }
+import ../people { Person, Role }
+import ../state { database }
+import ../words { Handle, Name }
+import ./paging { Page, Wanted }
+
+pub fn add_routes(edit router: http.Router<Text>) {
+  router.read("GET /me", show_me)
+  router.read("GET /people", list)
+  router.write("POST /people", add)
+  router.write("POST /people/:id/token", replace_token)
+  router.write("DELETE /people/:id/token", revoke_token)
+}
+
+data PersonView is Json { id: Text, name: Text, role: Role, agency: Text?, can_sign_in: Bool }
+
+fn view(id: Str, person: Person) -> PersonView {
+  Person { name, role, agency, token_hash } = person
+  PersonView { id, name, role, agency, can_sign_in: token_hash is not none }
+}
+
+data Me is Json { id: Text, role: Role, agency: Text? }
+
+fn show_me(user: SignedIn<Text>, request: Request) -> Me {
+  database.read(request, state => {
+    caller = access.permit(state, user.id, :look)
+    Me { id: caller.id, role: caller.role, agency: caller.agency }
+  })
+}
+
+fn list(user: SignedIn<Text>, request: Request, wanted: Wanted) -> Page<PersonView> {
+  database.read(request, state => {
+    _ = access.permit(state, user.id, :list_people)
+    paging.of(state.people.all().page(wanted.from, wanted.limit, (id, person) => view(id, person)))
+  })
+}
+
+data NewPerson is Json { id: Handle, name: Name, role: Role, agency: Handle? }
+
+fn add(user: SignedIn<Text>, request: Request, new: NewPerson) -> Response {
+  database.write(request, user, (state, tx) => {
+    action: Action = if new.role is :applicant { :add_applicant } else { :manage_people }
+    _ = access.permit(state, tx.user_id, action)
+    error.check(new.role is not :administrator, "administrators are named in ADMIN_TOKENS")
+    error.check((new.role is :officer) == (new.agency is not none), "officers alone have an agency")
+    if new.agency is some(agency) {
+      error.check(state.agencies.has(agency), "there's no such agency")
+    }
+
+    if state.people.has(new.id) { fail error.conflict("someone has that id", code: "id_taken") }
+
+    token = auth.new_token()
+    token_hash = codec.hex(token.hash)
+    person = Person { name: new.name, role: new.role, agency: new.agency, token_hash }
+    state.people.insert(new.id, person)
+    http.json_of(201, view(new.id, person)).with_token("token", token)
+  })
+}
+
+fn replace_token(user: SignedIn<Text>, request: Request, id: Str) -> Response {
+  database.write(request, user, (state, tx) => {
+    _ = access.permit(state, tx.user_id, :manage_people)
+    var person = error.found(state.people.get(id))
+    token = auth.new_token()
+    person.token_hash = codec.hex(token.hash)
+    state.people.put(id, person)
+    http.json_of(201, view(id, person)).with_token("token", token)
+  })
+}
+
+fn revoke_token(user: SignedIn<Text>, request: Request, id: Str) -> Response {
+  database.write(request, user, (state, tx) => {
+    _ = access.permit(state, tx.user_id, :manage_people)
+    if not state.people.update(id, person => { person.token_hash = none }) {
+      fail error.not_found()
+    }
+
+    tx.allow_when_full()
+    http.empty(204)
+  })
+}
