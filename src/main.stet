@@ -9,14 +9,16 @@ import system
 import server/config
 import server/http
 import server/saved_state
-import ./routes/agencies
 import ./access
 import ./routes/accounts
+import ./routes/agencies
+import ./routes/holidays
 import ./state { database }
 
 fn add_routes(edit router: http.Router<Text>) {
   accounts.add_routes(edit router)
   agencies.add_routes(edit router)
+  holidays.add_routes(edit router)
   router.health("/healthz", () => true)
 }
 

@@ -3,13 +3,15 @@ import error
 import json { Json }
 import server/saved_state { Tx }
 import server/store
-import ./terms { Terms }
+import ./calendar { Calendar }
 import ./people { Person, PersonIndexes }
+import ./terms { Terms }
 import ./words { Name }
 
 pub data Agency is Json { name: Name, terms: Terms }
 
 pub type State {
+  pub calendar: Calendar = Calendar(),
   pub agencies: store.Table<Text, Agency> = store.Table(),  // by handle
   // by handle
   pub people: store.Table<Text, Person, store.InMemory, PersonIndexes> = store.Table(),
@@ -27,7 +29,7 @@ pub State is saved_state.Stored {
   }
 
   fn rules(before: State, after: State, edit tx: Tx) {
-    State { agencies, people } = after
+    State { calendar: _, agencies, people } = after
 
     agencies_stay = agencies.all_changes(before.agencies, (_, _, agency) => agency is not none)
     tx.guard_rule("an agency is never removed", agencies_stay)

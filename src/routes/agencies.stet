@@ -2,11 +2,11 @@
 import json { Json }
 import server/http { Request, Response, SignedIn }
 import server/verbs { Verbs }
+import ../access
 import ../state { Agency, database }
 import ../terms { Terms }
-import ../access
-import ./paging { Page, Wanted }
 import ../words { Handle }
+import ./paging { Page, Wanted }
 
 pub fn add_routes(edit router: http.Router<Text>) {
   router.read("GET /agencies", list)
