@@ -4,6 +4,7 @@ import error
 import server/auth
 import server/config
 import server/http
+import ./cases { Case }
 import ./people { Role }
 import ./state { State, database }
 
@@ -22,12 +23,13 @@ pub fn sign_in(request: http.SignInRequest, administrators: config.Tokens) -> au
   })
 }
 
-pub type Action = look | set_rules | add_applicant | manage_people | list_people
+pub type Action = look | set_rules | add_applicant | manage_people | list_people | apply
 
 table may(role: Role, action: Action) -> Bool {
   _                        | :look                          => true
   :administrator           | :set_rules or :manage_people   => true
   :administrator or :clerk | :add_applicant or :list_people => true
+  :applicant               | :apply                         => true
   _                        | _                              => false
 }
 
@@ -48,4 +50,19 @@ pub fn permit(state: State, user_id: Str, action: Action) -> Caller {
   }
 
   caller
+}
+
+pub fn Caller.may_see(self, case: Case) -> Bool {
+  match @role {
+    :applicant => case.applicant == @id
+    :officer => false
+    :clerk | :administrator => true
+  }
+}
+
+// A case that the caller may not see gets the same 404 as one that doesn't exist.
+pub fn find_case(state: State, caller: Caller, id: Str) -> Case {
+  case = error.found(state.cases.get(id))
+  if not caller.may_see(case) { fail error.not_found() }
+  case
 }

@@ -12,12 +12,14 @@ import server/saved_state
 import ./access
 import ./routes/accounts
 import ./routes/agencies
+import ./routes/applications
 import ./routes/holidays
 import ./state { database }
 
 fn add_routes(edit router: http.Router<Text>) {
   accounts.add_routes(edit router)
   agencies.add_routes(edit router)
+  applications.add_routes(edit router)
   holidays.add_routes(edit router)
   router.health("/healthz", () => true)
 }
@@ -26,7 +28,7 @@ pub fn main() {
   system.private_file_modes()  // so that this machine's other users can't read what it saves
   host = settings.host("HOST") else "127.0.0.1"
   port = settings.port("PORT") else 8080
-  http_config = http.Config { max_body: 65_536 }
+  http_config = http.Config { max_body: 256 << 10 }
 
   // Check the settings first, since opening the data may upgrade it, and that can't be undone.
   http_config.validate(host)

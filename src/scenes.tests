@@ -34,3 +34,40 @@ pub fn add_officer(id: Str, agency: Str) -> TestClient {
   person = json.object().put("id", id).put("name", id).put("role", "officer").put("agency", agency)
   signed_in(id, admin().post("/people", person.finish()))
 }
+
+// Health has 14 calendar days and approves by default. It may ask once, on any of them.
+pub const health: Str = `
+  {"name": "Health", "terms": {"limit_days": 14, "counting": "calendar_days",
+   "by_default": "approved", "requests": {"max_count": 1, "within_days": 14}}}
+  `
+
+pub const bistro: Str = `
+  {"license_type": "restaurant", "description": "Forty seats and a wood oven",
+   "business": {"id": "b-1", "name": "Bistro"}, "owners": [{"id": "p-1", "name": "Pat"}]}
+  `
+
+// Ann is an applicant. Fay and Finn are officers of fire, and Hal is one of health.
+pub data Cast {
+  ann: TestClient,
+  clerk: TestClient,
+  fay: TestClient,
+  finn: TestClient,
+  hal: TestClient,
+}
+
+pub fn with_cast(scene: fn(Cast)) {
+  with_server(() => {
+    expect admin().put("/agencies/fire", fire).status() == 201
+    expect admin().put("/agencies/health", health).status() == 201
+    scene(Cast {
+      ann: add_person("ann", "applicant"),
+      clerk: add_person("cleo", "clerk"),
+      fay: add_officer("fay", "fire"),
+      finn: add_officer("finn", "fire"),
+      hal: add_officer("hal", "health"),
+    })
+  })
+}
+
+// Has Ann file a case, and returns its path.
+pub fn Cast.file(self) -> Text { "/cases/{@ann.post("/cases", bistro).text_at("id")}" }

@@ -4,6 +4,8 @@ import json { Json }
 import server/saved_state { Tx }
 import server/store
 import ./calendar { Calendar }
+import ./cases { Case }
+import ./history { History }
 import ./people { Person, PersonIndexes }
 import ./terms { Terms }
 import ./words { Name }
@@ -15,9 +17,17 @@ pub type State {
   pub agencies: store.Table<Text, Agency> = store.Table(),  // by handle
   // by handle
   pub people: store.Table<Text, Person, store.InMemory, PersonIndexes> = store.Table(),
+  pub cases: store.Table<Text, Case, store.InMemory, CaseIndexes> = store.Table(),  // by id
+  pub history: History = History(),
 }
 
 pub State is store.Tables
+
+pub data CaseIndexes { applicant: store.Index<Text> }
+
+CaseIndexes is store.Indexes<Text, Case> {
+  fn add_keys(edit self, _id: Text, case: Case) { @applicant.add(case.applicant) }
+}
 
 pub const database = saved_state.Database<State>.new()
 
@@ -29,7 +39,7 @@ pub State is saved_state.Stored {
   }
 
   fn rules(before: State, after: State, edit tx: Tx) {
-    State { calendar: _, agencies, people } = after
+    State { calendar: _, agencies, people, cases, history } = after
 
     agencies_stay = agencies.all_changes(before.agencies, (_, _, agency) => agency is not none)
     tx.guard_rule("an agency is never removed", agencies_stay)
@@ -37,5 +47,14 @@ pub State is saved_state.Stored {
     // A handle is never given to someone else, so a history names the right person.
     people_stay = people.all_changes(before.people, (_, _, person) => person is not none)
     tx.guard_rule("a person is never removed", people_stay)
+
+    history_is_fixed = history.entries.all_old_rows(before.history.entries, _ => false)
+    tx.guard_rule("history is never edited or removed", history_is_fixed)
+
+    is_recorded = cases.all_changes(before.cases, (id, _, case) => {
+      case is not none and history.entries.count_under(id) > before.history.entries.count_under(id)
+    })
+
+    tx.guard_rule("a case is never removed, and each change to it is in its history", is_recorded)
   }
 }

@@ -1,0 +1,27 @@
+// Businesses and their owners, who are known by a registration or identity number.
+import json { Json }
+import ./words { Name }
+
+const id_bytes = ascii_set("ABCDEFGHIJKLMNOPQRSTUVWXYZ0123456789")
+const separators = ascii_set(" -./")
+
+// A number as someone typed it, such as "ab-12 345".
+pub type TypedId = Text
+  where 1 <= normalize(it).size <= it.size <= 64
+      and normalize(it).bytes.all(byte => id_bytes.has(byte)),
+    "must be up to 64 letters and digits, with any spaces, hyphens, dots or slashes"
+
+// A number in its one spelling, such as "AB12345", so that punctuation can't hide a tie.
+pub type PartyId = distinct Text
+
+pub fn id_of(typed: TypedId) -> PartyId { PartyId(normalize(typed)) }
+
+fn normalize(typed: Str) -> Text { typed.split_in(separators).list().join("").upper_ascii() }
+
+pub data Party is Json { id: PartyId, name: Name }
+pub data TypedParty is Json { id: TypedId, name: Name }
+
+pub fn TypedParty.party(self) -> Party { Party { id: id_of(@id), name: @name } }
+
+expect id_of(each("AB12345", "ab-12 345", " Ab.123/45")) == "AB12345"
+expect TypedId.of(each("", " - ", "АB1", "a\tb")) is none  // The third has a Cyrillic letter.

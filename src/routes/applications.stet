@@ -1,0 +1,77 @@
+// Filing an application, and following its case.
+import error
+import json { Json }
+import server/http { Request, Response, SignedIn }
+import server/verbs { Verbs }
+import ../access
+import ../cases { Application, Case }
+import ../history { Entry, Event }
+import ../parties { TypedParty }
+import ../state { database }
+import ../views { CaseView, EntryView }
+import ../words { Name, Prose }
+import ./paging { Page, Wanted }
+
+const max_cases_per_applicant = 1000
+
+pub fn add_routes(edit router: http.Router<Text>) {
+  router.write("POST /cases", file)
+  router.read("GET /cases/:id", show)
+  router.read("GET /cases/:id/history", show_history)
+}
+
+type Owners = List<TypedParty> where 1 <= it.size <= 100
+
+data NewCase is Json {
+  license_type: Name,
+  description: Prose,
+  business: TypedParty,
+  owners: Owners,
+}
+
+fn file(user: SignedIn<Text>, request: Request, new: NewCase) -> Response {
+  database.write(request, user, (state, tx) => {
+    caller = access.permit(state, tx.user_id, :apply)
+    if state.cases.count_by(it => it.applicant, caller.id) >= max_cases_per_applicant {
+      fail error.conflict(
+        "an applicant may file {max_cases_per_applicant} cases",
+        code: "over_quota",
+      )
+    }
+
+    id = tx.new_id()
+    today = state.calendar.day_at(tx.now)
+    application = Application {
+      license_type: new.license_type,
+      description: new.description,
+      business: new.business.party(),
+    }
+
+    case = Case(caller.id, today, application, new.owners.map(owner => owner.party()))
+    state.cases.insert(id, case)
+    filed = Entry { event: Event { kind: :filed }, on: today, by: caller.id, recorded_at: tx.now }
+    state.history.append(id, filed)
+    http.json_of(201, views.of_case(id, case))
+  })
+}
+
+fn show(user: SignedIn<Text>, request: Request, id: Str) -> CaseView {
+  database.read(request, state => {
+    caller = access.permit(state, user.id, :look)
+    views.of_case(id, access.find_case(state, caller, id))
+  })
+}
+
+fn show_history(
+  user: SignedIn<Text>,
+  request: Request,
+  id: Str,
+  wanted: Wanted,
+) -> Page<EntryView> {
+  database.read(request, state => {
+    caller = access.permit(state, user.id, :look)
+    _ = access.find_case(state, caller, id)
+    entries = state.history.entries.all().under(id)
+    paging.of(entries.page(wanted.from, wanted.limit, (_, entry) => views.of_entry(entry)))
+  })
+}
