@@ -29,3 +29,7 @@ SPEC.md doesn't settle these. Each has the answer that the program gives today.
    the applicant answers.
 5. A decision is never changed, and nothing is ever taken out of a case's history.
 6. An applicant sees only their own cases, and an officer only those referred to their agency.
+
+## Other rules
+- Once there are cases, the time zone can only be changed at an hour when the old and the new zone
+  have the same date.

@@ -23,13 +23,21 @@ pub fn sign_in(request: http.SignInRequest, administrators: config.Tokens) -> au
   })
 }
 
-pub type Action = look | set_rules | add_applicant | manage_people | list_people | apply
+pub type Action =
+  | look
+  | set_rules
+  | add_applicant
+  | manage_people
+  | list_people
+  | apply
+  | handle_case
 
 table may(role: Role, action: Action) -> Bool {
   _                        | :look                          => true
   :administrator           | :set_rules or :manage_people   => true
   :administrator or :clerk | :add_applicant or :list_people => true
   :applicant               | :apply                         => true
+  :clerk                   | :handle_case                   => true
   _                        | _                              => false
 }
 
@@ -55,7 +63,7 @@ pub fn permit(state: State, user_id: Str, action: Action) -> Caller {
 pub fn Caller.may_see(self, case: Case) -> Bool {
   match @role {
     :applicant => case.applicant == @id
-    :officer => false
+    :officer => @agency is some(agency) and case.referrals.has(agency)
     :clerk | :administrator => true
   }
 }

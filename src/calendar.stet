@@ -27,6 +27,13 @@ pub fn Calendar.day_at(self, moment: Moment) -> Day {
   local.to_local(moment).date.day_number()
 }
 
+// The day on which something is done or looked at, and the calendar as it then stands.
+pub data Today { day: Day, calendar: Calendar }
+
+pub fn Calendar.today(self, now: Moment) -> Today {
+  Today { day: @day_at(now), calendar: copy self }
+}
+
 pub fn Calendar.set_time_zone(edit self, name: Str) {
   if tzdata.load(name) is none { fail UnknownTimeZone {} }
   @time_zone = name

@@ -3,7 +3,7 @@ import json { Json }
 import server/store
 import ./calendar { Day }
 
-pub type Kind is Json = | filed
+pub type Kind is Json = filed | referred
 
 pub data Event {
   kind: Kind,

@@ -13,6 +13,7 @@ import ./access
 import ./routes/accounts
 import ./routes/agencies
 import ./routes/applications
+import ./routes/clerks
 import ./routes/holidays
 import ./state { database }
 
@@ -20,6 +21,7 @@ fn add_routes(edit router: http.Router<Text>) {
   accounts.add_routes(edit router)
   agencies.add_routes(edit router)
   applications.add_routes(edit router)
+  clerks.add_routes(edit router)
   holidays.add_routes(edit router)
   router.health("/healthz", () => true)
 }

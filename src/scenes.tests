@@ -71,3 +71,10 @@ pub fn with_cast(scene: fn(Cast)) {
 
 // Has Ann file a case, and returns its path.
 pub fn Cast.file(self) -> Text { "/cases/{@ann.post("/cases", bistro).text_at("id")}" }
+
+// The same, and refers it to fire and health. From March 1, both have until Monday, March 15.
+pub fn Cast.file_and_refer(self) -> Text {
+  case = @file()
+  expect @clerk.post("{case}/referrals", `{"agencies":["fire","health"]}`).status() == 200
+  case
+}

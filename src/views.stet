@@ -1,31 +1,59 @@
 // What callers are shown of a case.
 import json { Json }
 import time
-import ./calendar { date_of }
-import ./cases { Application, Case }
+import ./calendar { Today, date_of }
+import ./cases { Application, Case, Status }
 import ./history { Entry, Kind }
 import ./parties { Party }
+import ./referrals { Referral }
+import ./terms { Terms }
 
 pub data CaseView is Json {
   id: Text,
+  status: Status,
   applicant: Text,
   filed_on: time.Date,
   license_type: Text,
   description: Text,
   business: Party,
   owners: List<Party>,
+  referrals: Map<Text, ReferralView>,
 }
 
-pub fn of_case(id: Str, case: Case) -> CaseView {
+pub fn of_case(id: Str, case: Case, today: Today) -> CaseView {
   Application { license_type, description, business } = case.application
   CaseView {
     id,
+    status: case.status(),
     applicant: case.applicant,
     filed_on: date_of(case.filed_on),
     license_type,
     description,
     business,
     owners: case.owners,
+    referrals: Map.of_pairs(
+      case.referrals.map((agency, referral) => (copy agency, of_referral(referral, today)))
+    ),
+  }
+}
+
+type ReferralStatus is Json = running
+
+data ReferralView {
+  status: ReferralStatus,
+  referred_on: time.Date,
+  terms: Terms,
+  deadline: time.Date?,
+}
+
+fn of_referral(referral: Referral, today: Today) -> ReferralView {
+  ReferralView {
+    status: match referral.standing {
+      :running(_) => :running
+    },
+    referred_on: date_of(referral.referred_on),
+    terms: referral.terms,
+    deadline: referral.deadline(today.calendar).map(date_of),
   }
 }
 

@@ -5,7 +5,8 @@ import server/http { Request, Response, SignedIn }
 import server/verbs { Verbs }
 import ../access
 import ../cases { Application, Case }
-import ../history { Entry, Event }
+import ../desk
+import ../history { Event }
 import ../parties { TypedParty }
 import ../state { database }
 import ../views { CaseView, EntryView }
@@ -40,25 +41,24 @@ fn file(user: SignedIn<Text>, request: Request, new: NewCase) -> Response {
     }
 
     id = tx.new_id()
-    today = state.calendar.day_at(tx.now)
+    today = state.calendar.today(tx.now)
     application = Application {
       license_type: new.license_type,
       description: new.description,
       business: new.business.party(),
     }
 
-    case = Case(caller.id, today, application, new.owners.map(owner => owner.party()))
-    state.cases.insert(id, case)
-    filed = Entry { event: Event { kind: :filed }, on: today, by: caller.id, recorded_at: tx.now }
-    state.history.append(id, filed)
-    http.json_of(201, views.of_case(id, case))
+    case = Case(caller.id, today.day, application, new.owners.map(owner => owner.party()))
+    desk.save(edit state, tx, id, case, [Event { kind: :filed }])
+    http.json_of(201, views.of_case(id, case, today))
   })
 }
 
 fn show(user: SignedIn<Text>, request: Request, id: Str) -> CaseView {
+  now = Clock.now()
   database.read(request, state => {
     caller = access.permit(state, user.id, :look)
-    views.of_case(id, access.find_case(state, caller, id))
+    views.of_case(id, access.find_case(state, caller, id), state.calendar.today(now))
   })
 }
 

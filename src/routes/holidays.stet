@@ -34,8 +34,14 @@ data NewZone is Json { name: Name }
 fn set_time_zone(user: SignedIn<Text>, request: Request, new: NewZone) -> Response {
   database.write(request, user, (state, tx) => {
     _ = access.permit(state, tx.user_id, :set_rules)
+    today = state.calendar.day_at(tx.now)
     state.calendar.set_time_zone(new.name) catch UnknownTimeZone(_) {
       fail error.bad_request("send an IANA name, such as Europe/Dublin", code: "unknown_time_zone")
+    }
+
+    // Skipping a day would end agencies' time early, and going back would reopen it.
+    if state.cases.size() > 0 and state.calendar.day_at(tx.now) != today {
+      fail error.conflict("try again when both zones have the same date", code: "date_would_change")
     }
 
     http.empty(204)

@@ -1,0 +1,45 @@
+// The one path by which a case is changed: find it, change it, and record what happened.
+import server/http { Request, Response, SignedIn }
+import server/saved_state { Tx }
+import ./access { Action, Caller }
+import ./calendar { Today }
+import ./cases { Case }
+import ./history { Entry, Event }
+import ./refusals { Refusal }
+import ./state { State, database }
+import ./views
+
+// What a change to a case can go by.
+pub data Context { state: read State, caller: Caller, today: read Today }
+
+// Applies `change` to a case that the user may see, if their role allows the action, and responds
+// with the case as it then is. `change` returns the events for its history.
+pub fn change_case(
+  user: SignedIn<Text>,
+  request: Request,
+  id: Str,
+  action: Action,
+  change: pure fn(edit Case, Context) -> List<Event> fails Refusal,
+) -> Response {
+  database.write(request, user, (state, tx) => {
+    caller = access.permit(state, tx.user_id, action)
+    today = state.calendar.today(tx.now)
+    var case = access.find_case(state, caller, id)
+    events = change(edit case, Context { state, caller, today }) catch refusal {
+      fail refusal.to_error()
+    }
+
+    save(edit state, tx, id, case, events)
+    http.json_of(200, views.of_case(id, case, today))
+  })
+}
+
+// Saves a new or changed case, with what the change's user did to it.
+pub fn save(edit state: State, tx: Tx, id: Str, case: Case, events: [Event]) {
+  today = state.calendar.today(tx.now)
+  for event in events {
+    state.history.append(id, Entry { event, on: today.day, by: tx.user_id, recorded_at: tx.now })
+  }
+
+  state.cases.put(id, case)
+}
