@@ -4,6 +4,7 @@ import error
 import server/auth
 import server/config
 import server/http
+import ./calendar { Today }
 import ./cases { Case }
 import ./people { Role }
 import ./state { State, database }
@@ -68,9 +69,11 @@ pub fn Caller.may_see(self, case: Case) -> Bool {
   }
 }
 
-// A case that the caller may not see gets the same 404 as one that doesn't exist.
-pub fn find_case(state: State, caller: Caller, id: Str) -> Case {
-  case = error.found(state.cases.get(id))
+// Returns the case as it stands today, with any deemed decisions that haven't been saved yet. A
+// case that the caller may not see gets the same 404 as one that doesn't exist.
+pub fn find_case(state: State, caller: Caller, id: Str, today: Today) -> Case {
+  var case = error.found(state.cases.get(id))
   if not caller.may_see(case) { fail error.not_found() }
+  case.settle(today)
   case
 }

@@ -1,6 +1,7 @@
 // The desk's time zone and holidays, and which days count toward a time limit.
 import time
 import tzdata
+import zone
 import server/store
 import ./terms { Counting }
 import ./words { Name }
@@ -22,10 +23,13 @@ pub fn Calendar.new() -> Calendar { Calendar {} }
 pub data DayHasBegun {}
 pub data UnknownTimeZone {}
 
-pub fn Calendar.day_at(self, moment: Moment) -> Day {
-  local = tzdata.load(@time_zone) else panic("only a known time zone is saved")
-  local.to_local(moment).date.day_number()
+fn Calendar.local(self) -> zone.Zone {
+  tzdata.load(@time_zone) else panic("only a known time zone is saved")
 }
+
+pub fn Calendar.day_at(self, moment: Moment) -> Day { @local().to_local(moment).date.day_number() }
+
+pub fn Calendar.start_of(self, day: Day) -> Moment { @local().start_of_day(date_of(day)) }
 
 // The day on which something is done or looked at, and the calendar as it then stands.
 pub data Today { day: Day, calendar: Calendar }
@@ -43,9 +47,7 @@ pub fn Calendar.set_time_zone(edit self, name: Str) {
 // been counted, so changing it could move a deadline that has passed.
 pub fn Calendar.set_holiday(edit self, day: Day, name: Name?, today: Day) {
   claim fails == (day <= today)
-  claim every other: Int {
-    if other <= today { @holidays.has(other) == (old self).holidays.has(other) }
-  }
+  claim agree_through(old self, self, today)
 
   if day <= today { fail DayHasBegun {} }
   if name is some(given) { @holidays.put(day, given) } else { @holidays.remove(day) }
@@ -101,4 +103,36 @@ pub fn Calendar.nth_day_after(self, counting: Counting, since: Day, n: Int) -> D
   }
 
   day
+}
+
+pub proof fn counts_add_up(
+  calendar: Calendar,
+  counting: Counting,
+  first: Int,
+  middle: Int,
+  last: Int,
+) {
+  require first <= middle <= last
+
+  claim calendar.counted(counting, first, last)
+    == calendar.counted(counting, first, middle) + calendar.counted(counting, middle, last)
+  decreases last - middle
+
+  if middle < last { counts_add_up(calendar, counting, first, middle, last - 1) }
+}
+
+// Whether two calendars have the same holidays, up to and including a day.
+pub spec fn agree_through(a: Calendar, b: Calendar, last: Int) -> Bool {
+  every day: Int {
+    if day <= last { a.holidays.has(day) == b.holidays.has(day) }
+  }
+}
+
+pub proof fn counts_agree(a: Calendar, b: Calendar, counting: Counting, since: Int, through: Int) {
+  require agree_through(a, b, through)
+
+  claim a.counted(counting, since, through) == b.counted(counting, since, through)
+  decreases max(through - since, 0)
+
+  if since < through { counts_agree(a, b, counting, since, through - 1) }
 }

@@ -1,7 +1,7 @@
 // A case is one application, and all that becomes of it.
 import json { Json }
 import server/store
-import ./calendar { Day }
+import ./calendar { Day, Today }
 import ./parties { Party }
 import ./referrals { Referral }
 import ./refusals { Refusal }
@@ -26,14 +26,33 @@ pub fn Case.new(applicant: Str, filed_on: Day, application: Application, owners:
   Case { applicant, filed_on, application, owners: copy owners }
 }
 
-pub type Status is Json = submitted | in_review
+pub type Status is Json = submitted | in_review | approved | refused
 
 pub fn Case.status(self) -> Status {
-  if @referrals.is_empty() { :submitted } else { :in_review }
+  if @referrals.is_empty() { return :submitted }
+  if @referrals.any((_, referral) => referral.decision()?.verdict == :refused) { return :refused }
+  if @referrals.all((_, referral) => referral.decision()?.verdict == :approved) { return :approved }
+  :in_review
+}
+
+// Applies the default of each agency whose time has run out.
+pub fn Case.settle(edit self, today: Today) {
+  claim every _, referral in @referrals { not referral.is_out_of_time(today) }
+
+  for _, edit referral in @referrals { referral.settle(today) }
 }
 
 pub fn Case.refer(edit self, agency: Str, terms: Terms, today: Day) {
+  if @status() is :refused { fail Refusal.case_closed }
   if @referrals.has(agency) { fail Refusal.already_referred }
   if @referrals.size >= max_referrals { fail Refusal.too_many }
   @referrals[agency] = Referral(terms, today)
+}
+
+// Whether this case has every referral of an earlier version, and every decision as it was.
+pub fn Case.keeps_decisions_of(self, earlier: Case) -> Bool {
+  earlier.referrals.all((agency, was) => {
+    @referrals.get(agency) is some(referral)
+      and (was.standing is not :decided(_) or referral.standing == was.standing)
+  })
 }

@@ -24,7 +24,7 @@ pub fn change_case(
   database.write(request, user, (state, tx) => {
     caller = access.permit(state, tx.user_id, action)
     today = state.calendar.today(tx.now)
-    var case = access.find_case(state, caller, id)
+    var case = access.find_case(state, caller, id, today)
     events = change(edit case, Context { state, caller, today }) catch refusal {
       fail refusal.to_error()
     }
@@ -34,12 +34,22 @@ pub fn change_case(
   })
 }
 
-// Saves a new or changed case, with what the change's user did to it.
+// Saves a new or changed case, with its new deemed decisions and what the change's user did to it.
 pub fn save(edit state: State, tx: Tx, id: Str, case: Case, events: [Event]) {
   today = state.calendar.today(tx.now)
+  if state.cases.get(id) is some(saved) {
+    for entry in history.deemed_since(saved, case) {
+      state.history.append(id, Entry { ..entry, recorded_at: tx.now })
+    }
+  }
+
   for event in events {
     state.history.append(id, Entry { event, on: today.day, by: tx.user_id, recorded_at: tx.now })
   }
 
   state.cases.put(id, case)
+  match case.referrals.filter_map((_, referral) => referral.earliest_lapse()).min() {
+    some(day) => state.alarms.put(id, state.calendar.start_of(max(day, today.day + 1)))
+    none => state.alarms.remove(id)
+  }
 }

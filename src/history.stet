@@ -2,8 +2,9 @@
 import json { Json }
 import server/store
 import ./calendar { Day }
+import ./cases { Case }
 
-pub type Kind is Json = filed | referred
+pub type Kind is Json = filed | referred | deemed_approved | deemed_refused
 
 pub data Event {
   kind: Kind,
@@ -13,9 +14,9 @@ pub data Event {
 
 pub data Entry {
   event: Event,
-  on: Day,    // the day that it dates from
-  by: Text?,  // none if nobody did it
-  recorded_at: Moment,
+  on: Day,               // the day that it dates from
+  by: Text?,             // none if nobody did it
+  recorded_at: Moment?,  // none until it's saved
 }
 
 pub type History { pub readonly entries: store.Table<(Text, Int), Entry> = store.Table() }
@@ -25,4 +26,30 @@ pub fn History.new() -> History { History {} }
 
 pub fn History.append(edit self, case_id: Str, entry: Entry) {
   @entries.insert((case_id, @entries.count_under(case_id)), entry)
+}
+
+// Returns an entry for each deemed decision that the saved case doesn't have yet, oldest first.
+pub fn deemed_since(saved: Case, settled: Case) -> List<Entry> {
+  var entries = List<Entry>()
+  for agency, referral in settled.referrals {
+    decision = referral.decision() else continue
+    if decision.officer is not none or saved.referrals.get(agency)?.decision() is not none {
+      continue
+    }
+
+    kind: Kind = match decision.verdict {
+      :approved => :deemed_approved
+      :refused => :deemed_refused
+    }
+
+    entries.push(Entry {
+      event: Event { kind, agency },
+      on: decision.on,
+      by: none,
+      recorded_at: none,
+    })
+  }
+
+  entries.sort_by(entry => entry.on)
+  entries
 }

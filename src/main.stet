@@ -10,6 +10,7 @@ import server/config
 import server/http
 import server/saved_state
 import ./access
+import ./deadlines
 import ./routes/accounts
 import ./routes/agencies
 import ./routes/applications
@@ -23,6 +24,7 @@ fn add_routes(edit router: http.Router<Text>) {
   applications.add_routes(edit router)
   clerks.add_routes(edit router)
   holidays.add_routes(edit router)
+  deadlines.add_job(edit router)
   router.health("/healthz", () => true)
 }
 

@@ -19,6 +19,9 @@ pub type State {
   pub people: store.Table<Text, Person, store.InMemory, PersonIndexes> = store.Table(),
   pub cases: store.Table<Text, Case, store.InMemory, CaseIndexes> = store.Table(),  // by id
   pub history: History = History(),
+
+  // When to look at each case next for a deadline that has passed.
+  pub alarms: store.Table<Text, Moment, store.InMemory, AlarmIndexes> = store.Table(),
 }
 
 pub State is store.Tables
@@ -27,6 +30,12 @@ pub data CaseIndexes { applicant: store.Index<Text> }
 
 CaseIndexes is store.Indexes<Text, Case> {
   fn add_keys(edit self, _id: Text, case: Case) { @applicant.add(case.applicant) }
+}
+
+pub data AlarmIndexes { due: store.Due }
+
+AlarmIndexes is store.Indexes<Text, Moment> {
+  fn add_keys(edit self, _id: Text, at: Moment) { @due.add(at) }
 }
 
 pub const database = saved_state.Database<State>.new()
@@ -39,7 +48,7 @@ pub State is saved_state.Stored {
   }
 
   fn rules(before: State, after: State, edit tx: Tx) {
-    State { calendar: _, agencies, people, cases, history } = after
+    State { calendar: _, agencies, people, cases, history, alarms: _ } = after
 
     agencies_stay = agencies.all_changes(before.agencies, (_, _, agency) => agency is not none)
     tx.guard_rule("an agency is never removed", agencies_stay)
@@ -56,5 +65,12 @@ pub State is saved_state.Stored {
     })
 
     tx.guard_rule("a case is never removed, and each change to it is in its history", is_recorded)
+
+    decisions_stand = cases.all_changes(before.cases, (_, old_case, new_case) => {
+      was = old_case else return true
+      new_case is some(case) and case.keeps_decisions_of(was)
+    })
+
+    tx.guard_rule("a decision is never changed", decisions_stand)
   }
 }

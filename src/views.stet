@@ -5,8 +5,8 @@ import ./calendar { Today, date_of }
 import ./cases { Application, Case, Status }
 import ./history { Entry, Kind }
 import ./parties { Party }
-import ./referrals { Referral }
-import ./terms { Terms }
+import ./referrals { Decision, Referral }
+import ./terms { Terms, Verdict }
 
 pub data CaseView is Json {
   id: Text,
@@ -37,23 +37,36 @@ pub fn of_case(id: Str, case: Case, today: Today) -> CaseView {
   }
 }
 
-type ReferralStatus is Json = running
+type ReferralStatus is Json = running | approved | refused
 
 data ReferralView {
   status: ReferralStatus,
   referred_on: time.Date,
   terms: Terms,
   deadline: time.Date?,
+  decision: DecisionView?,
 }
 
 fn of_referral(referral: Referral, today: Today) -> ReferralView {
   ReferralView {
     status: match referral.standing {
       :running(_) => :running
+      :decided(decision) => if decision.verdict is :approved { :approved } else { :refused }
     },
     referred_on: date_of(referral.referred_on),
     terms: referral.terms,
     deadline: referral.deadline(today.calendar).map(date_of),
+    decision: referral.decision().map(of_decision),
+  }
+}
+
+data DecisionView { verdict: Verdict, on: time.Date, is_deemed: Bool }
+
+fn of_decision(decision: Decision) -> DecisionView {
+  DecisionView {
+    verdict: decision.verdict,
+    on: date_of(decision.on),
+    is_deemed: decision.officer is none,
   }
 }
 

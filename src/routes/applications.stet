@@ -58,7 +58,8 @@ fn show(user: SignedIn<Text>, request: Request, id: Str) -> CaseView {
   now = Clock.now()
   database.read(request, state => {
     caller = access.permit(state, user.id, :look)
-    views.of_case(id, access.find_case(state, caller, id), state.calendar.today(now))
+    today = state.calendar.today(now)
+    views.of_case(id, access.find_case(state, caller, id, today), today)
   })
 }
 
@@ -68,10 +69,19 @@ fn show_history(
   id: Str,
   wanted: Wanted,
 ) -> Page<EntryView> {
+  now = Clock.now()
   database.read(request, state => {
     caller = access.permit(state, user.id, :look)
-    _ = access.find_case(state, caller, id)
+    case = access.find_case(state, caller, id, state.calendar.today(now))
     entries = state.history.entries.all().under(id)
-    paging.of(entries.page(wanted.from, wanted.limit, (_, entry) => views.of_entry(entry)))
+    var page = entries.page(wanted.from, wanted.limit, (_, entry) => views.of_entry(entry))
+
+    // Deemed decisions that haven't been saved yet go at the end, where they will be saved.
+    if page.next is none {
+      saved = error.found(state.cases.get(id))
+      page.items += history.deemed_since(saved, case).map(views.of_entry)
+    }
+
+    paging.of(page)
   })
 }
