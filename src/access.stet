@@ -32,6 +32,7 @@ pub type Action =
   | list_people
   | apply
   | handle_case
+  | review
 
 table may(role: Role, action: Action) -> Bool {
   _                        | :look                          => true
@@ -39,6 +40,7 @@ table may(role: Role, action: Action) -> Bool {
   :administrator or :clerk | :add_applicant or :list_people => true
   :applicant               | :apply                         => true
   :clerk                   | :handle_case                   => true
+  :officer                 | :review                        => true
   _                        | _                              => false
 }
 
@@ -67,6 +69,16 @@ pub fn Caller.may_see(self, case: Case) -> Bool {
     :officer => @agency is some(agency) and case.referrals.has(agency)
     :clerk | :administrator => true
   }
+}
+
+// Whether the caller may read what an agency and the applicant have written to each other.
+pub fn Caller.sees_letters_of(self, agency: Str) -> Bool {
+  @role is not :officer or @agency == agency
+}
+
+// Whether the caller may know which of an agency's officers have had the case.
+pub fn Caller.sees_staff_of(self, agency: Str) -> Bool {
+  @role is not :applicant and @sees_letters_of(agency)
 }
 
 // Returns the case as it stands today, with any deemed decisions that haven't been saved yet. A

@@ -5,7 +5,7 @@ import ./calendar { Day, Today }
 import ./parties { Party }
 import ./referrals { Referral }
 import ./refusals { Refusal }
-import ./terms { Terms }
+import ./terms { Terms, Verdict }
 import ./words { Name, Prose }
 
 pub const max_referrals = 50
@@ -47,6 +47,23 @@ pub fn Case.refer(edit self, agency: Str, terms: Terms, today: Day) {
   if @referrals.has(agency) { fail Refusal.already_referred }
   if @referrals.size >= max_referrals { fail Refusal.too_many }
   @referrals[agency] = Referral(terms, today)
+}
+
+pub fn Case.assign(edit self, agency: Str, officer: Str, today: Today) {
+  edit referral = @referrals.get(agency) else fail Refusal.not_referred
+  referral.assign(officer, today)
+}
+
+pub fn Case.decide(
+  edit self,
+  agency: Str,
+  officer: Str,
+  verdict: Verdict,
+  reason: Prose?,
+  today: Today,
+) {
+  edit referral = @referrals.get(agency) else fail Refusal.not_referred
+  referral.decide(officer, verdict, reason, today)
 }
 
 // Whether this case has every referral of an earlier version, and every decision as it was.

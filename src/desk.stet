@@ -30,7 +30,7 @@ pub fn change_case(
     }
 
     save(edit state, tx, id, case, events)
-    http.json_of(200, views.of_case(id, case, today))
+    http.json_of(200, views.of_case(caller, id, case, today))
   })
 }
 

@@ -4,11 +4,19 @@ import server/store
 import ./calendar { Day }
 import ./cases { Case }
 
-pub type Kind is Json = filed | referred | deemed_approved | deemed_refused
+pub type Kind is Json =
+  | filed
+  | referred
+  | assigned
+  | approved
+  | refused
+  | deemed_approved
+  | deemed_refused
 
 pub data Event {
   kind: Kind,
-  agency: Text? = none,  // none if it's about the whole case
+  agency: Text? = none,   // none if it's about the whole case
+  officer: Text? = none,  // the officer who it's about, if it's about staffing
   text: Text? = none,
 }
 

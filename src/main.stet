@@ -16,6 +16,7 @@ import ./routes/agencies
 import ./routes/applications
 import ./routes/clerks
 import ./routes/holidays
+import ./routes/reviews
 import ./state { database }
 
 fn add_routes(edit router: http.Router<Text>) {
@@ -24,6 +25,7 @@ fn add_routes(edit router: http.Router<Text>) {
   applications.add_routes(edit router)
   clerks.add_routes(edit router)
   holidays.add_routes(edit router)
+  reviews.add_routes(edit router)
   deadlines.add_job(edit router)
   router.health("/healthz", () => true)
 }

@@ -1,7 +1,9 @@
 // One agency's part in a case: its clock, and in the end its decision.
 import server/store
 import ./calendar { Calendar, Day, Today, agree_through, counts_add_up, counts_agree }
+import ./refusals { Refusal }
 import ./terms { Limit, Terms, Verdict }
+import ./words { Prose }
 
 // The agency has `days_left` counted days after `since`. The deadline isn't stored, because a
 // holiday that's announced later moves it.
@@ -11,6 +13,7 @@ pub data Decision {
   verdict: Verdict,
   on: Day,
   officer: Text? = none,  // none if it's deemed
+  reason: Prose? = none,
 }
 
 pub type Standing = running(Countdown) | decided(Decision)
@@ -19,6 +22,7 @@ pub type Referral {
   pub readonly terms: Terms,  // as they were on the day of the referral
   pub readonly referred_on: Day,
   pub readonly standing: Standing,
+  officer: Text? = none,
 }
   // A decision is final.
   claim every method {
@@ -124,4 +128,38 @@ pub fn Referral.settle(edit self, today: Today) {
 pub fn Referral.earliest_lapse(self) -> Day? {
   :running(countdown) = @standing else return none
   countdown.since + countdown.days_left + 1
+}
+
+pub fn Referral.is_open(self) -> Bool { @standing is not :decided(_) }
+
+// Returns the officer who has the referral, for as long as it's open.
+pub fn Referral.assignee(self) -> Text? {
+  if @is_open() { @officer } else { none }
+}
+
+// This doesn't rely on the caller to have settled the referral.
+fn Referral.check_open(self, today: Today) {
+  claim succeeds == (@is_open() and not @is_out_of_time(today))
+
+  if not @is_open() or @deemed_decision(today) is not none { fail Refusal.already_decided }
+}
+
+pub fn Referral.assign(edit self, officer: Str, today: Today) {
+  claim @standing == old @standing
+
+  @check_open(today)
+  @officer = officer
+}
+
+pub fn Referral.decide(edit self, officer: Str, verdict: Verdict, reason: Prose?, today: Today) {
+  claim succeeds == ((old self).assignee() == officer and not (old self).is_out_of_time(today))
+  claim if succeeds {
+    @decision() == Decision { verdict, on: today.day, officer, reason }
+  }
+
+  claim if fails { self == old self }
+
+  @check_open(today)
+  if @officer != officer { fail Refusal.not_assigned }
+  @standing = :decided(Decision { verdict, on: today.day, officer, reason })
 }

@@ -78,3 +78,14 @@ pub fn Cast.file_and_refer(self) -> Text {
   expect @clerk.post("{case}/referrals", `{"agencies":["fire","health"]}`).status() == 200
   case
 }
+
+// The same, and has Fay and Hal take it up.
+pub fn Cast.file_and_assign(self) -> Text {
+  case = @file_and_refer()
+  expect @fay.post("{case}/referrals/fire/take", "").status() == 200
+  expect @hal.post("{case}/referrals/health/take", "").status() == 200
+  case
+}
+
+pub const approval: Str = `{"verdict": "approved"}`
+pub const refusal: Str = `{"verdict": "refused", "reason": "There is no second exit"}`

@@ -1,6 +1,7 @@
 // What callers are shown of a case.
 import json { Json }
 import time
+import ./access { Caller }
 import ./calendar { Today, date_of }
 import ./cases { Application, Case, Status }
 import ./history { Entry, Kind }
@@ -20,7 +21,7 @@ pub data CaseView is Json {
   referrals: Map<Text, ReferralView>,
 }
 
-pub fn of_case(id: Str, case: Case, today: Today) -> CaseView {
+pub fn of_case(caller: Caller, id: Str, case: Case, today: Today) -> CaseView {
   Application { license_type, description, business } = case.application
   CaseView {
     id,
@@ -32,7 +33,9 @@ pub fn of_case(id: Str, case: Case, today: Today) -> CaseView {
     business,
     owners: case.owners,
     referrals: Map.of_pairs(
-      case.referrals.map((agency, referral) => (copy agency, of_referral(referral, today)))
+      case.referrals.map(
+        (agency, referral) => (copy agency, of_referral(caller, agency, referral, today))
+      )
     ),
   }
 }
@@ -44,10 +47,11 @@ data ReferralView {
   referred_on: time.Date,
   terms: Terms,
   deadline: time.Date?,
+  officer: Text?,
   decision: DecisionView?,
 }
 
-fn of_referral(referral: Referral, today: Today) -> ReferralView {
+fn of_referral(caller: Caller, agency: Str, referral: Referral, today: Today) -> ReferralView {
   ReferralView {
     status: match referral.standing {
       :running(_) => :running
@@ -56,17 +60,26 @@ fn of_referral(referral: Referral, today: Today) -> ReferralView {
     referred_on: date_of(referral.referred_on),
     terms: referral.terms,
     deadline: referral.deadline(today.calendar).map(date_of),
-    decision: referral.decision().map(of_decision),
+    officer: if caller.sees_staff_of(agency) { referral.assignee() } else { none },
+    decision: referral.decision().map(decision => of_decision(caller, agency, decision)),
   }
 }
 
-data DecisionView { verdict: Verdict, on: time.Date, is_deemed: Bool }
+data DecisionView {
+  verdict: Verdict,
+  on: time.Date,
+  is_deemed: Bool,
+  officer: Text?,
+  reason: Text?,
+}
 
-fn of_decision(decision: Decision) -> DecisionView {
+fn of_decision(caller: Caller, agency: Str, decision: Decision) -> DecisionView {
   DecisionView {
     verdict: decision.verdict,
     on: date_of(decision.on),
     is_deemed: decision.officer is none,
+    officer: if caller.sees_staff_of(agency) { decision.officer } else { none },
+    reason: if caller.sees_letters_of(agency) { decision.reason } else { none },
   }
 }
 
@@ -75,16 +88,24 @@ pub data EntryView is Json {
   on: time.Date,
   agency: Text?,
   by: Text?,
+  officer: Text?,
   text: Text?,
   recorded_at: Moment?,
 }
 
-pub fn of_entry(entry: Entry) -> EntryView {
+// Returns none if the caller may not see the entry.
+pub fn of_entry(caller: Caller, entry: Entry) -> EntryView? {
+  if entry.event.agency is some(agency) {
+    if not caller.sees_letters_of(agency) { return none }
+    if entry.event.officer is not none and not caller.sees_staff_of(agency) { return none }
+  }
+
   EntryView {
     event: entry.event.kind,
     on: date_of(entry.on),
     agency: entry.event.agency,
-    by: entry.by,
+    by: if caller.role is :applicant and entry.by != caller.id { none } else { entry.by },
+    officer: entry.event.officer,
     text: entry.event.text,
     recorded_at: entry.recorded_at,
   }

@@ -50,7 +50,7 @@ fn file(user: SignedIn<Text>, request: Request, new: NewCase) -> Response {
 
     case = Case(caller.id, today.day, application, new.owners.map(owner => owner.party()))
     desk.save(edit state, tx, id, case, [Event { kind: :filed }])
-    http.json_of(201, views.of_case(id, case, today))
+    http.json_of(201, views.of_case(caller, id, case, today))
   })
 }
 
@@ -59,7 +59,7 @@ fn show(user: SignedIn<Text>, request: Request, id: Str) -> CaseView {
   database.read(request, state => {
     caller = access.permit(state, user.id, :look)
     today = state.calendar.today(now)
-    views.of_case(id, access.find_case(state, caller, id, today), today)
+    views.of_case(caller, id, access.find_case(state, caller, id, today), today)
   })
 }
 
@@ -74,12 +74,13 @@ fn show_history(
     caller = access.permit(state, user.id, :look)
     case = access.find_case(state, caller, id, state.calendar.today(now))
     entries = state.history.entries.all().under(id)
-    var page = entries.page(wanted.from, wanted.limit, (_, entry) => views.of_entry(entry))
+    var page = entries.page(wanted.from, wanted.limit, (_, entry) => views.of_entry(caller, entry))
 
     // Deemed decisions that haven't been saved yet go at the end, where they will be saved.
     if page.next is none {
       saved = error.found(state.cases.get(id))
-      page.items += history.deemed_since(saved, case).map(views.of_entry)
+      page.items += history.deemed_since(saved, case)
+        .filter_map(entry => views.of_entry(caller, entry))
     }
 
     paging.of(page)

@@ -1,0 +1,63 @@
+// One agency's review of a case: who has it, and what they decide.
+import json { Json }
+import server/http { Request, Response, SignedIn }
+import server/verbs { Verbs }
+import ../desk
+import ../history { Event, Kind }
+import ../refusals { Refusal }
+import ../terms { Verdict }
+import ../words { Handle, Prose }
+
+pub fn add_routes(edit router: http.Router<Text>) {
+  router.write("PUT /cases/:id/referrals/:agency/officer", assign)
+  router.write("POST /cases/:id/referrals/:agency/take", take_up)
+  router.write("POST /cases/:id/referrals/:agency/decision", decide)
+}
+
+data Assignment is Json { officer: Handle }
+
+fn assign(
+  user: SignedIn<Text>,
+  request: Request,
+  id: Str,
+  agency: Str,
+  new: Assignment,
+) -> Response {
+  desk.change_case(user, request, id, :handle_case, (case, context) => {
+    person = context.state.people.get(new.officer) else fail Refusal.unknown_officer
+    if person.agency != agency or person.token_hash is none { fail Refusal.unknown_officer }
+    case.assign(agency, new.officer, context.today)
+    [Event { kind: :assigned, agency, officer: new.officer }]
+  })
+}
+
+// An officer can take up a referral that nobody has. Only a clerk can take one from a colleague.
+fn take_up(user: SignedIn<Text>, request: Request, id: Str, agency: Str) -> Response {
+  desk.change_case(user, request, id, :review, (case, context) => {
+    if context.caller.agency != agency { fail Refusal.other_agency }
+    if case.referrals.get(agency)?.assignee() is not none { fail Refusal.already_assigned }
+    case.assign(agency, context.caller.id, context.today)
+    [Event { kind: :assigned, agency, officer: context.caller.id }]
+  })
+}
+
+data NewDecision is Json { verdict: Verdict, reason: Prose? }
+  where verdict is :approved or reason is not none, "a refusal needs a reason"
+
+fn decide(
+  user: SignedIn<Text>,
+  request: Request,
+  id: Str,
+  agency: Str,
+  new: NewDecision,
+) -> Response {
+  desk.change_case(user, request, id, :review, (case, context) => {
+    case.decide(agency, context.caller.id, new.verdict, new.reason, context.today)
+    kind: Kind = match new.verdict {
+      :approved => :approved
+      :refused => :refused
+    }
+
+    [Event { kind, agency, text: new.reason }]
+  })
+}
