@@ -33,3 +33,5 @@ SPEC.md doesn't settle these. Each has the answer that the program gives today.
 ## Other rules
 - Once there are cases, the time zone can only be changed at an hour when the old and the new zone
   have the same date.
+- A tie can't be removed, even one that was recorded by mistake, and nor can an owner. Neither a tie
+  nor a change of officer stops a clock, so if all of an agency's officers are tied, its default applies.

@@ -7,6 +7,7 @@ import server/http
 import ./calendar { Today }
 import ./cases { Case }
 import ./people { Role }
+import ./refusals { Refusal }
 import ./state { State, database }
 
 // No person's handle has a colon, so nobody can be given an administrator's id.
@@ -30,18 +31,19 @@ pub type Action =
   | add_applicant
   | manage_people
   | list_people
+  | oversee_ties
   | apply
   | handle_case
   | review
 
 table may(role: Role, action: Action) -> Bool {
-  _                        | :look                          => true
-  :administrator           | :set_rules or :manage_people   => true
-  :administrator or :clerk | :add_applicant or :list_people => true
-  :applicant               | :apply                         => true
-  :clerk                   | :handle_case                   => true
-  :officer                 | :review                        => true
-  _                        | _                              => false
+  _                        | :look                        => true
+  :administrator           | :set_rules or :manage_people => true
+  :administrator or :clerk | :add_applicant or :list_people or :oversee_ties => true
+  :applicant               | :apply                       => true
+  :clerk                   | :handle_case                 => true
+  :officer                 | :review                      => true
+  _                        | _                            => false
 }
 
 // Someone whose role allows what they're doing. Only an officer has an agency.
@@ -63,7 +65,7 @@ pub fn permit(state: State, user_id: Str, action: Action) -> Caller {
   caller
 }
 
-pub fn Caller.may_see(self, case: Case) -> Bool {
+fn Caller.is_concerned_with(self, case: Case) -> Bool {
   match @role {
     :applicant => case.applicant == @id
     :officer => @agency is some(agency) and case.referrals.has(agency)
@@ -82,10 +84,11 @@ pub fn Caller.sees_staff_of(self, agency: Str) -> Bool {
 }
 
 // Returns the case as it stands today, with any deemed decisions that haven't been saved yet. A
-// case that the caller may not see gets the same 404 as one that doesn't exist.
+// case that isn't the caller's concern gets the same 404 as one that doesn't exist.
 pub fn find_case(state: State, caller: Caller, id: Str, today: Today) -> Case {
   var case = error.found(state.cases.get(id))
-  if not caller.may_see(case) { fail error.not_found() }
+  if not caller.is_concerned_with(case) { fail error.not_found() }
+  if case.is_tied_to(caller.id, state.ties) { fail Refusal.conflict_of_interest.to_error() }
   case.settle(today)
   case
 }

@@ -6,9 +6,11 @@ import ./parties { Party }
 import ./referrals { Referral }
 import ./refusals { Refusal }
 import ./terms { Terms, Verdict }
+import ./ties { Ties }
 import ./words { Name, Prose }
 
 pub const max_referrals = 50
+const max_owners = 1000
 
 pub data Application { license_type: Name, description: Prose, business: Party }
 
@@ -49,7 +51,33 @@ pub fn Case.refer(edit self, agency: Str, terms: Terms, today: Day) {
   @referrals[agency] = Referral(terms, today)
 }
 
-pub fn Case.assign(edit self, agency: Str, officer: Str, today: Today) {
+// Owners are never taken off a case, so a tie can't be dodged by editing the list.
+pub fn Case.add_owner(edit self, owner: Party) {
+  if @owners.any(listed => listed.id == owner.id) { fail Refusal.already_an_owner }
+  if @owners.size >= max_owners { fail Refusal.too_many }
+  @owners.push(owner)
+}
+
+pub fn Case.is_tied_to(self, officer: Str, ties: Ties) -> Bool {
+  ties.link(officer, @application.business) or @owners.any(owner => ties.link(officer, owner))
+}
+
+// Returns the agencies whose decision was made by an officer who has since turned out to have a
+// tie.
+pub fn Case.decided_with_tie(self, ties: Ties) -> List<Text> {
+  @referrals.filter_map((agency, referral) => {
+    if referral.decision()?.officer is some(officer) and @is_tied_to(officer, ties) {
+      copy agency
+    } else {
+      none
+    }
+  })
+}
+
+pub fn Case.unassign(edit self, agency: Str) { @referrals[agency].unassign() }
+
+pub fn Case.assign(edit self, agency: Str, officer: Str, ties: Ties, today: Today) {
+  if @is_tied_to(officer, ties) { fail Refusal.conflict_of_interest }
   edit referral = @referrals.get(agency) else fail Refusal.not_referred
   referral.assign(officer, today)
 }
@@ -60,8 +88,20 @@ pub fn Case.decide(
   officer: Str,
   verdict: Verdict,
   reason: Prose?,
+  ties: Ties,
   today: Today,
 ) {
+  // An officer with a tie to the business, or to any of its owners, changes nothing.
+  spec has_tie = ties.entries.has((officer, Text((old @application).business.id)))
+    or any owner in (old @owners) { ties.entries.has((officer, Text(owner.id))) }
+  claim if has_tie { fails and identical(self, old self) }
+
+  // The assigned officer can otherwise always decide in time.
+  claim if not has_tie and (old @referrals).get(agency) is some(was) {
+    succeeds == (was.assignee() == officer and not was.is_out_of_time(today))
+  }
+
+  if @is_tied_to(officer, ties) { fail Refusal.conflict_of_interest }
   edit referral = @referrals.get(agency) else fail Refusal.not_referred
   referral.decide(officer, verdict, reason, today)
 }

@@ -7,6 +7,7 @@ import ./cases { Case }
 import ./history { Entry, Event }
 import ./refusals { Refusal }
 import ./state { State, database }
+import ./ties { Ties }
 import ./views
 
 // What a change to a case can go by.
@@ -30,7 +31,7 @@ pub fn change_case(
     }
 
     save(edit state, tx, id, case, events)
-    http.json_of(200, views.of_case(caller, id, case, today))
+    http.json_of(200, views.of_case(caller, id, case, state.ties, today))
   })
 }
 
@@ -51,5 +52,31 @@ pub fn save(edit state: State, tx: Tx, id: Str, case: Case, events: [Event]) {
   match case.referrals.filter_map((_, referral) => referral.earliest_lapse()).min() {
     some(day) => state.alarms.put(id, state.calendar.start_of(max(day, today.day + 1)))
     none => state.alarms.remove(id)
+  }
+}
+
+// Takes the case from each officer who has a tie to it, and returns the events for its history.
+pub fn remove_tied_officers(edit case: Case, ties: Ties) -> List<Event> {
+  var events = List<Event>()
+  for agency in case.referrals.keys() {
+    officer = case.referrals[agency].assignee() else continue
+    if case.is_tied_to(officer, ties) {
+      case.unassign(agency)
+      events.push(Event { kind: :recused, agency, officer })
+    }
+  }
+
+  events
+}
+
+// Takes an officer off each of their open cases that they have a tie to.
+pub fn recuse(edit state: State, tx: Tx, officer: Str) {
+  today = state.calendar.today(tx.now)
+  for (id, saved) in state.cases.all_with_key(it => it.assignee, officer).to_list() {
+    if not saved.is_tied_to(officer, state.ties) { continue }
+    var case = copy saved
+    case.settle(today)
+    events = remove_tied_officers(edit case, state.ties)
+    save(edit state, tx, id, case, events)
   }
 }

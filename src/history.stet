@@ -7,7 +7,9 @@ import ./cases { Case }
 pub type Kind is Json =
   | filed
   | referred
+  | owner_added
   | assigned
+  | recused
   | approved
   | refused
   | deemed_approved

@@ -15,6 +15,7 @@ import ./routes/accounts
 import ./routes/agencies
 import ./routes/applications
 import ./routes/clerks
+import ./routes/conflicts
 import ./routes/holidays
 import ./routes/reviews
 import ./state { database }
@@ -24,6 +25,7 @@ fn add_routes(edit router: http.Router<Text>) {
   agencies.add_routes(edit router)
   applications.add_routes(edit router)
   clerks.add_routes(edit router)
+  conflicts.add_routes(edit router)
   holidays.add_routes(edit router)
   reviews.add_routes(edit router)
   deadlines.add_job(edit router)

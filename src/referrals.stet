@@ -151,6 +151,8 @@ pub fn Referral.assign(edit self, officer: Str, today: Today) {
   @officer = officer
 }
 
+pub fn Referral.unassign(edit self) { @officer = none }
+
 pub fn Referral.decide(edit self, officer: Str, verdict: Verdict, reason: Prose?, today: Today) {
   claim succeeds == ((old self).assignee() == officer and not (old self).is_out_of_time(today))
   claim if succeeds {

@@ -1,17 +1,19 @@
 // Why a step in a case can be refused. A refusal's name is the code that the client gets.
 import error
 
-pub table Refusal  | status: u16 | message: Literal {
-  unknown_agency   | 400         | "there's no such agency"
-  unknown_officer  | 400         | "the agency has no such officer who can sign in"
-  other_agency     | 403         | "that referral is another agency's"
-  not_assigned     | 403         | "that referral isn't assigned to you"
-  not_referred     | 404         | "the case hasn't been referred to that agency"
-  already_assigned | 409         | "an officer already has that referral"
-  already_decided  | 409         | "that agency has decided, or its time has run out"
-  already_referred | 409         | "the case has already been referred to that agency"
-  case_closed      | 409         | "the case is closed"
-  too_many         | 409         | "the case has as many of those as it can hold"
+pub table Refusal      | status: u16 | message: Literal {
+  unknown_agency       | 400         | "there's no such agency"
+  unknown_officer      | 400         | "the agency has no such officer who can sign in"
+  other_agency         | 403         | "that referral is another agency's"
+  not_assigned         | 403         | "that referral isn't assigned to you"
+  conflict_of_interest | 403         | "the officer has a tie to this business or one of its owners"
+  not_referred         | 404         | "the case hasn't been referred to that agency"
+  already_assigned     | 409         | "an officer already has that referral"
+  already_decided      | 409         | "that agency has decided, or its time has run out"
+  already_referred     | 409         | "the case has already been referred to that agency"
+  already_an_owner     | 409         | "the case already lists that owner"
+  case_closed          | 409         | "the case is closed"
+  too_many             | 409         | "the case has as many of those as it can hold"
 }
 
 pub fn Refusal.to_error(self) -> error.Error { error.new(@status, "{@message}", code: "{self}") }

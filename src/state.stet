@@ -8,6 +8,7 @@ import ./cases { Case }
 import ./history { History }
 import ./people { Person, PersonIndexes }
 import ./terms { Terms }
+import ./ties { Ties }
 import ./words { Name }
 
 pub data Agency is Json { name: Name, terms: Terms }
@@ -18,6 +19,7 @@ pub type State {
   // by handle
   pub people: store.Table<Text, Person, store.InMemory, PersonIndexes> = store.Table(),
   pub cases: store.Table<Text, Case, store.InMemory, CaseIndexes> = store.Table(),  // by id
+  pub ties: Ties = Ties(),
   pub history: History = History(),
 
   // When to look at each case next for a deadline that has passed.
@@ -26,10 +28,15 @@ pub type State {
 
 pub State is store.Tables
 
-pub data CaseIndexes { applicant: store.Index<Text> }
+pub data CaseIndexes { applicant: store.Index<Text>, assignee: store.Index<Text> }
 
 CaseIndexes is store.Indexes<Text, Case> {
-  fn add_keys(edit self, _id: Text, case: Case) { @applicant.add(case.applicant) }
+  fn add_keys(edit self, _id: Text, case: Case) {
+    @applicant.add(case.applicant)
+    for _, referral in case.referrals {
+      if referral.assignee() is some(officer) { @assignee.add(officer) }
+    }
+  }
 }
 
 pub data AlarmIndexes { due: store.Due }
@@ -48,7 +55,7 @@ pub State is saved_state.Stored {
   }
 
   fn rules(before: State, after: State, edit tx: Tx) {
-    State { calendar: _, agencies, people, cases, history, alarms: _ } = after
+    State { calendar: _, agencies, people, cases, ties, history, alarms: _ } = after
 
     agencies_stay = agencies.all_changes(before.agencies, (_, _, agency) => agency is not none)
     tx.guard_rule("an agency is never removed", agencies_stay)
@@ -72,5 +79,23 @@ pub State is saved_state.Stored {
     })
 
     tx.guard_rule("a decision is never changed", decisions_stand)
+
+    tx.guard_rule(
+      "a tie is never edited or removed",
+      ties.entries.all_old_rows(before.ties.entries, _ => false),
+    )
+
+    decided_fairly = cases.all_changes(before.cases, (_, old_case, new_case) => {
+      case = new_case else return true
+      case.referrals.all((agency, referral) => {
+        officer = referral.decision()?.officer else return true
+        old_case?.referrals.get(agency)?.decision() is not none
+          or (officer == tx.user_id
+            and people.get(officer)?.agency == agency
+            and not case.is_tied_to(officer, ties))
+      })
+    })
+
+    tx.guard_rule("an officer decides in person, for their agency, and with no tie", decided_fairly)
   }
 }

@@ -8,6 +8,7 @@ import ./history { Entry, Kind }
 import ./parties { Party }
 import ./referrals { Decision, Referral }
 import ./terms { Terms, Verdict }
+import ./ties { Ties }
 
 pub data CaseView is Json {
   id: Text,
@@ -19,9 +20,10 @@ pub data CaseView is Json {
   business: Party,
   owners: List<Party>,
   referrals: Map<Text, ReferralView>,
+  decided_with_tie: List<Text>?,
 }
 
-pub fn of_case(caller: Caller, id: Str, case: Case, today: Today) -> CaseView {
+pub fn of_case(caller: Caller, id: Str, case: Case, ties: Ties, today: Today) -> CaseView {
   Application { license_type, description, business } = case.application
   CaseView {
     id,
@@ -32,6 +34,11 @@ pub fn of_case(caller: Caller, id: Str, case: Case, today: Today) -> CaseView {
     description,
     business,
     owners: case.owners,
+    decided_with_tie: if caller.role is :clerk | :administrator {
+      case.decided_with_tie(ties)
+    } else {
+      none
+    },
     referrals: Map.of_pairs(
       case.referrals.map(
         (agency, referral) => (copy agency, of_referral(caller, agency, referral, today))

@@ -50,7 +50,7 @@ fn file(user: SignedIn<Text>, request: Request, new: NewCase) -> Response {
 
     case = Case(caller.id, today.day, application, new.owners.map(owner => owner.party()))
     desk.save(edit state, tx, id, case, [Event { kind: :filed }])
-    http.json_of(201, views.of_case(caller, id, case, today))
+    http.json_of(201, views.of_case(caller, id, case, state.ties, today))
   })
 }
 
@@ -59,7 +59,7 @@ fn show(user: SignedIn<Text>, request: Request, id: Str) -> CaseView {
   database.read(request, state => {
     caller = access.permit(state, user.id, :look)
     today = state.calendar.today(now)
-    views.of_case(caller, id, access.find_case(state, caller, id, today), today)
+    views.of_case(caller, id, access.find_case(state, caller, id, today), state.ties, today)
   })
 }
 

@@ -26,7 +26,7 @@ fn assign(
   desk.change_case(user, request, id, :handle_case, (case, context) => {
     person = context.state.people.get(new.officer) else fail Refusal.unknown_officer
     if person.agency != agency or person.token_hash is none { fail Refusal.unknown_officer }
-    case.assign(agency, new.officer, context.today)
+    case.assign(agency, new.officer, context.state.ties, context.today)
     [Event { kind: :assigned, agency, officer: new.officer }]
   })
 }
@@ -36,7 +36,7 @@ fn take_up(user: SignedIn<Text>, request: Request, id: Str, agency: Str) -> Resp
   desk.change_case(user, request, id, :review, (case, context) => {
     if context.caller.agency != agency { fail Refusal.other_agency }
     if case.referrals.get(agency)?.assignee() is not none { fail Refusal.already_assigned }
-    case.assign(agency, context.caller.id, context.today)
+    case.assign(agency, context.caller.id, context.state.ties, context.today)
     [Event { kind: :assigned, agency, officer: context.caller.id }]
   })
 }
@@ -52,7 +52,9 @@ fn decide(
   new: NewDecision,
 ) -> Response {
   desk.change_case(user, request, id, :review, (case, context) => {
-    case.decide(agency, context.caller.id, new.verdict, new.reason, context.today)
+    case.decide(
+      agency, context.caller.id, new.verdict, new.reason, context.state.ties, context.today,
+    )
     kind: Kind = match new.verdict {
       :approved => :approved
       :refused => :refused
