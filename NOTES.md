@@ -35,3 +35,7 @@ SPEC.md doesn't settle these. Each has the answer that the program gives today.
   have the same date.
 - A tie can't be removed, even one that was recorded by mistake, and nor can an owner. Neither a tie
   nor a change of officer stops a clock, so if all of an agency's officers are tied, its default applies.
+- A request uses up the day that it's made on. So after one on the last day of the window for
+  requests, there can't be another, even if it's answered that day.
+- A pause has no end but an answer, a decision or a withdrawal. Any answer restarts the clock, even a
+  poor one, and an officer may decide without waiting for it.

@@ -106,6 +106,24 @@ pub fn Case.decide(
   referral.decide(officer, verdict, reason, today)
 }
 
+spec fn differ_only_at(a: Map<Text, Referral>, b: Map<Text, Referral>, agency: Str) -> Bool {
+  every other: Text { other == agency or a.get(other) == b.get(other) }
+}
+
+pub fn Case.ask(edit self, agency: Str, officer: Str, question: Prose, today: Today) {
+  claim differ_only_at(@referrals, old @referrals, agency)
+
+  edit referral = @referrals.get(agency) else fail Refusal.not_referred
+  referral.ask(officer, question, today)
+}
+
+pub fn Case.answer(edit self, agency: Str, today: Day) {
+  claim differ_only_at(@referrals, old @referrals, agency)
+
+  edit referral = @referrals.get(agency) else fail Refusal.not_referred
+  referral.answer(today)
+}
+
 // Whether this case has every referral of an earlier version, and every decision as it was.
 pub fn Case.keeps_decisions_of(self, earlier: Case) -> Bool {
   earlier.referrals.all((agency, was) => {

@@ -10,6 +10,8 @@ pub type Kind is Json =
   | owner_added
   | assigned
   | recused
+  | information_requested
+  | answered
   | approved
   | refused
   | deemed_approved

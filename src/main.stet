@@ -17,6 +17,7 @@ import ./routes/applications
 import ./routes/clerks
 import ./routes/conflicts
 import ./routes/holidays
+import ./routes/requests
 import ./routes/reviews
 import ./state { database }
 
@@ -27,6 +28,7 @@ fn add_routes(edit router: http.Router<Text>) {
   clerks.add_routes(edit router)
   conflicts.add_routes(edit router)
   holidays.add_routes(edit router)
+  requests.add_routes(edit router)
   reviews.add_routes(edit router)
   deadlines.add_job(edit router)
   router.health("/healthz", () => true)

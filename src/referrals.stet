@@ -2,12 +2,15 @@
 import server/store
 import ./calendar { Calendar, Day, Today, agree_through, counts_add_up, counts_agree }
 import ./refusals { Refusal }
-import ./terms { Limit, Terms, Verdict }
+import ./terms { Limit, RequestCount, Terms, Verdict }
 import ./words { Prose }
 
 // The agency has `days_left` counted days after `since`. The deadline isn't stored, because a
 // holiday that's announced later moves it.
 pub data Countdown { since: Day, days_left: Limit }
+
+// A request that hasn't been answered, and the days that the agency will have once it is.
+pub data Pause { asked_on: Day, days_left: Limit, question: Prose }
 
 pub data Decision {
   verdict: Verdict,
@@ -16,14 +19,20 @@ pub data Decision {
   reason: Prose? = none,
 }
 
-pub type Standing = running(Countdown) | decided(Decision)
+pub type Standing = running(Countdown) | paused(Pause) | decided(Decision)
 
 pub type Referral {
   pub readonly terms: Terms,  // as they were on the day of the referral
   pub readonly referred_on: Day,
   pub readonly standing: Standing,
+  pub readonly requests_made: RequestCount = 0,
   officer: Text? = none,
 }
+  claim @requests_made <= @terms.requests.max_count
+
+  // Only a request or a decision touches a running clock, and only an answer restarts a paused one.
+  claim every method except [ask, answer] { @standing == old @standing or not @is_open() }
+
   // A decision is final.
   claim every method {
     if (old @standing) is :decided(_) { @standing == old @standing }
@@ -164,4 +173,66 @@ pub fn Referral.decide(edit self, officer: Str, verdict: Verdict, reason: Prose?
   @check_open(today)
   if @officer != officer { fail Refusal.not_assigned }
   @standing = :decided(Decision { verdict, on: today.day, officer, reason })
+}
+
+// Returns the rule that a request would break if it were made today.
+fn Referral.broken_request_rule(self, countdown: Countdown, today: Today) -> Refusal? {
+  rules = @terms.requests
+  days_used = @terms.limit_days
+    - countdown.days_left
+    + today.calendar.count_days(@terms.counting, countdown.since, today.day - 1)
+  days_since_answer = today.calendar.count_days(@terms.counting, countdown.since, today.day)
+
+  if @requests_made >= rules.max_count { return :no_requests_left }
+  if days_used >= rules.within_days { return :request_too_late }
+  if @requests_made > 0 and days_since_answer < rules.days_between { return :request_too_soon }
+  none
+}
+
+// Whether the clock is running, and the agency's rules allow a request today.
+pub spec fn Referral.may_ask(self, today: Today) -> Bool {
+  :running(Countdown { since, days_left }) = @standing else return false
+  rules = @terms.requests
+  still_to_come = days_left - today.calendar.counted(@terms.counting, since, today.day - 1)
+  still_to_come > 0
+    and still_to_come > @terms.limit_days - rules.within_days
+    and @requests_made < rules.max_count
+    and (@requests_made == 0
+      or today.calendar.counted(@terms.counting, since, today.day) >= rules.days_between)
+}
+
+pub fn Referral.ask(edit self, officer: Str, question: Prose, today: Today) {
+  claim succeeds == ((old self).assignee() == officer and (old self).may_ask(today))
+  claim if fails { self == old self } else { @requests_made == old @requests_made + 1 }
+
+  // The agency keeps the days that it hasn't used, or one if this is its last.
+  claim if succeeds and (old @standing) is :running(was) {
+    @standing is :paused(pause)
+      and pause.asked_on == max(today.day, was.since)
+      and pause.days_left
+        == max(was.days_left - today.calendar.counted(@terms.counting, was.since, today.day), 1)
+  }
+
+  @check_open(today)
+  if @officer != officer { fail Refusal.not_assigned }
+  :running(countdown) = @standing else fail Refusal.request_pending
+  if @broken_request_rule(countdown, today) is some(refusal) { fail refusal }
+
+  used = today.calendar.count_days(@terms.counting, countdown.since, today.day)
+
+  // Here and in `answer`, the later day is taken in case the machine's clock has been set back.
+  asked_on = max(today.day, countdown.since)
+  @standing = :paused(Pause { asked_on, days_left: max(countdown.days_left - used, 1), question })
+  @requests_made += 1
+}
+
+pub fn Referral.answer(edit self, today: Day) {
+  claim if (old @standing) is :paused(Pause { asked_on, days_left, .. }) {
+    succeeds and @standing == :running(Countdown { since: max(today, asked_on), days_left })
+  } else {
+    fails and self == old self
+  }
+
+  :paused(pause) = @standing else fail Refusal.nothing_to_answer
+  @standing = :running(Countdown { since: max(today, pause.asked_on), days_left: pause.days_left })
 }

@@ -12,6 +12,11 @@ pub table Refusal      | status: u16 | message: Literal {
   already_decided      | 409         | "that agency has decided, or its time has run out"
   already_referred     | 409         | "the case has already been referred to that agency"
   already_an_owner     | 409         | "the case already lists that owner"
+  request_pending      | 409         | "the applicant hasn't answered the last request"
+  no_requests_left     | 409         | "the agency has made as many requests as it may"
+  request_too_late     | 409         | "the time for requests has passed"
+  request_too_soon     | 409         | "too few days have passed since the last answer"
+  nothing_to_answer    | 409         | "that agency isn't waiting for an answer"
   case_closed          | 409         | "the case is closed"
   too_many             | 409         | "the case has as many of those as it can hold"
 }

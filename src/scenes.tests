@@ -89,3 +89,5 @@ pub fn Cast.file_and_assign(self) -> Text {
 
 pub const approval: Str = `{"verdict": "approved"}`
 pub const refusal: Str = `{"verdict": "refused", "reason": "There is no second exit"}`
+pub const a_question: Str = `{"question": "Where are the exits?"}`
+pub const an_answer: Str = `{"answer": "Front and back"}`

@@ -12,7 +12,7 @@ pub type RequestCount = Int where 0 <= it <= 100
 pub data RequestRules is Json {
   max_count: RequestCount,
   within_days: Limit,      // A request has to be made by this day of the agency's time.
-  days_between: Days = 0,  // This many have to pass between an answer and the next request.
+  days_between: Days = 0,  // The next request has to wait until this day after an answer.
 }
 
 pub data Terms is Json {

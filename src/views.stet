@@ -6,7 +6,7 @@ import ./calendar { Today, date_of }
 import ./cases { Application, Case, Status }
 import ./history { Entry, Kind }
 import ./parties { Party }
-import ./referrals { Decision, Referral }
+import ./referrals { Decision, Pause, Referral }
 import ./terms { Terms, Verdict }
 import ./ties { Ties }
 
@@ -47,7 +47,7 @@ pub fn of_case(caller: Caller, id: Str, case: Case, ties: Ties, today: Today) ->
   }
 }
 
-type ReferralStatus is Json = running | approved | refused
+type ReferralStatus is Json = running | paused | approved | refused
 
 data ReferralView {
   status: ReferralStatus,
@@ -55,6 +55,8 @@ data ReferralView {
   terms: Terms,
   deadline: time.Date?,
   officer: Text?,
+  requests_made: Int,
+  request: RequestView?,
   decision: DecisionView?,
 }
 
@@ -62,13 +64,30 @@ fn of_referral(caller: Caller, agency: Str, referral: Referral, today: Today) ->
   ReferralView {
     status: match referral.standing {
       :running(_) => :running
+      :paused(_) => :paused
       :decided(decision) => if decision.verdict is :approved { :approved } else { :refused }
     },
     referred_on: date_of(referral.referred_on),
     terms: referral.terms,
     deadline: referral.deadline(today.calendar).map(date_of),
     officer: if caller.sees_staff_of(agency) { referral.assignee() } else { none },
+    requests_made: referral.requests_made,
+    request: if referral.standing is :paused(pause) {
+      of_pause(caller, agency, pause)
+    } else {
+      none
+    },
     decision: referral.decision().map(decision => of_decision(caller, agency, decision)),
+  }
+}
+
+data RequestView { asked_on: time.Date, days_left: Int, question: Text? }
+
+fn of_pause(caller: Caller, agency: Str, pause: Pause) -> RequestView {
+  RequestView {
+    asked_on: date_of(pause.asked_on),
+    days_left: pause.days_left,
+    question: if caller.sees_letters_of(agency) { pause.question } else { none },
   }
 }
 

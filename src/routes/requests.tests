@@ -1,0 +1,89 @@
+import server/scenarios { move_clock }
+import ../scenes { a_question, add_person, an_answer, refusal, with_cast }
+
+with scenarios
+
+test "a request pauses that agency's clock alone, until the applicant answers" {
+  with_cast(cast => {
+    case = cast.file_and_assign()
+    move_clock(24h * 2)  // It's Wednesday, and fire has 8 days left after today.
+    expect cast.fay.post("{case}/referrals/fire/request", a_question).status() == 200
+
+    move_clock(24h * 28)
+    shown = cast.ann.get(case)
+    expect shown.text_at("referrals.fire.status") == "paused"
+    expect shown.json_at("referrals.fire.request")
+      == `{"asked_on":"2027-03-03","days_left":8,"question":"Where are the exits?"}`
+    expect shown.text_at("referrals.health.decision.on") == "2027-03-15"
+    expect not cast.hal.get(case).contains("exits")
+
+    answered = cast.ann.post("{case}/referrals/fire/answer", an_answer)
+    expect answered.text_at("referrals.fire.deadline") == "2027-04-12"
+    expect cast.fay.get("{case}/history").contains("Front and back")
+  })
+}
+
+test "a request that's too soon or one too many is refused, and pauses nothing" {
+  with_cast(cast => {
+    case = cast.file_and_assign()
+    ask = "{case}/referrals/fire/request"
+    expect cast.fay.post(ask, a_question).status() == 200
+    expect cast.fay.post(ask, a_question).text_at("error") == "request_pending"
+    _ = cast.ann.post("{case}/referrals/fire/answer", an_answer)
+
+    move_clock(24h)
+    expect cast.fay.post(ask, a_question).text_at("error") == "request_too_soon"
+    move_clock(24h)
+    expect cast.fay.post(ask, a_question).status() == 200
+    _ = cast.ann.post("{case}/referrals/fire/answer", an_answer)
+
+    move_clock(48h)
+    expect cast.fay.post(ask, a_question).text_at("error") == "no_requests_left"
+    expect cast.ann.get(case).text_at("referrals.fire.deadline") == "2027-03-15"
+  })
+}
+
+test "a request can be made on the last day of its window, and not on the next" {
+  with_cast(cast => {
+    first = cast.file_and_assign()
+    second = cast.file_and_assign()
+    move_clock(24h * 7)
+    expect cast.fay.post("{first}/referrals/fire/request", a_question).status() == 200
+    move_clock(24h)
+    expect cast.fay.post("{second}/referrals/fire/request", a_question).text_at("error")
+      == "request_too_late"
+  })
+}
+
+test "an agency that asks on its last day has a day to read the answer" {
+  with_cast(cast => {
+    case = cast.file_and_assign()
+    move_clock(24h * 14)
+    expect cast.hal.post("{case}/referrals/health/request", a_question).status() == 200
+    move_clock(24h * 3 + 14h + 59m)
+    answered = cast.ann.post("{case}/referrals/health/answer", an_answer)
+    expect answered.text_at("referrals.health.deadline") == "2027-03-19"
+  })
+}
+
+test "only the assigned officer asks, and only the applicant answers" {
+  with_cast(cast => {
+    fire = "{cast.file_and_assign()}/referrals/fire"
+    expect cast.ann.post("{fire}/answer", an_answer).text_at("error") == "nothing_to_answer"
+    expect cast.finn.post("{fire}/request", a_question).status() == 403
+    expect cast.hal.post("{fire}/request", a_question).status() == 403
+    _ = cast.fay.post("{fire}/request", a_question)
+    expect cast.clerk.post("{fire}/answer", an_answer).status() == 403
+    expect add_person("bo", "applicant").post("{fire}/answer", an_answer).status() == 404
+  })
+}
+
+test "an officer needn't wait for an answer that never comes" {
+  with_cast(cast => {
+    fire = "{cast.file_and_assign()}/referrals/fire"
+    _ = cast.fay.post("{fire}/request", a_question)
+    move_clock(24h * 365)
+    expect cast.fay.post("{fire}/decision", refusal).status() == 200
+    expect cast.ann.post("{fire}/answer", an_answer).status() == 409
+  })
+}
