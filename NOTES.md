@@ -39,3 +39,4 @@ SPEC.md doesn't settle these. Each has the answer that the program gives today.
   requests, there can't be another, even if it's answered that day.
 - A pause has no end but an answer, a decision or a withdrawal. Any answer restarts the clock, even a
   poor one, and an officer may decide without waiting for it.
+- A case that's refused or licensed can't be withdrawn. Withdrawal leaves earlier decisions as they are.

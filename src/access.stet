@@ -35,6 +35,7 @@ pub type Action =
   | apply
   | handle_case
   | review
+  | withdraw
 
 table may(role: Role, action: Action) -> Bool {
   _                        | :look                        => true
@@ -43,6 +44,7 @@ table may(role: Role, action: Action) -> Bool {
   :applicant               | :apply                       => true
   :clerk                   | :handle_case                 => true
   :officer                 | :review                      => true
+  :applicant or :clerk     | :withdraw                    => true
   _                        | _                            => false
 }
 

@@ -14,13 +14,25 @@ const max_owners = 1000
 
 pub data Application { license_type: Name, description: Prose, business: Party }
 
+pub type Ending = licensed(Day) | withdrawn(Day)
+
 pub type Case {
   pub readonly applicant: Text,
   pub readonly filed_on: Day,
   pub readonly application: Application,
   pub readonly owners: List<Party>,
   pub readonly referrals: Map<Text, Referral> = Map(),  // by agency
+  pub readonly ending: Ending? = none,
 }
+  // There's no license unless the case was referred, and every agency has approved.
+  claim if @ending is some(:licensed(_)) {
+    not @referrals.is_empty() and every _, referral in @referrals {
+      referral.standing is :decided(decision) and decision.verdict is :approved
+    }
+  }
+
+  // A license or a withdrawal is final.
+  claim every method { (old @ending) is none or @ending == old @ending }
 
 pub Case is store.Row
 
@@ -28,9 +40,11 @@ pub fn Case.new(applicant: Str, filed_on: Day, application: Application, owners:
   Case { applicant, filed_on, application, owners: copy owners }
 }
 
-pub type Status is Json = submitted | in_review | approved | refused
+pub type Status is Json = submitted | in_review | approved | refused | licensed | withdrawn
 
 pub fn Case.status(self) -> Status {
+  if @ending is some(:licensed(_)) { return :licensed }
+  if @ending is some(:withdrawn(_)) { return :withdrawn }
   if @referrals.is_empty() { return :submitted }
   if @referrals.any((_, referral) => referral.decision()?.verdict == :refused) { return :refused }
   if @referrals.all((_, referral) => referral.decision()?.verdict == :approved) { return :approved }
@@ -44,8 +58,12 @@ pub fn Case.settle(edit self, today: Today) {
   for _, edit referral in @referrals { referral.settle(today) }
 }
 
+fn Case.check_open(self) {
+  if @status() is :refused | :licensed | :withdrawn { fail Refusal.case_closed }
+}
+
 pub fn Case.refer(edit self, agency: Str, terms: Terms, today: Day) {
-  if @status() is :refused { fail Refusal.case_closed }
+  @check_open()
   if @referrals.has(agency) { fail Refusal.already_referred }
   if @referrals.size >= max_referrals { fail Refusal.too_many }
   @referrals[agency] = Referral(terms, today)
@@ -122,6 +140,25 @@ pub fn Case.answer(edit self, agency: Str, today: Day) {
 
   edit referral = @referrals.get(agency) else fail Refusal.not_referred
   referral.answer(today)
+}
+
+pub fn Case.issue_license(edit self, today: Day) {
+  claim succeeds == ((old self).status() is :approved)
+
+  @check_open()
+  if @status() is not :approved { fail Refusal.not_all_approved }
+  @ending = :licensed(today)
+}
+
+pub fn Case.withdraw(edit self, today: Today) {
+  claim if succeeds {
+    every _, referral in @referrals { not referral.is_open() }
+  }
+
+  @settle(today)  // A default that has taken effect isn't undone by withdrawing.
+  @check_open()
+  for _, edit referral in @referrals { referral.stop() }
+  @ending = :withdrawn(today.day)
 }
 
 // Whether this case has every referral of an earlier version, and every decision as it was.

@@ -16,6 +16,8 @@ pub type Kind is Json =
   | refused
   | deemed_approved
   | deemed_refused
+  | license_issued
+  | withdrawn
 
 pub data Event {
   kind: Kind,

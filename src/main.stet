@@ -16,6 +16,7 @@ import ./routes/agencies
 import ./routes/applications
 import ./routes/clerks
 import ./routes/conflicts
+import ./routes/endings
 import ./routes/holidays
 import ./routes/requests
 import ./routes/reviews
@@ -27,6 +28,7 @@ fn add_routes(edit router: http.Router<Text>) {
   applications.add_routes(edit router)
   clerks.add_routes(edit router)
   conflicts.add_routes(edit router)
+  endings.add_routes(edit router)
   holidays.add_routes(edit router)
   requests.add_routes(edit router)
   reviews.add_routes(edit router)

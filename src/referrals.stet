@@ -19,7 +19,7 @@ pub data Decision {
   reason: Prose? = none,
 }
 
-pub type Standing = running(Countdown) | paused(Pause) | decided(Decision)
+pub type Standing = running(Countdown) | paused(Pause) | decided(Decision) | stopped
 
 pub type Referral {
   pub readonly terms: Terms,  // as they were on the day of the referral
@@ -30,12 +30,12 @@ pub type Referral {
 }
   claim @requests_made <= @terms.requests.max_count
 
-  // Only a request or a decision touches a running clock, and only an answer restarts a paused one.
+  // Only a request pauses a clock, and only an answer restarts it.
   claim every method except [ask, answer] { @standing == old @standing or not @is_open() }
 
-  // A decision is final.
+  // A decision is final, and so is a withdrawal.
   claim every method {
-    if (old @standing) is :decided(_) { @standing == old @standing }
+    if not (old self).is_open() { @standing == old @standing }
   }
 
 pub Referral is store.Row
@@ -139,7 +139,7 @@ pub fn Referral.earliest_lapse(self) -> Day? {
   countdown.since + countdown.days_left + 1
 }
 
-pub fn Referral.is_open(self) -> Bool { @standing is not :decided(_) }
+pub fn Referral.is_open(self) -> Bool { @standing is :running(_) | :paused(_) }
 
 // Returns the officer who has the referral, for as long as it's open.
 pub fn Referral.assignee(self) -> Text? {
@@ -150,6 +150,7 @@ pub fn Referral.assignee(self) -> Text? {
 fn Referral.check_open(self, today: Today) {
   claim succeeds == (@is_open() and not @is_out_of_time(today))
 
+  if @standing is :stopped { fail Refusal.case_closed }
   if not @is_open() or @deemed_decision(today) is not none { fail Refusal.already_decided }
 }
 
@@ -235,4 +236,9 @@ pub fn Referral.answer(edit self, today: Day) {
 
   :paused(pause) = @standing else fail Refusal.nothing_to_answer
   @standing = :running(Countdown { since: max(today, pause.asked_on), days_left: pause.days_left })
+}
+
+// Stops the clock of a case that's being withdrawn.
+pub fn Referral.stop(edit self) {
+  if @is_open() { @standing = :stopped }
 }

@@ -7,6 +7,7 @@ pub table Refusal      | status: u16 | message: Literal {
   other_agency         | 403         | "that referral is another agency's"
   not_assigned         | 403         | "that referral isn't assigned to you"
   conflict_of_interest | 403         | "the officer has a tie to this business or one of its owners"
+  applicant_only       | 403         | "once a case is referred, only its applicant can withdraw it"
   not_referred         | 404         | "the case hasn't been referred to that agency"
   already_assigned     | 409         | "an officer already has that referral"
   already_decided      | 409         | "that agency has decided, or its time has run out"
@@ -17,6 +18,7 @@ pub table Refusal      | status: u16 | message: Literal {
   request_too_late     | 409         | "the time for requests has passed"
   request_too_soon     | 409         | "too few days have passed since the last answer"
   nothing_to_answer    | 409         | "that agency isn't waiting for an answer"
+  not_all_approved     | 409         | "not every agency has approved"
   case_closed          | 409         | "the case is closed"
   too_many             | 409         | "the case has as many of those as it can hold"
 }

@@ -15,6 +15,8 @@ pub data CaseView is Json {
   status: Status,
   applicant: Text,
   filed_on: time.Date,
+  licensed_on: time.Date?,
+  withdrawn_on: time.Date?,
   license_type: Text,
   description: Text,
   business: Party,
@@ -30,6 +32,8 @@ pub fn of_case(caller: Caller, id: Str, case: Case, ties: Ties, today: Today) ->
     status: case.status(),
     applicant: case.applicant,
     filed_on: date_of(case.filed_on),
+    licensed_on: if case.ending is some(:licensed(day)) { date_of(day) } else { none },
+    withdrawn_on: if case.ending is some(:withdrawn(day)) { date_of(day) } else { none },
     license_type,
     description,
     business,
@@ -47,7 +51,7 @@ pub fn of_case(caller: Caller, id: Str, case: Case, ties: Ties, today: Today) ->
   }
 }
 
-type ReferralStatus is Json = running | paused | approved | refused
+type ReferralStatus is Json = running | paused | approved | refused | stopped
 
 data ReferralView {
   status: ReferralStatus,
@@ -65,6 +69,7 @@ fn of_referral(caller: Caller, agency: Str, referral: Referral, today: Today) ->
     status: match referral.standing {
       :running(_) => :running
       :paused(_) => :paused
+      :stopped => :stopped
       :decided(decision) => if decision.verdict is :approved { :approved } else { :refused }
     },
     referred_on: date_of(referral.referred_on),
