@@ -67,6 +67,8 @@ pub fn permit(state: State, user_id: Str, action: Action) -> Caller {
   caller
 }
 
+pub fn Caller.own_agency(self) -> Text { @agency else panic("only an officer is asked for this") }
+
 fn Caller.is_concerned_with(self, case: Case) -> Bool {
   match @role {
     :applicant => case.applicant == @id
@@ -85,12 +87,24 @@ pub fn Caller.sees_staff_of(self, agency: Str) -> Bool {
   @role is not :applicant and @sees_letters_of(agency)
 }
 
-// Returns the case as it stands today, with any deemed decisions that haven't been saved yet. A
-// case that isn't the caller's concern gets the same 404 as one that doesn't exist.
-pub fn find_case(state: State, caller: Caller, id: Str, today: Today) -> Case {
-  var case = error.found(state.cases.get(id))
-  if not caller.is_concerned_with(case) { fail error.not_found() }
-  if case.is_tied_to(caller.id, state.ties) { fail Refusal.conflict_of_interest.to_error() }
+// Returns the case as it stands today, with any deemed decisions that haven't been saved yet, or
+// none if the caller may not see it.
+pub fn visible_case(state: State, caller: Caller, saved: Case, today: Today) -> Case? {
+  claim if result is not none and caller.role is :applicant { saved.applicant == caller.id }
+  claim if result is not none and caller.role is :officer {
+    caller.agency is some(agency) and saved.referrals.has(agency)
+  }
+
+  if not caller.is_concerned_with(saved) or saved.is_tied_to(caller.id, state.ties) { return none }
+  var case = copy saved
   case.settle(today)
   case
+}
+
+// The same, by id. A case that isn't the caller's concern gets the same 404 as one that doesn't
+// exist.
+pub fn find_case(state: State, caller: Caller, id: Str, today: Today) -> Case {
+  saved = error.found(state.cases.get(id))
+  if not caller.is_concerned_with(saved) { fail error.not_found() }
+  visible_case(state, caller, saved, today) else fail Refusal.conflict_of_interest.to_error()
 }

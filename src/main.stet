@@ -18,6 +18,7 @@ import ./routes/clerks
 import ./routes/conflicts
 import ./routes/endings
 import ./routes/holidays
+import ./routes/lists
 import ./routes/requests
 import ./routes/reviews
 import ./state { database }
@@ -30,6 +31,7 @@ fn add_routes(edit router: http.Router<Text>) {
   conflicts.add_routes(edit router)
   endings.add_routes(edit router)
   holidays.add_routes(edit router)
+  lists.add_routes(edit router)
   requests.add_routes(edit router)
   reviews.add_routes(edit router)
   deadlines.add_job(edit router)

@@ -28,12 +28,28 @@ pub type State {
 
 pub State is store.Tables
 
-pub data CaseIndexes { applicant: store.Index<Text>, assignee: store.Index<Text> }
+// These go by what's saved, so they may still list a referral whose time has just run out.
+pub data CaseIndexes {
+  id: store.Index<Text>,
+  unfinished: store.Index<Text>,  // the ids of the cases that someone still has to act on
+  applicant: store.Index<Text>,
+  agency: store.Index<Text>,
+  open_at: store.Index<Text>,  // the agencies that have yet to decide
+  assignee: store.Index<Text>,
+}
 
 CaseIndexes is store.Indexes<Text, Case> {
-  fn add_keys(edit self, _id: Text, case: Case) {
+  fn add_keys(edit self, id: Text, case: Case) {
+    @id.add(id)
+    if case.status() is :submitted | :approved
+        or case.referrals.any((_, referral) => referral.is_open()) {
+      @unfinished.add(id)
+    }
+
     @applicant.add(case.applicant)
-    for _, referral in case.referrals {
+    for agency, referral in case.referrals {
+      @agency.add(agency)
+      if referral.is_open() { @open_at.add(agency) }
       if referral.assignee() is some(officer) { @assignee.add(officer) }
     }
   }

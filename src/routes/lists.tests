@@ -1,0 +1,78 @@
+import server/scenarios { TestClient, move_clock }
+import ../scenes { a_question, add_person, approval, with_cast }
+
+with scenarios
+
+fn queue(client: TestClient) -> Text {
+  reply = client.get("/queue")
+  List.filled_by(reply.int_at("total"), i => reply.text_at("items.{i}.task")).join(" ")
+}
+
+test "work moves from one queue to the next" {
+  with_cast(cast => {
+    case = cast.file()
+    expect queue(cast.clerk) == "refer" and queue(cast.fay) == ""
+
+    _ = cast.clerk.post("{case}/referrals", `{"agencies":["fire","health"]}`)
+    expect queue(cast.clerk) == "assign assign" and queue(cast.finn) == "take_up"
+
+    _ = cast.fay.post("{case}/referrals/fire/take", "")
+    expect queue(cast.clerk) == "assign" and queue(cast.fay) == "review" and queue(cast.finn) == ""
+
+    _ = cast.fay.post("{case}/referrals/fire/request", a_question)
+    expect queue(cast.fay) == "await_answer" and queue(cast.ann) == "answer"
+
+    _ = cast.fay.post("{case}/referrals/fire/decision", approval)
+    move_clock(24h * 15)
+    expect queue(cast.clerk) == "issue_license" and queue(cast.hal) == "" and queue(cast.ann) == ""
+
+    _ = cast.clerk.post("{case}/license", "")
+    expect queue(cast.clerk) == ""
+  })
+}
+
+test "a queue has the nearest deadline first" {
+  with_cast(cast => {
+    older = cast.file()
+    _ = cast.file()
+    _ = cast.file_and_refer()
+    move_clock(24h)
+    _ = cast.clerk.post("{older}/referrals", `{"agencies":["fire"]}`)
+    expect queue(cast.clerk) == "assign assign assign refer"
+    expect cast.fay.get("/queue").text_at("items.0.deadline") == "2027-03-15"
+    expect older.ends_with(cast.fay.get("/queue?offset=1").text_at("items.0.case"))
+    expect cast.fay.get("/queue?offset=9").int_at("items.size") == 0
+    expect cast.clerk.get("/queue?task=refer").int_at("total") == 1
+  })
+}
+
+test "lists and queues have only the cases that the caller may see" {
+  with_cast(cast => {
+    _ = cast.file()
+    _ = cast.file_and_refer()
+    _ = cast.finn.post("/people/finn/ties", `{"party":"P1","reason":"My aunt"}`)
+    bo = add_person("bo", "applicant")
+    counts = [cast.clerk, cast.ann, cast.fay, cast.finn, bo].map(
+      client => client.get("/cases").int_at("items.size")
+    )
+    expect counts == [2, 2, 1, 0, 0]
+    expect queue(cast.finn) == "" and queue(bo) == ""
+  })
+}
+
+test "cases are listed newest first, by page, and by their status as of today" {
+  with_cast(cast => {
+    older = cast.file_and_refer()
+    newer = cast.file()
+    first = cast.clerk.get("/cases?limit=1")
+    second = cast.clerk.get("/cases?limit=1&from={first.text_at("next")}")
+    expect newer.ends_with(first.text_at("items.0.id"))
+      and older.ends_with(second.text_at("items.0.id"))
+
+    move_clock(24h * 15)
+    counts = ["status=refused", "status=in_review", "business=b.1", "business=B2"].map(
+      query => cast.clerk.get("/cases?{query}").int_at("items.size")
+    )
+    expect counts == [1, 0, 2, 0]
+  })
+}
