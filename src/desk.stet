@@ -4,10 +4,9 @@ import server/saved_state { Tx }
 import ./access { Action, Caller }
 import ./calendar { Today }
 import ./cases { Case }
-import ./history { Entry, Event }
+import ./history { Entry, Event, Kind }
 import ./refusals { Refusal }
 import ./state { State, database }
-import ./ties { Ties }
 import ./views
 
 // What a change to a case can go by.
@@ -55,14 +54,18 @@ pub fn save(edit state: State, tx: Tx, id: Str, case: Case, events: [Event]) {
   }
 }
 
-// Takes the case from each officer who has a tie to it, and returns the events for its history.
-pub fn remove_tied_officers(edit case: Case, ties: Ties) -> List<Event> {
+// Takes the case from each officer who has to leave it, and returns the events for its history.
+pub fn remove_officers(
+  edit case: Case,
+  why: Kind,
+  has_to_leave: fn(Case, Str) -> Bool,
+) -> List<Event> {
   var events = List<Event>()
   for agency in case.referrals.keys() {
     officer = case.referrals[agency].assignee() else continue
-    if case.is_tied_to(officer, ties) {
+    if has_to_leave(case, officer) {
       case.unassign(agency)
-      events.push(Event { kind: :recused, agency, officer })
+      events.push(Event { kind: why, agency, officer })
     }
   }
 
@@ -71,12 +74,25 @@ pub fn remove_tied_officers(edit case: Case, ties: Ties) -> List<Event> {
 
 // Takes an officer off each of their open cases that they have a tie to.
 pub fn recuse(edit state: State, tx: Tx, officer: Str) {
+  tied = assigned_to(state, officer).filter(((_, case)) => case.is_tied_to(officer, state.ties))
+  take_off(edit state, tx, officer, tied, :recused)
+}
+
+// Takes an officer off all of their open cases.
+pub fn release(edit state: State, tx: Tx, officer: Str) {
+  take_off(edit state, tx, officer, assigned_to(state, officer), :unassigned)
+}
+
+fn assigned_to(state: State, officer: Str) -> List<(Text, Case)> {
+  state.cases.all_with_key(it => it.assignee, officer).to_list()
+}
+
+fn take_off(edit state: State, tx: Tx, officer: Str, cases: [(Text, Case)], why: Kind) {
   today = state.calendar.today(tx.now)
-  for (id, saved) in state.cases.all_with_key(it => it.assignee, officer).to_list() {
-    if not saved.is_tied_to(officer, state.ties) { continue }
+  for (id, saved) in cases {
     var case = copy saved
     case.settle(today)
-    events = remove_tied_officers(edit case, state.ties)
+    events = remove_officers(edit case, why, (_, assignee) => assignee == officer)
     save(edit state, tx, id, case, events)
   }
 }

@@ -9,6 +9,7 @@ pub type Kind is Json =
   | referred
   | owner_added
   | assigned
+  | unassigned
   | recused
   | information_requested
   | answered

@@ -6,6 +6,7 @@ import server/auth
 import server/http { Request, Response, SignedIn }
 import server/verbs { Verbs }
 import ../access { Action }
+import ../desk
 import ../people { Person, Role }
 import ../state { database }
 import ../words { Handle, Name }
@@ -17,6 +18,7 @@ pub fn add_routes(edit router: http.Router<Text>) {
   router.write("POST /people", add)
   router.write("POST /people/:id/token", replace_token)
   router.write("DELETE /people/:id/token", revoke_token)
+  router.write("PUT /people/:id/agency", transfer)
 }
 
 data PersonView is Json { id: Text, name: Text, role: Role, agency: Text?, can_sign_in: Bool }
@@ -82,7 +84,28 @@ fn revoke_token(user: SignedIn<Text>, request: Request, id: Str) -> Response {
       fail error.not_found()
     }
 
+    desk.release(edit state, tx, id)
     tx.allow_when_full()
     http.empty(204)
+  })
+}
+
+data Transfer is Json { agency: Handle }
+
+// An officer who moves keeps their id, and so their ties, which a new account wouldn't have.
+fn transfer(user: SignedIn<Text>, request: Request, id: Str, new: Transfer) -> Response {
+  database.write(request, user, (state, tx) => {
+    _ = access.permit(state, tx.user_id, :manage_people)
+    var person = error.found(state.people.get(id))
+    error.check(person.role is :officer, "officers alone have an agency")
+    error.check(state.agencies.has(new.agency), "there's no such agency")
+    if person.agency != new.agency {
+      person = Person { ..person, agency: new.agency }
+      state.people.put(id, person)
+      desk.release(edit state, tx, id)
+      tx.withhold_stored_responses(id)
+    }
+
+    http.json_of(200, view(id, person))
   })
 }

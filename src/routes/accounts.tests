@@ -1,5 +1,7 @@
 import server/scenarios { anonymous, count_writes_containing, kill, start }
-import ../scenes { add_officer, add_person, admin, fire, signed_in, with_server }
+import ../scenes {
+  add_officer, add_person, admin, approval, fire, signed_in, with_cast, with_server,
+}
 
 with scenarios
 
@@ -54,5 +56,32 @@ test "an officer, and nobody else, belongs to an agency that exists" {
     ] {
       expect admin().post("/people", body).status() == 400
     }
+  })
+}
+
+test "revoking an officer's token hands their referrals back" {
+  with_cast(cast => {
+    case = cast.file_and_assign()
+    _ = admin().delete("/people/fay/token")
+    expect cast.clerk.get("{case}/history").text_at("items.5.event") == "unassigned"
+    expect cast.clerk.put("{case}/referrals/fire/officer", `{"officer":"fay"}`).status() == 400
+    expect cast.finn.post("{case}/referrals/fire/take", "").status() == 200
+  })
+}
+
+test "an officer who moves to another agency leaves their referrals, and keeps their ties" {
+  with_cast(cast => {
+    case = cast.file_and_assign()
+    _ = cast.finn.post("/people/finn/ties", `{"party":"P1","reason":"My aunt"}`)
+    expect cast.clerk.put("/people/fay/agency", `{"agency":"health"}`).status() == 403
+    expect admin().put("/people/ann/agency", `{"agency":"health"}`).status() == 400
+    for officer in ["fay", "finn"] {
+      expect admin().put("/people/{officer}/agency", `{"agency":"health"}`).status() == 200
+    }
+
+    expect cast.fay.post("{case}/referrals/fire/decision", approval).status() == 403
+    expect cast.clerk.get("/queue").text_at("items.0.agency") == "fire"
+    expect cast.clerk.put("{case}/referrals/health/officer", `{"officer":"finn"}`).text_at("error")
+      == "conflict_of_interest"
   })
 }

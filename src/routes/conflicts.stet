@@ -61,6 +61,10 @@ fn add_owner(user: SignedIn<Text>, request: Request, id: Str, new: TypedParty) -
     owner = new.party()
     case.add_owner(owner)
     added = Event { kind: :owner_added, text: "{owner.name} ({Text(owner.id)})" }
-    [added] + desk.remove_tied_officers(edit case, context.state.ties)
+    recusals = desk.remove_officers(edit case, :recused, (changed, officer) => {
+      changed.is_tied_to(officer, context.state.ties)
+    })
+
+    [added] + recusals
   })
 }
