@@ -1,0 +1,92 @@
+// Each test breaks a rule in `State.rules` on purpose, as a route with a bug might.
+import ./cases { bistro_case }
+import ./history { Entry, Event }
+import ./parties { id_of }
+import ./people { Role }
+import ./terms { RequestRules, Verdict }
+import ./ties { Tie }
+
+const now = Moment.epoch()
+
+// Has one case, which fire has assigned to Fay, who is an officer of `agency`.
+fn desk_with_case(agency: Str) -> State {
+  var state = State {}, case = bistro_case(0)
+  state.people.put("fay", Person { name: "Fay", role: :officer, agency, token_hash: none })
+  requests = RequestRules { max_count: 0, within_days: 1 }
+  case.refer(
+    "fire",
+    Terms { limit_days: 5, counting: :working_days, by_default: :refused, requests },
+    0,
+  )
+  case.assign("fire", "fay", Ties(), state.calendar.today(now))
+  state.cases.put("1", case)
+  state
+}
+
+// Has Fay decide, without looking at the stored ties.
+fn decided(before: State, verdict: Verdict) -> State {
+  var after = copy before, case = before.cases.get("1") else panic("it was added")
+  case.decide("fire", "fay", verdict, none, Ties(), before.calendar.today(now))
+  after.cases.put("1", case)
+  record(edit after)
+  after
+}
+
+fn record(edit state: State) {
+  state.history.append("1", Entry {
+    event: Event { kind: :filed },
+    on: 0,
+    by: none,
+    recorded_at: now,
+  })
+}
+
+fn add_tie(edit state: State) {
+  _ = state.ties.record("fay", id_of("P1"), Tie {
+    reason: "Aunt",
+    recorded_by: "fay",
+    recorded_at: now,
+  })
+}
+
+// Returns the name of the rule that the change breaks, or "".
+fn broken(before: State, after: State, user: Str = "fay") -> Text {
+  var tx = saved_state.fake_tx(user, now)
+  saved_state.run_rules(before, after, edit tx)
+  tx.broken_rule.map(failure => "{failure}") else ""
+}
+
+test "an officer decides in person, for their agency, and with no tie" {
+  var before = desk_with_case("fire")
+  expect broken(before, decided(before, :approved)) == ""
+  expect broken(before, decided(before, :approved), "cleo").contains("in person")
+
+  elsewhere = desk_with_case("health")
+  expect broken(elsewhere, decided(elsewhere, :approved)).contains("their agency")
+
+  add_tie(edit before)
+  expect broken(before, decided(before, :approved)).contains("no tie")
+}
+
+test "a decision is never changed" {
+  open = desk_with_case("fire")
+  var after = decided(open, :approved)
+  record(edit after)
+  expect broken(decided(open, :refused), after).contains("decision is never changed")
+}
+
+test "each change to a case is in its history" {
+  before = desk_with_case("fire")
+  var after = decided(before, :approved)
+  after.history = History()
+  expect broken(before, after).contains("in its history")
+}
+
+test "history, ties and people are never removed" {
+  var before = desk_with_case("fire")
+  record(edit before)
+  add_tie(edit before)
+  expect broken(before, State { ..copy before, history: History() }).contains("history is never")
+  expect broken(before, State { ..copy before, ties: Ties() }).contains("tie is never")
+  expect broken(before, State { ..copy before, people: store.Table() }).contains("person is never")
+}
