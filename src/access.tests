@@ -1,0 +1,78 @@
+// These try every route, including any that's added later.
+import json
+import server/access_test { Customer }
+import server/request_search
+import server/scenarios { Reply }
+import ./scenes {
+  a_question, add_officer, add_person, admin, an_answer, approval, bistro, fire, with_server,
+}
+
+with scenarios
+
+fn succeed(reply: Reply) { expect 200 <= reply.status() < 300 }
+
+// A customer is an applicant, with a case at each stage. Staff's ids don't have the customer's
+// name in them, since that's how a leak is recognized.
+fn set_up(name: Str) -> Customer {
+  suffix = name.size
+  agency = "fire-{suffix}"
+  succeed(admin().put("/agencies/{agency}", fire))
+  applicant = add_person(name, "applicant")
+  clerk = add_person("clerk-{suffix}", "clerk")
+  officer = add_officer("officer-{suffix}", agency)
+  succeed(clerk.post("/people/officer-{suffix}/ties", `{"party":"P9","reason":"A cousin"}`))
+
+  for stage in 0..6 {
+    case = "/cases/{applicant.post("/cases", bistro.replace("Bistro", name)).text_at("id")}"
+    referral = "{case}/referrals/{agency}"
+    if stage >= 1 {
+      succeed(clerk.post("{case}/referrals", json.object().put("agencies", [agency]).finish()))
+    }
+
+    if stage == 2 {
+      succeed(
+        clerk.put("{referral}/officer", json.object().put("officer", "officer-{suffix}").finish())
+      )
+    }
+
+    if stage >= 3 { succeed(officer.post("{referral}/take", "")) }
+    if stage >= 3 { succeed(officer.post("{referral}/request", a_question)) }
+    if stage >= 4 {
+      succeed(applicant.post("{referral}/answer", an_answer))
+      succeed(officer.post("{referral}/decision", approval))
+    }
+
+    succeed(applicant.get("{case}/history?limit=9"))
+    if stage >= 5 { succeed(clerk.post("{case}/license", "")) }
+  }
+
+  for path in [
+    "/cases?status=submitted&business=B1&limit=9", "/queue?task=answer&offset=0&limit=9",
+  ] {
+    succeed(applicant.get(path))
+  }
+
+  Customer {
+    people: [applicant],
+    staff: [admin(), clerk, officer],
+    staff_only: [
+      "/people/*",
+      "PUT DELETE /agencies/*",
+      "PUT DELETE /calendar/*",
+      "/cases/:id/license",
+      "/cases/:id/owners",
+      "/cases/:id/referrals/* except /cases/:id/referrals/:agency/answer",
+    ],
+    refused: [(clerk, "PUT DELETE /calendar/*"), (officer, "PUT DELETE /*")],
+  }
+}
+
+test "each route keeps applicants apart, and away from the staff's work" {
+  set_time_limit(5m)
+  access_test.run(with_server, set_up, [:shared("GET /agencies"), :shared("GET /calendar")])
+}
+
+test "no sequence of requests breaks a rule or gets a 500" (seed: request_search.Seed) {
+  set_time_limit(5m)
+  request_search.run(with_server, seed, set_up, except: ["PUT /calendar/time-zone"], requests: 300)
+}
