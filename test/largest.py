@@ -1,0 +1,119 @@
+#!/usr/bin/env python3
+"""Runs the built server on the largest case that it allows and on a busy desk, then kills it and
+checks that nothing was lost. CASES sets how many ordinary cases are open at once."""
+import http.client
+import json
+import os
+import subprocess
+import time
+from concurrent.futures import ThreadPoolExecutor
+
+ADMIN = "token-of-the-administrator"
+CASES = int(os.environ.get("CASES", 300))
+NAME, PROSE = "\U0001F35C" * 200, "\U0001F35C" * 4000
+slowest = {}
+
+
+def call(token, method, path, body=None, status=200):
+    connection = http.client.HTTPConnection("127.0.0.1", int(os.environ["PORT"]), timeout=60)
+    began = time.monotonic()
+    headers = {"authorization": f"Bearer {token}", "content-type": "application/json"}
+    connection.request(method, path, None if body is None else json.dumps(body).encode(), headers)
+    response = connection.getresponse()
+    text = response.read()
+    connection.close()
+    assert response.status == status, (method, path, response.status, text[:300])
+    route = method + " " + "/".join("*" if any(map(str.isdigit, p)) else p for p in path.split("/"))
+    slowest[route] = max(slowest.get(route, 0), time.monotonic() - began)
+    return json.loads(text) if text.startswith(b"{") else None
+
+
+def start():
+    settings = {**os.environ, "ADMIN_TOKENS": f"ada:{ADMIN}"}
+    server = subprocess.Popen([os.environ["PROGRAM"]], env=settings, stderr=open("log", "a"))
+    for _ in range(600):
+        try:
+            call(ADMIN, "GET", "/me")
+            return server
+        except OSError:
+            time.sleep(0.1)
+    server.kill()
+    raise SystemExit("the server didn't start")
+
+
+def add_person(id, role, **more):
+    return call(ADMIN, "POST", "/people", {"id": id, "name": NAME, "role": role, **more}, 201)["token"]
+
+
+def add_agency(id, limit_days):
+    requests = {"max_count": 100, "within_days": limit_days}
+    terms = {"limit_days": limit_days, "counting": "working_days", "by_default": "approved", "requests": requests}
+    call(ADMIN, "PUT", f"/agencies/{id}", {"name": NAME, "terms": terms}, 201)
+    return add_person(f"officer-{id}", "officer", agency=id)
+
+
+def file(applicant, owners, name, description):
+    parties = [{"id": str(i).rjust(64, "P"), "name": name} for i in range(owners)]
+    body = {"license_type": name, "description": description, "business": {"id": "B1", "name": name}, "owners": parties}
+    return "/cases/" + call(applicant, "POST", "/cases", body, 201)["id"]
+
+
+def largest_case(clerk):
+    ann = add_person("ann", "applicant")
+    officers = {f"a{i}": add_agency(f"a{i}", 1000) for i in range(50)}
+    case = file(ann, 100, NAME, PROSE)
+    for i in range(901):
+        call(clerk, "POST", f"{case}/owners", {"id": f"X{i}", "name": NAME}, 200 if i < 900 else 409)
+    call(clerk, "POST", f"{case}/referrals", {"agencies": list(officers)})
+    for agency, officer in officers.items():
+        call(officer, "POST", f"{case}/referrals/{agency}/take")
+        call(officer, "POST", f"{case}/referrals/{agency}/request", {"question": PROSE})
+    assert call(ann, "GET", "/queue")["total"] == 50
+    for agency, officer in officers.items():
+        call(ann, "POST", f"{case}/referrals/{agency}/answer", {"answer": PROSE})
+        call(officer, "POST", f"{case}/referrals/{agency}/decision", {"verdict": "approved", "reason": PROSE})
+    assert call(clerk, "POST", f"{case}/license")["status"] == "licensed"
+
+    events, cursor = 0, ""
+    while cursor is not None:
+        page = call(clerk, "GET", f"{case}/history?limit=200&from={cursor}")
+        events, cursor = events + len(page["items"]), page["next"]
+    assert events == 1 + 900 + 50 * 5 + 1, events
+    return case
+
+
+def busy_desk(clerk):
+    officers = {f"b{i}": add_agency(f"b{i}", 60) for i in range(3)}
+    applicants = [add_person(f"applicant-{i}", "applicant") for i in range(CASES // 1000 + 1)]
+
+    def open_case(i):
+        case = file(applicants[i // 1000], 2, "Bistro", "Forty seats")
+        call(clerk, "POST", f"{case}/referrals", {"agencies": list(officers)})
+        call(officers["b0"], "POST", f"{case}/referrals/b0/take")
+
+    with ThreadPoolExecutor(16) as pool:
+        list(pool.map(open_case, range(CASES)))
+    assert call(officers["b0"], "GET", "/queue")["total"] == CASES
+    assert call(clerk, "GET", "/queue")["total"] == CASES * 2
+    assert call(clerk, "GET", "/cases?status=refused")["items"] == []
+
+    # This takes the officer off every one of the cases, in one change.
+    call(clerk, "POST", "/people/officer-b0/ties", {"party": "B1", "reason": PROSE}, 201)
+
+
+server = start()
+try:
+    clerk = add_person("cleo", "clerk")
+    case = largest_case(clerk)
+    busy_desk(clerk)
+    server.kill()
+    server.wait()
+    server = start()
+    assert call(clerk, "GET", case)["status"] == "licensed"
+    assert call(clerk, "GET", "/queue?task=assign")["total"] == CASES * 3
+finally:
+    server.kill()
+    server.wait()
+
+for route, seconds in sorted(slowest.items()):
+    print(f"{seconds * 1000:6.0f} ms  {route}")
