@@ -4,7 +4,8 @@ import server/access_test { Customer }
 import server/request_search
 import server/scenarios { Reply }
 import ./scenes {
-  a_question, add_officer, add_person, admin, an_answer, approval, bistro, fire, with_server,
+  a_question, add_officer, add_person, admin, an_answer, approval, bistro, fire, health,
+  with_server,
 }
 
 with scenarios
@@ -21,6 +22,20 @@ fn set_up(name: Str) -> Customer {
   clerk = add_person("clerk-{suffix}", "clerk")
   officer = add_officer("officer-{suffix}", agency)
   succeed(clerk.post("/people/officer-{suffix}/ties", `{"party":"P9","reason":"A cousin"}`))
+
+  // The search is much quicker if it has an example of each write that works.
+  succeed(admin().put("/calendar/holidays/2027-12-2{suffix}", `{"name":"Winter"}`))
+  succeed(admin().delete("/calendar/holidays/2027-12-2{suffix}"))
+  _ = add_officer("leaver-{suffix}", agency)
+  succeed(admin().put("/agencies/health", health))
+  succeed(admin().put("/people/leaver-{suffix}/agency", `{"agency":"health"}`))
+  succeed(admin().delete("/people/leaver-{suffix}/token"))
+  succeed(
+    admin().put(
+      "/calendar/time-zone",
+      json.object().put("name", if suffix == 6 { "Europe/Dublin" } else { "UTC" }).finish(),
+    )
+  )
 
   for stage in 0..6 {
     case = "/cases/{applicant.post("/cases", bistro.replace("Bistro", name)).text_at("id")}"
@@ -74,5 +89,5 @@ test "each route keeps applicants apart, and away from the staff's work" {
 
 test "no sequence of requests breaks a rule or gets a 500" (seed: request_search.Seed) {
   set_time_limit(5m)
-  request_search.run(with_server, seed, set_up, except: ["PUT /calendar/time-zone"], requests: 300)
+  request_search.run(with_server, seed, set_up, requests: 300)
 }

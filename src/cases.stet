@@ -31,6 +31,19 @@ pub type Case {
     }
   }
 
+  // No referral is dropped, and none that has ended is changed.
+  claim every method {
+    every agency, was in old @referrals {
+      @referrals.get(agency) is some(referral)
+        and (was.is_open() or referral.standing == was.standing)
+    }
+  }
+
+  // No owner is taken off, so a tie can't be dodged by editing the list.
+  claim every method {
+    every owner in old @owners { @owners.has(owner) }
+  }
+
   // A license or a withdrawal is final.
   claim every method { (old @ending) is none or @ending == old @ending }
 
@@ -69,7 +82,6 @@ pub fn Case.refer(edit self, agency: Str, terms: Terms, today: Day) {
   @referrals[agency] = Referral(terms, today)
 }
 
-// Owners are never taken off a case, so a tie can't be dodged by editing the list.
 pub fn Case.add_owner(edit self, owner: Party) {
   if @owners.any(listed => listed.id == owner.id) { fail Refusal.already_an_owner }
   if @owners.size >= max_owners { fail Refusal.too_many }

@@ -16,6 +16,10 @@ test "a default takes effect when the last day ends, and not before" {
     expect shown.json_at("referrals.fire.decision")
       == `{"verdict":"refused","on":"2027-03-15","is_deemed":true}`
     expect shown.text_at("status") == "refused"
+
+    // The history has it before the job has saved it.
+    expect cast.ann.get("{case}/history").json_at("items.4")
+      == `{"event":"deemed_approved","on":"2027-03-15","agency":"health"}`
   })
 }
 

@@ -30,6 +30,11 @@ pub type Referral {
 }
   claim @requests_made <= @terms.requests.max_count
 
+  // No method changes the terms, or gives back a request.
+  claim every method {
+    @terms == old @terms and @requests_made >= old @requests_made
+  }
+
   // Only a request pauses a clock, and only an answer restarts it.
   claim every method except [ask, answer] { @standing == old @standing or not @is_open() }
 
