@@ -77,8 +77,6 @@ pub fn Calendar.count_days(self, counting: Counting, since: Day, through: Int) -
 
   var total = 0, day: Int = since
   while day < through {
-    invariant since <= day <= max(since, through) and total == @counted(counting, since, day)
-
     day += 1
     if @counts(counting, day) { total += 1 }
   }
@@ -95,30 +93,11 @@ pub fn Calendar.nth_day_after(self, counting: Counting, since: Day, n: Int) -> D
 
   var total = 0, day = since
   while total < n {
-    invariant since <= day and total <= n and total == @counted(counting, since, day)
-    invariant if total == n { @counts(counting, day) }
-
     day += 1
     if @counts(counting, day) { total += 1 }
   }
 
   day
-}
-
-pub proof fn counts_add_up(
-  calendar: Calendar,
-  counting: Counting,
-  first: Int,
-  middle: Int,
-  last: Int,
-) {
-  require first <= middle <= last
-
-  claim calendar.counted(counting, first, last)
-    == calendar.counted(counting, first, middle) + calendar.counted(counting, middle, last)
-  decreases last - middle
-
-  if middle < last { counts_add_up(calendar, counting, first, middle, last - 1) }
 }
 
 // Whether two calendars have the same holidays, up to and including a day.

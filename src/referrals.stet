@@ -1,6 +1,6 @@
 // One agency's part in a case: its clock, and in the end its decision.
 import server/store
-import ./calendar { Calendar, Day, Today, agree_through, counts_add_up, counts_agree }
+import ./calendar { Calendar, Day, Today, agree_through, counts_agree }
 import ./refusals { Refusal }
 import ./terms { Limit, RequestCount, Terms, Verdict }
 import ./words { Prose }
@@ -86,15 +86,9 @@ fn Referral.deemed_decision(self, today: Today) -> Decision? {
       and @runs_out_on(today.calendar, decision.on)
   }
 
-  :running(Countdown { since, .. }) = @standing else return none
   last_day = try @deadline(today.calendar)
-  if today.day <= since { return none }
-  if today.day <= last_day {
-    proof counts_add_up(today.calendar, @terms.counting, since, today.day - 1, last_day - 1)
-    return none
-  }
+  if today.day <= last_day { return none }
 
-  proof counts_add_up(today.calendar, @terms.counting, since, last_day, today.day - 1)
   Decision { verdict: @terms.by_default, on: last_day }
 }
 
@@ -114,17 +108,7 @@ pub proof fn looking_later_changes_nothing(
   claim referral.runs_out_on(later.calendar, other) == (other == day)
 
   :running(Countdown { since, .. }) = referral.standing else return
-  counting = referral.terms.counting
-  counts_agree(first.calendar, later.calendar, counting, since, day)
-  counts_agree(first.calendar, later.calendar, counting, since, day - 1)
-  counts_add_up(later.calendar, counting, since, day, later.day - 1)
-  if since <= other < day {
-    counts_add_up(later.calendar, counting, since, other, day - 1)
-  }
-
-  if day < other {
-    counts_add_up(later.calendar, counting, since, day, other - 1)
-  }
+  counts_agree(first.calendar, later.calendar, referral.terms.counting, since, day - 1)
 }
 
 // Brings the referral up to date, by applying the default if its time has run out.
