@@ -40,3 +40,4 @@ SPEC.md doesn't settle these. Each has the answer that the program gives today.
 - A pause has no end but an answer, a decision or a withdrawal. Any answer restarts the clock, even a
   poor one, and an officer may decide without waiting for it.
 - A case that's refused or licensed can't be withdrawn. Withdrawal leaves earlier decisions as they are.
+- Administrators can't act on a case, but they issue everyone's tokens, so they have to be trusted.
