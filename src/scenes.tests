@@ -91,3 +91,26 @@ pub const approval: Str = `{"verdict": "approved"}`
 pub const refusal: Str = `{"verdict": "refused", "reason": "There is no second exit"}`
 pub const a_question: Str = `{"question": "Where are the exits?"}`
 pub const an_answer: Str = `{"answer": "Front and back"}`
+
+// Here fire has 10 working days and approves by default. It may ask 3 times, on any of them.
+pub const lenient_fire: Str = `
+  {"name": "Fire", "terms": {"limit_days": 10, "counting": "working_days", "by_default": "approved",
+   "requests": {"max_count": 3, "within_days": 10}}}
+  `
+
+// Files a case for a business with one owner, and returns its path.
+pub fn file_for(applicant: TestClient, business: Str, owner: Str) -> Text {
+  filed = applicant.post("/cases", bistro.replace("b-1", business).replace("p-1", owner))
+  "/cases/{filed.text_at("id")}"
+}
+
+// Names an owner for a clerk to add.
+pub fn an_owner(id: Str) -> Text { json.object().put("id", id).put("name", "Partner").finish() }
+
+pub fn tie(by: TestClient, officer: Str, party: Str) -> Int {
+  body = json.object().put("party", party).put("reason", "A cousin").finish()
+  by.post("/people/{officer}/ties", body).status()
+}
+
+pub const to_fire: Str = `{"agencies": ["fire"]}`
+pub const a_reason: Str = `{"reason": "Plans have changed"}`

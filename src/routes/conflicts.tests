@@ -1,14 +1,8 @@
-import json
 import tasks
-import server/scenarios { TestClient }
-import ../scenes { admin, approval, with_cast }
+import server/scenarios
+import ../scenes { admin, approval, tie, with_cast }
 
 with scenarios
-
-fn tie(by: TestClient, officer: Str, party: Str) -> Int {
-  body = json.object().put("party", party).put("reason", "A cousin").finish()
-  by.post("/people/{officer}/ties", body).status()
-}
 
 test "an officer who is tied to the business or an owner can't have the case, or read it" {
   party = each("B 1", "p.1")

@@ -1,0 +1,111 @@
+// A tie to an owner on one of a business's cases reaches its other cases.
+import server/scenarios
+import ./scenes {
+  Cast, a_reason, add_person, admin, an_owner, approval, file_for, lenient_fire, tie, to_fire,
+  with_cast,
+}
+
+with scenarios
+
+// Fay has a tie to P-9.
+fn with_tied_fay(scene: fn(Cast)) {
+  with_cast(cast => {
+    expect admin().put("/agencies/fire", lenient_fire).status() == 200
+    expect tie(cast.clerk, "fay", "P-9") == 201
+    scene(cast)
+  })
+}
+
+fn refer(cast: Cast, case: Str) {
+  expect cast.clerk.post("{case}/referrals", to_fire).status() == 200
+}
+
+fn give_to_fay(cast: Cast, case: Str) {
+  refer(cast, case)
+  expect cast.fay.post("{case}/referrals/fire/take", "").status() == 200
+}
+
+test "an owner whom a clerk has added still counts when the application is refiled" {
+  with_tied_fay(cast => {
+    first = file_for(cast.ann, "B-7", "P-1")
+    expect cast.clerk.post("{first}/owners", an_owner("P-9")).status() == 200
+    expect cast.ann.post("{first}/withdrawal", a_reason).status() == 200
+    case = file_for(cast.ann, "b 7", "P-1")
+    refer(cast, case)
+
+    for reply in [
+      cast.fay.post("{case}/referrals/fire/take", ""),
+      cast.fay.get(case),
+      cast.fay.post("{case}/referrals/fire/decision", approval),
+      cast.clerk.put("{case}/referrals/fire/officer", `{"officer":"fay"}`),
+    ] {
+      expect reply.status() == 403 and reply.text_at("error") == "conflict_of_interest"
+    }
+
+    for list in ["/cases", "/queue"] { expect cast.fay.get(list).int_at("items.size") == 0 }
+
+    expect cast.finn.post("{case}/referrals/fire/take", "").status() == 200
+    expect cast.finn.post("{case}/referrals/fire/decision", approval).status() == 200
+    licensed = cast.clerk.post("{case}/license", "")
+    expect licensed.text_at("status") == "licensed"
+    expect licensed.json_at("owners") == `[{"id":"P1","name":"Pat"}]`
+  })
+}
+
+test "an owner added to one case takes a tied officer off another, and its applicant isn't told" {
+  with_tied_fay(cast => {
+    bob = add_person("bob", "applicant")
+    anns = file_for(cast.ann, "B-7", "P-1")
+    bobs = file_for(bob, "B-7", "P-1")
+    refer(cast, anns)
+    give_to_fay(cast, bobs)
+    readable = [copy bobs, "{bobs}/history", "/cases", "/cases?business=B7", "/queue"]
+    before = readable.map(path => bob.get(path).body)
+
+    expect cast.clerk.post("{anns}/owners", an_owner("P-9")).status() == 200
+    shown = cast.clerk.get(bobs)
+    expect not shown.contains(`"officer"`)
+    expect shown.text_at("referrals.fire.deadline") == "2027-03-15"
+
+    history = cast.clerk.get("{bobs}/history")
+    expect history.text_at("items.3.event") == "recused"
+    expect history.text_at("items.3.officer") == "fay"
+    expect cast.clerk.get("/queue?task=assign").contains(shown.text_at("id"))
+    expect readable.map(path => bob.get(path).body) == before
+  })
+}
+
+test "an application's owners count for other cases only once a clerk refers it" {
+  is_referred = each(false, true)
+  with_tied_fay(cast => {
+    anns = file_for(cast.ann, "B-7", "P-1")
+    give_to_fay(cast, anns)
+    bobs = file_for(add_person("bob", "applicant"), "B-7", "P-9")
+    expect cast.fay.get(anns).text_at("referrals.fire.officer") == "fay"
+
+    if is_referred {
+      refer(cast, bobs)
+      expect not cast.clerk.get(anns).contains(`"officer"`)
+      expect cast.fay.post("{anns}/referrals/fire/decision", approval).status() == 403
+    } else {
+      expect cast.clerk.post("{bobs}/withdrawal", a_reason).status() == 200
+      expect cast.fay.post("{anns}/referrals/fire/decision", approval).status() == 200
+    }
+  })
+}
+
+test "a later case's owner flags an earlier decision, and leaves other businesses alone" {
+  with_tied_fay(cast => {
+    decided = file_for(cast.ann, "B-7", "P-1")
+    other = file_for(cast.ann, "B-8", "P-1")
+    give_to_fay(cast, decided)
+    give_to_fay(cast, other)
+    expect cast.fay.post("{decided}/referrals/fire/decision", approval).status() == 200
+
+    refer(cast, file_for(cast.ann, "B-7", "P-9"))
+    shown = cast.clerk.get(decided)
+    expect shown.text_at("status") == "approved"
+    expect shown.json_at("decided_with_tie") == `["fire"]`
+    expect cast.fay.post("{other}/referrals/fire/decision", approval).status() == 200
+  })
+}
