@@ -1,0 +1,156 @@
+// Compares the server with a model of who is barred from which case. The model keeps no list of a
+// business's owners, and looks through every case each time.
+import server/scenarios { TestClient, kill, start }
+import ./scenes { Cast, a_reason, an_owner, approval, file_for, tie, to_fire, with_cast }
+
+type Business = b1 | b2
+type Owner = p1 | p2 | p3
+type Officer = fay | finn
+type Pick = Int where 0 <= it <= 2  // a case, counting back from the newest
+
+type Step =
+  | file(Business, Owner)
+  | file_refer_and_take(Business, Owner, Officer)
+  | refer(Pick)
+  | add_owner(Pick, Owner)
+  | withdraw(Pick)
+  | tie_to_owner(Officer, Owner)
+  | tie_to_business(Officer, Business)
+  | take_up(Pick, Officer)
+  | decide(Pick, Officer)
+  | restart
+
+type Steps = List<Step> where it.size <= 10
+
+data ModelCase {
+  path: Text,
+  business: Business,
+  owners: List<Owner>,
+  is_referred: Bool = false,
+  has_added_owner: Bool = false,
+  has_ended: Bool = false,
+  holder: Officer? = none,
+  decider: Officer? = none,
+  recusals: Int = 0,
+}
+
+type World { cast: Cast, cases: List<ModelCase> = [], ties: Set<(Text, Text)> = Set() }
+
+fn World.client(self, officer: Officer) -> TestClient {
+  if officer is :fay { @cast.fay } else { @cast.finn }
+}
+
+fn World.is_barred(self, officer: Officer, case: ModelCase) -> Bool {
+  counted = @cases.filter(other => {
+    other.business == case.business
+      and (other.is_referred or other.has_added_owner or other.path == case.path)
+  })
+
+  @ties.has((officer.name, case.business.name))
+    or counted.any(other => other.owners.any(owner => @ties.has((officer.name, owner.name))))
+}
+
+fn World.at(self, pick: Pick) -> Int { max(@cases.size - 1 - pick, 0) }
+
+fn World.add_tie(edit self, officer: Officer, party: Str) {
+  expect (tie(@cast.clerk, officer.name, party) == 201) != @ties.has((officer.name, party))
+  @ties.add((officer.name, party))
+}
+
+fn World.take_step(edit self, step: Step) {
+  match step {
+    :file(business, owner) => {
+      path = file_for(@cast.ann, business.name, owner.name)
+      @cases.push(ModelCase { path, business, owners: [owner] })
+    }
+    :file_refer_and_take(business, owner, officer) => {
+      for part in [Step.file(business, owner), :refer(0), :take_up(0, officer)] { @take_step(part) }
+    }
+    :refer(pick) => {
+      edit case = @cases[@at(pick)]
+      works = not case.is_referred and not case.has_ended
+      expect (@cast.clerk.post("{case.path}/referrals", to_fire).status() == 200) == works
+      if works { case.is_referred = true }
+    }
+    :add_owner(pick, owner) => {
+      edit case = @cases[@at(pick)]
+      works = not case.owners.has(owner)
+      expect (@cast.clerk.post("{case.path}/owners", an_owner(owner.name)).status() == 200) == works
+      if works {
+        case.owners.push(owner)
+        case.has_added_owner = true
+      }
+    }
+    :withdraw(pick) => {
+      edit case = @cases[@at(pick)]
+      _ = @cast.ann.post("{case.path}/withdrawal", a_reason)
+      case.has_ended = true
+      case.holder = none
+    }
+    :tie_to_owner(officer, owner) => @add_tie(officer, owner.name)
+    :tie_to_business(officer, business) => @add_tie(officer, business.name)
+    :take_up(pick, officer) => {
+      case = @cases[@at(pick)]
+      is_free = case.is_referred and not case.has_ended and case.holder is none
+      works = is_free and not @is_barred(officer, case)
+      reply = @client(officer).post("{case.path}/referrals/fire/take", "")
+      expect (reply.status() == 200) == works
+      if works { @cases[@at(pick)].holder = officer }
+    }
+    :decide(pick, officer) => {
+      case = @cases[@at(pick)]
+      works = case.holder == officer
+      reply = @client(officer).post("{case.path}/referrals/fire/decision", approval)
+      expect (reply.status() == 200) == works
+      if works {
+        @cases[@at(pick)] = ModelCase { ..case, holder: none, decider: officer, has_ended: true }
+      }
+    }
+    :restart => {
+      kill()
+      start([])
+    }
+  }
+
+  for at in 0..@cases.size {
+    if @cases[at].holder is some(officer) and @is_barred(officer, @cases[at]) {
+      @cases[at].holder = none
+      @cases[at].recusals += 1
+    }
+  }
+}
+
+fn World.compare(self) {
+  for officer in Officer.all {
+    listed = @client(officer).get("/cases")
+    for case in @cases {
+      expect listed.contains(case.path.trim_prefix("/cases/"))
+        == (case.is_referred and not @is_barred(officer, case))
+    }
+  }
+
+  for case in @cases {
+    shown = @cast.clerk.get(case.path)
+    expect shown.int_at("owners.size") == case.owners.size
+    expect shown.contains(`"officer"`) == (case.holder is not none or case.decider is not none)
+    expect (shown.json_at("decided_with_tie") == `["fire"]`)
+      == (case.decider is some(officer) and @is_barred(officer, case))
+    expect @cast.clerk.get("{case.path}/history").body.count("recused") == case.recusals
+  }
+}
+
+test "officers are kept from just the cases of a business that they're tied to" (steps: Steps)
+    with scenarios {
+  set_time_limit(120s)
+  with_cast(cast => {
+    var world = World { cast }
+
+    // Fay starts with a case to lose, and a tie that may come to touch it.
+    world.take_step(:file_refer_and_take(:b1, :p1, :fay))
+    world.take_step(:tie_to_owner(:fay, :p2))
+    for step in steps {
+      world.take_step(step)
+      world.compare()
+    }
+  })
+}
