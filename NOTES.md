@@ -14,15 +14,14 @@ SPEC.md doesn't settle these. Each has the answer that the program gives today.
    made under. Holidays do apply at once, but only those after today can be added or removed.
 5. **What if a tie is recorded after the officer has decided?** The decision stands, and is flagged
    for clerks and administrators. It doesn't block the license.
-6. **Who are a business's owners?** Those that its application lists, and any that a clerk adds to
-   that case. They aren't taken from a register, or from the business's other cases.
-7. **Does a license issue by itself?** No, a clerk issues it, and can add a forgotten agency until then.
-8. **Does one refusal stop the other agencies?** No. The case is refused for good, but their clocks
+6. **Does a license issue by itself?** No, a clerk issues it, and can add a forgotten agency until then.
+7. **Does one refusal stop the other agencies?** No. The case is refused for good, but their clocks
    run on, so that the applicant learns every objection. There are no appeals.
 
 ## What must always hold
 1. No license issues unless every agency that the case was referred to has approved.
-2. An officer with a recorded tie to the business or one of its owners never decides its case.
+2. An officer with a recorded tie to a business, or to anyone who counts as its owner, never decides
+   any of that business's cases.
 3. When an agency's counted time runs out, its default takes effect, dated that day, however late
    anyone looks. It never takes effect sooner, and no officer can decide afterward.
 4. Only a request that meets the agency's rules pauses a clock. It pauses that agency's alone, until

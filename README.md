@@ -53,8 +53,8 @@ done twice. A list takes `limit` and `from`, which is the previous page's `next`
 | `POST /cases` | applicant | As above. A business's or owner's `id` is its official number, compared without case, spaces, hyphens, dots or slashes |
 | `GET /cases`, `/cases/:id`, `/cases/:id/history` | see below | The list takes `status` and `business` |
 | `GET /queue` | anyone signed in | The caller's tasks, nearest deadline first. It takes `task`, `offset` and `limit` |
-| `POST /cases/:id/referrals` | clerk | `agencies`. Their clocks start |
-| `POST /cases/:id/owners` | clerk | `id`, `name` |
+| `POST /cases/:id/referrals` | clerk | `agencies`. Their clocks start, and the case's owners count for its business |
+| `POST /cases/:id/owners` | clerk | `id`, `name`. The case's owners count for its business |
 | `PUT /cases/:id/referrals/:agency/officer` | clerk | `officer`. Assigns or reassigns it |
 | `POST /cases/:id/referrals/:agency/take` | an officer of the agency | Takes it, if nobody has it |
 | `POST /cases/:id/referrals/:agency/request` | its officer | `question`. Pauses the clock |
@@ -72,6 +72,13 @@ A case is `submitted`, `in_review`, `approved`, `refused`, `licensed` or `withdr
   officer turned out to have a tie after deciding. Their tasks are `refer`, `assign` and
   `issue_license`, which only clerks can do.
 
+A case is *checked* once a clerk has referred it or added an owner to it. All of its owners are then
+*known owners* of its business, and count on every case with that business id, earlier or later,
+whoever filed it and however it ended. A tie to one has the same effects as a tie to the business. An
+unchecked application counts for no other case, and a case's `owners` lists only its own. This has two
+limits: the desk can't know of a sale, so a former owner goes on counting, and an owner whom nobody has
+listed isn't seen.
+
 An applicant may file 1,000 cases. A case may have 50 agencies and 1,000 owners, of whom 100 can be
 in the application. A time limit may be 1,000 days, a name 200 characters and other text 4,000.
 
@@ -79,8 +86,8 @@ in the application. A time limit may be 1,000 days, a name 200 characters and ot
 
 **Proved,** of a case and its referrals:
 - No case has a license unless it was referred, and every one of its agencies has approved.
-- A decision by an officer with a tie to the business or a listed owner is refused. The assigned
-  officer can otherwise decide exactly until the time runs out.
+- A decision by an officer with a tie to the business, or to a listed or known owner, is refused. The
+  assigned officer can otherwise decide exactly until the time runs out.
 - Bringing a referral up to date applies the default exactly when its counted days have all ended, and
   dates it from the last of them. Looking later gives the same date, whatever holidays are set since.
 - A request pauses a clock exactly when the assigned officer makes it within the agency's rules. The
@@ -88,11 +95,13 @@ in the application. A time limit may be 1,000 days, a name 200 characters and ot
 - No step changes a decision, a license or a withdrawal.
 
 **Checked on every write:** an officer decides in person, for their own agency and with no stored tie;
-decisions, ties and history are never changed; and each change to a case is in its history.
+a referral or a new owner makes all of the case's owners known; decisions, ties, known owners and
+history are never changed; and each change to a case is in its history.
 
 **Only tested:** that routes give those steps the right person, date and ties, and bring a case up to
-date before showing it; which days are working days; time zones; matching ids; sign-in, roles and what
-each may see; queues; races; and surviving crashes. The clocks are also compared with a day-by-day model.
+date before showing it; that unchecked applications don't count; recusals; which days are working days;
+time zones; matching ids; sign-in, roles and what each may see; queues; races; and surviving crashes.
+The clocks are also compared with a day-by-day model, and ties with a model of who is barred.
 
 test/largest.py runs the largest case through the built server. With 10,000 open cases, a queue took
 0.1 s, and taking one officer off all of them took 0.4 s. That's a single change, which the store stops

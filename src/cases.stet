@@ -89,7 +89,9 @@ pub fn Case.add_owner(edit self, owner: Party) {
 }
 
 pub fn Case.is_tied_to(self, officer: Str, ties: Ties) -> Bool {
-  ties.link(officer, @application.business) or @owners.any(owner => ties.link(officer, owner))
+  ties.link(officer, @application.business)
+    or @owners.any(owner => ties.link(officer, owner))
+    or ties.link_to_known_owner(officer, @application.business)
 }
 
 // Returns the agencies whose decision was made by an officer who has since turned out to have a
@@ -121,9 +123,15 @@ pub fn Case.decide(
   ties: Ties,
   today: Today,
 ) {
-  // An officer with a tie to the business, or to any of its owners, changes nothing.
-  spec has_tie = ties.entries.has((officer, Text((old @application).business.id)))
+  // An officer with a tie to the business, or to any of its listed or known owners, changes
+  // nothing.
+  spec business = Text((old @application).business.id)
+  spec has_tie = ties.entries.has((officer, business))
     or any owner in (old @owners) { ties.entries.has((officer, Text(owner.id))) }
+    or any owner: Text {
+      ties.known_owners.has((business, owner)) and ties.entries.has((officer, owner))
+    }
+
   claim if has_tie { fails and identical(self, old self) }
 
   // The assigned officer can otherwise always decide in time.

@@ -30,6 +30,11 @@ pub fn change_case(
     }
 
     save(edit state, tx, id, case, events)
+    if events.any(event => event.checks_case()) {
+      count_owners(edit state, edit tx, case)
+      case = access.find_case(state, caller, id, today)  // It may have lost an officer.
+    }
+
     http.json_of(200, views.of_case(caller, id, case, state.ties, today))
   })
 }
@@ -54,45 +59,47 @@ pub fn save(edit state: State, tx: Tx, id: Str, case: Case, events: [Event]) {
   }
 }
 
-// Takes the case from each officer who has to leave it, and returns the events for its history.
-pub fn remove_officers(
-  edit case: Case,
-  why: Kind,
-  has_to_leave: fn(Case, Str) -> Bool,
-) -> List<Event> {
-  var events = List<Event>()
-  for agency in case.referrals.keys() {
-    officer = case.referrals[agency].assignee() else continue
-    if has_to_leave(case, officer) {
-      case.unassign(agency)
-      events.push(Event { kind: why, agency, officer })
-    }
-  }
+// Makes a checked case's owners count on all of its business's cases, and takes any officer who has
+// a tie to one of them off those cases.
+pub fn count_owners(edit state: State, edit tx: Tx, case: Case) {
+  business = case.application.business
+  officers = state.ties.learn_owners(business, case.owners)
+  if officers.is_empty() { return }
 
-  events
+  cases = state.cases.all_with_key(it => it.assigned_business, Text(business.id)).to_list()
+  take_off(edit state, tx, officers, cases, :recused)
+  for officer in officers { tx.withhold_stored_responses(officer) }
 }
 
 // Takes an officer off each of their open cases that they have a tie to.
 pub fn recuse(edit state: State, tx: Tx, officer: Str) {
   tied = assigned_to(state, officer).filter(((_, case)) => case.is_tied_to(officer, state.ties))
-  take_off(edit state, tx, officer, tied, :recused)
+  take_off(edit state, tx, Set.of([Text(officer)]), tied, :recused)
 }
 
 // Takes an officer off all of their open cases.
 pub fn release(edit state: State, tx: Tx, officer: Str) {
-  take_off(edit state, tx, officer, assigned_to(state, officer), :unassigned)
+  take_off(edit state, tx, Set.of([Text(officer)]), assigned_to(state, officer), :unassigned)
 }
 
 fn assigned_to(state: State, officer: Str) -> List<(Text, Case)> {
   state.cases.all_with_key(it => it.assignee, officer).to_list()
 }
 
-fn take_off(edit state: State, tx: Tx, officer: Str, cases: [(Text, Case)], why: Kind) {
+fn take_off(edit state: State, tx: Tx, officers: Set<Text>, cases: [(Text, Case)], why: Kind) {
   today = state.calendar.today(tx.now)
   for (id, saved) in cases {
     var case = copy saved
     case.settle(today)
-    events = remove_officers(edit case, why, (_, assignee) => assignee == officer)
-    save(edit state, tx, id, case, events)
+    var events = List<Event>()
+    for agency, _ in saved.referrals {
+      officer = case.referrals[agency].assignee() else continue
+      if officers.has(officer) {
+        case.unassign(agency)
+        events.push(Event { kind: why, agency, officer })
+      }
+    }
+
+    if not events.is_empty() { save(edit state, tx, id, case, events) }
   }
 }

@@ -27,6 +27,9 @@ pub data Event {
   text: Text? = none,
 }
 
+// Whether this makes the case a checked one, whose owners count for its business's other cases.
+pub fn Event.checks_case(self) -> Bool { @kind is :referred | :owner_added }
+
 pub data Entry {
   event: Event,
   on: Day,               // the day that it dates from

@@ -36,6 +36,7 @@ pub data CaseIndexes {
   agency: store.Index<Text>,
   open_at: store.Index<Text>,  // the agencies that have yet to decide
   assignee: store.Index<Text>,
+  assigned_business: store.Index<Text>,  // the business, while any officer has the case
 }
 
 CaseIndexes is store.Indexes<Text, Case> {
@@ -50,7 +51,10 @@ CaseIndexes is store.Indexes<Text, Case> {
     for agency, referral in case.referrals {
       @agency.add(agency)
       if referral.is_open() { @open_at.add(agency) }
-      if referral.assignee() is some(officer) { @assignee.add(officer) }
+      if referral.assignee() is some(officer) {
+        @assignee.add(officer)
+        @assigned_business.add(Text(case.application.business.id))
+      }
     }
   }
 }
@@ -100,6 +104,21 @@ pub State is saved_state.Stored {
       "a tie is never edited or removed",
       ties.entries.all_old_rows(before.ties.entries, _ => false),
     )
+
+    tx.guard_rule(
+      "a known owner is never removed",
+      ties.known_owners.all_old_rows(before.ties.known_owners, _ => false),
+    )
+
+    owners_count = cases.all_changes(before.cases, (_, old_case, new_case) => {
+      case = new_case else return true
+      is_checked_now = case.referrals.size > (old_case?.referrals.size else 0)
+        or (old_case is some(was) and case.owners.size > was.owners.size)
+      not is_checked_now
+        or case.owners.all(owner => ties.knows_owner(case.application.business, owner))
+    })
+
+    tx.guard_rule("a referral or a new owner makes all of a case's owners known", owners_count)
 
     decided_fairly = cases.all_changes(before.cases, (_, old_case, new_case) => {
       case = new_case else return true

@@ -1,23 +1,26 @@
 // Each test breaks a rule in `State.rules` on purpose, as a route with a bug might.
 import ./cases { bistro_case }
 import ./history { Entry, Event }
-import ./parties { id_of }
+import ./parties { Party, PartyId, id_of }
 import ./people { Role }
 import ./terms { RequestRules, Verdict }
 import ./ties { Tie }
 
 const now = Moment.epoch()
+const partner = Party { id: id_of("P9"), name: "Partner" }
+
+const fire_terms = Terms {
+  limit_days: 5,
+  counting: :working_days,
+  by_default: :refused,
+  requests: RequestRules { max_count: 0, within_days: 1 },
+}
 
 // Has one case, which fire has assigned to Fay, who is an officer of `agency`.
 fn desk_with_case(agency: Str) -> State {
   var state = State {}, case = bistro_case(0)
   state.people.put("fay", Person { name: "Fay", role: :officer, agency, token_hash: none })
-  requests = RequestRules { max_count: 0, within_days: 1 }
-  case.refer(
-    "fire",
-    Terms { limit_days: 5, counting: :working_days, by_default: :refused, requests },
-    0,
-  )
+  case.refer("fire", fire_terms, 0)
   case.assign("fire", "fay", Ties(), state.calendar.today(now))
   state.cases.put("1", case)
   state
@@ -41,12 +44,8 @@ fn record(edit state: State) {
   })
 }
 
-fn add_tie(edit state: State) {
-  _ = state.ties.record("fay", id_of("P1"), Tie {
-    reason: "Aunt",
-    recorded_by: "fay",
-    recorded_at: now,
-  })
+fn add_tie(edit state: State, party: PartyId = id_of("P1")) {
+  _ = state.ties.record("fay", party, Tie { reason: "Aunt", recorded_by: "fay", recorded_at: now })
 }
 
 // Returns the name of the rule that the change breaks, or "".
@@ -66,6 +65,31 @@ test "an officer decides in person, for their agency, and with no tie" {
 
   add_tie(edit before)
   expect broken(before, decided(before, :approved)).contains("no tie")
+}
+
+test "an officer can't decide with a tie to an owner who is known from another case" {
+  var before = desk_with_case("fire")
+  add_tie(edit before, partner.id)
+  expect broken(before, decided(before, :approved)) == ""
+
+  _ = before.ties.learn_owners(bistro_case(0).application.business, [partner])
+  expect broken(before, decided(before, :approved)).contains("no tie")
+}
+
+test "a referral or a new owner makes all of a case's owners known, for good" {
+  var before = State {}, case = bistro_case(0)
+  before.cases.put("1", case)
+  if each(false, true) { case.add_owner(partner) } else { case.refer("fire", fire_terms, 0) }
+
+  var after = copy before
+  after.cases.put("1", case)
+  record(edit after)
+  _ = after.ties.learn_owners(case.application.business, [partner])
+  expect broken(before, after).contains("owners known")
+
+  _ = after.ties.learn_owners(case.application.business, case.owners)
+  expect broken(before, after) == ""
+  expect broken(after, State { ..copy after, ties: Ties() }).contains("owner is never removed")
 }
 
 test "a decision is never changed" {

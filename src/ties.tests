@@ -1,4 +1,5 @@
 // A tie to an owner on one of a business's cases reaches its other cases.
+import tasks
 import server/scenarios
 import ./scenes {
   Cast, a_reason, add_person, admin, an_owner, approval, file_for, lenient_fire, tie, to_fire,
@@ -107,5 +108,52 @@ test "a later case's owner flags an earlier decision, and leaves other businesse
     expect shown.text_at("status") == "approved"
     expect shown.json_at("decided_with_tie") == `["fire"]`
     expect cast.fay.post("{other}/referrals/fire/decision", approval).status() == 200
+  })
+}
+
+test "an officer can't read a case again by repeating a request, once an owner bars them" {
+  with_tied_fay(cast => {
+    case = file_for(cast.ann, "B-7", "P-1")
+    refer(cast, case)
+    repeating = cast.fay.with_header("idempotency-key", "a-key-that-fay-has-kept")
+    for _ in 0..2 {
+      expect repeating.post("{case}/referrals/fire/take", "").status() == 200
+    }
+
+    refer(cast, file_for(cast.ann, "B-7", "P-9"))
+    expect repeating.post("{case}/referrals/fire/take", "").text_at("error") == "already_done"
+  })
+}
+
+test "a new owner's reply shows the recusal, but a default that has taken effect needs none" {
+  with_tied_fay(cast => {
+    lapsed = file_for(cast.ann, "B-7", "P-1")
+    give_to_fay(cast, lapsed)
+    scenarios.move_clock(24h * 15)
+    case = file_for(cast.ann, "B-7", "P-1")
+    give_to_fay(cast, case)
+
+    expect not cast.clerk.post("{case}/owners", an_owner("P-9")).contains(`"officer"`)
+    expect cast.clerk.get("{case}/history").text_at("items.4.event") == "recused"
+    expect not cast.clerk.get("{lapsed}/history").contains("recused")
+  })
+}
+
+test "when another case's referral races a decision, the officer has decided or been recused" {
+  with_tied_fay(cast => {
+    case = file_for(cast.ann, "B-7", "P-1")
+    give_to_fay(cast, case)
+    other = file_for(cast.ann, "B-7", "P-9")
+    (decided, referred) = simulate(
+      only: [],
+      () => tasks.all(
+        () => cast.fay.post("{case}/referrals/fire/decision", approval).status(),
+        () => cast.clerk.post("{other}/referrals", to_fire).status(),
+      ),
+    )
+
+    history = cast.clerk.get("{case}/history")
+    expect referred == 200 and history.int_at("items.size") == 4
+    expect (decided, history.text_at("items.3.event")) is (200, "approved") | (403, "recused")
   })
 }

@@ -57,14 +57,9 @@ fn record_tie(user: SignedIn<Text>, request: Request, id: Str, new: NewTie) -> R
 }
 
 fn add_owner(user: SignedIn<Text>, request: Request, id: Str, new: TypedParty) -> Response {
-  desk.change_case(user, request, id, :handle_case, (case, context) => {
+  desk.change_case(user, request, id, :handle_case, (case, _) => {
     owner = new.party()
     case.add_owner(owner)
-    added = Event { kind: :owner_added, text: "{owner.name} ({Text(owner.id)})" }
-    recusals = desk.remove_officers(edit case, :recused, (changed, officer) => {
-      changed.is_tied_to(officer, context.state.ties)
-    })
-
-    [added] + recusals
+    [Event { kind: :owner_added, text: "{owner.name} ({Text(owner.id)})" }]
   })
 }
