@@ -33,6 +33,10 @@ call $fay POST /cases/$id/referrals/fire/decision '{"verdict": "approved"}' | fi
 call $cleo POST /cases/$id/license | field status                                           # licensed
 ```
 
+At its first start on an earlier release's data, it reads the cases' histories to find each business's
+known owners, and recuses the officers who are tied to them. Those `recused` entries have no `by`.
+Going back to that release afterward takes a backup.
+
 ## The API
 
 Bodies are JSON, and a `?` marks an optional field. A refusal is `{"error": CODE, "message": …}`, and
@@ -111,4 +115,4 @@ after about a second, so an officer's open referrals should stay below that numb
 src/referrals.stet is one agency's clock and decision, src/cases.stet is a case, and src/calendar.stet
 counts days. src/state.stet has the stored data and its rules, and src/access.stet who may do and see
 what. The routes in src/routes/ change cases through src/desk.stet, and src/deadlines.stet saves deemed
-decisions in the background.
+decisions in the background. src/upgrade.stet brings an earlier release's data up to date.

@@ -48,8 +48,9 @@ pub fn save(edit state: State, tx: Tx, id: Str, case: Case, events: [Event]) {
     }
   }
 
+  by: Text? = if tx.user_id.is_empty() { none } else { tx.user_id }
   for event in events {
-    state.history.append(id, Entry { event, on: today.day, by: tx.user_id, recorded_at: tx.now })
+    state.history.append(id, Entry { event, on: today.day, by, recorded_at: tx.now })
   }
 
   state.cases.put(id, case)

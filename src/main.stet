@@ -22,6 +22,7 @@ import ./routes/lists
 import ./routes/requests
 import ./routes/reviews
 import ./state { database }
+import ./upgrade
 
 fn add_routes(edit router: http.Router<Text>) {
   accounts.add_routes(edit router)
@@ -48,6 +49,7 @@ pub fn main() {
   http_config.validate(host)
   administrators = config.tokens_from_env("ADMIN_TOKENS")
   with saved_state.Store = database.open() {
+    upgrade.run()
     cores.each(config.core_count(port), _ => {
       http.serve(
         host,

@@ -24,9 +24,13 @@ pub type State {
 
   // When to look at each case next for a deadline that has passed.
   pub alarms: store.Table<Text, Moment, store.InMemory, AlarmIndexes> = store.Table(),
+
+  pub readonly is_upgraded: Bool = false,  // whether upgrade.stet has done its work
 }
 
 pub State is store.Tables
+
+pub fn State.finish_upgrade(edit self) { @is_upgraded = true }
 
 // These go by what's saved, so they may still list a referral whose time has just run out.
 pub data CaseIndexes {
@@ -75,7 +79,7 @@ pub State is saved_state.Stored {
   }
 
   fn rules(before: State, after: State, edit tx: Tx) {
-    State { calendar: _, agencies, people, cases, ties, history, alarms: _ } = after
+    State { calendar: _, agencies, people, cases, ties, history, alarms: _, is_upgraded: _ } = after
 
     agencies_stay = agencies.all_changes(before.agencies, (_, _, agency) => agency is not none)
     tx.guard_rule("an agency is never removed", agencies_stay)
