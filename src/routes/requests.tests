@@ -1,5 +1,7 @@
-import server/scenarios { move_clock }
-import ../scenes { a_question, add_person, an_answer, refusal, with_cast }
+import server/scenarios { Reply, move_clock }
+import ../scenes {
+  Cast, a_question, add_person, admin, an_answer, lenient_fire, refusal, to_fire, with_cast,
+}
 
 with scenarios
 
@@ -85,5 +87,83 @@ test "an officer needn't wait for an answer that never comes" {
     move_clock(24h * 365)
     expect cast.fay.post("{fire}/decision", refusal).status() == 200
     expect cast.ann.post("{fire}/answer", an_answer).status() == 409
+  })
+}
+
+// Gives the scene the path of a case that Finn took for fire on March 1. Its tenth day is March 15.
+fn with_finns_case(terms: Str, scene: fn(Cast, Str)) {
+  with_cast(cast => {
+    expect admin().put("/agencies/fire", terms).status() == 200
+    case = cast.file()
+    expect cast.clerk.post("{case}/referrals", to_fire).status() == 200
+    expect cast.finn.post("{case}/referrals/fire/take", "").status() == 200
+    scene(cast, case)
+  })
+}
+
+fn ask_as_finn(cast: Cast, case: Str) -> Reply {
+  cast.finn.post("{case}/referrals/fire/request", a_question)
+}
+
+// Has Ann answer, and returns the new deadline.
+fn deadline_after_answer(cast: Cast, case: Str) -> Text {
+  cast.ann.post("{case}/referrals/fire/answer", an_answer).text_at("referrals.fire.deadline")
+}
+
+test "an agency that asked on its last day can't ask again, and its default follows the extra day" {
+  with_finns_case(lenient_fire, (cast, case) => {
+    move_clock(24h * 14)
+    expect ask_as_finn(cast, case).status() == 200
+    expect deadline_after_answer(cast, case) == "2027-03-16"
+
+    for _ in 15..=16 {
+      refused = ask_as_finn(cast, case)
+      expect refused.status() == 409 and refused.text_at("error") == "request_too_late"
+      expect cast.ann.get(case).int_at("referrals.fire.requests_made") == 1
+      move_clock(24h)
+    }
+
+    expect cast.ann.get(case).json_at("referrals.fire.decision")
+      == `{"verdict":"approved","on":"2027-03-16","is_deemed":true}`
+    late = cast.finn.post("{case}/referrals/fire/decision", refusal)
+    expect late.status() == 409 and late.text_at("error") == "already_decided"
+  })
+}
+
+test "the extra day is only for deciding, however long the window for requests is" {
+  with_finns_case(
+    lenient_fire.replace(`"within_days": 10`, `"within_days": 1000`),
+    (cast, case) => {
+      move_clock(24h * 14)
+      expect ask_as_finn(cast, case).status() == 200
+      move_clock(24h * 3)
+      expect deadline_after_answer(cast, case) == "2027-03-19"
+
+      move_clock(24h)
+      expect ask_as_finn(cast, case).text_at("error") == "request_too_late"
+      expect cast.finn.post("{case}/referrals/fire/decision", refusal).status() == 200
+    },
+  )
+}
+
+test "an agency that asked on its last day but one can still ask on its last" {
+  with_finns_case(lenient_fire, (cast, case) => {
+    move_clock(24h * 11)
+    expect ask_as_finn(cast, case).status() == 200
+    expect deadline_after_answer(cast, case) == "2027-03-15"
+
+    move_clock(24h * 3)
+    expect ask_as_finn(cast, case).int_at("referrals.fire.request.days_left") == 1
+    expect deadline_after_answer(cast, case) == "2027-03-16"
+  })
+}
+
+test "on its extra day, an agency that has used up its requests is told that" {
+  with_finns_case(lenient_fire.replace(`"max_count": 3`, `"max_count": 1`), (cast, case) => {
+    move_clock(24h * 14)
+    expect ask_as_finn(cast, case).status() == 200
+    expect deadline_after_answer(cast, case) == "2027-03-16"
+    move_clock(24h)
+    expect ask_as_finn(cast, case).text_at("error") == "no_requests_left"
   })
 }
