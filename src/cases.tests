@@ -28,7 +28,8 @@ fn SmallTerms.terms(self) -> Terms {
 
 data Model {
   terms: Terms,
-  days_left: Int,  // not including today
+  days_left: Int,     // not including today
+  days_run: Int = 0,  // the counted days that have begun while the clock was running
   is_today_counted: Bool = false,
   is_paused: Bool = false,
   requests: Int = 0,
@@ -46,14 +47,16 @@ fn Model.pass_midnight(edit self, ended: time.Date, begun: time.Date, holidays: 
   @is_today_counted =
     @terms.counting is :calendar_days or (begun.weekday() <= 5 and not holidays.has("{begun}"))
   @days_left -= Int(@is_today_counted)
+  @days_run += Int(@is_today_counted)
   @days_since_answer += Int(@is_today_counted)
+  expect @days_run <= @terms.limit_days + 1
 }
 
 fn Model.ask(edit self) -> Bool {
   rules = @terms.requests
-  day_number = @terms.limit_days - @days_left + Int(not @is_today_counted)
+  day_number = @days_run + Int(not @is_today_counted)
   if @outcome is not none or @is_paused or @requests == rules.max_count { return false }
-  if day_number > rules.within_days { return false }
+  if day_number > rules.within_days or day_number > @terms.limit_days { return false }
   if @requests > 0 and @days_since_answer < rules.days_between { return false }
   @is_paused = true
   @is_today_counted = false

@@ -227,6 +227,32 @@ pub fn Referral.answer(edit self, today: Day) {
   @standing = :running(Countdown { since: max(today, pause.asked_on), days_left: pause.days_left })
 }
 
+// An attempt to ask for information, and the day of its answer if it's accepted.
+pub data Exchange { asked: Today, answered_on: Day }
+
+// However often an agency asks, the counted days that its clock has run for and those that it still
+// has come to no more than its limit and one more. This is here to be proved, and nothing calls it.
+pub fn days_in_all(terms: Terms, referred_on: Day, exchanges: [Exchange]) -> Int {
+  claim succeeds and terms.limit_days <= result <= terms.limit_days + 1
+
+  var referral = Referral { ..Referral(terms, referred_on), officer: "officer" }, days_run = 0
+  for Exchange { asked, answered_on } in exchanges {
+    since = referral.countdown().since
+    referral.ask("officer", "Why?", asked) catch _ { continue }
+    days_run += asked.calendar.count_days(terms.counting, since, asked.day)
+    referral.answer(answered_on)
+  }
+
+  days_run + referral.countdown().days_left
+}
+
+fn Referral.countdown(self) -> Countdown {
+  proved require @standing is :running(_)
+
+  :running(countdown) = @standing else panic("the clock is running")
+  countdown
+}
+
 // Stops the clock of a case that's being withdrawn.
 pub fn Referral.stop(edit self) {
   if @is_open() { @standing = :stopped }
