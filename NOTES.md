@@ -25,7 +25,8 @@ SPEC.md doesn't settle these. Each has the answer that the program gives today.
 3. When an agency's counted time runs out, its default takes effect, dated that day, however late
    anyone looks. It never takes effect sooner, and no officer can decide afterward.
 4. Only a request that meets the agency's rules pauses a clock. It pauses that agency's alone, until
-   the applicant answers.
+   the applicant answers. However often an agency asks, its clock never runs for more counted days
+   than its limit and one more.
 5. A decision is never changed, and nothing is ever taken out of a case's history.
 6. An applicant sees only their own cases, and an officer only those referred to their agency.
 
@@ -36,6 +37,8 @@ SPEC.md doesn't settle these. Each has the answer that the program gives today.
   nor a change of officer stops a clock, so if all of an agency's officers are tied, its default applies.
 - A request uses up the day that it's made on. So after one on the last day of the window for
   requests, there can't be another, even if it's answered that day.
+- The extra day after a request on the last counted day is only for deciding. A further request gets
+  `request_too_late`, whatever `within_days` is, or `no_requests_left` if they're used up too.
 - A pause has no end but an answer, a decision or a withdrawal. Any answer restarts the clock, even a
   poor one, and an officer may decide without waiting for it.
 - A case that's refused or licensed can't be withdrawn. Withdrawal leaves earlier decisions as they are.

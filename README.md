@@ -96,6 +96,8 @@ in the application. A time limit may be 1,000 days, a name 200 characters and ot
   dates it from the last of them. Looking later gives the same date, whatever holidays are set since.
 - A request pauses a clock exactly when the assigned officer makes it within the agency's rules. The
   agency keeps its unused days, only an answer restarts the clock, and no other agency's is touched.
+- However often an agency asks, its clock runs for no more counted days than its limit and one more.
+  It gets that extra day only by asking on its last, and can't ask again.
 - No step changes a decision, a license or a withdrawal.
 
 **Checked on every write:** an officer decides in person, for their own agency and with no stored tie;

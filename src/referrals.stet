@@ -26,6 +26,9 @@ pub type Referral {
   pub readonly referred_on: Day,
   pub readonly standing: Standing,
   pub readonly requests_made: RequestCount = 0,
+
+  // It asked on its last counted day, so the day that it has left is beyond its limit.
+  pub readonly has_extra_day: Bool = false,
   officer: Text? = none,
 }
   claim @requests_made <= @terms.requests.max_count
@@ -34,6 +37,9 @@ pub type Referral {
   claim every method {
     @terms == old @terms and @requests_made >= old @requests_made
   }
+
+  // No method forgets that the extra day was given.
+  claim every method { @has_extra_day or not old @has_extra_day }
 
   // Only a request pauses a clock, and only an answer restarts it.
   claim every method except [ask, answer] { @standing == old @standing or not @is_open() }
@@ -174,7 +180,7 @@ fn Referral.broken_request_rule(self, countdown: Countdown, today: Today) -> Ref
   days_since_answer = today.calendar.count_days(@terms.counting, countdown.since, today.day)
 
   if @requests_made >= rules.max_count { return :no_requests_left }
-  if days_used >= rules.within_days { return :request_too_late }
+  if @has_extra_day or days_used >= rules.within_days { return :request_too_late }
   if @requests_made > 0 and days_since_answer < rules.days_between { return :request_too_soon }
   none
 }
@@ -184,7 +190,8 @@ pub spec fn Referral.may_ask(self, today: Today) -> Bool {
   :running(Countdown { since, days_left }) = @standing else return false
   rules = @terms.requests
   still_to_come = days_left - today.calendar.counted(@terms.counting, since, today.day - 1)
-  still_to_come > 0
+  not @has_extra_day
+    and still_to_come > 0
     and still_to_come > @terms.limit_days - rules.within_days
     and @requests_made < rules.max_count
     and (@requests_made == 0
@@ -195,12 +202,13 @@ pub fn Referral.ask(edit self, officer: Str, question: Prose, today: Today) {
   claim succeeds == ((old self).assignee() == officer and (old self).may_ask(today))
   claim if fails { self == old self } else { @requests_made == old @requests_made + 1 }
 
-  // The agency keeps the days that it hasn't used, or one if this is its last.
+  // The agency keeps the days that it hasn't used, or gets the extra one if this is its last.
   claim if succeeds and (old @standing) is :running(was) {
+    unused = was.days_left - today.calendar.counted(@terms.counting, was.since, today.day)
     @standing is :paused(pause)
       and pause.asked_on == max(today.day, was.since)
-      and pause.days_left
-        == max(was.days_left - today.calendar.counted(@terms.counting, was.since, today.day), 1)
+      and pause.days_left == max(unused, 1)
+      and @has_extra_day == (unused == 0)
   }
 
   @check_open(today)
@@ -213,6 +221,7 @@ pub fn Referral.ask(edit self, officer: Str, question: Prose, today: Today) {
   // Here and in `answer`, the later day is taken in case the machine's clock has been set back.
   asked_on = max(today.day, countdown.since)
   @standing = :paused(Pause { asked_on, days_left: max(countdown.days_left - used, 1), question })
+  @has_extra_day = used == countdown.days_left
   @requests_made += 1
 }
 
@@ -237,6 +246,10 @@ pub fn days_in_all(terms: Terms, referred_on: Day, exchanges: [Exchange]) -> Int
 
   var referral = Referral { ..Referral(terms, referred_on), officer: "officer" }, days_run = 0
   for Exchange { asked, answered_on } in exchanges {
+    invariant referral.terms == terms
+    invariant referral.standing is :running(countdown)
+      and days_run + countdown.days_left == terms.limit_days + Int(referral.has_extra_day)
+
     since = referral.countdown().since
     referral.ask("officer", "Why?", asked) catch _ { continue }
     days_run += asked.calendar.count_days(terms.counting, since, asked.day)
