@@ -34,8 +34,9 @@ call $cleo POST /cases/$id/license | field status                               
 ```
 
 At its first start on an earlier release's data, it reads the cases' histories to find each business's
-known owners, and recuses the officers who are tied to them. Those `recused` entries have no `by`.
-Going back to that release afterward takes a backup.
+known owners, and recuses the officers who are tied to them. Those `recused` entries have no `by`. It
+also finds the open referrals that have had their extra day, which keep their deadlines but can't ask
+again. Going back to that release afterward takes a backup.
 
 ## The API
 
@@ -102,10 +103,11 @@ in the application. A time limit may be 1,000 days, a name 200 characters and ot
 
 **Checked on every write:** an officer decides in person, for their own agency and with no stored tie;
 a referral or a new owner makes all of the case's owners known; decisions, ties, known owners and
-history are never changed; and each change to a case is in its history.
+history are never changed; and each change to a case is in its history, apart from that first start's
+marking of extra days.
 
 **Only tested:** that routes give those steps the right person, date and ties, and bring a case up to
-date before showing it; that unchecked applications don't count; recusals; which days are working days;
+date before showing it; that unchecked applications don't count; recusals; the upgrade; which days are working days;
 time zones; matching ids; sign-in, roles and what each may see; queues; races; and surviving crashes.
 The clocks are also compared with a day-by-day model, and ties with a model of who is barred.
 

@@ -162,6 +162,8 @@ pub fn Case.answer(edit self, agency: Str, today: Day) {
   referral.answer(today)
 }
 
+pub fn Case.mark_extra_day(edit self, agency: Str) { @referrals[agency].mark_extra_day() }
+
 pub fn Case.issue_license(edit self, today: Day) {
   claim succeeds == ((old self).status() is :approved)
 

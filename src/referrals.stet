@@ -266,6 +266,9 @@ fn Referral.countdown(self) -> Countdown {
   countdown
 }
 
+// For a referral that got its extra day before that was recorded.
+pub fn Referral.mark_extra_day(edit self) { @has_extra_day = true }
+
 // Stops the clock of a case that's being withdrawn.
 pub fn Referral.stop(edit self) {
   if @is_open() { @standing = :stopped }

@@ -79,7 +79,7 @@ pub State is saved_state.Stored {
   }
 
   fn rules(before: State, after: State, edit tx: Tx) {
-    State { calendar: _, agencies, people, cases, ties, history, alarms: _, is_upgraded: _ } = after
+    State { calendar: _, agencies, people, cases, ties, history, alarms: _, is_upgraded } = after
 
     agencies_stay = agencies.all_changes(before.agencies, (_, _, agency) => agency is not none)
     tx.guard_rule("an agency is never removed", agencies_stay)
@@ -88,11 +88,16 @@ pub State is saved_state.Stored {
     people_stay = people.all_changes(before.people, (_, _, person) => person is not none)
     tx.guard_rule("a person is never removed", people_stay)
 
+    tx.guard_rule("the upgrade is never undone", is_upgraded or not before.is_upgraded)
+
     history_is_fixed = history.entries.all_old_rows(before.history.entries, _ => false)
     tx.guard_rule("history is never edited or removed", history_is_fixed)
 
+    // The change that finishes the upgrade only writes down what the histories already say.
+    ends_upgrade = is_upgraded and not before.is_upgraded
     is_recorded = cases.all_changes(before.cases, (id, _, case) => {
-      case is not none and history.entries.count_under(id) > before.history.entries.count_under(id)
+      has_entry = history.entries.count_under(id) > before.history.entries.count_under(id)
+      case is not none and (has_entry or ends_upgrade)
     })
 
     tx.guard_rule("a case is never removed, and each change to it is in its history", is_recorded)

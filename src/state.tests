@@ -106,6 +106,18 @@ test "each change to a case is in its history" {
   expect broken(before, after).contains("in its history")
 }
 
+test "only the one change that finishes the upgrade needn't be in a history" {
+  var before = desk_with_case("fire")
+  var after = decided(before, :approved)
+  after.history = History()
+  after.finish_upgrade()
+  expect broken(before, after) == ""
+
+  before.finish_upgrade()
+  expect broken(before, after).contains("in its history")
+  expect broken(before, desk_with_case("fire")).contains("never undone")
+}
+
 test "history, ties and people are never removed" {
   var before = desk_with_case("fire")
   record(edit before)

@@ -8,8 +8,9 @@
 // B-4  Finn asked on March 12, and was answered that day.
 // B-5  Finn asked on March 15, and is waiting.
 // B-6  Finn asked on March 3, and was answered on the 4th. He asked and was answered on March 15.
+// B-7  Finn asked and was answered on March 3, and again on March 15.
 import server/scenarios { TestClient, kill, move_clock, start }
-import ./scenes { admin, approval, signed_in, with_server }
+import ./scenes { a_question, admin, an_answer, approval, signed_in, with_server }
 
 with scenarios
 
@@ -53,6 +54,24 @@ test "an officer who is tied through a stored case is recused at the first start
       expect admin().get("/queue?task=assign").contains(case.trim_prefix("/cases/"))
       kill()
       start([])
+    }
+  })
+}
+
+test "a stored referral can ask on its last day, but not if it's already on its extra one" {
+  with_old_desk(() => {
+    finn = client("finn")
+    expect finn.post("{case_of("B-4")}/referrals/fire/request", a_question).status() == 200
+    expect client("ann").post("{case_of("B-5")}/referrals/fire/answer", an_answer).status() == 200
+
+    // The pause of March 4 made the 15th its ninth day, so this request is on its tenth.
+    move_clock(24h)
+    expect finn.post("{case_of("B-6")}/referrals/fire/request", a_question).status() == 200
+
+    for business in ["B-5", "B-7"] {
+      fire = "{case_of(business)}/referrals/fire"
+      expect finn.post("{fire}/request", a_question).text_at("error") == "request_too_late"
+      expect finn.post("{fire}/decision", approval).status() == 200
     }
   })
 }

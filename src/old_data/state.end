@@ -1,2 +1,2 @@
 
-228256447 17558 51 2 3244
+380369559 19370 55 2 3244
