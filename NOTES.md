@@ -1,22 +1,9 @@
 # Notes
 
 ## Open questions
-SPEC.md doesn't settle these. Each has the answer that the program gives today.
-
-1. **How are days counted?** The day of referral isn't counted, and an agency may act until the end
-   of its last counted day, in the desk's time zone. A limit is in working days (Monday to Friday,
-   less holidays) or in calendar days. One in calendar days can end on a weekend or a holiday.
-2. **Which days does a pause take out?** Those after the day of the request, up to and including the
-   day of the answer. An agency that asked on its last day still gets one counted day after the
-   answer. Otherwise an applicant could answer at 23:59, and be approved by default at midnight.
-3. **What happens to a request that breaks the rules?** It's refused, and never reaches the applicant.
-4. **Does a change of limits apply to cases under way?** No. A referral keeps the terms that it was
-   made under. Holidays do apply at once, but only those after today can be added or removed.
-5. **What if a tie is recorded after the officer has decided?** The decision stands, and is flagged
-   for clerks and administrators. It doesn't block the license.
-6. **Does a license issue by itself?** No, a clerk issues it, and can add a forgotten agency until then.
-7. **Does one refusal stop the other agencies?** No. The case is refused for good, but their clocks
-   run on, so that the applicant learns every objection. There are no appeals.
+1. **What about cases that an earlier release let an agency prolong?** They're left as they are. A
+   decision that was made after more than one extra day stands, since a decision is never changed. An
+   open referral keeps the deadline or the one day that it was given, and can't ask again.
 
 ## What must always hold
 1. No license issues unless every agency that the case was referred to has approved.
@@ -25,21 +12,35 @@ SPEC.md doesn't settle these. Each has the answer that the program gives today.
 3. When an agency's counted time runs out, its default takes effect, dated that day, however late
    anyone looks. It never takes effect sooner, and no officer can decide afterward.
 4. Only a request that meets the agency's rules pauses a clock. It pauses that agency's alone, until
-   the applicant answers. However often an agency asks, its clock never runs for more counted days
-   than its limit and one more.
-5. A decision is never changed, and nothing is ever taken out of a case's history.
-6. An applicant sees only their own cases, and an officer only those referred to their agency.
+   the applicant answers.
+5. However often an agency asks, its clock never runs for more counted days than its limit and one more.
+6. A decision is never changed, and nothing is ever taken out of a case's history.
+7. An applicant sees only their own cases, and an officer only those referred to their agency.
 
 ## Other rules
+- The day of referral isn't counted, and an agency may act until the end of its last counted day, in
+  the desk's time zone. A limit is in working days (Monday to Friday, less holidays) or in calendar
+  days. One in calendar days can end on a weekend or a holiday.
+- A referral keeps the terms that it was made under. Holidays do apply at once, but only those after
+  today can be added or removed.
 - Once there are cases, the time zone can only be changed at an hour when the old and the new zone
   have the same date.
-- A tie can't be removed, even one that was recorded by mistake, and nor can an owner. Neither a tie
-  nor a change of officer stops a clock, so if all of an agency's officers are tied, its default applies.
+- A request that breaks the rules is refused, and never reaches the applicant.
 - A request uses up the day that it's made on. So after one on the last day of the window for
   requests, there can't be another, even if it's answered that day.
-- The extra day after a request on the last counted day is only for deciding. A further request gets
-  `request_too_late`, whatever `within_days` is, or `no_requests_left` if they're used up too.
+- A pause takes out the days after the day of the request, up to and including the day of the answer.
+  An agency that asked on its last day still gets one counted day after the answer. Otherwise an
+  applicant could answer at 23:59, and be approved by default at midnight.
+- That extra day is only for deciding. A further request gets `request_too_late`, whatever
+  `within_days` is, or `no_requests_left` if they're used up too.
 - A pause has no end but an answer, a decision or a withdrawal. Any answer restarts the clock, even a
   poor one, and an officer may decide without waiting for it.
+- A tie can't be removed, even one that was recorded by mistake, and nor can an owner. Neither a tie
+  nor a change of officer stops a clock, so if all of an agency's officers are tied, its default applies.
+- If a tie comes to light after the officer has decided, the decision stands, and is flagged for
+  clerks and administrators. It doesn't block the license.
+- A license doesn't issue by itself. A clerk issues it, and can add a forgotten agency until then.
+- One refusal refuses the case for good, but the other agencies' clocks run on, so that the applicant
+  learns every objection. There are no appeals.
 - A case that's refused or licensed can't be withdrawn. Withdrawal leaves earlier decisions as they are.
 - Administrators can't act on a case, but they issue everyone's tokens, so they have to be trusted.
