@@ -98,7 +98,8 @@ in the application. A time limit may be 1,000 days, a name 200 characters and ot
 - A request pauses a clock exactly when the assigned officer makes it within the agency's rules. The
   agency keeps its unused days, only an answer restarts the clock, and no other agency's is touched.
 - However often an agency asks, its clock runs for no more counted days than its limit and one more.
-  It gets that extra day only by asking on its last, and can't ask again.
+  It gets that extra day only by asking on its last, and can't ask again. This doesn't cover a referral
+  that an earlier release had already prolonged.
 - No step changes a decision, a license or a withdrawal.
 
 **Checked on every write:** an officer decides in person, for their own agency and with no stored tie;
@@ -112,8 +113,9 @@ time zones; matching ids; sign-in, roles and what each may see; queues; races; a
 The clocks are also compared with a day-by-day model, and ties with a model of who is barred.
 
 test/largest.py runs the largest case through the built server. With 10,000 open cases, a queue took
-0.1 s, and taking one officer off all of them took 0.4 s. That's a single change, which the store stops
-after about a second, so an officer's open referrals should stay below that number.
+0.1 s, or 0.2 s for an officer with 100 ties. Taking an officer off all of them, for a new tie or a new
+owner, took 0.6 s. That's a single change, which the store stops after about a second, so an officer's
+open referrals, and a business's, should stay below that number.
 
 ## The code
 src/referrals.stet is one agency's clock and decision, src/cases.stet is a case, and src/calendar.stet

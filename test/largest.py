@@ -89,16 +89,25 @@ def busy_desk(clerk):
     def open_case(i):
         case = file(applicants[i // 1000], 2, "Bistro", "Forty seats")
         call(clerk, "POST", f"{case}/referrals", {"agencies": list(officers)})
-        call(officers["b0"], "POST", f"{case}/referrals/b0/take")
+        for agency in ["b0", "b1"]:
+            call(officers[agency], "POST", f"{case}/referrals/{agency}/take")
 
     with ThreadPoolExecutor(16) as pool:
         list(pool.map(open_case, range(CASES)))
     assert call(officers["b0"], "GET", "/queue")["total"] == CASES
-    assert call(clerk, "GET", "/queue")["total"] == CASES * 2
+    assert call(clerk, "GET", "/queue")["total"] == CASES
     assert call(clerk, "GET", "/cases?status=refused")["items"] == []
 
     # This takes the officer off every one of the cases, in one change.
     call(clerk, "POST", "/people/officer-b0/ties", {"party": "B1", "reason": PROSE}, 201)
+
+    # So does a new owner on one of them. The business has 1,000 known owners from the largest case.
+    for i in range(100):
+        call(clerk, "POST", "/people/officer-b1/ties", {"party": f"T{i}", "reason": PROSE}, 201)
+    assert call(officers["b1"], "GET", "/queue")["total"] == CASES
+    case = call(clerk, "GET", "/cases?limit=1")["items"][0]["id"]
+    call(clerk, "POST", f"/cases/{case}/owners", {"id": "T0", "name": NAME})
+    assert call(officers["b1"], "GET", "/queue")["total"] == 0
 
 
 server = start()
