@@ -108,9 +108,10 @@ history are never changed; and each change to a case is in its history, apart fr
 marking of extra days.
 
 **Only tested:** that routes give those steps the right person, date and ties, and bring a case up to
-date before showing it; that unchecked applications don't count; recusals; the upgrade; which days are working days;
-time zones; matching ids; sign-in, roles and what each may see; queues; races; and surviving crashes.
-The clocks are also compared with a day-by-day model, and ties with a model of who is barred.
+date before showing it; that unchecked applications don't count; recusals; the upgrade; which days are
+working days; time zones; matching ids; sign-in, roles and what each may see; queues; races; and
+surviving crashes. The clocks are also compared with a day-by-day model, and ties with a model of who
+is barred.
 
 test/largest.py runs the largest case through the built server. With 10,000 open cases, a queue took
 0.1 s, or 0.2 s for an officer with 100 ties. Taking an officer off all of them, for a new tie or a new

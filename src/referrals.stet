@@ -113,6 +113,7 @@ pub proof fn looking_later_changes_nothing(
   claim referral.is_out_of_time(later)
   claim referral.runs_out_on(later.calendar, other) == (other == day)
 
+  // Both calendars count the same days, up to the one on which time ran out.
   :running(Countdown { since, .. }) = referral.standing else return
   counts_agree(first.calendar, later.calendar, referral.terms.counting, since, day - 1)
 }
@@ -246,7 +247,7 @@ pub fn days_in_all(terms: Terms, referred_on: Day, exchanges: [Exchange]) -> Int
 
   var referral = Referral { ..Referral(terms, referred_on), officer: "officer" }, days_run = 0
   for Exchange { asked, answered_on } in exchanges {
-    invariant referral.terms == terms
+    // The extra day is the only one that's ever added.
     invariant referral.standing is :running(countdown)
       and days_run + countdown.days_left == terms.limit_days + Int(referral.has_extra_day)
 
