@@ -190,3 +190,17 @@ pub fn Case.keeps_decisions_of(self, earlier: Case) -> Bool {
       and (was.standing is not :decided(_) or referral.standing == was.standing)
   })
 }
+
+// Whether this case is an earlier version, with nothing changed but that extra days are marked.
+pub fn Case.only_marks_extra_days_of(self, earlier: Case) -> Bool {
+  Case { applicant, filed_on, application, owners, referrals, ending } = earlier
+  @applicant == applicant
+    and @filed_on == filed_on
+    and @application == application
+    and @owners == owners
+    and @ending == ending
+    and referrals.all((agency, _) => @referrals.has(agency))
+    and @referrals.all((agency, referral) => {
+      referrals.get(agency) is some(was) and referral.only_marks_extra_day_of(was)
+    })
+}

@@ -274,3 +274,12 @@ pub fn Referral.mark_extra_day(edit self) { @has_extra_day = true }
 pub fn Referral.stop(edit self) {
   if @is_open() { @standing = :stopped }
 }
+
+// Whether this is an earlier version as it was, or with just its extra day marked. Only an open
+// referral that has made a request can have had one.
+pub fn Referral.only_marks_extra_day_of(self, earlier: Referral) -> Bool {
+  self == earlier
+    or (earlier.is_open()
+      and earlier.requests_made > 0
+      and self == Referral { ..earlier, has_extra_day: true })
+}

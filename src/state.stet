@@ -93,11 +93,12 @@ pub State is saved_state.Stored {
     history_is_fixed = history.entries.all_old_rows(before.history.entries, _ => false)
     tx.guard_rule("history is never edited or removed", history_is_fixed)
 
-    // The change that finishes the upgrade only writes down what the histories already say.
+    // The change that finishes the upgrade may mark the extra days that histories already show.
     ends_upgrade = is_upgraded and not before.is_upgraded
-    is_recorded = cases.all_changes(before.cases, (id, _, case) => {
-      has_entry = history.entries.count_under(id) > before.history.entries.count_under(id)
-      case is not none and (has_entry or ends_upgrade)
+    is_recorded = cases.all_changes(before.cases, (id, old_case, new_case) => {
+      case = new_case else return false
+      history.entries.count_under(id) > before.history.entries.count_under(id)
+        or (ends_upgrade and old_case is some(was) and case.only_marks_extra_days_of(was))
     })
 
     tx.guard_rule("a case is never removed, and each change to it is in its history", is_recorded)

@@ -3,6 +3,7 @@ import ./cases { bistro_case }
 import ./history { Entry, Event }
 import ./parties { Party, PartyId, id_of }
 import ./people { Role }
+import ./refusals { Refusal }
 import ./terms { RequestRules, Verdict }
 import ./ties { Tie }
 
@@ -13,7 +14,7 @@ const fire_terms = Terms {
   limit_days: 5,
   counting: :working_days,
   by_default: :refused,
-  requests: RequestRules { max_count: 0, within_days: 1 },
+  requests: RequestRules { max_count: 2, within_days: 5 },
 }
 
 // Has one case, which fire has assigned to Fay, who is an officer of `agency`.
@@ -106,16 +107,59 @@ test "each change to a case is in its history" {
   expect broken(before, after).contains("in its history")
 }
 
-test "only the one change that finishes the upgrade needn't be in a history" {
-  var before = desk_with_case("fire")
-  var after = decided(before, :approved)
-  after.history = History()
+// Returns the state after a change to its case that leaves nothing in the history.
+fn unrecorded(before: State, change: fn(edit Case) fails Refusal) -> State {
+  var after = copy before, case = before.cases.get("1") else panic("it was added")
+  change(edit case)
+  after.cases.put("1", case)
+  after
+}
+
+fn desk_with_request() -> State {
+  unrecorded(desk_with_case("fire"), case => case.ask("fire", "fay", "Why?", Calendar().today(now)))
+}
+
+test "only the one change that finishes the upgrade may mark an extra day with no history" {
+  var before = desk_with_request()
+  var after = unrecorded(before, case => case.mark_extra_day("fire"))
+  expect broken(before, after).contains("in its history")
   after.finish_upgrade()
   expect broken(before, after) == ""
 
   before.finish_upgrade()
   expect broken(before, after).contains("in its history")
-  expect broken(before, desk_with_case("fire")).contains("never undone")
+  expect broken(before, desk_with_request()).contains("never undone")
+}
+
+type OtherEdit = decide | answer | unassign | refer | add_owner | withdraw | refile
+
+test "the change that finishes the upgrade is excused nothing else" {
+  before = desk_with_request()
+  today = before.calendar.today(now)
+  other_edit = each(OtherEdit.all)
+  var after = unrecorded(before, case => {
+    case.mark_extra_day("fire")
+    match other_edit {
+      :decide => case.decide("fire", "fay", :approved, none, Ties(), today)
+      :answer => case.answer("fire", today.day)
+      :unassign => case.unassign("fire")
+      :refer => case.refer("health", fire_terms, today.day)
+      :add_owner => case.add_owner(partner)
+      :withdraw => case.withdraw(today)
+      :refile => case = bistro_case(0)
+    }
+  })
+
+  after.finish_upgrade()
+  expect broken(before, after).contains("in its history")
+}
+
+test "the upgrade can't add a case, or mark an agency that never asked" {
+  before = desk_with_case("fire")
+  var after = unrecorded(before, case => case.mark_extra_day("fire"))
+  after.finish_upgrade()
+  expect broken(before, after).contains("in its history")
+  expect broken(State {}, after).contains("in its history")
 }
 
 test "history, ties and people are never removed" {
