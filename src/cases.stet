@@ -3,7 +3,7 @@ import json { Json }
 import server/store
 import ./calendar { Day, Today }
 import ./parties { Party }
-import ./referrals { Referral }
+import ./referrals { Decision, Referral }
 import ./refusals { Refusal }
 import ./terms { Terms, Verdict }
 import ./ties { Ties }
@@ -44,6 +44,11 @@ pub type Case {
     every owner in old @owners { @owners.has(owner) }
   }
 
+  // What was applied for, by whom and when, never changes.
+  claim every method {
+    @applicant == old @applicant and @filed_on == old @filed_on and @application == old @application
+  }
+
   // A license or a withdrawal is final.
   claim every method { (old @ending) is none or @ending == old @ending }
 
@@ -64,18 +69,60 @@ pub fn Case.status(self) -> Status {
   :in_review
 }
 
+// Whether the two have the same application, owners and ending.
+pub spec fn Case.has_file_of(self, was: Case) -> Bool {
+  @applicant == was.applicant
+    and @filed_on == was.filed_on
+    and @application == was.application
+    and @owners == was.owners
+    and @ending == was.ending
+}
+
+// Whether the two are the same, apart from one agency's referral.
+pub spec fn Case.differs_only_at(self, was: Case, agency: Str) -> Bool {
+  @has_file_of(was) and every other: Text {
+    other == agency or @referrals.get(other) == was.referrals.get(other)
+  }
+}
+
+// Whether this is `was` as it stands today.
+pub spec fn Case.is_settled_from(self, was: Case, today: Today) -> Bool {
+  @has_file_of(was)
+    and (every agency, _ in was.referrals { @referrals.has(agency) })
+    and every agency, referral in @referrals {
+      was.referrals.get(agency) is some(earlier) and referral.is_settled_from(earlier, today)
+    }
+}
+
 // Applies the default of each agency whose time has run out.
 pub fn Case.settle(edit self, today: Today) {
+  claim @is_settled_from(old self, today)
   claim every _, referral in @referrals { not referral.is_out_of_time(today) }
 
   for _, edit referral in @referrals { referral.settle(today) }
 }
 
+spec fn Case.has_refusal(self) -> Bool {
+  any _, referral in @referrals {
+    referral.standing is :decided(decision) and decision.verdict is :refused
+  }
+}
+
+spec fn Case.is_closed(self) -> Bool { @ending is not none or @has_refusal() }
+
 fn Case.check_open(self) {
+  claim fails == @is_closed()
+
   if @status() is :refused | :licensed | :withdrawn { fail Refusal.case_closed }
 }
 
 pub fn Case.refer(edit self, agency: Str, terms: Terms, today: Day) {
+  // An agency can't be referred to twice, which would start its clock again.
+  claim fails
+    == ((old self).is_closed() or (old @referrals).has(agency) or (old @referrals).size >= 50)
+  claim if fails { identical(self, old self) } else { @referrals[agency].is_new(terms, today) }
+  claim @differs_only_at(old self, agency)
+
   @check_open()
   if @referrals.has(agency) { fail Refusal.already_referred }
   if @referrals.size >= max_referrals { fail Refusal.too_many }
@@ -83,12 +130,28 @@ pub fn Case.refer(edit self, agency: Str, terms: Terms, today: Day) {
 }
 
 pub fn Case.add_owner(edit self, owner: Party) {
+  claim fails == ((old @owners).size >= 1000 or (old @owners).any(listed => listed.id == owner.id))
+  claim @owners == if succeeds { old @owners + [owner] } else { old @owners }
+  claim identical(@referrals, old @referrals) and @ending == old @ending
+
   if @owners.any(listed => listed.id == owner.id) { fail Refusal.already_an_owner }
   if @owners.size >= max_owners { fail Refusal.too_many }
   @owners.push(owner)
 }
 
+// Whether an officer has a tie to the business, or to any of its listed or known owners.
+pub spec fn Case.has_tie(self, officer: Str, ties: Ties) -> Bool {
+  business = Text(@application.business.id)
+  ties.entries.has((officer, business))
+    or any owner in @owners { ties.entries.has((officer, Text(owner.id))) }
+    or any owner: Text {
+      ties.known_owners.has((business, owner)) and ties.entries.has((officer, owner))
+    }
+}
+
 pub fn Case.is_tied_to(self, officer: Str, ties: Ties) -> Bool {
+  claim result == @has_tie(officer, ties)
+
   ties.link(officer, @application.business)
     or @owners.any(owner => ties.link(officer, owner))
     or ties.link_to_known_owner(officer, @application.business)
@@ -106,9 +169,28 @@ pub fn Case.decided_with_tie(self, ties: Ties) -> List<Text> {
   })
 }
 
-pub fn Case.unassign(edit self, agency: Str) { @referrals[agency].unassign() }
+pub fn Case.unassign(edit self, agency: Str) {
+  claim (old @referrals).get(agency) is some(was) and @referrals[agency].is_handed_from(was, none)
+  claim @differs_only_at(old self, agency)
+
+  @referrals[agency].unassign()
+}
 
 pub fn Case.assign(edit self, agency: Str, officer: Str, ties: Ties, today: Today) {
+  // A referral can be given to any officer who has no tie, for as long as it's open and in time.
+  claim succeeds
+    == (not (old self).has_tie(officer, ties)
+      and (old @referrals).get(agency) is some(was)
+      and was.is_open()
+      and not was.is_out_of_time(today))
+
+  claim if succeeds {
+    @referrals[agency].is_handed_from((old @referrals)[agency], officer)
+  }
+
+  claim if fails { self == old self }
+  claim @differs_only_at(old self, agency)
+
   if @is_tied_to(officer, ties) { fail Refusal.conflict_of_interest }
   edit referral = @referrals.get(agency) else fail Refusal.not_referred
   referral.assign(officer, today)
@@ -125,13 +207,7 @@ pub fn Case.decide(
 ) {
   // An officer with a tie to the business, or to any of its listed or known owners, changes
   // nothing.
-  spec business = Text((old @application).business.id)
-  spec has_tie = ties.entries.has((officer, business))
-    or any owner in (old @owners) { ties.entries.has((officer, Text(owner.id))) }
-    or any owner: Text {
-      ties.known_owners.has((business, owner)) and ties.entries.has((officer, owner))
-    }
-
+  spec has_tie = (old self).has_tie(officer, ties)
   claim if has_tie { fails and identical(self, old self) }
 
   // The assigned officer can otherwise always decide in time.
@@ -139,24 +215,43 @@ pub fn Case.decide(
     succeeds == (was.assignee() == officer and not was.is_out_of_time(today))
   }
 
+  claim if succeeds {
+    decision = Decision { verdict, on: today.day, officer, reason }
+    (old @referrals).get(agency) is some(was) and @referrals[agency].is_decided_from(was, decision)
+  }
+
+  claim if fails { self == old self }
+  claim @differs_only_at(old self, agency)
+
   if @is_tied_to(officer, ties) { fail Refusal.conflict_of_interest }
   edit referral = @referrals.get(agency) else fail Refusal.not_referred
   referral.decide(officer, verdict, reason, today)
 }
 
-spec fn differ_only_at(a: Map<Text, Referral>, b: Map<Text, Referral>, agency: Str) -> Bool {
-  every other: Text { other == agency or a.get(other) == b.get(other) }
-}
-
 pub fn Case.ask(edit self, agency: Str, officer: Str, question: Prose, today: Today) {
-  claim differ_only_at(@referrals, old @referrals, agency)
+  claim succeeds
+    == ((old @referrals).get(agency) is some(was)
+      and was.assignee() == officer
+      and was.may_ask(today))
+  claim if succeeds {
+    @referrals[agency].is_paused_from((old @referrals)[agency], question, today)
+  }
+
+  claim if fails { self == old self }
+  claim @differs_only_at(old self, agency)
 
   edit referral = @referrals.get(agency) else fail Refusal.not_referred
   referral.ask(officer, question, today)
 }
 
 pub fn Case.answer(edit self, agency: Str, today: Day) {
-  claim differ_only_at(@referrals, old @referrals, agency)
+  claim succeeds == ((old @referrals).get(agency)?.standing is some(:paused(_)))
+  claim if succeeds {
+    @referrals[agency].is_restarted_from((old @referrals)[agency], today)
+  }
+
+  claim if fails { self == old self }
+  claim @differs_only_at(old self, agency)
 
   edit referral = @referrals.get(agency) else fail Refusal.not_referred
   referral.answer(today)
@@ -166,6 +261,8 @@ pub fn Case.mark_extra_day(edit self, agency: Str) { @referrals[agency].mark_ext
 
 pub fn Case.issue_license(edit self, today: Day) {
   claim succeeds == ((old self).status() is :approved)
+  claim @ending == if succeeds { :licensed(today) } else { old @ending }
+  claim identical(@referrals, old @referrals) and @owners == old @owners
 
   @check_open()
   if @status() is not :approved { fail Refusal.not_all_approved }
@@ -177,9 +274,32 @@ pub fn Case.withdraw(edit self, today: Today) {
     every _, referral in @referrals { not referral.is_open() }
   }
 
+  claim if succeeds {
+    every agency, referral in @referrals {
+      (old @referrals).get(agency) is some(was) and referral.is_stopped_from(was, today)
+    }
+  }
+
+  // It's refused just when the case is closed, counting the defaults that have taken effect.
+  claim if succeeds {
+    (old @ending) is none and not @has_refusal() and @ending == :withdrawn(today.day)
+  }
+
+  claim if fails { @is_settled_from(old self, today) and @is_closed() }
+  claim @owners == old @owners
+
   @settle(today)  // A default that has taken effect isn't undone by withdrawing.
   @check_open()
-  for _, edit referral in @referrals { referral.stop() }
+  spec settled = self
+  for _, edit referral in @referrals {
+    invariant every agency, each in @referrals {
+      settled.referrals.get(agency) is some(was)
+        and if _rest.has(agency) { each == was } else { each.is_stopped_from(was, today) }
+    }
+
+    referral.stop()
+  }
+
   @ending = :withdrawn(today.day)
 }
 

@@ -33,9 +33,11 @@ pub type Referral {
 }
   claim @requests_made <= @terms.requests.max_count
 
-  // No method changes the terms, or gives back a request.
+  // No method changes the terms or the day of the referral, or gives back a request.
   claim every method {
-    @terms == old @terms and @requests_made >= old @requests_made
+    @terms == old @terms
+      and @referred_on == old @referred_on
+      and @requests_made >= old @requests_made
   }
 
   // No method forgets that the extra day was given.
@@ -51,8 +53,18 @@ pub type Referral {
 
 pub Referral is store.Row
 
+// Whether it was made on this day and under these terms, with all of its time still to run.
+pub spec fn Referral.is_new(self, terms: Terms, day: Day) -> Bool {
+  @standing == :running(Countdown { since: day, days_left: terms.limit_days })
+    and @terms == terms
+    and @referred_on == day
+    and @requests_made == 0
+    and not @has_extra_day
+    and @officer is none
+}
+
 pub fn Referral.new(terms: Terms, today: Day) -> Referral {
-  claim result.standing == :running(Countdown { since: today, days_left: terms.limit_days })
+  claim result.is_new(terms, today)
 
   countdown = Countdown { since: today, days_left: terms.limit_days }
   Referral { terms, referred_on: today, standing: :running(countdown) }
@@ -82,15 +94,19 @@ spec fn Referral.runs_out_on(self, calendar: Calendar, day: Int) -> Bool {
     and calendar.counted(@terms.counting, since, day) == days_left
 }
 
+// Whether this is the agency's default, dated the day on which its time ran out.
+spec fn Referral.has_default(self, decision: Decision, today: Today) -> Bool {
+  decision.verdict == @terms.by_default
+    and decision.officer is none
+    and decision.reason is none
+    and decision.on < today.day
+    and @runs_out_on(today.calendar, decision.on)
+}
+
 // Returns the decision that has taken effect by default, if the running clock has run out.
 fn Referral.deemed_decision(self, today: Today) -> Decision? {
   claim (result is not none) == @is_out_of_time(today)
-  claim if result is some(decision) {
-    decision.verdict == @terms.by_default
-      and decision.officer is none
-      and decision.on < today.day
-      and @runs_out_on(today.calendar, decision.on)
-  }
+  claim if result is some(decision) { @has_default(decision, today) }
 
   last_day = try @deadline(today.calendar)
   if today.day <= last_day { return none }
@@ -118,13 +134,18 @@ pub proof fn looking_later_changes_nothing(
   counts_agree(first.calendar, later.calendar, referral.terms.counting, since, day - 1)
 }
 
+// Whether this is `was` as it stands today: decided by default if its time has run out, and
+// otherwise just as it was.
+pub spec fn Referral.is_settled_from(self, was: Referral, today: Today) -> Bool {
+  if not was.is_out_of_time(today) { return self == was }
+  @standing is :decided(decision)
+    and was.has_default(decision, today)
+    and self == Referral { ..was, standing: @standing }
+}
+
 // Brings the referral up to date, by applying the default if its time has run out.
 pub fn Referral.settle(edit self, today: Today) {
-  claim if (old self).deemed_decision(today) is some(decision) {
-    self == Referral { ..old self, standing: :decided(decision) }
-  } else {
-    self == old self
-  }
+  claim @is_settled_from(old self, today)
 
   if @deemed_decision(today) is some(decision) { @standing = :decided(decision) }
 }
@@ -150,8 +171,14 @@ fn Referral.check_open(self, today: Today) {
   if not @is_open() or @deemed_decision(today) is not none { fail Refusal.already_decided }
 }
 
+// Whether this is `was` in the hands of another officer, or of none, with nothing else changed.
+pub spec fn Referral.is_handed_from(self, was: Referral, officer: Text?) -> Bool {
+  self == Referral { ..was, officer }
+}
+
 pub fn Referral.assign(edit self, officer: Str, today: Today) {
-  claim @standing == old @standing
+  claim succeeds == ((old self).is_open() and not (old self).is_out_of_time(today))
+  claim if fails { self == old self } else { @is_handed_from(old self, officer) }
 
   @check_open(today)
   @officer = officer
@@ -159,10 +186,15 @@ pub fn Referral.assign(edit self, officer: Str, today: Today) {
 
 pub fn Referral.unassign(edit self) { @officer = none }
 
+// Whether this is `was` with a decision, and nothing else changed.
+pub spec fn Referral.is_decided_from(self, was: Referral, decision: Decision) -> Bool {
+  self == Referral { ..was, standing: :decided(decision) }
+}
+
 pub fn Referral.decide(edit self, officer: Str, verdict: Verdict, reason: Prose?, today: Today) {
   claim succeeds == ((old self).assignee() == officer and not (old self).is_out_of_time(today))
   claim if succeeds {
-    @decision() == Decision { verdict, on: today.day, officer, reason }
+    @is_decided_from(old self, Decision { verdict, on: today.day, officer, reason })
   }
 
   claim if fails { self == old self }
@@ -199,18 +231,23 @@ pub spec fn Referral.may_ask(self, today: Today) -> Bool {
       or today.calendar.counted(@terms.counting, since, today.day) >= rules.days_between)
 }
 
+// Whether this is `was` after a request today. The agency keeps the days that it hasn't used, or
+// gets the extra one if this is its last.
+pub spec fn Referral.is_paused_from(self, was: Referral, question: Prose, today: Today) -> Bool {
+  :running(Countdown { since, days_left }) = was.standing else return false
+  unused = days_left - today.calendar.counted(was.terms.counting, since, today.day)
+  @standing is :paused(pause)
+    and pause.asked_on == max(today.day, since)
+    and pause.days_left == max(unused, 1)
+    and pause.question == question
+    and @has_extra_day == (unused == 0)
+    and @requests_made == was.requests_made + 1
+    and (@terms, @referred_on, @officer) == (was.terms, was.referred_on, was.officer)
+}
+
 pub fn Referral.ask(edit self, officer: Str, question: Prose, today: Today) {
   claim succeeds == ((old self).assignee() == officer and (old self).may_ask(today))
-  claim if fails { self == old self } else { @requests_made == old @requests_made + 1 }
-
-  // The agency keeps the days that it hasn't used, or gets the extra one if this is its last.
-  claim if succeeds and (old @standing) is :running(was) {
-    unused = was.days_left - today.calendar.counted(@terms.counting, was.since, today.day)
-    @standing is :paused(pause)
-      and pause.asked_on == max(today.day, was.since)
-      and pause.days_left == max(unused, 1)
-      and @has_extra_day == (unused == 0)
-  }
+  claim if fails { self == old self } else { @is_paused_from(old self, question, today) }
 
   @check_open(today)
   if @officer != officer { fail Refusal.not_assigned }
@@ -226,12 +263,15 @@ pub fn Referral.ask(edit self, officer: Str, question: Prose, today: Today) {
   @requests_made += 1
 }
 
+// Whether this is `was` after an answer on this day, running again with the days that it had kept.
+pub spec fn Referral.is_restarted_from(self, was: Referral, day: Day) -> Bool {
+  :paused(Pause { asked_on, days_left, .. }) = was.standing else return false
+  self == Referral { ..was, standing: :running(Countdown { since: max(day, asked_on), days_left }) }
+}
+
 pub fn Referral.answer(edit self, today: Day) {
-  claim if (old @standing) is :paused(Pause { asked_on, days_left, .. }) {
-    succeeds and @standing == :running(Countdown { since: max(today, asked_on), days_left })
-  } else {
-    fails and self == old self
-  }
+  claim succeeds == ((old @standing) is :paused(_))
+  claim if fails { self == old self } else { @is_restarted_from(old self, today) }
 
   :paused(pause) = @standing else fail Refusal.nothing_to_answer
   @standing = :running(Countdown { since: max(today, pause.asked_on), days_left: pause.days_left })
@@ -269,6 +309,16 @@ fn Referral.countdown(self) -> Countdown {
 
 // For a referral that got its extra day before that was recorded.
 pub fn Referral.mark_extra_day(edit self) { @has_extra_day = true }
+
+// Whether this is `was` after its case was withdrawn today. A decision stands, even a default that
+// nobody had seen yet, and any other clock stops.
+pub spec fn Referral.is_stopped_from(self, was: Referral, today: Today) -> Bool {
+  if was.is_open() and not was.is_out_of_time(today) {
+    self == Referral { ..was, standing: :stopped }
+  } else {
+    @is_settled_from(was, today)
+  }
+}
 
 // Stops the clock of a case that's being withdrawn.
 pub fn Referral.stop(edit self) {

@@ -54,6 +54,10 @@ pub fn Ties.learn_owners(edit self, business: Party, owners: [Party]) -> Set<Tex
 }
 
 pub fn Ties.link_to_known_owner(self, officer: Str, business: Party) -> Bool {
+  claim result == any owner: Text {
+    @known_owners.has((Text(business.id), owner)) and @entries.has((officer, owner))
+  }
+
   id = Text(business.id)
 
   // A queue asks this of every case, and either list can be long, so go through the shorter.
