@@ -39,6 +39,13 @@ pub type Case {
     }
   }
 
+  // Only a request gives an agency its extra day, and only the upgrade marks an earlier one.
+  claim every method except [ask, mark_extra_day] {
+    every agency, referral in @referrals {
+      referral.has_extra_day == ((old @referrals).get(agency)?.has_extra_day else false)
+    }
+  }
+
   // No owner is taken off, so a tie can't be dodged by editing the list.
   claim every method {
     every owner in old @owners { @owners.has(owner) }
@@ -257,7 +264,12 @@ pub fn Case.answer(edit self, agency: Str, today: Day) {
   referral.answer(today)
 }
 
-pub fn Case.mark_extra_day(edit self, agency: Str) { @referrals[agency].mark_extra_day() }
+pub fn Case.mark_extra_day(edit self, agency: Str) {
+  claim (old @referrals).get(agency) is some(was) and @referrals[agency].is_marked_from(was)
+  claim @differs_only_at(old self, agency)
+
+  @referrals[agency].mark_extra_day()
+}
 
 pub fn Case.issue_license(edit self, today: Day) {
   claim succeeds == ((old self).status() is :approved)

@@ -43,6 +43,9 @@ pub type Referral {
   // No method forgets that the extra day was given.
   claim every method { @has_extra_day or not old @has_extra_day }
 
+  // Only a request gives it, and only the upgrade marks one that was given earlier.
+  claim every method except [ask, mark_extra_day] { @has_extra_day == old @has_extra_day }
+
   // Only a request pauses a clock, and only an answer restarts it.
   claim every method except [ask, answer] { @standing == old @standing or not @is_open() }
 
@@ -307,8 +310,17 @@ fn Referral.countdown(self) -> Countdown {
   countdown
 }
 
+// Whether this is `was` with its extra day marked, and nothing else changed.
+pub spec fn Referral.is_marked_from(self, was: Referral) -> Bool {
+  self == Referral { ..was, has_extra_day: true }
+}
+
 // For a referral that got its extra day before that was recorded.
-pub fn Referral.mark_extra_day(edit self) { @has_extra_day = true }
+pub fn Referral.mark_extra_day(edit self) {
+  claim @is_marked_from(old self)
+
+  @has_extra_day = true
+}
 
 // Whether this is `was` after its case was withdrawn today. A decision stands, even a default that
 // nobody had seen yet, and any other clock stops.
