@@ -26,6 +26,10 @@ pub fn Ties.new() -> Ties { Ties {} }
 
 // Returns false, and keeps the first record, if the officer already has this tie.
 pub fn Ties.record(edit self, officer: Str, party: PartyId, tie: Tie) -> Bool {
+  claim result == not (old @entries).has((officer, Text(party)))
+  claim @entries.has((officer, Text(party)))
+  claim @entries.differs_only_at(old @entries, (officer, Text(party)))
+
   if @entries.has((officer, Text(party))) { return false }
   @entries.insert((officer, Text(party)), tie)
   true
@@ -39,18 +43,63 @@ pub fn Ties.knows_owner(self, business: Party, owner: Party) -> Bool {
   @known_owners.has((Text(business.id), Text(owner.id)))
 }
 
+spec fn lists(owners: [Party], id: Text) -> Bool {
+  any owner in owners { Text(owner.id) == id }
+}
+
+// Whether an officer has a tie to one of these owners, who isn't yet known for the business.
+pub spec fn Ties.has_tie_to_new_owner(
+  self,
+  officer: Text,
+  business: Text,
+  owners: [Party],
+) -> Bool {
+  any owner in owners {
+    @entries.has((officer, Text(owner.id))) and not @known_owners.has((business, Text(owner.id)))
+  }
+}
+
 // Returns the officers who have a tie to any of these owners who weren't known before.
 pub fn Ties.learn_owners(edit self, business: Party, owners: [Party]) -> Set<Text> {
+  spec id = Text(business.id)
+
+  // These owners become known for this business, and nobody else does for any.
+  claim every key: (Text, Text) {
+    @known_owners.has(key)
+      == ((old @known_owners).has(key) or (key.0 == id and lists(owners, key.1)))
+  }
+
+  claim every officer: Text {
+    result.has(officer) == (old self).has_tie_to_new_owner(officer, id, owners)
+  }
+
+  claim identical(@entries, old @entries)
+
   var officers = Set<Text>()
-  for owner in owners {
+  for at, owner in owners {
+    invariant every key: (Text, Text) {
+      @known_owners.has(key)
+        == ((old @known_owners).has(key) or (key.0 == id and lists(owners[..at], key.1)))
+    }
+
+    invariant every officer: Text {
+      officers.has(officer) == (old self).has_tie_to_new_owner(officer, id, owners[..at])
+    }
+
     if @knows_owner(business, owner) { continue }
     @known_owners.insert((Text(business.id), Text(owner.id)), ())
-    for (officer, _) in @entries.all_with_key(it => it.party, Text(owner.id)).keys() {
-      officers.add(officer)
-    }
+    officers.extend(@officers_tied_to(owner))
   }
 
   officers
+}
+
+fn Ties.officers_tied_to(self, party: Party) -> List<Text> {
+  claim every officer: Text {
+    result.has(officer) == @entries.has((officer, Text(party.id)))
+  }
+
+  @entries.all_with_key(it => it.party, Text(party.id)).keys().map(key => key.0)
 }
 
 pub fn Ties.link_to_known_owner(self, officer: Str, business: Party) -> Bool {
