@@ -5,6 +5,7 @@ import server/saved_state { Tx }
 import server/store
 import ./calendar { Calendar }
 import ./cases { Case }
+import ./clock_rules
 import ./history { History }
 import ./people { Person, PersonIndexes }
 import ./terms { Terms }
@@ -79,7 +80,8 @@ pub State is saved_state.Stored {
   }
 
   fn rules(before: State, after: State, edit tx: Tx) {
-    State { calendar: _, agencies, people, cases, ties, history, alarms: _, is_upgraded } = after
+    State { calendar, agencies, people, cases, ties, history, alarms: _, is_upgraded } = after
+    today = before.calendar.today(tx.now)
 
     agencies_stay = agencies.all_changes(before.agencies, (_, _, agency) => agency is not none)
     tx.guard_rule("an agency is never removed", agencies_stay)
@@ -109,6 +111,28 @@ pub State is saved_state.Stored {
     })
 
     tx.guard_rule("a decision is never changed", decisions_stand)
+
+    clocks_keep_time = cases.all_changes(before.cases, (_, old_case, new_case) => {
+      case = new_case else return true
+      if ends_upgrade and old_case is some(was) and case.only_marks_extra_days_of(was) {
+        return true
+      }
+
+      case.referrals.all((agency, referral) => match old_case?.referrals.get(agency) {
+        some(was) => clock_rules.keeps_time(was, referral, today)
+        none => agencies.get(agency) is some(found)
+          and clock_rules.starts_today(referral, found.terms, today)
+      })
+    })
+
+    tx.guard_rule("a clock starts, pauses and ends only as its terms say", clocks_keep_time)
+
+    // Otherwise a deadline that has passed could move.
+    past_is_fixed = calendar.holidays.all_changes(
+      before.calendar.holidays,
+      (day, _, _) => day > today.day,
+    ) and (before.cases.size() == 0 or calendar.day_at(tx.now) == today.day)
+    tx.guard_rule("the calendar changes only after today", past_is_fixed)
 
     tx.guard_rule(
       "a tie is never edited or removed",

@@ -1,4 +1,5 @@
 // Each test breaks a rule in `State.rules` on purpose, as a route with a bug might.
+import ./calendar { Day, Today }
 import ./cases { bistro_case }
 import ./history { Entry, Event }
 import ./parties { Party, PartyId, id_of }
@@ -20,6 +21,7 @@ const fire_terms = Terms {
 // Has one case, which fire has assigned to Fay, who is an officer of `agency`.
 fn desk_with_case(agency: Str) -> State {
   var state = State {}, case = bistro_case(0)
+  state.agencies.put("fire", Agency { name: "Fire", terms: fire_terms })
   state.people.put("fay", Person { name: "Fay", role: :officer, agency, token_hash: none })
   case.refer("fire", fire_terms, 0)
   case.assign("fire", "fay", Ties(), state.calendar.today(now))
@@ -50,8 +52,8 @@ fn add_tie(edit state: State, party: PartyId = id_of("P1")) {
 }
 
 // Returns the name of the rule that the change breaks, or "".
-fn broken(before: State, after: State, user: Str = "fay") -> Text {
-  var tx = saved_state.fake_tx(user, now)
+fn broken(before: State, after: State, user: Str = "fay", day: Int = 0) -> Text {
+  var tx = saved_state.fake_tx(user, now + 24h * day)
   saved_state.run_rules(before, after, edit tx)
   tx.broken_rule.map(failure => "{failure}") else ""
 }
@@ -78,7 +80,7 @@ test "an officer can't decide with a tie to an owner who is known from another c
 }
 
 test "a referral or a new owner makes all of a case's owners known, for good" {
-  var before = State {}, case = bistro_case(0)
+  var before = desk_with_case("fire"), case = bistro_case(0)
   before.cases.put("1", case)
   if each(false, true) { case.add_owner(partner) } else { case.refer("fire", fire_terms, 0) }
 
@@ -169,4 +171,90 @@ test "history, ties and people are never removed" {
   expect broken(before, State { ..copy before, history: History() }).contains("history is never")
   expect broken(before, State { ..copy before, ties: Ties() }).contains("tie is never")
   expect broken(before, State { ..copy before, people: store.Table() }).contains("person is never")
+}
+
+fn changed(before: State, change: fn(edit Case) fails Refusal) -> State {
+  var after = unrecorded(before, change)
+  record(edit after)
+  after
+}
+
+// Day 0 is a Thursday, so fire's fifth working day is day 7.
+fn on(day: Day) -> Today { Today { day, calendar: Calendar() } }
+
+const clock_rule: Str = "a clock starts, pauses and ends"
+
+test "a default can't be saved early, or with another date" {
+  before = desk_with_case("fire")
+  lapsed = changed(before, case => case.settle(on(8)))
+  expect broken(before, lapsed, "", each(8, 400)) == ""
+  expect broken(before, lapsed, "", 7).contains(clock_rule)
+
+  var other_calendar = Calendar()
+  other_calendar.set_holiday(1, "Invented", 0)
+  misdated = changed(before, case => case.settle(Today { day: 400, calendar: copy other_calendar }))
+  expect broken(before, misdated, "", 400).contains(clock_rule)
+}
+
+test "a route can't decide, ask or withdraw as of another day" {
+  before = desk_with_case("fire")
+  step = each(0..3)
+  (claimed, real) = each((7, 7), (7, 8), (5, 6), (6, 5))
+  after = changed(before, case => match step {
+    0 => case.decide("fire", "fay", :approved, none, Ties(), on(claimed))
+    1 => case.ask("fire", "fay", "Why?", on(claimed))
+    else => case.withdraw(on(claimed))
+  })
+
+  // Stopping a clock leaves no date on it, so a withdrawal only has to be in time.
+  is_fair = claimed == real or (step == 2 and real <= 7)
+  user = if step == 2 { "ann" } else { "fay" }
+  expect broken(before, after, user, real).contains(clock_rule) == not is_fair
+}
+
+test "an answer restarts a clock from the day that it's saved" {
+  before = desk_with_request()
+  answered = changed(before, case => case.answer("fire", 20))
+  expect broken(before, answered, "ann", 20) == ""
+  expect broken(before, answered, "ann", each(19, 21)).contains(clock_rule)
+}
+
+test "a referral starts today, with its agency's terms, and never starts again" {
+  var before = desk_with_case("fire")
+  _ = before.ties.learn_owners(bistro_case(0).application.business, bistro_case(0).owners)
+  before.agencies.put("health", Agency { name: "Health", terms: fire_terms })
+  referred = changed(before, case => case.refer("health", fire_terms, 3))
+  expect broken(before, referred, "cleo", 3) == ""
+  expect broken(before, referred, "cleo", 2).contains(clock_rule)
+
+  other_terms = Terms { ..fire_terms, by_default: :approved }
+  mistaken = changed(before, case => case.refer("health", other_terms, 3))
+  expect broken(before, mistaken, "cleo", 3).contains(clock_rule)
+
+  restarted = changed(before, case => {
+    case = bistro_case(0)
+    case.refer("fire", fire_terms, 3)
+  })
+
+  expect broken(before, restarted, "cleo", 3).contains(clock_rule)
+}
+
+test "outside the upgrade, an extra day can't be marked even with a history entry" {
+  before = desk_with_request()
+  expect broken(before, changed(before, case => case.mark_extra_day("fire"))).contains(clock_rule)
+}
+
+test "a holiday or a time zone can't change a day that has begun" {
+  before = desk_with_case("fire")
+  var after = copy before
+  after.calendar.set_holiday(3, "Holiday", 0)
+  expect broken(before, after, day: 2) == ""
+  expect broken(before, after, day: 3).contains("only after today")
+  expect broken(after, before, day: 3).contains("only after today")
+
+  after = copy before
+  after.calendar.set_time_zone("Asia/Tokyo")
+  expect broken(before, after) == ""
+  after.calendar.set_time_zone("America/Chicago")
+  expect broken(before, after).contains("only after today")
 }

@@ -1,0 +1,85 @@
+// What one saved change may do to an agency's clock, whichever route or job makes it. This judges
+// only what's stored before and after, and calls none of the steps in referrals.stet.
+import ./calendar { Today }
+import ./referrals { Countdown, Decision, Pause, Referral }
+import ./terms { Terms }
+
+// Whether a new referral has its agency's terms, and all of its time from today.
+pub fn starts_today(referral: Referral, terms: Terms, today: Today) -> Bool {
+  referral.terms == terms
+    and referral.referred_on == today.day
+    and referral.standing == :running(Countdown { since: today.day, days_left: terms.limit_days })
+    and referral.requests_made == 0
+    and not referral.has_extra_day
+}
+
+// Whether a referral's clock may go from `was` to `now` today.
+pub fn keeps_time(was: Referral, now: Referral, today: Today) -> Bool {
+  if now.terms != was.terms or now.referred_on != was.referred_on { return false }
+  if was.standing is :running(countdown) and now.standing is :paused(pause) {
+    return allows_request(was, countdown, today)
+      and keeps_unused_days(was, countdown, now, pause, today)
+  }
+
+  if now.requests_made != was.requests_made or now.has_extra_day != was.has_extra_day {
+    return false
+  }
+
+  if now.standing == was.standing { return true }
+  match now.standing {
+    :running(countdown) => was.standing is :paused(pause)
+      and countdown.since == max(today.day, pause.asked_on)
+      and countdown.days_left == pause.days_left
+    :decided(decision) if decision.officer is none => is_default(was, decision, today)
+    :decided(decision) => decision.on == today.day and is_in_time(was, today)
+    :stopped => is_in_time(was, today)
+    :paused(_) => false
+  }
+}
+
+// Returns the days that a running clock has left once `day` has ended.
+fn left_after(referral: Referral, countdown: Countdown, day: Int, today: Today) -> Int {
+  countdown.days_left - today.calendar.count_days(referral.terms.counting, countdown.since, day)
+}
+
+fn is_in_time(referral: Referral, today: Today) -> Bool {
+  match referral.standing {
+    :running(countdown) => left_after(referral, countdown, today.day - 1, today) > 0
+    :paused(_) => true
+    :decided(_) | :stopped => false
+  }
+}
+
+// Whether this is the agency's default, dated a day that has ended and that used up its time.
+fn is_default(referral: Referral, decision: Decision, today: Today) -> Bool {
+  :running(countdown) = referral.standing else return false
+  decision.verdict == referral.terms.by_default
+    and decision.on < today.day
+    and left_after(referral, countdown, decision.on - 1, today) > 0
+    and left_after(referral, countdown, decision.on, today) == 0
+}
+
+fn allows_request(referral: Referral, countdown: Countdown, today: Today) -> Bool {
+  rules = referral.terms.requests
+  left = left_after(referral, countdown, today.day - 1, today)
+  days_since_answer = countdown.days_left - left_after(referral, countdown, today.day, today)
+  left > 0
+    and not referral.has_extra_day
+    and referral.terms.limit_days - left < rules.within_days
+    and referral.requests_made < rules.max_count
+    and (referral.requests_made == 0 or days_since_answer >= rules.days_between)
+}
+
+fn keeps_unused_days(
+  was: Referral,
+  countdown: Countdown,
+  now: Referral,
+  pause: Pause,
+  today: Today,
+) -> Bool {
+  unused = left_after(was, countdown, today.day, today)
+  pause.asked_on == max(today.day, countdown.since)
+    and pause.days_left == max(unused, 1)
+    and now.has_extra_day == (unused == 0)
+    and now.requests_made == was.requests_made + 1
+}
