@@ -15,6 +15,25 @@ pub fn starts_today(referral: Referral, terms: Terms, today: Today) -> Bool {
 
 // Whether a referral's clock may go from `was` to `now` today.
 pub fn keeps_time(was: Referral, now: Referral, today: Today) -> Bool {
+  // A default is the one in the terms. It never comes early, and dates from the day time ran out.
+  claim if result
+      and was.is_open()
+      and now.decision() is some(decision)
+      and decision.officer is none {
+    decision.verdict == was.terms.by_default
+      and decision.on < today.day
+      and was.runs_out_on(today.calendar, decision.on)
+  }
+
+  // Once time has run out, nothing but the default can follow.
+  claim if result and was.is_out_of_time(today) and now.standing != was.standing {
+    now.decision() is some(decision) and decision.officer is none
+  }
+
+  claim if result and was.standing is :running(_) and now.standing is :paused(_) {
+    was.may_ask(today)
+  }
+
   if now.terms != was.terms or now.referred_on != was.referred_on { return false }
   if was.standing is :running(countdown) and now.standing is :paused(pause) {
     return allows_request(was, countdown, today)
@@ -82,4 +101,52 @@ fn keeps_unused_days(
     and pause.days_left == max(unused, 1)
     and now.has_extra_day == (unused == 0)
     and now.requests_made == was.requests_made + 1
+}
+
+// A referral as one change saved it, and the day of that change.
+pub data Version { referral: Referral, today: Today }
+
+// The counted days that a clock had run for, if it's this change that pauses or ends it.
+spec fn days_used(was: Referral, next: Version) -> Int {
+  :running(countdown) = was.standing else return 0
+  if next.referral.standing == was.standing { return 0 }
+  last_day = next.referral.decision()?.on else next.today.day
+  next.today.calendar.counted(was.terms.counting, countdown.since, last_day)
+}
+
+// The counted days that a clock has used, up to the version at `last`.
+spec fn days_run(versions: [Version], last: Int) -> Int {
+  decreases max(last, 0)
+
+  if last <= 0 or last >= versions.size { return 0 }
+  days_run(versions, last - 1) + days_used(versions[last - 1].referral, versions[last])
+}
+
+spec fn days_to_come(referral: Referral) -> Int {
+  match referral.standing {
+    :running(countdown) => countdown.days_left
+    :paused(pause) => pause.days_left
+    :decided(_) | :stopped => 0
+  }
+}
+
+// Whatever series of changes the store's rule lets through, an agency never gets more counted days
+// than its limit and one more. Nor does it get fewer than its limit before its default applies.
+pub proof fn time_adds_up(terms: Terms, versions: [Version], last: Size) {
+  require last < versions.size and starts_today(versions[0].referral, terms, versions[0].today)
+  require every at in 1..versions.size {
+    (was, now) = (versions[at - 1].referral, versions[at].referral)
+    keeps_time(was, now, versions[at].today) or now.only_marks_extra_day_of(was)
+  }
+
+  spec referral = versions[last].referral
+  spec total = days_run(versions, last) + days_to_come(referral)
+  claim total <= terms.limit_days + Int(referral.has_extra_day)
+  claim if referral.is_open() or (referral.decision() is some(made) and made.officer is none) {
+    total >= terms.limit_days
+  }
+
+  decreases last
+
+  if last > 0 { time_adds_up(terms, versions, last - 1) }
 }

@@ -91,7 +91,7 @@ pub spec fn Referral.is_out_of_time(self, today: Today) -> Bool {
 }
 
 // Whether this is the day on which the running clock's count reaches its limit.
-spec fn Referral.runs_out_on(self, calendar: Calendar, day: Int) -> Bool {
+pub spec fn Referral.runs_out_on(self, calendar: Calendar, day: Int) -> Bool {
   :running(Countdown { since, days_left }) = @standing else return false
   calendar.counted(@terms.counting, since, day - 1) < days_left
     and calendar.counted(@terms.counting, since, day) == days_left
@@ -278,36 +278,6 @@ pub fn Referral.answer(edit self, today: Day) {
 
   :paused(pause) = @standing else fail Refusal.nothing_to_answer
   @standing = :running(Countdown { since: max(today, pause.asked_on), days_left: pause.days_left })
-}
-
-// An attempt to ask for information, and the day of its answer if it's accepted.
-pub data Exchange { asked: Today, answered_on: Day }
-
-// However often an agency asks, the counted days that its clock has run for and those that it still
-// has come to no more than its limit and one more. This is here to be proved, and nothing calls it.
-pub fn days_in_all(terms: Terms, referred_on: Day, exchanges: [Exchange]) -> Int {
-  claim succeeds and terms.limit_days <= result <= terms.limit_days + 1
-
-  var referral = Referral { ..Referral(terms, referred_on), officer: "officer" }, days_run = 0
-  for Exchange { asked, answered_on } in exchanges {
-    // The extra day is the only one that's ever added.
-    invariant referral.standing is :running(countdown)
-      and days_run + countdown.days_left == terms.limit_days + Int(referral.has_extra_day)
-
-    since = referral.countdown().since
-    referral.ask("officer", "Why?", asked) catch _ { continue }
-    days_run += asked.calendar.count_days(terms.counting, since, asked.day)
-    referral.answer(answered_on)
-  }
-
-  days_run + referral.countdown().days_left
-}
-
-fn Referral.countdown(self) -> Countdown {
-  proved require @standing is :running(_)
-
-  :running(countdown) = @standing else panic("the clock is running")
-  countdown
 }
 
 // Whether this is `was` with its extra day marked, and nothing else changed.
