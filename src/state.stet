@@ -8,6 +8,7 @@ import ./cases { Case }
 import ./clock_rules
 import ./history { History }
 import ./people { Person, PersonIndexes }
+import ./role_rules { Actor }
 import ./terms { Terms }
 import ./ties { Ties }
 import ./words { Name }
@@ -166,5 +167,43 @@ pub State is saved_state.Stored {
     })
 
     tx.guard_rule("an officer decides in person, for their agency, and with no tie", decided_fairly)
+
+    actor = Actor { id: tx.user_id, person: before.people.get(tx.user_id) }
+    filed_and_ended_fairly = cases.all_changes(before.cases, (_, old_case, new_case) => {
+      case = new_case else return true
+      was = old_case else return actor.may_file(case, today.day)
+      actor.may_amend(was, case, today.day)
+    })
+
+    tx.guard_rule(
+      "a case is filed, amended and ended by the right person, today",
+      filed_and_ended_fairly,
+    )
+
+    moved_fairly = cases.all_changes(before.cases, (_, old_case, new_case) => {
+      case = new_case else return true
+      case.referrals.all((agency, referral) => {
+        actor.may_move(case, agency, old_case?.referrals.get(agency), referral, ties)
+      })
+    })
+
+    tx.guard_rule("only the right person starts, pauses or ends a clock", moved_fairly)
+
+    assigned_fairly = cases.all_changes(before.cases, (_, old_case, new_case) => {
+      case = new_case else return true
+      case.referrals.all((agency, referral) => {
+        officer = referral.assignee() else return true
+        was = old_case?.referrals.get(agency)
+        was?.assignee() == officer
+          or (actor.may_assign(was, officer)
+            and people.get(officer)?.agency == agency
+            and not case.is_tied_to(officer, ties))
+      })
+    })
+
+    tx.guard_rule(
+      "a referral is given only to one of its agency's untied officers",
+      assigned_fairly,
+    )
   }
 }

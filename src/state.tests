@@ -23,6 +23,18 @@ fn desk_with_case(agency: Str) -> State {
   var state = State {}, case = bistro_case(0)
   state.agencies.put("fire", Agency { name: "Fire", terms: fire_terms })
   state.people.put("fay", Person { name: "Fay", role: :officer, agency, token_hash: none })
+  state.people.put("finn", Person {
+    name: "Finn",
+    role: :officer,
+    agency: "fire",
+    token_hash: none,
+  })
+
+  state.people.put("cleo", Person { name: "Cleo", role: :clerk, agency: none, token_hash: none })
+  for id in ["ann", "bo"] {
+    state.people.put(id, Person { name: id, role: :applicant, agency: none, token_hash: none })
+  }
+
   case.refer("fire", fire_terms, 0)
   case.assign("fire", "fay", Ties(), state.calendar.today(now))
   state.cases.put("1", case)
@@ -91,7 +103,7 @@ test "a referral or a new owner makes all of a case's owners known, for good" {
   expect broken(before, after).contains("owners known")
 
   _ = after.ties.learn_owners(case.application.business, case.owners)
-  expect broken(before, after) == ""
+  expect broken(before, after, "cleo") == ""
   expect broken(after, State { ..copy after, ties: Ties() }).contains("owner is never removed")
 }
 
@@ -257,4 +269,65 @@ test "a holiday or a time zone can't change a day that has begun" {
   expect broken(before, after) == ""
   after.calendar.set_time_zone("America/Chicago")
   expect broken(before, after).contains("only after today")
+}
+
+// Returns everyone who may make a change, out of two applicants, two officers, a clerk, an
+// administrator and a job.
+fn who_may(before: State, change: fn(edit Case) fails Refusal, day: Int = 0) -> Text {
+  var after = changed(before, change)
+  case = after.cases.get("1") else panic("it was added")
+  _ = after.ties.learn_owners(case.application.business, case.owners)
+  users: List<Text> = ["ann", "bo", "fay", "finn", "cleo", "admin:ada", ""]
+  users.filter(user => broken(before, after, user, day) == "").map(user => "<{user}>").join("")
+}
+
+test "only the assigned officer asks or decides, and only the applicant answers" {
+  var desk = desk_with_case("fire")
+  expect who_may(desk, case => case.ask("fire", "fay", "Why?", on(0))) == "<fay>"
+  expect who_may(desk_with_request(), case => case.answer("fire", 0)) == "<ann>"
+  expect who_may(desk_with_case("health"), case => case.ask("fire", "fay", "Why?", on(0))) == ""
+  expect who_may(desk, case => {
+    case.assign("fire", "finn", Ties(), on(0))
+    case.decide("fire", "finn", :approved, none, Ties(), on(0))
+  }) == ""
+
+  add_tie(edit desk)
+  expect who_may(desk, case => case.ask("fire", "fay", "Why?", on(0))) == ""
+}
+
+test "a clerk assigns an untied officer of the agency, who may also take a free referral" {
+  desk = desk_with_case("fire")
+  expect who_may(desk, case => case.assign("fire", "finn", Ties(), on(0))) == "<cleo>"
+  expect who_may(desk, case => case.assign("fire", "ann", Ties(), on(0))) == ""
+
+  var free = unrecorded(desk, case => case.unassign("fire"))
+  expect who_may(free, case => case.assign("fire", "fay", Ties(), on(0))) == "<fay><cleo>"
+  add_tie(edit free)
+  expect who_may(free, case => case.assign("fire", "fay", Ties(), on(0))) == ""
+}
+
+test "only a clerk refers, adds an owner or licenses, and a referred case is its applicant's to withdraw" {
+  desk = desk_with_case("fire")
+  submitted = unrecorded(desk, case => case = bistro_case(0))
+  expect who_may(submitted, case => case.refer("fire", fire_terms, 0)) == "<cleo>"
+  expect who_may(desk, case => case.add_owner(partner)) == "<cleo>"
+  expect who_may(decided(desk, :approved), case => case.issue_license(0)) == "<cleo>"
+  expect who_may(decided(desk, :approved), case => case.issue_license(0), day: 1) == ""
+  expect who_may(submitted, case => case.withdraw(on(0))) == "<ann><cleo>"
+  expect who_may(desk, case => case.withdraw(on(0))) == "<ann>"
+  expect who_may(desk, case => case.withdraw(on(0)), day: 1) == ""
+}
+
+test "an applicant files in their own name, and nobody files over a case or drops its owners" {
+  submitted = unrecorded(desk_with_case("fire"), case => case = bistro_case(0))
+  var empty = copy submitted, filed = copy submitted
+  empty.cases.remove("1")
+  record(edit filed)
+  expect broken(empty, filed, "ann") == ""
+  expect broken(empty, filed, each("bo", "cleo")).contains("is filed")
+  expect broken(empty, filed, "ann", day: 1).contains("is filed")
+
+  was = bistro_case(0)
+  expect who_may(submitted, case => case = Case("bo", 0, was.application, was.owners)) == ""
+  expect who_may(submitted, case => case = Case("ann", 0, was.application, [partner])) == ""
 }
