@@ -183,6 +183,42 @@ pub fn Case.unassign(edit self, agency: Str) {
   @referrals[agency].unassign()
 }
 
+// Whether this is `was` as it stands today, once none of these officers has any of its referrals.
+pub spec fn Case.is_taken_back_from(self, was: Case, officers: Set<Text>, today: Today) -> Bool {
+  @has_file_of(was)
+    and (every agency, _ in was.referrals { @referrals.has(agency) })
+    and every agency, referral in @referrals {
+      was.referrals.get(agency) is some(earlier)
+        and referral.is_taken_back_from(earlier, officers, today)
+    }
+}
+
+// Brings the case up to date and takes these officers off it. Returns each agency that lost one,
+// and who that was.
+pub fn Case.take_back(edit self, officers: Set<Text>, today: Today) -> List<(Text, Text)> {
+  claim @is_taken_back_from(old self, officers, today)
+  claim if result.is_empty() { @is_settled_from(old self, today) }
+
+  @settle(today)
+  spec settled = self
+  var taken = List<(Text, Text)>()
+  for agency, edit referral in @referrals {
+    invariant every key, each in @referrals {
+      settled.referrals.get(key) is some(was)
+        and if _rest.has(key) { each == was } else { each.is_taken_back_from(was, officers, today) }
+        and (each == was or not taken.is_empty())
+    }
+
+    officer = referral.assignee() else continue
+    if officers.has(officer) {
+      referral.unassign()
+      taken.push((copy agency, officer))
+    }
+  }
+
+  taken
+}
+
 pub fn Case.assign(edit self, agency: Str, officer: Str, ties: Ties, today: Today) {
   // A referral can be given to any officer who has no tie, for as long as it's open and in time.
   claim succeeds

@@ -187,6 +187,20 @@ pub fn Referral.assign(edit self, officer: Str, today: Today) {
   @officer = officer
 }
 
+// Whether this is `was` as it stands today, once none of these officers has it.
+pub spec fn Referral.is_taken_back_from(
+  self,
+  was: Referral,
+  officers: Set<Text>,
+  today: Today,
+) -> Bool {
+  if was.assignee() is some(officer) and officers.has(officer) and not was.is_out_of_time(today) {
+    @is_handed_from(was, none)
+  } else {
+    @is_settled_from(was, today)
+  }
+}
+
 pub fn Referral.unassign(edit self) { @officer = none }
 
 // Whether this is `was` with a decision, and nothing else changed.

@@ -47,6 +47,19 @@ pub data CaseIndexes {
 
 CaseIndexes is store.Indexes<Text, Case> {
   fn add_keys(edit self, id: Text, case: Case) {
+    // Recusals find cases by these two, so neither may miss one, or list another business's.
+    claim every _, referral in case.referrals {
+      if referral.assignee() is some(officer) {
+        @assignee.has(officer) and @assigned_business.has(Text(case.application.business.id))
+      }
+    }
+
+    claim every business: Text {
+      if @assigned_business.has(business) and not (old @assigned_business).has(business) {
+        business == Text(case.application.business.id)
+      }
+    }
+
     @id.add(id)
     if case.status() is :submitted | :approved
         or case.referrals.any((_, referral) => referral.is_open()) {

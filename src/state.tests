@@ -1,6 +1,7 @@
 // Each test breaks a rule in `State.rules` on purpose, as a route with a bug might.
 import ./calendar { Day, Today }
 import ./cases { bistro_case }
+import ./desk
 import ./history { Entry, Event }
 import ./parties { Party, PartyId, id_of }
 import ./people { Role }
@@ -282,40 +283,40 @@ fn who_may(before: State, change: fn(edit Case) fails Refusal, day: Int = 0) -> 
 }
 
 test "only the assigned officer asks or decides, and only the applicant answers" {
-  var desk = desk_with_case("fire")
-  expect who_may(desk, case => case.ask("fire", "fay", "Why?", on(0))) == "<fay>"
+  var assigned = desk_with_case("fire")
+  expect who_may(assigned, case => case.ask("fire", "fay", "Why?", on(0))) == "<fay>"
   expect who_may(desk_with_request(), case => case.answer("fire", 0)) == "<ann>"
   expect who_may(desk_with_case("health"), case => case.ask("fire", "fay", "Why?", on(0))) == ""
-  expect who_may(desk, case => {
+  expect who_may(assigned, case => {
     case.assign("fire", "finn", Ties(), on(0))
     case.decide("fire", "finn", :approved, none, Ties(), on(0))
   }) == ""
 
-  add_tie(edit desk)
-  expect who_may(desk, case => case.ask("fire", "fay", "Why?", on(0))) == ""
+  add_tie(edit assigned)
+  expect who_may(assigned, case => case.ask("fire", "fay", "Why?", on(0))) == ""
 }
 
 test "a clerk assigns an untied officer of the agency, who may also take a free referral" {
-  desk = desk_with_case("fire")
-  expect who_may(desk, case => case.assign("fire", "finn", Ties(), on(0))) == "<cleo>"
-  expect who_may(desk, case => case.assign("fire", "ann", Ties(), on(0))) == ""
+  assigned = desk_with_case("fire")
+  expect who_may(assigned, case => case.assign("fire", "finn", Ties(), on(0))) == "<cleo>"
+  expect who_may(assigned, case => case.assign("fire", "ann", Ties(), on(0))) == ""
 
-  var free = unrecorded(desk, case => case.unassign("fire"))
+  var free = unrecorded(assigned, case => case.unassign("fire"))
   expect who_may(free, case => case.assign("fire", "fay", Ties(), on(0))) == "<fay><cleo>"
   add_tie(edit free)
   expect who_may(free, case => case.assign("fire", "fay", Ties(), on(0))) == ""
 }
 
 test "only a clerk refers, adds an owner or licenses, and a referred case is its applicant's to withdraw" {
-  desk = desk_with_case("fire")
-  submitted = unrecorded(desk, case => case = bistro_case(0))
+  assigned = desk_with_case("fire")
+  submitted = unrecorded(assigned, case => case = bistro_case(0))
   expect who_may(submitted, case => case.refer("fire", fire_terms, 0)) == "<cleo>"
-  expect who_may(desk, case => case.add_owner(partner)) == "<cleo>"
-  expect who_may(decided(desk, :approved), case => case.issue_license(0)) == "<cleo>"
-  expect who_may(decided(desk, :approved), case => case.issue_license(0), day: 1) == ""
+  expect who_may(assigned, case => case.add_owner(partner)) == "<cleo>"
+  expect who_may(decided(assigned, :approved), case => case.issue_license(0)) == "<cleo>"
+  expect who_may(decided(assigned, :approved), case => case.issue_license(0), day: 1) == ""
   expect who_may(submitted, case => case.withdraw(on(0))) == "<ann><cleo>"
-  expect who_may(desk, case => case.withdraw(on(0))) == "<ann>"
-  expect who_may(desk, case => case.withdraw(on(0)), day: 1) == ""
+  expect who_may(assigned, case => case.withdraw(on(0))) == "<ann>"
+  expect who_may(assigned, case => case.withdraw(on(0)), day: 1) == ""
 }
 
 test "an applicant files in their own name, and nobody files over a case or drops its owners" {
@@ -330,4 +331,12 @@ test "an applicant files in their own name, and nobody files over a case or drop
   was = bistro_case(0)
   expect who_may(submitted, case => case = Case("bo", 0, was.application, was.owners)) == ""
   expect who_may(submitted, case => case = Case("ann", 0, was.application, [partner])) == ""
+}
+
+test "an officer who leaves after a default isn't left holding it if the clock is set back" {
+  var state = desk_with_case("fire")
+  desk.release(edit state, saved_state.fake_tx("admin:ada", now + 24h * 8), "fay")
+  case = state.cases.get("1") else panic("it was added")
+  expect case.referrals["fire"].decision()?.on == 7
+  expect state.history.entries.get(("1", 0))?.event.kind == :deemed_refused
 }
