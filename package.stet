@@ -9,3 +9,5 @@ limits src/main.stet
   // Only the upgrade marks an extra day.
   only src/cases may use src/referrals.Referral.mark_extra_day
   only src/upgrade may use src/cases.Case.mark_extra_day
+  // So that the store's rules are proved for every change.
+  nobody may use saved_state.Tx.skip_proof

@@ -9,6 +9,7 @@ import ./cases { Case }
 import ./people { Role }
 import ./refusals { Refusal }
 import ./state { State, database }
+import ./ties { Ties }
 
 // No person's handle has a colon, so nobody can be given an administrator's id.
 const administrator_prefix: Str = "admin:"
@@ -53,6 +54,12 @@ pub check Caller { pub id: Text, pub role: Role, pub agency: Text? }
 
 // Fails with 403 unless the signed-in user's role allows the action.
 pub fn permit(state: State, user_id: Str, action: Action) -> Caller {
+  claim if succeeds { result.id == user_id and may(result.role, action) }
+  claim if succeeds and result.role is not :administrator {
+    state.people.row(user_id) is some(person)
+      and (person.role, person.agency) == (result.role, result.agency)
+  }
+
   caller = if user_id.starts_with(administrator_prefix) {
     Caller { id: user_id, role: :administrator, agency: none }
   } else {
@@ -87,13 +94,19 @@ pub fn Caller.sees_staff_of(self, agency: Str) -> Bool {
   @role is not :applicant and @sees_letters_of(agency)
 }
 
+// An applicant sees their own cases, an officer those referred to their agency, and other staff all
+// of them. Nobody sees one that they have a tie to.
+pub spec fn Caller.may_see(self, case: Case, ties: Ties) -> Bool {
+  not case.has_tie(@id, ties)
+    and (@role is not :applicant or case.applicant == @id)
+    and (@role is not :officer or (@agency is some(agency) and case.referrals.has(agency)))
+}
+
 // Returns the case as it stands today, with any deemed decisions that haven't been saved yet, or
 // none if the caller may not see it.
 pub fn visible_case(state: State, caller: Caller, saved: Case, today: Today) -> Case? {
-  claim if result is not none and caller.role is :applicant { saved.applicant == caller.id }
-  claim if result is not none and caller.role is :officer {
-    caller.agency is some(agency) and saved.referrals.has(agency)
-  }
+  claim (result is not none) == caller.may_see(saved, state.ties)
+  claim if result is some(case) { case.is_settled_from(saved, today) }
 
   if not caller.is_concerned_with(saved) or saved.is_tied_to(caller.id, state.ties) { return none }
   var case = copy saved
@@ -104,6 +117,11 @@ pub fn visible_case(state: State, caller: Caller, saved: Case, today: Today) -> 
 // The same, by id. A case that isn't the caller's concern gets the same 404 as one that doesn't
 // exist.
 pub fn find_case(state: State, caller: Caller, id: Str, today: Today) -> Case {
+  claim succeeds == (state.cases.row(id) is some(saved) and caller.may_see(saved, state.ties))
+  claim if succeeds {
+    state.cases.row(id) is some(saved) and result.is_settled_from(saved, today)
+  }
+
   saved = error.found(state.cases.get(id))
   if not caller.is_concerned_with(saved) { fail error.not_found() }
   visible_case(state, caller, saved, today) else fail Refusal.conflict_of_interest.to_error()

@@ -193,6 +193,15 @@ pub spec fn Case.is_taken_back_from(self, was: Case, officers: Set<Text>, today:
     }
 }
 
+// Whether nothing has happened since `was`, except that referrals may have lapsed or lost officers.
+pub spec fn Case.is_tidied_from(self, was: Case, today: Today) -> Bool {
+  @has_file_of(was)
+    and (every agency, _ in was.referrals { @referrals.has(agency) })
+    and every agency, referral in @referrals {
+      was.referrals.get(agency) is some(earlier) and referral.is_tidied_from(earlier, today)
+    }
+}
+
 // Brings the case up to date and takes these officers off it. Returns each agency that lost one,
 // and who that was.
 pub fn Case.take_back(edit self, officers: Set<Text>, today: Today) -> List<(Text, Text)> {
@@ -351,16 +360,45 @@ pub fn Case.withdraw(edit self, today: Today) {
   @ending = :withdrawn(today.day)
 }
 
+// Whether this case has been referred to another agency, or has gained an owner.
+pub fn Case.is_checked_since(self, earlier: Case?) -> Bool {
+  claim result
+    == ((earlier is some(was) and @owners.size > was.owners.size)
+      or any agency, _ in @referrals { earlier?.referrals.get(agency) is none })
+
+  (earlier is some(was) and @owners.size > was.owners.size)
+    or @referrals.any((agency, _) => earlier?.referrals.get(agency) is none)
+}
+
+pub spec fn Case.has_decisions_of(self, earlier: Case) -> Bool {
+  every agency, was in earlier.referrals {
+    @referrals.get(agency) is some(referral)
+      and (was.decision() is none or referral.decision() == was.decision())
+  }
+}
+
 // Whether this case has every referral of an earlier version, and every decision as it was.
 pub fn Case.keeps_decisions_of(self, earlier: Case) -> Bool {
+  claim result == @has_decisions_of(earlier)
+
   earlier.referrals.all((agency, was) => {
     @referrals.get(agency) is some(referral)
       and (was.standing is not :decided(_) or referral.standing == was.standing)
   })
 }
 
+pub spec fn Case.is_marked_from(self, was: Case) -> Bool {
+  @has_file_of(was)
+    and (every agency, _ in was.referrals { @referrals.has(agency) })
+    and every agency, referral in @referrals {
+      was.referrals.get(agency) is some(earlier) and referral.only_marks_extra_day_of(earlier)
+    }
+}
+
 // Whether this case is an earlier version, with nothing changed but that extra days are marked.
 pub fn Case.only_marks_extra_days_of(self, earlier: Case) -> Bool {
+  claim result == @is_marked_from(earlier)
+
   Case { applicant, filed_on, application, owners, referrals, ending } = earlier
   @applicant == applicant
     and @filed_on == filed_on

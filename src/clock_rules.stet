@@ -1,8 +1,41 @@
 // What one saved change may do to an agency's clock, whichever route or job makes it. This judges
 // only what's stored before and after, and calls none of the steps in referrals.stet.
+import server/store
 import ./calendar { Today }
+import ./cases { Case }
 import ./referrals { Countdown, Decision, Pause, Referral }
+import ./state { Agency }
 import ./terms { Terms }
+
+// Whether each of a case's clocks has started or moved as it may today.
+pub fn allow(was: Case?, now: Case, agencies: store.Table<Text, Agency>, today: Today) -> Bool {
+  claim result == all_lawful(was, now, agencies, today)
+
+  for agency, referral in now.referrals {
+    is_allowed = match was?.referrals.get(agency) {
+      some(earlier) => keeps_time(earlier, referral, today)
+      none => agencies.get(agency) is some(found) and starts_today(referral, found.terms, today)
+    }
+
+    if not is_allowed { return false }
+  }
+
+  true
+}
+
+pub spec fn all_lawful(
+  was: Case?,
+  now: Case,
+  agencies: store.Table<Text, Agency>,
+  today: Today,
+) -> Bool {
+  every agency, referral in now.referrals {
+    match was?.referrals.get(agency) {
+      some(earlier) => is_lawful(earlier, referral, today)
+      none => agencies.row(agency) is some(found) and starts_today(referral, found.terms, today)
+    }
+  }
+}
 
 // Whether a new referral has its agency's terms, and all of its time from today.
 pub fn starts_today(referral: Referral, terms: Terms, today: Today) -> Bool {
@@ -13,8 +46,34 @@ pub fn starts_today(referral: Referral, terms: Terms, today: Today) -> Bool {
     and not referral.has_extra_day
 }
 
+// What `keeps_time` allows, in the words of a referral's own claims.
+pub spec fn is_lawful(was: Referral, now: Referral, today: Today) -> Bool {
+  if now.terms != was.terms or now.referred_on != was.referred_on { return false }
+  if was.standing is :running(_) and now.standing is :paused(_) {
+    return was.may_ask(today) and now.keeps_unused_days_of(was, today)
+  }
+
+  if now.requests_made != was.requests_made or now.has_extra_day != was.has_extra_day {
+    return false
+  }
+
+  if now.standing == was.standing { return true }
+  in_time = was.is_open() and not was.is_out_of_time(today)
+  match now.standing {
+    :running(countdown) => was.standing is :paused(pause)
+      and countdown
+        == Countdown { since: max(today.day, pause.asked_on), days_left: pause.days_left }
+    :decided(decision) if decision.officer is none => was.has_default(decision, today)
+    :decided(decision) => decision.on == today.day and in_time
+    :stopped => in_time
+    :paused(_) => false
+  }
+}
+
 // Whether a referral's clock may go from `was` to `now` today.
 pub fn keeps_time(was: Referral, now: Referral, today: Today) -> Bool {
+  claim result == is_lawful(was, now, today)
+
   // A default is the one in the terms. It never comes early, and dates from the day time ran out.
   claim if result
       and was.is_open()
@@ -73,6 +132,7 @@ fn is_in_time(referral: Referral, today: Today) -> Bool {
 fn is_default(referral: Referral, decision: Decision, today: Today) -> Bool {
   :running(countdown) = referral.standing else return false
   decision.verdict == referral.terms.by_default
+    and decision.reason is none
     and decision.on < today.day
     and left_after(referral, countdown, decision.on - 1, today) > 0
     and left_after(referral, countdown, decision.on, today) == 0

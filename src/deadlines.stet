@@ -12,7 +12,13 @@ pub fn add_job(edit router: http.Router<Text>) {
 }
 
 fn ring(edit state: State, edit tx: Tx, id: Str) {
-  var case = state.cases.get(id) else panic("a case is never removed")
-  case.settle(state.calendar.today(tx.now))
-  desk.save(edit state, tx, id, case, [])
+  saved = state.cases.get(id) else panic("a case is never removed")
+  today = state.calendar.today(tx.now)
+  var case = copy saved
+  case.settle(today)
+  if case == saved {
+    desk.set_alarm(edit state, id, case, today)
+  } else {
+    desk.save(edit state, tx, id, case, [], today)
+  }
 }

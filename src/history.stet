@@ -42,12 +42,34 @@ pub History is store.Tables
 
 pub fn History.new() -> History { History {} }
 
+pub spec fn History.length(self, case_id: Text) -> Int { @entries.count_in(:under(case_id)) }
+
+// Whether this has every entry of an earlier version, as it was.
+pub spec fn History.keeps(self, was: History) -> Bool {
+  (every id: Text { @length(id) >= was.length(id) }) and every key: (Text, Int) {
+    if was.entries.row(key) is some(entry) { @entries.row(key) == entry }
+  }
+}
+
 pub fn History.append(edit self, case_id: Str, entry: Entry) {
+  claim @keeps(old self) and @length(case_id) > (old self).length(case_id)
+
   @entries.insert((case_id, @entries.count_under(case_id)), entry)
+}
+
+// Whether `settled` has a deemed decision that the saved case doesn't.
+pub spec fn has_new_default(saved: Case, settled: Case) -> Bool {
+  any agency, referral in settled.referrals {
+    referral.decision() is some(decision)
+      and decision.officer is none
+      and saved.referrals.get(agency)?.decision() is none
+  }
 }
 
 // Returns an entry for each deemed decision that the saved case doesn't have yet, oldest first.
 pub fn deemed_since(saved: Case, settled: Case) -> List<Entry> {
+  claim result.is_empty() == not has_new_default(saved, settled)
+
   var entries = List<Entry>()
   for agency, referral in settled.referrals {
     decision = referral.decision() else continue

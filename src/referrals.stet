@@ -98,7 +98,7 @@ pub spec fn Referral.runs_out_on(self, calendar: Calendar, day: Int) -> Bool {
 }
 
 // Whether this is the agency's default, dated the day on which its time ran out.
-spec fn Referral.has_default(self, decision: Decision, today: Today) -> Bool {
+pub spec fn Referral.has_default(self, decision: Decision, today: Today) -> Bool {
   decision.verdict == @terms.by_default
     and decision.officer is none
     and decision.reason is none
@@ -201,6 +201,13 @@ pub spec fn Referral.is_taken_back_from(
   }
 }
 
+// Whether nothing has happened since `was`, except that it may have lapsed or lost its officer.
+pub spec fn Referral.is_tidied_from(self, was: Referral, today: Today) -> Bool {
+  self == was
+    or @is_settled_from(was, today)
+    or (was.is_open() and not was.is_out_of_time(today) and @is_handed_from(was, none))
+}
+
 pub fn Referral.unassign(edit self) { @officer = none }
 
 // Whether this is `was` with a decision, and nothing else changed.
@@ -248,17 +255,23 @@ pub spec fn Referral.may_ask(self, today: Today) -> Bool {
       or today.calendar.counted(@terms.counting, since, today.day) >= rules.days_between)
 }
 
-// Whether this is `was` after a request today. The agency keeps the days that it hasn't used, or
-// gets the extra one if this is its last.
-pub spec fn Referral.is_paused_from(self, was: Referral, question: Prose, today: Today) -> Bool {
+// Whether a request today has paused the clock of `was`. The agency keeps the days that it hasn't
+// used, or gets the extra one if this is its last.
+pub spec fn Referral.keeps_unused_days_of(self, was: Referral, today: Today) -> Bool {
   :running(Countdown { since, days_left }) = was.standing else return false
   unused = days_left - today.calendar.counted(was.terms.counting, since, today.day)
   @standing is :paused(pause)
     and pause.asked_on == max(today.day, since)
     and pause.days_left == max(unused, 1)
-    and pause.question == question
     and @has_extra_day == (unused == 0)
     and @requests_made == was.requests_made + 1
+}
+
+// Whether this is `was` after a request today, with nothing else changed.
+pub spec fn Referral.is_paused_from(self, was: Referral, question: Prose, today: Today) -> Bool {
+  @keeps_unused_days_of(was, today)
+    and @standing is :paused(pause)
+    and pause.question == question
     and (@terms, @referred_on, @officer) == (was.terms, was.referred_on, was.officer)
 }
 

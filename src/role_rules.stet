@@ -1,8 +1,9 @@
 // Who may make each change to a case, whichever route or job makes it. Like clock_rules.stet, this
 // judges only what's stored before and after.
+import server/store
 import ./calendar { Day }
 import ./cases { Case }
-import ./people { Person }
+import ./people { Person, PersonIndexes }
 import ./referrals { Referral }
 import ./ties { Ties }
 
@@ -42,27 +43,108 @@ fn Actor.may_end(self, was: Case, now: Case, today: Day) -> Bool {
   }
 }
 
-// Whether they may take one agency's referral from `was` to `now`. A default needs nobody.
-pub fn Actor.may_move(
-  self,
-  case: Case,
-  agency: Str,
-  was: Referral?,
-  now: Referral,
-  ties: Ties,
-) -> Bool {
-  earlier = was else return @is_clerk()
-  if now.standing == earlier.standing { return true }
-  match now.standing {
-    :decided(decision) if decision.officer is none => true
-    :decided(_) | :paused(_) =>
-      earlier.assignee() == @id and @person?.agency == agency and not case.is_tied_to(@id, ties)
-    :running(_) => @id == case.applicant
-    :stopped => case.ending is some(:withdrawn(_))
+// An officer's new decision is made in person, for their own agency, and with no tie.
+pub fn Actor.may_decide(self, was: Case?, now: Case, ties: Ties) -> Bool {
+  claim result == @decides_fairly(was, now, ties)
+
+  for agency, referral in now.referrals {
+    officer = referral.decision()?.officer else continue
+    if was?.referrals.get(agency)?.decision() is not none { continue }
+    if officer != @id or @person?.agency != agency or now.is_tied_to(officer, ties) { return false }
+  }
+
+  true
+}
+
+pub spec fn Actor.decides_fairly(self, was: Case?, now: Case, ties: Ties) -> Bool {
+  every agency, referral in now.referrals {
+    if referral.decision()?.officer is some(officer)
+        and was?.referrals.get(agency)?.decision() is none {
+      officer == @id and @person?.agency == agency and not now.has_tie(officer, ties)
+    }
   }
 }
 
-// A clerk may give a referral to anyone, but an officer only takes one that nobody has.
-pub fn Actor.may_assign(self, was: Referral?, officer: Str) -> Bool {
-  @is_clerk() or (officer == @id and was?.assignee() is none)
+// Who has to have made a change to a referral's standing.
+type Mover = anyone | clerk | its_officer | applicant | withdrawal
+
+fn mover(was: Referral?, now: Referral) -> Mover {
+  earlier = was else return :clerk
+  if now.standing == earlier.standing { return :anyone }
+  match now.standing {
+    :decided(decision) => if decision.officer is none { :anyone } else { :its_officer }
+    :paused(_) => :its_officer
+    :running(_) => :applicant
+    :stopped => :withdrawal
+  }
+}
+
+fn Actor.is_mover(self, case: Case, agency: Str, was: Referral?, now: Referral) -> Bool {
+  match mover(was, now) {
+    :anyone => true
+    :clerk => @is_clerk()
+    :its_officer => was?.assignee() == @id and @person?.agency == agency
+    :applicant => @id == case.applicant
+    :withdrawal => case.ending is some(:withdrawn(_))
+  }
+}
+
+// Whether they may start, pause, restart or end each of the clocks that the change does.
+pub fn Actor.may_move(self, was: Case?, now: Case, ties: Ties) -> Bool {
+  claim result == @moves_fairly(was, now, ties)
+
+  for agency, referral in now.referrals {
+    earlier = was?.referrals.get(agency)
+    if not @is_mover(now, agency, earlier, referral) { return false }
+    if mover(earlier, referral) is :its_officer and now.is_tied_to(@id, ties) { return false }
+  }
+
+  true
+}
+
+pub spec fn Actor.moves_fairly(self, was: Case?, now: Case, ties: Ties) -> Bool {
+  every agency, referral in now.referrals {
+    earlier = was?.referrals.get(agency)
+    @is_mover(now, agency, earlier, referral)
+      and not (mover(earlier, referral) is :its_officer and now.has_tie(@id, ties))
+  }
+}
+
+// A referral goes only to an officer of its agency who has no tie. A clerk may give it to any of
+// them, but an officer only takes one that nobody has.
+pub fn Actor.may_assign(
+  self,
+  was: Case?,
+  now: Case,
+  people: store.Table<Text, Person, store.InMemory, PersonIndexes>,
+  ties: Ties,
+) -> Bool {
+  claim result == @assigns_fairly(was, now, people, ties)
+
+  for agency, referral in now.referrals {
+    officer = referral.assignee() else continue
+    holder = was?.referrals.get(agency)?.assignee()
+    if holder == officer { continue }
+    if not @is_clerk() and (officer != @id or holder is not none) { return false }
+    if people.get(officer)?.agency != agency or now.is_tied_to(officer, ties) { return false }
+  }
+
+  true
+}
+
+pub spec fn Actor.assigns_fairly(
+  self,
+  was: Case?,
+  now: Case,
+  people: store.Table<Text, Person, store.InMemory, PersonIndexes>,
+  ties: Ties,
+) -> Bool {
+  every agency, referral in now.referrals {
+    holder = was?.referrals.get(agency)?.assignee()
+    if referral.assignee() is some(officer) and holder != officer {
+      (@is_clerk() or (officer == @id and holder is none))
+        and people.row(officer)?.agency == agency
+        and not now.has_tie(officer, ties)
+    }
+  }
 }

@@ -98,16 +98,21 @@ pub State is saved_state.Stored {
     today = before.calendar.today(tx.now)
 
     agencies_stay = agencies.all_changes(before.agencies, (_, _, agency) => agency is not none)
-    tx.guard_rule("an agency is never removed", agencies_stay)
+    kept_agencies_stay = tx.keeps_rule("an agency is never removed", agencies_stay)
+    proved require kept_agencies_stay
 
     // A handle is never given to someone else, so a history names the right person.
     people_stay = people.all_changes(before.people, (_, _, person) => person is not none)
-    tx.guard_rule("a person is never removed", people_stay)
+    kept_people_stay = tx.keeps_rule("a person is never removed", people_stay)
+    proved require kept_people_stay
 
-    tx.guard_rule("the upgrade is never undone", is_upgraded or not before.is_upgraded)
+    upgrade_stays = is_upgraded or not before.is_upgraded
+    kept_upgrade_stays = tx.keeps_rule("the upgrade is never undone", upgrade_stays)
+    proved require kept_upgrade_stays
 
     history_is_fixed = history.entries.all_old_rows(before.history.entries, _ => false)
-    tx.guard_rule("history is never edited or removed", history_is_fixed)
+    kept_history_is_fixed = tx.keeps_rule("history is never edited or removed", history_is_fixed)
+    proved require kept_history_is_fixed
 
     // The change that finishes the upgrade may mark the extra days that histories already show.
     ends_upgrade = is_upgraded and not before.is_upgraded
@@ -117,106 +122,98 @@ pub State is saved_state.Stored {
         or (ends_upgrade and old_case is some(was) and case.only_marks_extra_days_of(was))
     })
 
-    tx.guard_rule("a case is never removed, and each change to it is in its history", is_recorded)
+    kept_is_recorded =
+      tx.keeps_rule("a case is never removed, and each change to it is in its history", is_recorded)
+    proved require kept_is_recorded
 
     decisions_stand = cases.all_changes(before.cases, (_, old_case, new_case) => {
       was = old_case else return true
       new_case is some(case) and case.keeps_decisions_of(was)
     })
 
-    tx.guard_rule("a decision is never changed", decisions_stand)
+    kept_decisions_stand = tx.keeps_rule("a decision is never changed", decisions_stand)
+    proved require kept_decisions_stand
 
     clocks_keep_time = cases.all_changes(before.cases, (_, old_case, new_case) => {
       case = new_case else return true
-      if ends_upgrade and old_case is some(was) and case.only_marks_extra_days_of(was) {
-        return true
-      }
-
-      case.referrals.all((agency, referral) => match old_case?.referrals.get(agency) {
-        some(was) => clock_rules.keeps_time(was, referral, today)
-        none => agencies.get(agency) is some(found)
-          and clock_rules.starts_today(referral, found.terms, today)
-      })
+      (ends_upgrade and old_case is some(was) and case.only_marks_extra_days_of(was))
+        or clock_rules.allow(old_case, case, agencies, today)
     })
 
-    tx.guard_rule("a clock starts, pauses and ends only as its terms say", clocks_keep_time)
+    kept_clocks_keep_time =
+      tx.keeps_rule("a clock starts, pauses and ends only as its terms say", clocks_keep_time)
+    proved require kept_clocks_keep_time
 
     // Otherwise a deadline that has passed could move.
-    past_is_fixed = calendar.holidays.all_changes(
-      before.calendar.holidays,
-      (day, _, _) => day > today.day,
-    ) and (before.cases.size() == 0 or calendar.day_at(tx.now) == today.day)
-    tx.guard_rule("the calendar changes only after today", past_is_fixed)
+    keeps_holidays =
+      calendar.holidays.all_changes(before.calendar.holidays, (day, _, _) => day > today.day)
+    keeps_date = calendar.time_zone == before.calendar.time_zone
+      or before.cases.size() == 0
+      or calendar.day_at(tx.now) == today.day
+    past_is_fixed = keeps_holidays and keeps_date
+    kept_past_is_fixed = tx.keeps_rule("the calendar changes only after today", past_is_fixed)
+    proved require kept_past_is_fixed
 
-    tx.guard_rule(
-      "a tie is never edited or removed",
-      ties.entries.all_old_rows(before.ties.entries, _ => false),
-    )
+    ties_stay = ties.entries.all_old_rows(before.ties.entries, _ => false)
+    kept_ties_stay = tx.keeps_rule("a tie is never edited or removed", ties_stay)
+    proved require kept_ties_stay
 
-    tx.guard_rule(
-      "a known owner is never removed",
-      ties.known_owners.all_old_rows(before.ties.known_owners, _ => false),
-    )
+    owners_stay = ties.known_owners.all_old_rows(before.ties.known_owners, _ => false)
+    kept_owners_stay = tx.keeps_rule("a known owner is never removed", owners_stay)
+    proved require kept_owners_stay
 
     owners_count = cases.all_changes(before.cases, (_, old_case, new_case) => {
       case = new_case else return true
-      is_checked_now = case.referrals.size > (old_case?.referrals.size else 0)
-        or (old_case is some(was) and case.owners.size > was.owners.size)
-      not is_checked_now
-        or case.owners.all(owner => ties.knows_owner(case.application.business, owner))
+      not case.is_checked_since(old_case)
+        or ties.knows_owners(case.application.business, case.owners)
     })
 
-    tx.guard_rule("a referral or a new owner makes all of a case's owners known", owners_count)
+    kept_owners_count =
+      tx.keeps_rule("a referral or a new owner makes all of a case's owners known", owners_count)
+    proved require kept_owners_count
 
+    actor = Actor { id: tx.user_id, person: people.get(tx.user_id) }
     decided_fairly = cases.all_changes(before.cases, (_, old_case, new_case) => {
       case = new_case else return true
-      case.referrals.all((agency, referral) => {
-        officer = referral.decision()?.officer else return true
-        old_case?.referrals.get(agency)?.decision() is not none
-          or (officer == tx.user_id
-            and people.get(officer)?.agency == agency
-            and not case.is_tied_to(officer, ties))
-      })
+      actor.may_decide(old_case, case, ties)
     })
 
-    tx.guard_rule("an officer decides in person, for their agency, and with no tie", decided_fairly)
+    kept_decided_fairly = tx.keeps_rule(
+      "an officer decides in person, for their agency, and with no tie",
+      decided_fairly,
+    )
+    proved require kept_decided_fairly
 
-    actor = Actor { id: tx.user_id, person: before.people.get(tx.user_id) }
     filed_and_ended_fairly = cases.all_changes(before.cases, (_, old_case, new_case) => {
       case = new_case else return true
       was = old_case else return actor.may_file(case, today.day)
       actor.may_amend(was, case, today.day)
     })
 
-    tx.guard_rule(
+    kept_filed_and_ended_fairly = tx.keeps_rule(
       "a case is filed, amended and ended by the right person, today",
       filed_and_ended_fairly,
     )
+    proved require kept_filed_and_ended_fairly
 
     moved_fairly = cases.all_changes(before.cases, (_, old_case, new_case) => {
       case = new_case else return true
-      case.referrals.all((agency, referral) => {
-        actor.may_move(case, agency, old_case?.referrals.get(agency), referral, ties)
-      })
+      actor.may_move(old_case, case, ties)
     })
 
-    tx.guard_rule("only the right person starts, pauses or ends a clock", moved_fairly)
+    kept_moved_fairly =
+      tx.keeps_rule("only the right person starts, pauses or ends a clock", moved_fairly)
+    proved require kept_moved_fairly
 
     assigned_fairly = cases.all_changes(before.cases, (_, old_case, new_case) => {
       case = new_case else return true
-      case.referrals.all((agency, referral) => {
-        officer = referral.assignee() else return true
-        was = old_case?.referrals.get(agency)
-        was?.assignee() == officer
-          or (actor.may_assign(was, officer)
-            and people.get(officer)?.agency == agency
-            and not case.is_tied_to(officer, ties))
-      })
+      actor.may_assign(old_case, case, people, ties)
     })
 
-    tx.guard_rule(
+    kept_assigned_fairly = tx.keeps_rule(
       "a referral is given only to one of its agency's untied officers",
       assigned_fairly,
     )
+    proved require kept_assigned_fairly
   }
 }

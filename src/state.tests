@@ -335,7 +335,8 @@ test "an applicant files in their own name, and nobody files over a case or drop
 
 test "an officer who leaves after a default isn't left holding it if the clock is set back" {
   var state = desk_with_case("fire")
-  desk.release(edit state, saved_state.fake_tx("admin:ada", now + 24h * 8), "fay")
+  moved = Person { name: "Fay", role: :officer, agency: "health", token_hash: none }
+  desk.release(edit state, saved_state.fake_tx("admin:ada", now + 24h * 8), "fay", moved, on(8))
   case = state.cases.get("1") else panic("it was added")
   expect case.referrals["fire"].decision()?.on == 7
   expect state.history.entries.get(("1", 0))?.event.kind == :deemed_refused

@@ -24,6 +24,13 @@ TieIndexes is store.Indexes<(Text, Text), Tie> {
 
 pub fn Ties.new() -> Ties { Ties {} }
 
+// Whether this has the ties of an earlier version, and all of its known owners.
+pub spec fn Ties.keeps(self, was: Ties) -> Bool {
+  identical(@entries, was.entries) and every key: (Text, Text) {
+    if was.known_owners.has(key) { @known_owners.has(key) }
+  }
+}
+
 // Returns false, and keeps the first record, if the officer already has this tie.
 pub fn Ties.record(edit self, officer: Str, party: PartyId, tie: Tie) -> Bool {
   claim result == not (old @entries).has((officer, Text(party)))
@@ -39,8 +46,14 @@ pub fn Ties.link(self, officer: Str, party: Party) -> Bool {
   @entries.has((officer, Text(party.id)))
 }
 
-pub fn Ties.knows_owner(self, business: Party, owner: Party) -> Bool {
+fn Ties.knows_owner(self, business: Party, owner: Party) -> Bool {
   @known_owners.has((Text(business.id), Text(owner.id)))
+}
+
+pub fn Ties.knows_owners(self, business: Party, owners: [Party]) -> Bool {
+  claim result == every owner in owners { @known_owners.has((Text(business.id), Text(owner.id))) }
+
+  owners.all(owner => @knows_owner(business, owner))
 }
 
 spec fn lists(owners: [Party], id: Text) -> Bool {

@@ -2,6 +2,7 @@
 // cases' histories, once, before any request is served. After a crash it's safe to start over.
 import server/rules
 import server/saved_state { Tx }
+import ./calendar { Today }
 import ./desk
 import ./history { Entry }
 import ./referrals { Referral }
@@ -13,36 +14,74 @@ pub fn run() {
   if database.state().is_upgraded { return }
   case_ids = database.state().cases.all().keys()
   for ids in case_ids.chunks(cases_per_change) {
-    database.change(rules.no_caller(), (state, tx) => {
-      for id in ids { count_owners_if_checked(edit state, edit tx, id) }
-    })
+    database.change(
+      rules.no_caller(),
+      (state, tx) => count_owners(edit state, edit tx, ids, state.calendar.today(tx.now)),
+    )
   }
 
   database.change(rules.no_caller(), (state, _) => {
-    for id in state.cases.all_by(it => it.unfinished).keys() { mark_extra_days(edit state, id) }
+    if state.is_upgraded { panic("the upgrade only runs once") }
+    mark_all_extra_days(edit state)
     state.finish_upgrade()
   })
 }
 
-fn count_owners_if_checked(edit state: State, edit tx: Tx, id: Str) {
-  if state.history.entries.all().under(id).any(row => row.value().event.checks_case()) {
-    case = state.cases.get(id) else panic("a case is never removed")
-    desk.count_owners(edit state, edit tx, case)
+// Counts the owners of those of these cases that a clerk has checked.
+fn count_owners(edit state: State, edit tx: Tx, ids: [Text], today: Today) {
+  claim desk.only_tidies(old state, state, today)
+  claim state.ties.keeps((old state).ties)
+
+  for id in ids {
+    invariant desk.only_tidies(old state, state, today)
+
+    if state.history.entries.all().under(id).any(row => row.value().event.checks_case()) {
+      case = state.cases.get(id) else panic("a case is never removed")
+      spec so_far = state
+      desk.count_owners(edit state, edit tx, case, today)
+      proof desk.tidying_adds_up(old state, so_far, state, today)
+    }
   }
 }
 
+// Whether cases have only had extra days marked.
+spec fn only_marks(before: State, after: State) -> Bool {
+  every id: Text {
+    match (before.cases.row(id), after.cases.row(id)) {
+      (some(was), some(case)) => case.is_marked_from(was)
+      (was, case) => was is none and case is none
+    }
+  }
+}
+
+fn mark_all_extra_days(edit state: State) {
+  claim only_marks(old state, state)
+
+  for id in state.cases.all_by(it => it.unfinished).keys() { mark_extra_days(edit state, id) }
+}
+
 fn mark_extra_days(edit state: State, id: Str) {
+  claim only_marks(old state, state)
+
   var case = state.cases.get(id) else panic("a case is never removed")
   agencies = case.referrals.keys()
     .filter(agency => has_asked_on_last_day(state, id, agency, case.referrals[agency]))
   if agencies.is_empty() { return }
 
-  for agency in agencies { case.mark_extra_day(agency) }
+  spec saved = case
+  for agency in agencies {
+    invariant case.is_marked_from(saved)
+
+    case.mark_extra_day(agency)
+  }
+
   state.cases.put(id, case)
 }
 
 // Holidays that have passed can't be changed, so this counts the days as they were counted then.
 fn has_asked_on_last_day(state: State, id: Str, agency: Str, referral: Referral) -> Bool {
+  claim if result { referral.is_open() and referral.requests_made > 0 }
+
   if not referral.is_open() or referral.requests_made == 0 { return false }
 
   var since = referral.referred_on, days_run = 0

@@ -80,11 +80,8 @@ fn replace_token(user: SignedIn<Text>, request: Request, id: Str) -> Response {
 fn revoke_token(user: SignedIn<Text>, request: Request, id: Str) -> Response {
   database.write(request, user, (state, tx) => {
     _ = access.permit(state, tx.user_id, :manage_people)
-    if not state.people.update(id, person => { person.token_hash = none }) {
-      fail error.not_found()
-    }
-
-    desk.release(edit state, tx, id)
+    person = Person { ..error.found(state.people.get(id)), token_hash: none }
+    desk.release(edit state, tx, id, person, state.calendar.today(tx.now))
     tx.allow_when_full()
     http.empty(204)
   })
@@ -101,8 +98,7 @@ fn transfer(user: SignedIn<Text>, request: Request, id: Str, new: Transfer) -> R
     error.check(state.agencies.has(new.agency), "there's no such agency")
     if person.agency != new.agency {
       person = Person { ..person, agency: new.agency }
-      state.people.put(id, person)
-      desk.release(edit state, tx, id)
+      desk.release(edit state, tx, id, person, state.calendar.today(tx.now))
       tx.withhold_stored_responses(id)
     }
 

@@ -41,6 +41,7 @@ fn file(user: SignedIn<Text>, request: Request, new: NewCase) -> Response {
     }
 
     id = tx.new_id()
+    if state.cases.has(id) { panic("a new id isn't in use") }
     today = state.calendar.today(tx.now)
     application = Application {
       license_type: new.license_type,
@@ -49,7 +50,7 @@ fn file(user: SignedIn<Text>, request: Request, new: NewCase) -> Response {
     }
 
     case = Case(caller.id, today.day, application, new.owners.map(owner => owner.party()))
-    desk.save(edit state, tx, id, case, [Event { kind: :filed }])
+    desk.save(edit state, tx, id, case, [Event { kind: :filed }], today)
     http.json_of(201, views.of_case(caller, id, case, state.ties, today))
   })
 }

@@ -49,7 +49,7 @@ fn record_tie(user: SignedIn<Text>, request: Request, id: Str, new: NewTie) -> R
       fail error.conflict("that tie is already recorded", code: "already_recorded")
     }
 
-    desk.recuse(edit state, tx, id)
+    desk.recuse(edit state, tx, id, state.calendar.today(tx.now))
     tx.withhold_stored_responses(id)
     tx.allow_when_full()
     http.json_of(201, view(Text(party), tie))
@@ -57,9 +57,11 @@ fn record_tie(user: SignedIn<Text>, request: Request, id: Str, new: NewTie) -> R
 }
 
 fn add_owner(user: SignedIn<Text>, request: Request, id: Str, new: TypedParty) -> Response {
-  desk.change_case(user, request, id, :handle_case, (case, _) => {
-    owner = new.party()
-    case.add_owner(owner)
-    [Event { kind: :owner_added, text: "{owner.name} ({Text(owner.id)})" }]
+  database.write(request, user, (state, tx) => {
+    desk.change_case(edit state, edit tx, id, :handle_case, (case, _) => {
+      owner = new.party()
+      case.add_owner(owner)
+      [Event { kind: :owner_added, text: "{owner.name} ({Text(owner.id)})" }]
+    })
   })
 }

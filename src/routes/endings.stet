@@ -5,6 +5,7 @@ import server/verbs { Verbs }
 import ../desk
 import ../history { Event }
 import ../refusals { Refusal }
+import ../state { database }
 import ../words { Prose }
 
 pub fn add_routes(edit router: http.Router<Text>) {
@@ -13,9 +14,11 @@ pub fn add_routes(edit router: http.Router<Text>) {
 }
 
 fn issue_license(user: SignedIn<Text>, request: Request, id: Str) -> Response {
-  desk.change_case(user, request, id, :handle_case, (case, context) => {
-    case.issue_license(context.today.day)
-    [Event { kind: :license_issued }]
+  database.write(request, user, (state, tx) => {
+    desk.change_case(edit state, edit tx, id, :handle_case, (case, context) => {
+      case.issue_license(context.today.day)
+      [Event { kind: :license_issued }]
+    })
   })
 }
 
@@ -23,12 +26,14 @@ data Withdrawal is Json { reason: Prose }
 
 // A clerk can clear away a duplicate or a bogus application, but can't stop a clock that has begun.
 fn withdraw(user: SignedIn<Text>, request: Request, id: Str, new: Withdrawal) -> Response {
-  desk.change_case(user, request, id, :withdraw, (case, context) => {
-    if context.caller.role is :clerk and not case.referrals.is_empty() {
-      fail Refusal.applicant_only
-    }
+  database.write(request, user, (state, tx) => {
+    desk.change_case(edit state, edit tx, id, :withdraw, (case, context) => {
+      if context.caller.role is :clerk and not case.referrals.is_empty() {
+        fail Refusal.applicant_only
+      }
 
-    case.withdraw(context.today)
-    [Event { kind: :withdrawn, text: new.reason }]
+      case.withdraw(context.today)
+      [Event { kind: :withdrawn, text: new.reason }]
+    })
   })
 }

@@ -4,6 +4,8 @@ import server/http { Request, Response, SignedIn }
 import server/verbs { Verbs }
 import ../desk
 import ../history { Event }
+import ../refusals { Refusal }
+import ../state { database }
 import ../words { Prose }
 
 pub fn add_routes(edit router: http.Router<Text>) {
@@ -14,17 +16,22 @@ pub fn add_routes(edit router: http.Router<Text>) {
 data Question is Json { question: Prose }
 
 fn ask(user: SignedIn<Text>, request: Request, id: Str, agency: Str, new: Question) -> Response {
-  desk.change_case(user, request, id, :review, (case, context) => {
-    case.ask(agency, context.caller.id, new.question, context.today)
-    [Event { kind: :information_requested, agency, text: new.question }]
+  database.write(request, user, (state, tx) => {
+    desk.change_case(edit state, edit tx, id, :review, (case, context) => {
+      case.ask(agency, context.caller.id, new.question, context.today)
+      if context.caller.agency != agency { fail Refusal.not_assigned }
+      [Event { kind: :information_requested, agency, text: new.question }]
+    })
   })
 }
 
 data Answer is Json { answer: Prose }
 
 fn answer(user: SignedIn<Text>, request: Request, id: Str, agency: Str, new: Answer) -> Response {
-  desk.change_case(user, request, id, :apply, (case, context) => {
-    case.answer(agency, context.today.day)
-    [Event { kind: :answered, agency, text: new.answer }]
+  database.write(request, user, (state, tx) => {
+    desk.change_case(edit state, edit tx, id, :apply, (case, context) => {
+      case.answer(agency, context.today.day)
+      [Event { kind: :answered, agency, text: new.answer }]
+    })
   })
 }

@@ -5,6 +5,7 @@ import server/verbs { Verbs }
 import ../desk
 import ../history { Event, Kind }
 import ../refusals { Refusal }
+import ../state { database }
 import ../terms { Verdict }
 import ../words { Handle, Prose }
 
@@ -23,21 +24,25 @@ fn assign(
   agency: Str,
   new: Assignment,
 ) -> Response {
-  desk.change_case(user, request, id, :handle_case, (case, context) => {
-    person = context.state.people.get(new.officer) else fail Refusal.unknown_officer
-    if person.agency != agency or person.token_hash is none { fail Refusal.unknown_officer }
-    case.assign(agency, new.officer, context.state.ties, context.today)
-    [Event { kind: :assigned, agency, officer: new.officer }]
+  database.write(request, user, (state, tx) => {
+    desk.change_case(edit state, edit tx, id, :handle_case, (case, context) => {
+      person = context.state.people.get(new.officer) else fail Refusal.unknown_officer
+      if person.agency != agency or person.token_hash is none { fail Refusal.unknown_officer }
+      case.assign(agency, new.officer, context.state.ties, context.today)
+      [Event { kind: :assigned, agency, officer: new.officer }]
+    })
   })
 }
 
 // An officer can take up a referral that nobody has. Only a clerk can take one from a colleague.
 fn take_up(user: SignedIn<Text>, request: Request, id: Str, agency: Str) -> Response {
-  desk.change_case(user, request, id, :review, (case, context) => {
-    if context.caller.agency != agency { fail Refusal.other_agency }
-    if case.referrals.get(agency)?.assignee() is not none { fail Refusal.already_assigned }
-    case.assign(agency, context.caller.id, context.state.ties, context.today)
-    [Event { kind: :assigned, agency, officer: context.caller.id }]
+  database.write(request, user, (state, tx) => {
+    desk.change_case(edit state, edit tx, id, :review, (case, context) => {
+      if context.caller.agency != agency { fail Refusal.other_agency }
+      if case.referrals.get(agency)?.assignee() is not none { fail Refusal.already_assigned }
+      case.assign(agency, context.caller.id, context.state.ties, context.today)
+      [Event { kind: :assigned, agency, officer: context.caller.id }]
+    })
   })
 }
 
@@ -51,15 +56,18 @@ fn decide(
   agency: Str,
   new: NewDecision,
 ) -> Response {
-  desk.change_case(user, request, id, :review, (case, context) => {
-    case.decide(
-      agency, context.caller.id, new.verdict, new.reason, context.state.ties, context.today,
-    )
-    kind: Kind = match new.verdict {
-      :approved => :approved
-      :refused => :refused
-    }
+  database.write(request, user, (state, tx) => {
+    desk.change_case(edit state, edit tx, id, :review, (case, context) => {
+      case.decide(
+        agency, context.caller.id, new.verdict, new.reason, context.state.ties, context.today,
+      )
+      if context.caller.agency != agency { fail Refusal.not_assigned }
+      kind: Kind = match new.verdict {
+        :approved => :approved
+        :refused => :refused
+      }
 
-    [Event { kind, agency, text: new.reason }]
+      [Event { kind, agency, text: new.reason }]
+    })
   })
 }
