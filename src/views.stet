@@ -1,4 +1,6 @@
 // What callers are shown of a case.
+part privacy
+
 import json { Json }
 import time
 import ./access { Caller }
@@ -26,6 +28,14 @@ pub data CaseView is Json {
 }
 
 pub fn of_case(caller: Caller, id: Str, case: Case, ties: Ties, today: Today) -> CaseView {
+  claim (result.decided_with_tie is not none) == (caller.role is :clerk | :administrator)
+  claim every agency: Text {
+    match case.referrals.get(agency) {
+      some(referral) => result.referrals.get(agency) == of_referral(caller, agency, referral, today)
+      none => not result.referrals.has(agency)
+    }
+  }
+
   Application { license_type, description, business } = case.application
   CaseView {
     id,
@@ -65,6 +75,17 @@ data ReferralView {
 }
 
 fn of_referral(caller: Caller, agency: Str, referral: Referral, today: Today) -> ReferralView {
+  // Whoever may read the letters, or know the staff, is shown them.
+  claim if not hides_letters(caller, agency) {
+    result.decision?.reason == referral.decision()?.reason
+      and if referral.standing is :paused(pause) { result.request?.question == pause.question }
+  }
+
+  claim if not hides_staff(caller, agency) {
+    result.officer == referral.assignee()
+      and result.decision?.officer == referral.decision()?.officer
+  }
+
   ReferralView {
     status: match referral.standing {
       :running(_) => :running
@@ -126,10 +147,20 @@ pub data EntryView is Json {
 
 // Returns none if the caller may not see the entry.
 pub fn of_entry(caller: Caller, entry: Entry) -> EntryView? {
-  if entry.event.agency is some(agency) {
-    if not caller.sees_letters_of(agency) { return none }
-    if entry.event.officer is not none and not caller.sees_staff_of(agency) { return none }
+  // An officer gets nothing of another agency's, and an applicant nothing about staffing.
+  claim (result is none)
+    == ((entry.event.agency is some(agency) and hides_letters(caller, agency))
+      or (caller.role is :applicant and entry.event.officer is not none))
+
+  claim if result is some(view) {
+    (view.event, view.agency, view.text) == (entry.event.kind, entry.event.agency, entry.event.text)
+      and view.on == date_of(entry.on)
+      and view.by
+        == if caller.role is :applicant and entry.by != caller.id { none } else { entry.by }
   }
+
+  if entry.event.agency is some(agency) and not caller.sees_letters_of(agency) { return none }
+  if entry.event.officer is not none and caller.role is :applicant { return none }
 
   EntryView {
     event: entry.event.kind,
