@@ -55,19 +55,20 @@ pub data Cast {
   hal: TestClient,
 }
 
-pub fn with_cast(scene: fn(Cast)) {
-  with_server(() => {
-    expect admin().put("/agencies/fire", fire).status() == 201
-    expect admin().put("/agencies/health", health).status() == 201
-    scene(Cast {
-      ann: add_person("ann", "applicant"),
-      clerk: add_person("cleo", "clerk"),
-      fay: add_officer("fay", "fire"),
-      finn: add_officer("finn", "fire"),
-      hal: add_officer("hal", "health"),
-    })
-  })
+// Sets up the two agencies and the people, on a server that's running.
+pub fn cast_of_desk() -> Cast {
+  expect admin().put("/agencies/fire", fire).status() == 201
+  expect admin().put("/agencies/health", health).status() == 201
+  Cast {
+    ann: add_person("ann", "applicant"),
+    clerk: add_person("cleo", "clerk"),
+    fay: add_officer("fay", "fire"),
+    finn: add_officer("finn", "fire"),
+    hal: add_officer("hal", "health"),
+  }
 }
+
+pub fn with_cast(scene: fn(Cast)) { with_server(() => scene(cast_of_desk())) }
 
 // Has Ann file a case, and returns its path.
 pub fn Cast.file(self) -> Text { "/cases/{@ann.post("/cases", bistro).text_at("id")}" }

@@ -2,13 +2,14 @@
 import error
 import json { Json }
 import server/http { Request, Response, SignedIn }
+import server/store
 import server/verbs { Verbs }
-import ../access
+import ../access { Caller }
 import ../cases { Application, Case }
 import ../desk
 import ../history { Event }
 import ../parties { TypedParty }
-import ../state { database }
+import ../state { State, database }
 import ../views { CaseView, EntryView }
 import ../words { Name, Prose }
 import ./paging { Page, Wanted }
@@ -74,8 +75,7 @@ fn show_history(
   database.read(request, state => {
     caller = access.permit(state, user.id, :look)
     case = access.find_case(state, caller, id, state.calendar.today(now))
-    entries = state.history.entries.all().under(id)
-    var page = entries.page(wanted.from, wanted.limit, (_, entry) => views.of_entry(caller, entry))
+    var page = history_page(state, caller, id, wanted)
 
     // Deemed decisions that haven't been saved yet go at the end, where they will be saved.
     if page.next is none {
@@ -86,4 +86,21 @@ fn show_history(
 
     paging.of(page)
   })
+}
+
+// The store's own cursor would give away how many entries were left out, as after a recusal. This
+// one is the number that the caller has been shown.
+fn history_page(state: State, caller: Caller, id: Str, wanted: Wanted) -> store.Page<EntryView> {
+  shown = Size.of(wanted.from.to_int() else 0) else 0
+  var passed = 0, first = 0
+  for row in state.history.entries.all().under(id) {
+    if passed == shown { break }
+    first = row.key().1 + 1
+    if views.of_entry(caller, row.value()) is not none { passed += 1 }
+  }
+
+  rest = state.history.entries.all().under(id).from((id, first))
+  var page = rest.page("", wanted.limit, (_, entry) => views.of_entry(caller, entry))
+  if page.next is not none { page.next = "{shown + page.items.size}" }
+  page
 }

@@ -1,5 +1,5 @@
 import server/scenarios { power_loss, start }
-import ../scenes { Cast, add_person, bistro, with_cast }
+import ../scenes { Cast, a_question, add_person, approval, bistro, with_cast }
 
 with scenarios
 
@@ -30,5 +30,33 @@ test "only an applicant files, and has to name an owner" {
     expect cast.clerk.post("/cases", bistro).status() == 403
     ownerless = bistro.replace(`{"id": "p-1", "name": "Pat"}`, "")
     expect cast.ann.post("/cases", ownerless).status() == 400
+  })
+}
+
+test "a history's pages have each entry that the caller may see, once and in order" {
+  limit = each(1..=4)
+  with_cast(cast => {
+    case = cast.file_and_assign()
+    expect cast.hal.post("{case}/referrals/health/request", a_question).status() == 200
+    expect cast.fay.post("{case}/referrals/fire/decision", approval).status() == 200
+    for (reader, expected) in [
+      (cast.ann, "filed referred referred information_requested approved"),
+      (cast.hal, "filed referred assigned information_requested"),
+      (cast.clerk, "filed referred referred assigned assigned information_requested approved"),
+    ] {
+      var events = List<Text>(), cursor = ""
+      loop {
+        page = reader.get("{case}/history?limit={limit}&from={cursor}")
+        events += List.filled_by(page.int_at("items.size"), i => page.text_at("items.{i}.event"))
+        if page.json_at("next") == "null" { break }
+        cursor = page.text_at("next")
+      }
+
+      expect events.join(" ") == expected
+    }
+
+    for (cursor, size) in [("junk", 5), ("-1", 5), ("99", 0)] {
+      expect cast.ann.get("{case}/history?from={cursor}").int_at("items.size") == size
+    }
   })
 }
