@@ -16,6 +16,8 @@
 5. However often an agency asks, its clock never runs for more counted days than its limit and one more.
 6. A decision is never changed, and nothing is ever taken out of a case's history.
 7. An applicant sees only their own cases, and an officer only those referred to their agency.
+8. An applicant never learns which staff have had their case, and an officer never learns another
+   agency's letters or staff. Nor does either learn of those officers' ties or recusals.
 
 ## Other rules
 - The day of referral isn't counted, and an agency may act until the end of its last counted day, in

@@ -89,29 +89,58 @@ in the application. A time limit may be 1,000 days, a name 200 characters and ot
 
 ## What's proved, and what's tested
 
-**Proved,** of a case and its referrals:
+**Proved for every route and job,** including any that's added later, and also checked on every write
+(`State.rules`). "Today" is the day of that write.
+- A clock starts today, with its agency's terms and all of its time. Only a request that meets those
+  terms pauses it. The agency keeps its unused days, and they run again from the answer.
+- A deemed decision is the agency's default. It's never saved before the counted days have all ended,
+  and dates from the last of them. By then it's too late to decide, ask or stop the clock.
+- Only the assigned officer asks or decides: in person, for their own agency, and with no tie to the
+  business or to a listed or known owner. Their decision is dated today.
+- Only the applicant answers, and only a clerk refers, adds an owner or issues a license. A case is
+  withdrawn by its applicant, or by a clerk before any referral.
+- A referral is given only to an officer of its agency who has no tie. A referral or a new owner makes
+  all of the case's owners known.
+- No application, decision, license, withdrawal, tie or history entry is changed or removed, and no
+  owner or known owner is taken off. Nor does a holiday change once its day has begun.
+- Each change to a case adds to its history, apart from that first start's marking of extra days.
+
+**Proved,** of the steps that routes take:
 - No case has a license unless it was referred, and every one of its agencies has approved.
-- A decision by an officer with a tie to the business, or to a listed or known owner, is refused. The
-  assigned officer can otherwise decide exactly until the time runs out.
-- Bringing a referral up to date applies the default exactly when its counted days have all ended, and
-  dates it from the last of them. Looking later gives the same date, whatever holidays are set since.
-- A request pauses a clock exactly when the assigned officer makes it within the agency's rules. The
-  agency keeps its unused days, only an answer restarts the clock, and no other agency's is touched.
-- However often an agency asks, its clock runs for no more counted days than its limit and one more.
-  It gets that extra day only by asking on its last, and can't ask again. This doesn't cover a referral
-  that an earlier release had already prolonged.
-- No step changes a decision, a license or a withdrawal.
+- Referring, assigning, asking, answering, deciding and withdrawing each work exactly when the case
+  and its terms allow it. A step for one agency touches no other's referral.
+- Over any series of writes, a clock runs for no more counted days than its limit and one more, and its
+  default never comes before the limit. It gets the extra day only by asking on its last, and can't ask
+  again. This doesn't cover a referral that an earlier release had already prolonged.
+- Bringing a case up to date applies each default whose time has run out, and changes nothing else.
+  Looking later gives the same date, whatever holidays are set since.
+- Counting a case's owners makes just those known. It takes each officer who is tied to a newly known
+  one off all of that business's open referrals. Recusing an officer takes them off all that they're
+  tied to. Neither takes off an officer who has no tie, or pauses a clock.
 
-**Checked on every write:** an officer decides in person, for their own agency and with no stored tie;
-a referral or a new owner makes all of the case's owners known; decisions, ties, known owners and
-history are never changed; and each change to a case is in its history, apart from that first start's
-marking of extra days.
+**Proved,** of what's shown:
+- Looking up a case finds it for exactly those who may see it, which leaves out a tied officer, and
+  brings it up to date.
+- What an applicant or an officer is shown of a case doesn't depend on the letters or the staff that
+  are hidden from them, or on anyone's ties. Those who may see letters and staff are shown them.
+- An officer is shown no history entry of another agency's. An applicant is shown none about staffing,
+  and nobody's id but their own as an entry's author.
 
-**Only tested:** that routes give those steps the right person, date and ties, and bring a case up to
-date before showing it; that unchecked applications don't count; recusals; the upgrade; which days are
-working days; time zones; matching ids; sign-in, roles and what each may see; queues; races; and
-surviving crashes. The clocks are also compared with a day-by-day model, and ties with a model of who
-is barred.
+The proofs trust the store's own code. They don't cover timing, or a machine whose clock is wrong.
+
+**Only tested:**
+- That a route passes on the verdict and the words that were sent, writes the right history entry, and
+  doesn't refuse a valid request.
+- That routes reply through that lookup and those views, and that lists, queues, cursors and refusals
+  give nothing more away. src/views.tests runs the server with and without each secret, and compares
+  what outsiders are sent. A case's id starts with a counter, so how busy the desk is isn't hidden.
+- That a new tie, a transfer or a revoked token sets off its recusals or hand-backs, and that unchecked
+  applications don't count. A tied officer couldn't ask or decide even if a recusal were missed.
+- Which days are working days, and what day it is in a time zone. The rules share these with the code.
+- Matching ids, sign-in, who may manage people, ties, agencies and the calendar, queues, which
+  referrals the upgrade marks, races, and surviving crashes.
+
+The clocks are also compared with a day-by-day model, and ties with a model of who is barred.
 
 test/largest.py runs the largest case through the built server. With 10,000 open cases, a queue took
 0.1 s, or 0.2 s for an officer with 100 ties. Taking an officer off all of them, for a new tie or a new
@@ -120,6 +149,8 @@ open referrals, and a business's, should stay below that number.
 
 ## The code
 src/referrals.stet is one agency's clock and decision, src/cases.stet is a case, and src/calendar.stet
-counts days. src/state.stet has the stored data and its rules, and src/access.stet who may do and see
-what. The routes in src/routes/ change cases through src/desk.stet, and src/deadlines.stet saves deemed
-decisions in the background. src/upgrade.stet brings an earlier release's data up to date.
+counts days. src/state.stet has the stored data and its rules, which call src/clock_rules.stet and
+src/role_rules.stet. src/access.stet says who may do and see what, src/views.stet shows it, and
+src/privacy.stet proves that it shows no more. The routes in src/routes/ change cases through
+src/desk.stet, and src/deadlines.stet saves deemed decisions in the background. src/upgrade.stet brings
+an earlier release's data up to date.
