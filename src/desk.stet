@@ -47,6 +47,8 @@ pub fn change_case(
   save(edit state, tx, id, case, events, today)
   if events.any(event => event.checks_case()) {
     spec saved = state
+
+    // The rules see the clerk's change and the recusals that follow from it as one.
     prove only_checks(before, saved, today)
     count_owners(edit state, edit tx, case, today)
     proof tidying_after_checking(before, saved, state, today)

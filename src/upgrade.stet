@@ -33,8 +33,6 @@ fn count_owners(edit state: State, edit tx: Tx, ids: [Text], today: Today) {
   claim state.ties.keeps((old state).ties)
 
   for id in ids {
-    invariant desk.only_tidies(old state, state, today)
-
     if state.history.entries.all().under(id).any(row => row.value().event.checks_case()) {
       case = state.cases.get(id) else panic("a case is never removed")
       spec so_far = state

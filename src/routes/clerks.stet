@@ -36,7 +36,7 @@ fn refer(user: SignedIn<Text>, request: Request, id: Str, new: NewReferrals) -> 
       }
 
       events = new.agencies.map(agency => Event { kind: :referred, agency })
-      prove events[0].checks_case()
+      prove events[0].checks_case()  // so the case's owners will be counted
       events
     })
   })
