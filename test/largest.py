@@ -1,6 +1,6 @@
 #!/usr/bin/env python3
-"""Runs the built server on the largest case that it allows and on a busy desk, then kills it and
-checks that nothing was lost. CASES sets how many ordinary cases are open at once."""
+"""Runs the built server on the largest case that it allows, a busy desk and a heavy caseload, then
+kills it and checks that nothing was lost. CASES sets how many ordinary cases are open at once."""
 import http.client
 import json
 import os
@@ -10,6 +10,7 @@ from concurrent.futures import ThreadPoolExecutor
 
 ADMIN = "token-of-the-administrator"
 CASES = int(os.environ.get("CASES", 300))
+HEAVY_CASES = 700
 NAME, PROSE = "\U0001F35C" * 200, "\U0001F35C" * 4000
 slowest = {}
 
@@ -110,16 +111,34 @@ def busy_desk(clerk):
     assert call(officers["b1"], "GET", "/queue")["total"] == 0
 
 
+def heavy_caseload(clerk):
+    """The officer's cases come to more than the 64 MiB that the store saves in one change."""
+    officer, applicant = add_agency("c0", 60), add_person("bo", "applicant")
+
+    def open_case(_):
+        case = file(applicant, 100, NAME, PROSE)
+        call(clerk, "POST", f"{case}/referrals", {"agencies": ["c0"]})
+        call(officer, "POST", f"{case}/referrals/c0/take")
+        return case
+
+    with ThreadPoolExecutor(16) as pool:
+        cases = list(pool.map(open_case, range(HEAVY_CASES)))
+    call(clerk, "POST", "/people/officer-c0/ties", {"party": "B1", "reason": PROSE}, 201)
+    call(officer, "POST", f"{cases[-1]}/referrals/c0/decision", {"verdict": "approved"}, 403)
+    assert call(clerk, "GET", "/queue?task=assign")["total"] == CASES * 3 + HEAVY_CASES
+
+
 server = start()
 try:
     clerk = add_person("cleo", "clerk")
     case = largest_case(clerk)
     busy_desk(clerk)
+    heavy_caseload(clerk)
     server.kill()
     server.wait()
     server = start()
     assert call(clerk, "GET", case)["status"] == "licensed"
-    assert call(clerk, "GET", "/queue?task=assign")["total"] == CASES * 3
+    assert call(clerk, "GET", "/queue?task=assign")["total"] == CASES * 3 + HEAVY_CASES
 finally:
     server.kill()
     server.wait()
