@@ -39,7 +39,10 @@ fn add_routes(edit router: http.Router<Text>) {
   router.health("/healthz", () => true)
 }
 
-pub fn main() {
+pub fn main() { serve(saved_state.Options {}) }
+
+// A test passes smaller limits for the store.
+pub fn serve(store_options: saved_state.Options) {
   system.private_file_modes()  // so that this machine's other users can't read what it saves
   host = settings.host("HOST") else "127.0.0.1"
   port = settings.port("PORT") else 8080
@@ -48,7 +51,7 @@ pub fn main() {
   // Check the settings first, since opening the data may upgrade it, and that can't be undone.
   http_config.validate(host)
   administrators = config.tokens_from_env("ADMIN_TOKENS")
-  with saved_state.Store = database.open() {
+  with saved_state.Store = database.open(store_options) {
     upgrade.run()
     cores.each(config.core_count(port), _ => {
       http.serve(

@@ -1,6 +1,7 @@
 // What the scenario tests share. They run the real server on a simulated network, disk and clock,
 // which starts on Monday 2027-03-01 at 09:00 UTC.
 import json
+import server/saved_state
 import server/scenarios { Reply, TestClient, as_user }
 import ./main
 
@@ -8,6 +9,16 @@ const admin_token = "token-of-the-administrator"
 
 pub fn with_server(scene: fn()) {
   scenarios.run(main.main, settings: ["ADMIN_TOKENS=ada:{admin_token}"], scene)
+}
+
+fn main_with_small_store() -> u8 {
+  main.serve(saved_state.Options { max_change_bytes: 512 << 10 }) catch _ { return 1 }
+  0
+}
+
+// Here the store refuses a change of over 512 KiB, where the real one allows 64 MiB.
+pub fn with_small_store(scene: fn()) {
+  scenarios.run(main_with_small_store, settings: ["ADMIN_TOKENS=ada:{admin_token}"], scene)
 }
 
 pub fn admin() -> TestClient {

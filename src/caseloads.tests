@@ -1,0 +1,83 @@
+// Whatever takes an officer off cases has to work however many they have. Here about 30 cases are
+// more than the store saves in one change.
+import server/scenarios { Reply }
+import ./scenes {
+  Cast, admin, an_owner, bistro, cast_of_desk, file_for, tie, to_fire, with_small_store,
+}
+
+with scenarios
+
+table Cause         | status: Int | event: Str   | by: Str {
+  tie_to_business   | 201         | "recused"    | "cleo"
+  tie_to_owner      | 201         | "recused"    | "fay"
+  added_owner       | 200         | "recused"    | "cleo"
+  referred_refiling | 200         | "recused"    | "cleo"
+  revoked_token     | 204         | "unassigned" | "admin:ada"
+  transfer          | 200         | "unassigned" | "admin:ada"
+}
+
+// Has Fay take a case with the longest description, and returns its path. B-1 is owned by P-1, and
+// B-2 by P-2.
+fn load_fay(cast: Cast, business: Int) -> Text {
+  application = bistro
+    .replace("b-1", "b-{business}")
+    .replace("p-1", "p-{business}")
+    .replace("Forty seats and a wood oven", "🍜".repeat(4000))
+  case = "/cases/{cast.ann.post("/cases", application).text_at("id")}"
+  expect cast.clerk.post("{case}/referrals", to_fire).status() == 200
+  expect cast.fay.post("{case}/referrals/fire/take", "").status() == 200
+  case
+}
+
+// Makes the request that bars Fay from B-1's cases, or from all of fire's.
+fn Cause.bring_about(self, cast: Cast) -> Reply {
+  if self is :added_owner | :referred_refiling { expect tie(cast.clerk, "fay", "P9") == 201 }
+  match self {
+    :tie_to_business => cast.clerk.post("/people/fay/ties", `{"party":"B1","reason":"Shares"}`)
+    :tie_to_owner => cast.fay.post("/people/fay/ties", `{"party":"P1","reason":"My aunt"}`)
+    :added_owner => cast.clerk.post("{file_for(cast.ann, "B1", "P1")}/owners", an_owner("P9"))
+    :referred_refiling => cast.clerk.post("{file_for(cast.ann, "B1", "P9")}/referrals", to_fire)
+    :revoked_token => admin().delete("/people/fay/token")
+    :transfer => admin().put("/people/fay/agency", `{"agency":"health"}`)
+  }
+}
+
+type Caseload = Int where 0 <= it <= 70
+type Gap = Int where 2 <= it <= 70
+
+// Fay has `size` cases. One in each `gap` is B-2's, and the rest are B-1's.
+fn check(cause: Cause, size: Caseload, gap: Gap) {
+  with_small_store(() => {
+    cast = cast_of_desk()
+    businesses = List.filled_by(size, at => if at % gap == 1 { 2 } else { 1 })
+    cases = businesses.map(business => load_fay(cast, business))
+    expect cause.bring_about(cast).status() == cause.status
+
+    for at, case in cases {
+      history = cast.clerk.get("{case}/history")
+      if businesses[at] == 2 and cause.event == "recused" {
+        expect history.int_at("items.size") == 3
+      } else {
+        expect history.int_at("items.size") == 4
+        expect history.text_at("items.3.event") == cause.event
+        expect history.text_at("items.3.by") == cause.by
+        taken = cast.finn.post("{case}/referrals/fire/take", "")
+        expect taken.text_at("referrals.fire.deadline") == "2027-03-15"
+      }
+    }
+  })
+}
+
+test "each cause takes an officer off more cases than one change can hold" {
+  set_time_limit(120s)
+  check(each(Cause.all), 45, 9)
+}
+
+test "an officer is off just the cases that they're barred from, once the reply comes" (
+  cause: Cause,
+  size: Caseload,
+  gap: Gap,
+) {
+  set_time_limit(120s)
+  check(cause, size, gap)
+}
