@@ -39,6 +39,8 @@
   poor one, and an officer may decide without waiting for it.
 - A tie can't be removed, even one that was recorded by mistake, and nor can an owner. Neither a tie
   nor a change of officer stops a clock, so if all of an agency's officers are tied, its default applies.
+- An officer who gets a new token, or moves back, before their sweep has ended keeps the referrals that
+  it hasn't reached.
 - If a tie comes to light after the officer has decided, the decision stands, and is flagged for
   clerks and administrators. It doesn't block the license.
 - A license doesn't issue by itself. A clerk issues it, and can add a forgotten agency until then.

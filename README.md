@@ -36,7 +36,7 @@ call $cleo POST /cases/$id/license | field status                               
 At its first start on an earlier release's data, it reads the cases' histories to find each business's
 known owners, and recuses the officers who are tied to them. Those `recused` entries have no `by`. It
 also finds the open referrals that have had their extra day, which keep their deadlines but can't ask
-again. Going back to that release afterward takes a backup.
+again. Going back to any earlier release may take a backup.
 
 ## The API
 
@@ -84,6 +84,10 @@ unchecked application counts for no other case, and a case's `owners` lists only
 limits: the desk can't know of a sale, so a former owner goes on counting, and an owner whom nobody has
 listed isn't seen.
 
+A tie, a new owner, a revoked token or a transfer bars the officer as soon as it's saved. A *sweep* then
+takes them off their cases, ten at a time, and carries on after a restart. The reply waits for that, for
+up to 10 s.
+
 An applicant may file 1,000 cases. A case may have 50 agencies and 1,000 owners, of whom 100 can be
 in the application. A time limit may be 1,000 days, a name 200 characters and other text 4,000.
 
@@ -114,9 +118,10 @@ in the application. A time limit may be 1,000 days, a name 200 characters and ot
   again. This doesn't cover a referral that an earlier release had already prolonged.
 - Bringing a case up to date applies each default whose time has run out, and changes nothing else.
   Looking later gives the same date, whatever holidays are set since.
-- Counting a case's owners makes just those known. It takes each officer who is tied to a newly known
-  one off all of that business's open referrals. Recusing an officer takes them off all that they're
-  tied to. Neither takes off an officer who has no tie, or pauses a clock.
+- Counting a case's owners makes just those known, and starts a sweep for each officer who is tied to a
+  newly known one.
+- A sweep skips none of an officer's cases. It takes them off a referral just if they have a tie to it,
+  have left its agency or have lost their token, and it pauses no clock.
 
 **Proved,** of what's shown:
 - Looking up a case finds it for exactly those who may see it, which leaves out a tied officer, and
@@ -134,8 +139,9 @@ The proofs trust the store's own code. They don't cover timing, or a machine who
 - That routes reply through that lookup and those views, and that lists, queues, cursors and refusals
   give nothing more away. src/views.tests runs the server with and without each secret, and compares
   what outsiders are sent. A case's id starts with a counter, so how busy the desk is isn't hidden.
-- That a new tie, a transfer or a revoked token sets off its recusals or hand-backs, and that unchecked
-  applications don't count. A tied officer couldn't ask or decide even if a recusal were missed.
+- That a new tie, a transfer or a revoked token starts a sweep, that a sweep ends whatever the caseload,
+  and that unchecked applications don't count. A tied officer couldn't ask or decide even if a recusal
+  were missed.
 - Which days are working days, and what day it is in a time zone. The rules share these with the code.
 - Matching ids, sign-in, who may manage people, ties, agencies and the calendar, queues, which
   referrals the upgrade marks, races, and surviving crashes.
@@ -144,13 +150,12 @@ The clocks are also compared with a day-by-day model, and ties with a model of w
 
 test/largest.py runs the largest case through the built server. With 10,000 open cases, a queue took
 0.1 s, or 0.2 s for an officer with 100 ties. Taking an officer off all of them, for a new tie or a new
-owner, took 0.6 s. That's a single change, which the store stops after about a second, so an officer's
-open referrals, and a business's, should stay below that number.
+owner, took 2.3 s.
 
 ## The code
 src/referrals.stet is one agency's clock and decision, src/cases.stet is a case, and src/calendar.stet
 counts days. src/state.stet has the stored data and its rules, which call src/clock_rules.stet and
 src/role_rules.stet. src/access.stet says who may do and see what, src/views.stet shows it, and
 src/privacy.stet proves that it shows no more. The routes in src/routes/ change cases through
-src/desk.stet, and src/deadlines.stet saves deemed decisions in the background. src/upgrade.stet brings
-an earlier release's data up to date.
+src/desk.stet. In the background, src/deadlines.stet saves deemed decisions, and src/sweeps.stet takes
+officers off cases. src/upgrade.stet brings an earlier release's data up to date.

@@ -183,13 +183,17 @@ pub fn Case.unassign(edit self, agency: Str) {
   @referrals[agency].unassign()
 }
 
-// Whether this is `was` as it stands today, once none of these officers has any of its referrals.
-pub spec fn Case.is_taken_back_from(self, was: Case, officers: Set<Text>, today: Today) -> Bool {
+// Whether this is `was` as it stands today, once no officer has these agencies' referrals.
+pub spec fn Case.is_taken_back_from(self, was: Case, agencies: Set<Text>, today: Today) -> Bool {
   @has_file_of(was)
     and (every agency, _ in was.referrals { @referrals.has(agency) })
     and every agency, referral in @referrals {
       was.referrals.get(agency) is some(earlier)
-        and referral.is_taken_back_from(earlier, officers, today)
+        and if agencies.has(agency) {
+          referral.is_taken_back_from(earlier, today)
+        } else {
+          referral.is_settled_from(earlier, today)
+        }
     }
 }
 
@@ -202,10 +206,10 @@ pub spec fn Case.is_tidied_from(self, was: Case, today: Today) -> Bool {
     }
 }
 
-// Brings the case up to date and takes these officers off it. Returns each agency that lost one,
-// and who that was.
-pub fn Case.take_back(edit self, officers: Set<Text>, today: Today) -> List<(Text, Text)> {
-  claim @is_taken_back_from(old self, officers, today)
+// Brings the case up to date and takes the officers off these agencies' referrals. Returns each
+// agency that lost one, and who that was.
+pub fn Case.take_back(edit self, agencies: Set<Text>, today: Today) -> List<(Text, Text)> {
+  claim @is_taken_back_from(old self, agencies, today)
   claim if result.is_empty() { @is_settled_from(old self, today) }
 
   @settle(today)
@@ -214,12 +218,16 @@ pub fn Case.take_back(edit self, officers: Set<Text>, today: Today) -> List<(Tex
   for agency, edit referral in @referrals {
     invariant every key, each in @referrals {
       settled.referrals.get(key) is some(was)
-        and if _rest.has(key) { each == was } else { each.is_taken_back_from(was, officers, today) }
+        and if _rest.has(key) or not agencies.has(key) {
+          each == was
+        } else {
+          each.is_taken_back_from(was, today)
+        }
         and (each == was or not taken.is_empty())
     }
 
     officer = referral.assignee() else continue
-    if officers.has(officer) {
+    if agencies.has(agency) {
       referral.unassign()
       taken.push((copy agency, officer))
     }

@@ -8,10 +8,10 @@ import ./calendar { Today }
 import ./cases { Case }
 import ./clock_rules
 import ./history { Entry, Event, Kind }
-import ./people { Person }
 import ./refusals { Refusal }
 import ./role_rules { Actor }
 import ./state { State }
+import ./sweeps
 import ./views
 
 // What a change to a case can go by.
@@ -44,13 +44,15 @@ pub fn change_case(
     state,
     today,
   )
-  save(edit state, tx, id, case, events, today)
+  save(edit state, tx, id, case, events, caller.id, today)
   if events.any(event => event.checks_case()) {
+    officers = count_owners(edit state, edit tx, case)
     spec saved = state
 
-    // The rules see the clerk's change and the recusals that follow from it as one.
+    // The reply shows this case, so it can't wait for their sweeps. The rules see the clerk's
+    // change and these recusals as one.
     prove only_checks(before, saved, today)
-    count_owners(edit state, edit tx, case, today)
+    take_off(edit state, tx, officers, id, caller.id, today)
     proof tidying_after_checking(before, saved, state, today)
     case = access.find_case(state, caller, id, today)  // It may have lost an officer.
   }
@@ -58,8 +60,17 @@ pub fn change_case(
   http.json_of(200, views.of_case(caller, id, case, state.ties, today))
 }
 
-// Saves a new or changed case, with its new deemed decisions and what the change's user did to it.
-pub fn save(edit state: State, tx: Tx, id: Str, case: Case, events: [Event], today: Today) {
+// Saves a new or changed case, with its new deemed decisions and the events that `by` brought
+// about. If nobody did, `by` is "".
+pub fn save(
+  edit state: State,
+  tx: Tx,
+  id: Str,
+  case: Case,
+  events: [Event],
+  by: Str,
+  today: Today,
+) {
   claim state.cases.differs_only_at(old state.cases, id)
   claim state.cases.row(id) is some(row) and identical(row, case)
   claim state.history.keeps((old state).history)
@@ -74,9 +85,9 @@ pub fn save(edit state: State, tx: Tx, id: Str, case: Case, events: [Event], tod
     }
   }
 
-  by: Text? = if tx.user_id.is_empty() { none } else { tx.user_id }
+  author: Text? = if by.is_empty() { none } else { by }
   for event in events {
-    state.history.append(id, Entry { event, on: today.day, by, recorded_at: tx.now })
+    state.history.append(id, Entry { event, on: today.day, by: author, recorded_at: tx.now })
   }
 
   state.cases.put(id, case)
@@ -91,94 +102,77 @@ pub fn set_alarm(edit state: State, id: Str, case: Case, today: Today) {
   }
 }
 
-// Makes a checked case's owners count on all of its business's cases, and takes any officer who has
-// a tie to one of them off those cases.
-pub fn count_owners(edit state: State, edit tx: Tx, case: Case, today: Today) {
+// Makes a checked case's owners count on all of its business's cases. Returns the officers who have
+// a tie to a newly known one, and starts a sweep of each one's cases.
+pub fn count_owners(edit state: State, edit tx: Tx, case: Case) -> Set<Text> {
   spec business_id = Text(case.application.business.id)
   claim every owner in case.owners { state.ties.known_owners.has((business_id, Text(owner.id))) }
   claim state.ties.keeps((old state).ties)
-  claim every id: Text {
-    every officer: Text {
-      if state.cases.row(id) is some(other)
-          and other.application.business.id == case.application.business.id
-          and (old state.ties).has_tie_to_new_owner(officer, business_id, case.owners) {
-        not holds(officer, other)
-      }
+  claim every officer: Text {
+    if (old state.ties).has_tie_to_new_owner(officer, business_id, case.owners) {
+      result.has(officer) and sweeps.is_ahead(state, tx.user_id, officer)
     }
   }
 
-  claim spares_the_untied(old state, state, today)
+  officers = state.ties.learn_owners(case.application.business, case.owners)
+  for officer in officers {
+    sweeps.start(edit state, tx, officer)
+    tx.withhold_stored_responses(officer)
+  }
+
+  officers
+}
+
+// Whether an officer may go on having one of a case's referrals.
+fn may_keep(state: State, officer: Str, case: Case, agency: Str) -> Bool {
+  claim result == is_fit(state, officer, case, agency)
+
+  person = state.people.get(officer) else return false
+  person.agency == agency
+    and person.token_hash is not none
+    and not case.is_tied_to(officer, state.ties)
+}
+
+// Returns the agencies whose referral one of these officers has, but may not keep.
+fn lost_referrals(state: State, officers: Set<Text>, case: Case) -> Set<Text> {
+  claim every agency: Text {
+    result.has(agency)
+      == (case.referrals.get(agency)?.assignee() is some(officer)
+        and officers.has(officer)
+        and not is_fit(state, officer, case, agency))
+  }
+
+  var agencies = Set<Text>()
+  for agency, referral in case.referrals {
+    officer = referral.assignee() else continue
+    if officers.has(officer) and not may_keep(state, officer, case, agency) { agencies.add(agency) }
+  }
+
+  agencies
+}
+
+// Takes these officers off those of a case's referrals that they may no longer have.
+pub fn take_off(edit state: State, tx: Tx, officers: Set<Text>, id: Str, by: Str, today: Today) {
+  claim state.cases.differs_only_at(old state.cases, id)
+  claim every officer in officers { holds_fitly(state, officer, id) }
+  claim spares_the_fit(old state, state, today)
   claim only_tidies(old state, state, today)
 
-  business = case.application.business
-  officers = state.ties.learn_owners(business, case.owners)
-  if officers.is_empty() { return }
+  saved = state.cases.get(id) else panic("a case is never removed")
+  agencies = lost_referrals(state, officers, saved)
+  if agencies.is_empty() { return }
 
-  ids = state.cases.all_with_key(it => it.assigned_business, Text(business.id)).keys()
-  take_off(edit state, tx, officers, ids, :recused, today)
-  for officer in officers { tx.withhold_stored_responses(officer) }
-}
+  var case = copy saved
+  events = case.take_back(agencies, today).map(((agency, officer)) => {
+    kind: Kind = if saved.is_tied_to(officer, state.ties) { :recused } else { :unassigned }
+    Event { kind, agency, officer }
+  })
 
-// Takes an officer off each of their open cases that they have a tie to.
-pub fn recuse(edit state: State, tx: Tx, officer: Str, today: Today) {
-  claim every id: Text {
-    if state.cases.row(id) is some(case) and case.has_tie(officer, state.ties) {
-      not holds(officer, case)
-    }
+  // Ties are to the file, which hasn't changed.
+  prove every officer: Text {
+    case.has_tie(officer, state.ties) == saved.has_tie(officer, state.ties)
   }
 
-  claim spares_the_untied(old state, state, today)
-  claim only_tidies(old state, state, today) and all_fair(old state, state, tx.user_id, today)
-
-  ids = assigned_to(state, officer).filter(id => is_tied(state, officer, id))
-  take_off(edit state, tx, Set.of([Text(officer)]), ids, :recused, today)
-  proof tidying_is_fair(old state, state, tx.user_id, today)
-}
-
-fn is_tied(state: State, officer: Str, id: Str) -> Bool {
-  state.cases.get(id) is some(case) and case.is_tied_to(officer, state.ties)
-}
-
-// Saves someone who has lost their token or changed agency, and takes them off all of their cases.
-pub fn release(edit state: State, tx: Tx, officer: Str, person: Person, today: Today) {
-  claim state.people.differs_only_at(old state.people, officer)
-    and state.people.row(officer) == person
-  claim every id: Text {
-    if state.cases.row(id) is some(case) { not holds(officer, case) }
-  }
-
-  claim only_tidies(old state, state, today) and all_fair(old state, state, tx.user_id, today)
-
-  state.people.put(officer, person)
-  ids = assigned_to(state, officer)
-  take_off(edit state, tx, Set.of([Text(officer)]), ids, :unassigned, today)
-  proof tidying_is_fair(old state, state, tx.user_id, today)
-}
-
-fn assigned_to(state: State, officer: Str) -> List<Text> {
-  state.cases.all_with_key(it => it.assignee, officer).keys()
-}
-
-fn take_off(edit state: State, tx: Tx, officers: Set<Text>, ids: [Text], why: Kind, today: Today) {
-  claim only_tidies(old state, state, today)
-  claim every id: Text {
-    match ((old state).cases.row(id), state.cases.row(id)) {
-      (some(was), some(case)) => if ids.has(id) {
-        case.is_taken_back_from(was, officers, today)
-      } else {
-        identical(case, was)
-      }
-      (was, case) => was is none and case is none
-    }
-  }
-
-  for id in ids {
-    saved = state.cases.get(id) else panic("a case is never removed")
-    var case = copy saved
-    events = case.take_back(officers, today)
-      .map(((agency, officer)) => Event { kind: why, agency, officer })
-
-    // A default is saved too, or setting the clock back would give the officer the referral again.
-    if not events.is_empty() or case != saved { save(edit state, tx, id, case, events, today) }
-  }
+  // A default is saved too, or setting the clock back would give the officer the referral again.
+  save(edit state, tx, id, case, events, by, today)
 }

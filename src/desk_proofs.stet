@@ -1,19 +1,30 @@
 // The terms of desk.stet's claims, and the lemmas that lead from those to the store's rules.
 part of desk
 
-// Whether an officer has one of a case's open referrals.
-spec fn holds(officer: Text, case: Case) -> Bool {
-  any _, referral in case.referrals { referral.assignee() == officer }
+// Whether an officer works for the agency, can sign in, and has no tie to the case.
+pub spec fn is_fit(state: State, officer: Text, case: Case, agency: Text) -> Bool {
+  state.people.row(officer) is some(person)
+    and person.agency == agency
+    and person.token_hash is not none
+    and not case.has_tie(officer, state.ties)
 }
 
-// Whether each referral that's in time is just as it was, unless its officer has a tie to the case.
-spec fn spares_the_untied(before: State, after: State, today: Today) -> Bool {
+// Whether an officer is fit for each open referral of this case that they have.
+pub spec fn holds_fitly(state: State, officer: Text, id: Text) -> Bool {
+  case = state.cases.row(id) else return true
+  every agency, referral in case.referrals {
+    if referral.assignee() == officer { is_fit(state, officer, case, agency) }
+  }
+}
+
+// Whether each referral that's in time is just as it was, unless its officer isn't fit for it.
+pub spec fn spares_the_fit(before: State, after: State, today: Today) -> Bool {
   every id: Text {
     if before.cases.row(id) is some(was) {
       after.cases.row(id) is some(case) and every agency, referral in was.referrals {
         case.referrals.get(agency) == referral
           or referral.is_out_of_time(today)
-          or (referral.assignee() is some(officer) and case.has_tie(officer, after.ties))
+          or (referral.assignee() is some(officer) and not is_fit(before, officer, was, agency))
       }
     }
   }
@@ -98,7 +109,7 @@ proof fn settling_first_is_fair(
   }
 }
 
-spec fn all_fair(before: State, after: State, user: Text, today: Today) -> Bool {
+pub spec fn all_fair(before: State, after: State, user: Text, today: Today) -> Bool {
   every id: Text {
     if after.cases.row(id) is some(case) {
       before.cases.row(id) is some(was) and is_fair(was, case, user, after, today)
@@ -106,7 +117,7 @@ spec fn all_fair(before: State, after: State, user: Text, today: Today) -> Bool 
   }
 }
 
-proof fn tidying_is_fair(before: State, after: State, user: Text, today: Today) {
+pub proof fn tidying_is_fair(before: State, after: State, user: Text, today: Today) {
   require only_tidies(before, after, today)
 
   claim all_fair(before, after, user, today)

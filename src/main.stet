@@ -22,6 +22,7 @@ import ./routes/lists
 import ./routes/requests
 import ./routes/reviews
 import ./state { database }
+import ./sweeps
 import ./upgrade
 
 fn add_routes(edit router: http.Router<Text>) {
@@ -36,6 +37,7 @@ fn add_routes(edit router: http.Router<Text>) {
   requests.add_routes(edit router)
   reviews.add_routes(edit router)
   deadlines.add_job(edit router)
+  sweeps.add_job(edit router)
   router.health("/healthz", () => true)
 }
 

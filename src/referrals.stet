@@ -187,14 +187,9 @@ pub fn Referral.assign(edit self, officer: Str, today: Today) {
   @officer = officer
 }
 
-// Whether this is `was` as it stands today, once none of these officers has it.
-pub spec fn Referral.is_taken_back_from(
-  self,
-  was: Referral,
-  officers: Set<Text>,
-  today: Today,
-) -> Bool {
-  if was.assignee() is some(officer) and officers.has(officer) and not was.is_out_of_time(today) {
+// Whether this is `was` as it stands today, once no officer has it.
+pub spec fn Referral.is_taken_back_from(self, was: Referral, today: Today) -> Bool {
+  if was.assignee() is not none and not was.is_out_of_time(today) {
     @is_handed_from(was, none)
   } else {
     @is_settled_from(was, today)

@@ -27,6 +27,9 @@ pub type State {
   // When to look at each case next for a deadline that has passed.
   pub alarms: store.Table<Text, Moment, store.InMemory, AlarmIndexes> = store.Table(),
 
+  // The sweeps that are under way, by who set each off and whose cases it goes through.
+  pub sweeps: store.Table<(Text, Text), Sweep, store.InMemory, SweepIndexes> = store.Table(),
+
   pub readonly is_upgraded: Bool = false,  // whether upgrade.stet has done its work
 }
 
@@ -42,22 +45,13 @@ pub data CaseIndexes {
   agency: store.Index<Text>,
   open_at: store.Index<Text>,  // the agencies that have yet to decide
   assignee: store.Index<Text>,
-  assigned_business: store.Index<Text>,  // the business, while any officer has the case
 }
 
 CaseIndexes is store.Indexes<Text, Case> {
   fn add_keys(edit self, id: Text, case: Case) {
-    // Recusals find cases by these two, so neither may miss one, or list another business's.
+    // A sweep finds an officer's cases by this, so it mustn't miss one.
     claim every _, referral in case.referrals {
-      if referral.assignee() is some(officer) {
-        @assignee.has(officer) and @assigned_business.has(Text(case.application.business.id))
-      }
-    }
-
-    claim every business: Text {
-      if @assigned_business.has(business) and not (old @assigned_business).has(business) {
-        business == Text(case.application.business.id)
-      }
+      if referral.assignee() is some(officer) { @assignee.has(officer) }
     }
 
     @id.add(id)
@@ -70,10 +64,7 @@ CaseIndexes is store.Indexes<Text, Case> {
     for agency, referral in case.referrals {
       @agency.add(agency)
       if referral.is_open() { @open_at.add(agency) }
-      if referral.assignee() is some(officer) {
-        @assignee.add(officer)
-        @assigned_business.add(Text(case.application.business.id))
-      }
+      if referral.assignee() is some(officer) { @assignee.add(officer) }
     }
   }
 }
@@ -82,6 +73,18 @@ pub data AlarmIndexes { due: store.Due }
 
 AlarmIndexes is store.Indexes<Text, Moment> {
   fn add_keys(edit self, _id: Text, at: Moment) { @due.add(at) }
+}
+
+// A pass through an officer's cases, which takes them off each that they may no longer have.
+pub data Sweep {
+  due: Moment,
+  done_through: Text? = none,  // the id of the last case that it has looked at
+}
+
+pub data SweepIndexes { due: store.Due }
+
+SweepIndexes is store.Indexes<(Text, Text), Sweep> {
+  fn add_keys(edit self, _key: (Text, Text), sweep: Sweep) { @due.add(sweep.due) }
 }
 
 pub const database = saved_state.Database<State>.new()
@@ -94,7 +97,8 @@ pub State is saved_state.Stored {
   }
 
   fn rules(before: State, after: State, edit tx: Tx) {
-    State { calendar, agencies, people, cases, ties, history, alarms: _, is_upgraded } = after
+    State { calendar, agencies, people, cases, ties, history, alarms: _, sweeps: _, is_upgraded } =
+      after
     today = before.calendar.today(tx.now)
 
     agencies_stay = agencies.all_changes(before.agencies, (_, _, agency) => agency is not none)

@@ -336,8 +336,23 @@ test "an applicant files in their own name, and nobody files over a case or drop
 test "an officer who leaves after a default isn't left holding it if the clock is set back" {
   var state = desk_with_case("fire")
   moved = Person { name: "Fay", role: :officer, agency: "health", token_hash: none }
-  desk.release(edit state, saved_state.fake_tx("admin:ada", now + 24h * 8), "fay", moved, on(8))
+  state.people.put("fay", moved)
+  tx = saved_state.fake_tx("", now + 24h * 8)
+  desk.take_off(edit state, tx, Set.of([Text("fay")]), "1", "admin:ada", on(8))
   case = state.cases.get("1") else panic("it was added")
   expect case.referrals["fire"].decision()?.on == 7
   expect state.history.entries.get(("1", 0))?.event.kind == :deemed_refused
+}
+
+test "an officer who has moved keeps a referral that they've taken for their new agency" {
+  var state = unrecorded(desk_with_case("health"), case => {
+    case.refer("health", fire_terms, 0)
+    case.assign("health", "fay", Ties(), on(0))
+  })
+
+  state.people.put("fay", Person { name: "Fay", role: :officer, agency: "health", token_hash: "f" })
+  tx = saved_state.fake_tx("", now)
+  desk.take_off(edit state, tx, Set.of([Text("fay")]), "1", "admin:ada", on(0))
+  case = state.cases.get("1") else panic("it was added")
+  expect case.referrals["fire"].assignee() is none and case.referrals["health"].assignee() == "fay"
 }

@@ -2,7 +2,6 @@
 // cases' histories, once, before any request is served. After a crash it's safe to start over.
 import server/rules
 import server/saved_state { Tx }
-import ./calendar { Today }
 import ./desk
 import ./history { Entry }
 import ./referrals { Referral }
@@ -14,10 +13,7 @@ pub fn run() {
   if database.state().is_upgraded { return }
   case_ids = database.state().cases.all().keys()
   for ids in case_ids.chunks(cases_per_change) {
-    database.change(
-      rules.no_caller(),
-      (state, tx) => count_owners(edit state, edit tx, ids, state.calendar.today(tx.now)),
-    )
+    database.change(rules.no_caller(), (state, tx) => count_owners(edit state, edit tx, ids))
   }
 
   database.change(rules.no_caller(), (state, _) => {
@@ -28,16 +24,13 @@ pub fn run() {
 }
 
 // Counts the owners of those of these cases that a clerk has checked.
-fn count_owners(edit state: State, edit tx: Tx, ids: [Text], today: Today) {
-  claim desk.only_tidies(old state, state, today)
+fn count_owners(edit state: State, edit tx: Tx, ids: [Text]) {
   claim state.ties.keeps((old state).ties)
 
   for id in ids {
     if state.history.entries.all().under(id).any(row => row.value().event.checks_case()) {
       case = state.cases.get(id) else panic("a case is never removed")
-      spec so_far = state
-      desk.count_owners(edit state, edit tx, case, today)
-      proof desk.tidying_adds_up(old state, so_far, state, today)
+      _ = desk.count_owners(edit state, edit tx, case)
     }
   }
 }

@@ -6,9 +6,9 @@ import server/auth
 import server/http { Request, Response, SignedIn }
 import server/verbs { Verbs }
 import ../access { Action }
-import ../desk
 import ../people { Person, Role }
 import ../state { database }
+import ../sweeps
 import ../words { Handle, Name }
 import ./paging { Page, Wanted }
 
@@ -78,30 +78,38 @@ fn replace_token(user: SignedIn<Text>, request: Request, id: Str) -> Response {
 }
 
 fn revoke_token(user: SignedIn<Text>, request: Request, id: Str) -> Response {
-  database.write(request, user, (state, tx) => {
+  response = database.write(request, user, (state, tx) => {
     _ = access.permit(state, tx.user_id, :manage_people)
     person = Person { ..error.found(state.people.get(id)), token_hash: none }
-    desk.release(edit state, tx, id, person, state.calendar.today(tx.now))
+    state.people.put(id, person)
+    sweeps.start(edit state, tx, id)
     tx.allow_when_full()
     http.empty(204)
   })
+
+  sweeps.wait_for(user.id)
+  response
 }
 
 data Transfer is Json { agency: Handle }
 
 // An officer who moves keeps their id, and so their ties, which a new account wouldn't have.
 fn transfer(user: SignedIn<Text>, request: Request, id: Str, new: Transfer) -> Response {
-  database.write(request, user, (state, tx) => {
+  response = database.write(request, user, (state, tx) => {
     _ = access.permit(state, tx.user_id, :manage_people)
     var person = error.found(state.people.get(id))
     error.check(person.role is :officer, "officers alone have an agency")
     error.check(state.agencies.has(new.agency), "there's no such agency")
     if person.agency != new.agency {
       person = Person { ..person, agency: new.agency }
-      desk.release(edit state, tx, id, person, state.calendar.today(tx.now))
+      state.people.put(id, person)
+      sweeps.start(edit state, tx, id)
       tx.withhold_stored_responses(id)
     }
 
     http.json_of(200, view(id, person))
   })
+
+  sweeps.wait_for(user.id)
+  response
 }

@@ -51,7 +51,7 @@ fn file(user: SignedIn<Text>, request: Request, new: NewCase) -> Response {
     }
 
     case = Case(caller.id, today.day, application, new.owners.map(owner => owner.party()))
-    desk.save(edit state, tx, id, case, [Event { kind: :filed }], today)
+    desk.save(edit state, tx, id, case, [Event { kind: :filed }], caller.id, today)
     http.json_of(201, views.of_case(caller, id, case, state.ties, today))
   })
 }

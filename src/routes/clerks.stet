@@ -7,6 +7,7 @@ import ../desk
 import ../history { Event }
 import ../refusals { Refusal }
 import ../state { database }
+import ../sweeps
 import ../words { Handle }
 
 pub fn add_routes(edit router: http.Router<Text>) {
@@ -17,7 +18,7 @@ type Agencies = List<Handle> where 1 <= it.size <= max_referrals
 data NewReferrals is Json { agencies: Agencies }
 
 fn refer(user: SignedIn<Text>, request: Request, id: Str, new: NewReferrals) -> Response {
-  database.write(request, user, (state, tx) => {
+  response = database.write(request, user, (state, tx) => {
     desk.change_case(edit state, edit tx, id, :handle_case, (case, context) => {
       spec was = case
       for agency in new.agencies {
@@ -40,4 +41,7 @@ fn refer(user: SignedIn<Text>, request: Request, id: Str, new: NewReferrals) -> 
       events
     })
   })
+
+  sweeps.wait_for(user.id)
+  response
 }

@@ -8,6 +8,7 @@ import ../desk
 import ../history { Event }
 import ../parties { TypedId, TypedParty }
 import ../state { State, database }
+import ../sweeps
 import ../ties { Tie }
 import ../words { Prose }
 import ./paging { Page, Wanted }
@@ -41,7 +42,7 @@ fn list_ties(user: SignedIn<Text>, request: Request, id: Str, wanted: Wanted) ->
 data NewTie is Json { party: TypedId, reason: Prose }
 
 fn record_tie(user: SignedIn<Text>, request: Request, id: Str, new: NewTie) -> Response {
-  database.write(request, user, (state, tx) => {
+  response = database.write(request, user, (state, tx) => {
     permit_ties_of(state, tx.user_id, id)
     party = parties.id_of(new.party)
     tie = Tie { reason: new.reason, recorded_by: tx.user_id, recorded_at: tx.now }
@@ -49,19 +50,25 @@ fn record_tie(user: SignedIn<Text>, request: Request, id: Str, new: NewTie) -> R
       fail error.conflict("that tie is already recorded", code: "already_recorded")
     }
 
-    desk.recuse(edit state, tx, id, state.calendar.today(tx.now))
+    sweeps.start(edit state, tx, id)
     tx.withhold_stored_responses(id)
     tx.allow_when_full()
     http.json_of(201, view(Text(party), tie))
   })
+
+  sweeps.wait_for(user.id)
+  response
 }
 
 fn add_owner(user: SignedIn<Text>, request: Request, id: Str, new: TypedParty) -> Response {
-  database.write(request, user, (state, tx) => {
+  response = database.write(request, user, (state, tx) => {
     desk.change_case(edit state, edit tx, id, :handle_case, (case, _) => {
       owner = new.party()
       case.add_owner(owner)
       [Event { kind: :owner_added, text: "{owner.name} ({Text(owner.id)})" }]
     })
   })
+
+  sweeps.wait_for(user.id)
+  response
 }

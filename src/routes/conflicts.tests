@@ -41,7 +41,8 @@ test "an owner who comes to light later brings their ties with them" {
   with_cast(cast => {
     case = cast.file_and_assign()
     _ = tie(cast.fay, "fay", "P2")
-    expect cast.clerk.post("{case}/owners", `{"id":"p-2","name":"Silent partner"}`).status() == 200
+    added = cast.clerk.post("{case}/owners", `{"id":"p-2","name":"Silent partner"}`)
+    expect added.status() == 200 and not added.json_at("referrals.fire").contains("fay")
     expect cast.clerk.post("{case}/owners", `{"id":"P2","name":"Again"}`).status() == 409
     expect cast.fay.post("{case}/referrals/fire/decision", approval).status() == 403
     expect cast.finn.post("{case}/referrals/fire/take", "").status() == 200

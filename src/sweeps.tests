@@ -1,8 +1,10 @@
 // Whatever takes an officer off cases has to work however many they have. Here about 30 cases are
 // more than the store saves in one change.
-import server/scenarios { Reply }
+import tasks
+import server/scenarios { Reply, wait }
 import ./scenes {
-  Cast, admin, an_owner, bistro, cast_of_desk, file_for, tie, to_fire, with_small_store,
+  Cast, admin, an_owner, approval, bistro, cast_of_desk, file_for, tie, to_fire, with_cast,
+  with_small_store,
 }
 
 with scenarios
@@ -80,4 +82,41 @@ test "an officer is off just the cases that they're barred from, once the reply 
 ) {
   set_time_limit(120s)
   check(cause, size, gap)
+}
+
+fn unassigned(cast: Cast) -> Int { cast.clerk.get("/queue?task=assign").int_at("total") }
+
+test "whatever fails, a tie that's saved takes the officer off every case" {
+  set_time_limit(120s)
+  with_cast(cast => {
+    for _ in 0..21 { _ = cast.file_and_assign() }
+    simulate(() => {
+      _ = cast.clerk.post("/people/fay/ties", `{"party":"B1","reason":"Shares"}`)
+    })
+
+    ties = cast.clerk.get("/people/fay/ties").int_at("items.size")
+    wait(2m)
+    expect unassigned(cast) == 21 * ties
+  })
+}
+
+test "an officer who races their own sweeps decides only before they're barred" {
+  set_time_limit(120s)
+  with_cast(cast => {
+    last = List.filled_by(21, _ => cast.file_and_assign())[20]
+    (_, _, decided) = simulate(
+      only: [],
+      () => tasks.all(
+        () => tie(cast.clerk, "fay", "B1"),
+        () => admin().put("/people/fay/agency", `{"agency":"health"}`).status(),
+        () => cast.fay.post("{last}/referrals/fire/decision", approval).status(),
+      ),
+    )
+
+    history = cast.clerk.get("{last}/history")
+    expect history.int_at("items.size") == 6
+    expect (decided, history.text_at("items.5.event")) is (200, "approved")
+      | (403, "recused" | "unassigned")
+    expect unassigned(cast) == if decided == 200 { 20 } else { 21 }
+  })
 }
