@@ -138,7 +138,7 @@ The proofs trust the store's own code. They don't cover timing, or a machine who
   doesn't refuse a valid request.
 - That routes reply through that lookup and those views, and that lists, queues, cursors and refusals
   give nothing more away. src/views.tests runs the server with and without each secret, and compares
-  what outsiders are sent. A case's id starts with a counter, so how busy the desk is isn't hidden.
+  what outsiders are sent. A case's id shows when it was filed.
 - That a new tie, a transfer or a revoked token starts a sweep, that a sweep ends whatever the caseload,
   and that unchecked applications don't count. A tied officer couldn't ask or decide even if a recusal
   were missed.
