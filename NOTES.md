@@ -4,6 +4,19 @@
 1. **What about cases that an earlier release let an agency prolong?** They're left as they are. A
    decision that was made after more than one extra day stands, since a decision is never changed. An
    open referral keeps the deadline or the one day that it was given, and can't ask again.
+2. **Does a tie reach through a company that owns the business?** It doesn't. If P-9 is a known owner
+   of H, and H owns B, an officer who is tied only to P-9 can decide B's cases. A clerk can bar them by
+   adding P-9 to B's case. The alternative is to count owners' owners too.
+3. **Should a clerk see the token of an applicant whom they add?** They do, so they could answer or
+   withdraw in that applicant's name, and the history would name the applicant. The alternative is to
+   let applicants replace their own token.
+4. **May one officer decide a case for two agencies?** They may, if they're transferred in between. The
+   alternative is to bar an officer who has already decided it for another.
+5. **What if the machine's clock jumps forward by mistake?** Each default that seems due is saved at
+   once, and stands after the clock is put right. The alternative is to stop until an administrator
+   confirms a large jump, which would also happen after any long outage.
+6. **Should an officer's ties be limited in number?** They aren't, and none can be removed, so an
+   officer could fill the store with them. A limit could keep a real tie off the record.
 
 ## What must always hold
 1. No license issues unless every agency that the case was referred to has approved.
