@@ -1,36 +1,27 @@
 # Notes
 
 ## Open questions
-1. **What about cases that an earlier release let an agency prolong?** They're left as they are. A
-   decision that was made after more than one extra day stands, since a decision is never changed. An
-   open referral keeps the deadline or the one day that it was given, and can't ask again.
-2. **Does a tie reach through a company that owns the business?** It doesn't. If P-9 is a known owner
-   of H, and H owns B, an officer who is tied only to P-9 can decide B's cases. A clerk can bar them by
-   adding P-9 to B's case. The alternative is to count owners' owners too.
-3. **Should a clerk see the token of an applicant whom they add?** They do, so they could answer or
-   withdraw in that applicant's name, and the history would name the applicant. The alternative is to
-   let applicants replace their own token.
-4. **May one officer decide a case for two agencies?** They may, if they're transferred in between. The
-   alternative is to bar an officer who has already decided it for another.
-5. **What if the machine's clock jumps forward by mistake?** Each default that seems due is saved at
-   once, and stands after the clock is put right. The alternative is to stop until an administrator
-   confirms a large jump, which would also happen after any long outage.
-6. **Should an officer's ties be limited in number?** They aren't, and none can be removed, so an
-   officer could fill the store with them. A limit could keep a real tie off the record.
+1. **May an agency's own officers read why its decision was set aside?** They may, with the clerk's
+   name, as they read the rest of that agency's history and its recusals. The ticket hides those only
+   from the applicant. The alternative is to keep them for clerks and administrators.
 
 ## What must always hold
-1. No license issues unless every agency that the case was referred to has approved.
+1. No license issues unless every agency's latest round has approved, and none of those approvals is
+   by an officer whose tie is on record by then.
 2. An officer with a recorded tie to a business, or to anyone who counts as its owner, never decides
    any of that business's cases.
 3. When an agency's counted time runs out, its default takes effect, dated that day, however late
-   anyone looks. It never takes effect sooner, and no officer can decide afterward.
+   anyone looks. It never takes effect sooner, and no officer can decide that round afterward.
 4. Only a request that meets the agency's rules pauses a clock. It pauses that agency's alone, until
    the applicant answers.
-5. However often an agency asks, its clock never runs for more counted days than its limit and one more.
-6. A decision is never changed, and nothing is ever taken out of a case's history.
+5. However often an agency asks, a round never runs for more counted days than its limit and one more.
+6. A decision is never altered or lost. It's replaced only by a timely first appeal, or for its
+   officer's recorded tie. Nothing is ever taken out of a case's history.
 7. An applicant sees only their own cases, and an officer only those referred to their agency.
 8. An applicant never learns which staff have had their case, and an officer never learns another
-   agency's letters or staff. Nor does either learn of those officers' ties or recusals.
+   agency's letters or staff. Nor does either learn of those officers' ties or recusals. The one
+   exception is that a setting aside shows that there was a tie, but never whose.
+9. Nobody decides the appeal against their own refusal.
 
 ## Other rules
 - The day of referral isn't counted, and an agency may act until the end of its last counted day, in
@@ -54,10 +45,34 @@
   nor a change of officer stops a clock, so if all of an agency's officers are tied, its default applies.
 - An officer who gets a new token, or moves back, before their sweep has ended keeps the referrals that
   it hasn't reached.
-- If a tie comes to light after the officer has decided, the decision stands, and is flagged for
-  clerks and administrators. It doesn't block the license.
+- If a tie comes to light after the officer has decided, the decision stands until a clerk sets it
+  aside. It's flagged for clerks and administrators, and blocks the license. One already issued stands.
 - A license doesn't issue by itself. A clerk issues it, and can add a forgotten agency until then.
-- One refusal refuses the case for good, but the other agencies' clocks run on, so that the applicant
-  learns every objection. There are no appeals.
+- A case is refused for as long as any refusal stands, but the other agencies' clocks run on, so that
+  the applicant learns every objection.
 - A case that's refused or licensed can't be withdrawn. Withdrawal leaves earlier decisions as they are.
 - Administrators can't act on a case, but they issue everyone's tokens, so they have to be trusted.
+- An appeal or a setting aside starts a new *round* for one agency, as if it had been referred today
+  under the referral's own terms. The rules for clocks and requests hold for each round, and only the
+  latest counts for the case's status, its license and `decided_with_tie`.
+- A case gets one appeal per agency, against an officer's or a deemed refusal, if the referral's terms
+  have `appeal_days`. Those are counted from the refusal's date, as the referral's limit is.
+- An appeal is refused by default, even if the only officer of the agency is the one who refused.
+- The officer who refused gets `same_officer` even while a colleague has the appeal. An appeal against a
+  deemed refusal bars nobody, not even the officer who let the time run out.
+- Setting aside neither uses nor restores the appeal. If an appeal's decision is set aside, the new
+  round is still that appeal, with its default and its barred officer. Any other has the agency's usual
+  default, even after a refusal.
+- A decision on a refused case can be set aside, though clerks get no task for it.
+
+The owner has settled these:
+- Cases that an earlier release let an agency prolong are left as they are. A decision that was made
+  after more than one extra day stands. An open referral keeps the deadline or the one day that it was
+  given, and can't ask again in that round.
+- A tie doesn't reach through a company that owns the business. A clerk can bar the officer by adding
+  that company's owner to the case.
+- A clerk sees the token of an applicant whom they add.
+- One officer may decide a case for two agencies, if they're transferred in between.
+- If the machine's clock jumps forward by mistake, each default that seems due is saved at once, and
+  stands after the clock is put right.
+- An officer's ties aren't limited in number.
