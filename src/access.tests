@@ -2,15 +2,30 @@
 import json
 import server/access_test { Customer }
 import server/request_search
-import server/scenarios { Reply }
+import server/scenarios { Reply, TestClient }
 import ./scenes {
-  a_question, add_officer, add_person, admin, an_answer, approval, bistro, fire, health,
-  with_server,
+  a_question, a_tie_found, add_officer, add_person, admin, an_answer, approval, bistro, fire,
+  health, with_server,
 }
 
 with scenarios
 
 fn succeed(reply: Reply) { expect 200 <= reply.status() < 300 }
+
+// Returns the path of the referral.
+fn decide_new_case(
+  applicant: TestClient,
+  clerk: TestClient,
+  officer: TestClient,
+  agency: Str,
+  decision: Str,
+) -> Text {
+  case = "/cases/{applicant.post("/cases", bistro).text_at("id")}"
+  succeed(clerk.post("{case}/referrals", json.object().put("agencies", [agency]).finish()))
+  succeed(officer.post("{case}/referrals/{agency}/take", ""))
+  succeed(officer.post("{case}/referrals/{agency}/decision", decision))
+  "{case}/referrals/{agency}"
+}
 
 // A customer is an applicant, with a case at each stage. Staff's ids don't have the customer's
 // name in them, since that's how a leak is recognized.
@@ -60,6 +75,12 @@ fn set_up(name: Str) -> Customer {
     succeed(applicant.get("{case}/history?limit=9"))
     if stage >= 5 { succeed(clerk.post("{case}/license", "")) }
   }
+
+  // Two decisions turn out to have a tie, and one of them is set aside.
+  cousin = add_officer("cousin-{suffix}", agency)
+  tied = List.filled_by(2, _ => decide_new_case(applicant, clerk, cousin, agency, approval))
+  succeed(clerk.post("/people/cousin-{suffix}/ties", `{"party":"B1","reason":"Shares"}`))
+  succeed(clerk.post("{tied[0]}/set-aside", a_tie_found))
 
   for path in [
     "/cases?status=submitted&business=B1&limit=9", "/queue?task=answer&offset=0&limit=9",

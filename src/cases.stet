@@ -31,8 +31,11 @@ pub type Case {
     }
   }
 
-  // No referral is dropped, and none that has ended is changed.
-  claim every method {
+  // No referral is dropped, and no decision is altered or lost.
+  claim every method { @has_decisions_of(old self) }
+
+  // Only a new round changes a referral that has ended.
+  claim every method except [set_aside] {
     every agency, was in old @referrals {
       @referrals.get(agency) is some(referral)
         and (was.is_open() or referral.standing == was.standing)
@@ -40,7 +43,7 @@ pub type Case {
   }
 
   // Only a request gives an agency its extra day, and only the upgrade marks an earlier one.
-  claim every method except [ask, mark_extra_day] {
+  claim every method except [ask, mark_extra_day, set_aside] {
     every agency, referral in @referrals {
       referral.has_extra_day == ((old @referrals).get(agency)?.has_extra_day else false)
     }
@@ -164,16 +167,36 @@ pub fn Case.is_tied_to(self, officer: Str, ties: Ties) -> Bool {
     or ties.link_to_known_owner(officer, @application.business)
 }
 
-// Returns the agencies whose decision was made by an officer who has since turned out to have a
-// tie.
+// Whether an agency's latest round was decided by an officer who has turned out to have a tie.
+pub spec fn Case.has_tied_decision(self, agency: Str, ties: Ties) -> Bool {
+  @referrals.get(agency)?.decision()?.officer is some(officer) and @has_tie(officer, ties)
+}
+
 pub fn Case.decided_with_tie(self, ties: Ties) -> List<Text> {
-  @referrals.filter_map((agency, referral) => {
-    if referral.decision()?.officer is some(officer) and @is_tied_to(officer, ties) {
-      copy agency
-    } else {
-      none
-    }
-  })
+  claim every agency: Text { result.has(agency) == @has_tied_decision(agency, ties) }
+
+  var agencies = List<Text>()
+  for agency, referral in @referrals {
+    :decided(decision) = referral.standing else continue
+    if decision.officer is some(officer) and @is_tied_to(officer, ties) { agencies.push(agency) }
+  }
+
+  agencies
+}
+
+pub fn Case.set_aside(edit self, agency: Str, ties: Ties, today: Day) {
+  claim succeeds == ((old @ending) is none and (old self).has_tied_decision(agency, ties))
+  claim if succeeds {
+    @referrals[agency].is_set_aside_from((old @referrals)[agency], today)
+  }
+
+  claim if fails { self == old self }
+  claim @differs_only_at(old self, agency)
+
+  if @ending is not none { fail Refusal.case_closed }
+  if not @referrals.has(agency) { fail Refusal.not_referred }
+  if not @decided_with_tie(ties).has(agency) { fail Refusal.no_tie }
+  @referrals[agency].set_aside(today)
 }
 
 pub fn Case.unassign(edit self, agency: Str) {
@@ -380,8 +403,7 @@ pub fn Case.is_checked_since(self, earlier: Case?) -> Bool {
 
 pub spec fn Case.has_decisions_of(self, earlier: Case) -> Bool {
   every agency, was in earlier.referrals {
-    @referrals.get(agency) is some(referral)
-      and (was.decision() is none or referral.decision() == was.decision())
+    @referrals.get(agency) is some(referral) and referral.keeps_decisions_of(was)
   }
 }
 
@@ -390,8 +412,7 @@ pub fn Case.keeps_decisions_of(self, earlier: Case) -> Bool {
   claim result == @has_decisions_of(earlier)
 
   earlier.referrals.all((agency, was) => {
-    @referrals.get(agency) is some(referral)
-      and (was.standing is not :decided(_) or referral.standing == was.standing)
+    @referrals.get(agency) is some(referral) and referral.keeps_decisions_of(was)
   })
 }
 

@@ -13,8 +13,10 @@ pub fn allow(was: Case?, now: Case, agencies: store.Table<Text, Agency>, today: 
 
   for agency, referral in now.referrals {
     is_allowed = match was?.referrals.get(agency) {
-      some(earlier) => keeps_time(earlier, referral, today)
-      none => agencies.get(agency) is some(found) and starts_today(referral, found.terms, today)
+      some(earlier) if earlier.round() == referral.round() => keeps_time(earlier, referral, today)
+      some(earlier) => starts_next_round(earlier, referral, today)
+      none =>
+        agencies.get(agency) is some(found) and starts_first_round(referral, found.terms, today)
     }
 
     if not is_allowed { return false }
@@ -31,19 +33,47 @@ pub spec fn all_lawful(
 ) -> Bool {
   every agency, referral in now.referrals {
     match was?.referrals.get(agency) {
-      some(earlier) => is_lawful(earlier, referral, today)
-      none => agencies.row(agency) is some(found) and starts_today(referral, found.terms, today)
+      some(earlier) if earlier.round() == referral.round() => is_lawful(earlier, referral, today)
+      some(earlier) => is_next_round(earlier, referral, today)
+      none =>
+        agencies.row(agency) is some(found) and starts_first_round(referral, found.terms, today)
     }
   }
 }
 
-// Whether a new referral has its agency's terms, and all of its time from today.
+// Whether a round has these terms, and all of its time from today.
 pub fn starts_today(referral: Referral, terms: Terms, today: Today) -> Bool {
   referral.terms == terms
     and referral.referred_on == today.day
     and referral.standing == :running(Countdown { since: today.day, days_left: terms.limit_days })
     and referral.requests_made == 0
     and not referral.has_extra_day
+}
+
+pub fn starts_first_round(referral: Referral, terms: Terms, today: Today) -> Bool {
+  referral.round() == 0 and starts_today(referral, terms, today)
+}
+
+// What `starts_next_round` allows, in the words of a referral's own claims.
+pub spec fn is_next_round(was: Referral, now: Referral, today: Today) -> Bool {
+  replaced = now.earlier_decisions.get(was.round()) else return false
+  now.round() == was.round() + 1
+    and (was.decision() == replaced or was.has_default(replaced, today))
+    and starts_today(now, was.terms, today)
+    and now.assignee() is none
+}
+
+// Whether a round starts today, under the referral's own terms and with no officer. The one before
+// it has to have been decided, though its default may not have been saved until now.
+fn starts_next_round(was: Referral, now: Referral, today: Today) -> Bool {
+  claim result == is_next_round(was, now, today)
+
+  replaced = now.earlier_decisions.get(was.round()) else return false
+  now.round() == was.round() + 1
+    and (was.decision() == replaced
+      or (replaced.officer is none and is_default(was, replaced, today)))
+    and starts_today(now, was.terms, today)
+    and now.assignee() is none
 }
 
 // What `keeps_time` allows, in the words of a referral's own claims.
@@ -70,7 +100,7 @@ pub spec fn is_lawful(was: Referral, now: Referral, today: Today) -> Bool {
   }
 }
 
-// Whether a referral's clock may go from `was` to `now` today.
+// Whether a round's clock may go from `was` to `now` today.
 pub fn keeps_time(was: Referral, now: Referral, today: Today) -> Bool {
   claim result == is_lawful(was, now, today)
 
@@ -190,7 +220,7 @@ spec fn days_to_come(referral: Referral) -> Int {
   }
 }
 
-// Whatever series of changes the store's rule lets through, an agency never gets more counted days
+// Whatever series of changes the store's rule lets through, a round never gets more counted days
 // than its limit and one more. Nor does it get fewer than its limit before its default applies.
 pub proof fn time_adds_up(terms: Terms, versions: [Version], last: Size) {
   require last < versions.size and starts_today(versions[0].referral, terms, versions[0].today)

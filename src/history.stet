@@ -19,6 +19,7 @@ pub type Kind is Json =
   | deemed_refused
   | license_issued
   | withdrawn
+  | set_aside
 
 pub data Event {
   kind: Kind,

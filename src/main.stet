@@ -21,6 +21,7 @@ import ./routes/holidays
 import ./routes/lists
 import ./routes/requests
 import ./routes/reviews
+import ./routes/rounds
 import ./state { database }
 import ./sweeps
 import ./upgrade
@@ -36,6 +37,7 @@ fn add_routes(edit router: http.Router<Text>) {
   lists.add_routes(edit router)
   requests.add_routes(edit router)
   reviews.add_routes(edit router)
+  rounds.add_routes(edit router)
   deadlines.add_job(edit router)
   sweeps.add_job(edit router)
   router.health("/healthz", () => true)

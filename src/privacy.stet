@@ -12,17 +12,29 @@ spec fn hides_staff(caller: Caller, agency: Text) -> Bool {
   caller.role is :applicant or hides_letters(caller, agency)
 }
 
+// The reason for a setting aside may say whose tie it was.
+spec fn hides_text(caller: Caller, entry: Entry) -> Bool {
+  caller.role is :applicant and entry.event.kind is :set_aside
+}
+
+spec fn read_alike(caller: Caller, agency: Text, x: Decision, y: Decision) -> Bool {
+  (x.verdict, x.on, x.officer is none) == (y.verdict, y.on, y.officer is none)
+    and (hides_staff(caller, agency) or x.officer == y.officer)
+    and (hides_letters(caller, agency) or x.reason == y.reason)
+}
+
 // Whether two referrals differ only in the letters and staff that are hidden from the caller.
 spec fn look_alike(caller: Caller, agency: Text, a: Referral, b: Referral) -> Bool {
   (a.terms, a.referred_on, a.requests_made) == (b.terms, b.referred_on, b.requests_made)
     and (hides_staff(caller, agency) or a.assignee() == b.assignee())
+    and a.earlier_decisions.size == b.earlier_decisions.size
+    and (every at, x in a.earlier_decisions {
+      read_alike(caller, agency, x, b.earlier_decisions[at])
+    })
     and match (a.standing, b.standing) {
       (:paused(x), :paused(y)) => (x.asked_on, x.days_left) == (y.asked_on, y.days_left)
         and (hides_letters(caller, agency) or x.question == y.question)
-      (:decided(x), :decided(y)) => (x.verdict, x.on, x.officer is none)
-          == (y.verdict, y.on, y.officer is none)
-        and (hides_staff(caller, agency) or x.officer == y.officer)
-        and (hides_letters(caller, agency) or x.reason == y.reason)
+      (:decided(x), :decided(y)) => read_alike(caller, agency, x, y)
       (x, y) => x == y
     }
 }
@@ -92,4 +104,12 @@ pub proof fn history_hides_staff(caller: Caller, entry: Entry, other: Text) {
   require caller.role is :applicant and entry.by != caller.id and other != caller.id
 
   claim of_entry(caller, entry) == of_entry(caller, Entry { ..entry, by: other })
+}
+
+// An applicant is shown the same setting aside whatever its reason was.
+pub proof fn history_hides_tie(caller: Caller, entry: Entry, other: Text?) {
+  require caller.role is :applicant and entry.event.kind is :set_aside
+
+  claim of_entry(caller, entry)
+    == of_entry(caller, Entry { ..entry, event: Event { ..entry.event, text: other } })
 }

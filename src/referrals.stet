@@ -1,4 +1,5 @@
-// One agency's part in a case: its clock, and in the end its decision.
+// One agency's part in a case: its clock, and in the end its decision. A decision that's replaced
+// starts a new round, with a new clock.
 import server/store
 import ./calendar { Calendar, Day, Today, agree_through, counts_agree }
 import ./refusals { Refusal }
@@ -22,48 +23,59 @@ pub data Decision {
 pub type Standing = running(Countdown) | paused(Pause) | decided(Decision) | stopped
 
 pub type Referral {
-  pub readonly terms: Terms,  // as they were on the day of the referral
-  pub readonly referred_on: Day,
+  pub readonly terms: Terms,      // as they were on the day of the referral
+  pub readonly referred_on: Day,  // when the latest round began
   pub readonly standing: Standing,
   pub readonly requests_made: RequestCount = 0,
 
   // It asked on its last counted day, so the day that it has left is beyond its limit.
   pub readonly has_extra_day: Bool = false,
   officer: Text? = none,
+  pub readonly earlier_decisions: List<Decision> = [],  // one for each earlier round, oldest first
 }
   claim @requests_made <= @terms.requests.max_count
 
-  // No method changes the terms or the day of the referral, or gives back a request.
-  claim every method {
+  // Only a new round changes the terms or the day of the referral, or gives back a request.
+  claim every method except [set_aside] {
     @terms == old @terms
+      and @earlier_decisions == old @earlier_decisions
       and @referred_on == old @referred_on
       and @requests_made >= old @requests_made
   }
 
-  // No method forgets that the extra day was given.
-  claim every method { @has_extra_day or not old @has_extra_day }
+  // A round never forgets that its extra day was given.
+  claim every method except [set_aside] { @has_extra_day or not old @has_extra_day }
 
   // Only a request gives it, and only the upgrade marks one that was given earlier.
-  claim every method except [ask, mark_extra_day] { @has_extra_day == old @has_extra_day }
+  claim every method except [ask, mark_extra_day, set_aside] {
+    @has_extra_day == old @has_extra_day
+  }
 
   // Only a request pauses a clock, and only an answer restarts it.
   claim every method except [ask, answer] { @standing == old @standing or not @is_open() }
 
-  // A decision is final, and so is a withdrawal.
-  claim every method {
+  // A withdrawal is final, and so is a decision unless a new round replaces it.
+  claim every method except [set_aside] {
     if not (old self).is_open() { @standing == old @standing }
   }
 
+  // Even then, no decision is altered or lost.
+  claim every method { @keeps_decisions_of(old self) }
+
 pub Referral is store.Row
 
-// Whether it was made on this day and under these terms, with all of its time still to run.
-pub spec fn Referral.is_new(self, terms: Terms, day: Day) -> Bool {
+// Whether its round began on this day and under these terms, with all of its time still to run.
+pub spec fn Referral.is_fresh(self, terms: Terms, day: Day) -> Bool {
   @standing == :running(Countdown { since: day, days_left: terms.limit_days })
     and @terms == terms
     and @referred_on == day
     and @requests_made == 0
     and not @has_extra_day
     and @officer is none
+}
+
+pub spec fn Referral.is_new(self, terms: Terms, day: Day) -> Bool {
+  @is_fresh(terms, day) and @earlier_decisions.is_empty()
 }
 
 pub fn Referral.new(terms: Terms, today: Day) -> Referral {
@@ -81,6 +93,19 @@ pub fn Referral.deadline(self, calendar: Calendar) -> Day? {
 
 pub fn Referral.decision(self) -> Decision? {
   if @standing is :decided(decision) { decision } else { none }
+}
+
+// The number of the latest round, where the first is 0.
+pub fn Referral.round(self) -> Size { @earlier_decisions.size }
+
+pub fn Referral.decision_in(self, round: Size) -> Decision? {
+  if round == @round() { @decision() } else { @earlier_decisions.get(round) }
+}
+
+// Whether this has every decision of an earlier version, as it was and in the same round.
+pub fn Referral.keeps_decisions_of(self, was: Referral) -> Bool {
+  @earlier_decisions.starts_with(was.earlier_decisions)
+    and (was.standing is not :decided(_) or @decision_in(was.round()) == was.decision())
 }
 
 // Whether the clock is running, and all of the days that it had left have ended.
@@ -268,6 +293,7 @@ pub spec fn Referral.is_paused_from(self, was: Referral, question: Prose, today:
     and @standing is :paused(pause)
     and pause.question == question
     and (@terms, @referred_on, @officer) == (was.terms, was.referred_on, was.officer)
+    and @earlier_decisions == was.earlier_decisions
 }
 
 pub fn Referral.ask(edit self, officer: Str, question: Prose, today: Today) {
@@ -300,6 +326,30 @@ pub fn Referral.answer(edit self, today: Day) {
 
   :paused(pause) = @standing else fail Refusal.nothing_to_answer
   @standing = :running(Countdown { since: max(today, pause.asked_on), days_left: pause.days_left })
+}
+
+// Whether this is a fresh round, which has replaced the decision of `was` and kept it.
+pub spec fn Referral.is_round_after(self, was: Referral, terms: Terms, day: Day) -> Bool {
+  was.standing is :decided(replaced)
+    and @earlier_decisions == was.earlier_decisions + [replaced]
+    and @is_fresh(terms, day)
+}
+
+fn Referral.next_round(take self, terms: Terms, today: Day) -> Referral {
+  claim result.is_round_after(old self, terms, today)
+
+  replaced = @decision() else panic("only a decision is replaced")
+  Referral { ..Referral(terms, today), earlier_decisions: @earlier_decisions + [replaced] }
+}
+
+pub spec fn Referral.is_set_aside_from(self, was: Referral, day: Day) -> Bool {
+  @is_round_after(was, was.terms, day)
+}
+
+pub fn Referral.set_aside(edit self, today: Day) {
+  claim @is_set_aside_from(old self, today)
+
+  self = @next_round(@terms, today)
 }
 
 // Whether this is `was` with its extra day marked, and nothing else changed.

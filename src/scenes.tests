@@ -126,3 +126,10 @@ pub fn tie(by: TestClient, officer: Str, party: Str) -> Int {
 
 pub const to_fire: Str = `{"agencies": ["fire"]}`
 pub const a_reason: Str = `{"reason": "Plans have changed"}`
+pub const a_tie_found: Str = `{"reason": "The officer is a cousin of the owner"}`
+
+// Returns the kinds of task in someone's queue, with spaces between.
+pub fn queue(client: TestClient) -> Text {
+  reply = client.get("/queue")
+  List.filled_by(reply.int_at("total"), i => reply.text_at("items.{i}.task")).join(" ")
+}

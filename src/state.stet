@@ -9,6 +9,7 @@ import ./clock_rules
 import ./history { History }
 import ./people { Person, PersonIndexes }
 import ./role_rules { Actor }
+import ./round_rules
 import ./terms { Terms }
 import ./ties { Ties }
 import ./words { Name }
@@ -137,6 +138,15 @@ pub State is saved_state.Stored {
 
     kept_decisions_stand = tx.keeps_rule("a decision is never changed", decisions_stand)
     proved require kept_decisions_stand
+
+    replaced_for_cause = cases.all_changes(before.cases, (_, old_case, new_case) => {
+      was = old_case else return true
+      new_case is some(case) and round_rules.allow(was, case, ties)
+    })
+
+    kept_replaced_for_cause =
+      tx.keeps_rule("a decision is replaced only for its officer's tie", replaced_for_cause)
+    proved require kept_replaced_for_cause
 
     clocks_keep_time = cases.all_changes(before.cases, (_, old_case, new_case) => {
       case = new_case else return true

@@ -356,3 +356,35 @@ test "an officer who has moved keeps a referral that they've taken for their new
   case = state.cases.get("1") else panic("it was added")
   expect case.referrals["fire"].assignee() is none and case.referrals["health"].assignee() == "fay"
 }
+
+// Ties that aren't the stored ones.
+fn imagined_tie() -> Ties {
+  var state = State {}
+  add_tie(edit state)
+  state.ties
+}
+
+test "only a clerk sets a decision aside, for a tie that's on record, and the round starts today" {
+  var before = decided(desk_with_case("fire"), each(Verdict.all))
+  after = changed(before, case => case.set_aside("fire", imagined_tie(), 0))
+  expect broken(before, after, "cleo").contains("replaced only")
+
+  add_tie(edit before)
+  expect who_may(before, case => case.set_aside("fire", imagined_tie(), 0)) == "<cleo>"
+  expect who_may(before, case => case.set_aside("fire", imagined_tie(), 0), day: 1) == ""
+  expect who_may(before, case => {
+    case.set_aside("fire", imagined_tie(), 0)
+    case.assign("fire", "finn", Ties(), on(0))
+  }) == ""
+}
+
+test "a decision that's replaced is kept as it was, and isn't made up" {
+  var open = desk_with_case("fire")
+  add_tie(edit open)
+  approved = changed(decided(open, :approved), case => case.set_aside("fire", imagined_tie(), 0))
+  var refused = changed(decided(open, :refused), case => case.set_aside("fire", imagined_tie(), 0))
+  record(edit refused)
+  expect broken(decided(open, :approved), refused, "cleo").contains("decision is never changed")
+  expect broken(approved, refused, "cleo").contains("decision is never changed")
+  expect broken(open, refused, "cleo").contains(clock_rule)
+}

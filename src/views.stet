@@ -6,7 +6,7 @@ import time
 import ./access { Caller }
 import ./calendar { Today, date_of }
 import ./cases { Application, Case, Status }
-import ./history { Entry, Kind }
+import ./history { Entry, Event, Kind }
 import ./parties { Party }
 import ./referrals { Decision, Pause, Referral }
 import ./terms { Terms, Verdict }
@@ -72,6 +72,7 @@ data ReferralView {
   requests_made: Int,
   request: RequestView?,
   decision: DecisionView?,
+  earlier_decisions: List<DecisionView>,
 }
 
 fn of_referral(caller: Caller, agency: Str, referral: Referral, today: Today) -> ReferralView {
@@ -84,6 +85,13 @@ fn of_referral(caller: Caller, agency: Str, referral: Referral, today: Today) ->
   claim if not hides_staff(caller, agency) {
     result.officer == referral.assignee()
       and result.decision?.officer == referral.decision()?.officer
+  }
+
+  claim result.earlier_decisions.size == referral.earlier_decisions.size
+  claim every at, made in referral.earlier_decisions {
+    shown = result.earlier_decisions[at]
+    (hides_letters(caller, agency) or shown.reason == made.reason)
+      and (hides_staff(caller, agency) or shown.officer == made.officer)
   }
 
   ReferralView {
@@ -104,6 +112,7 @@ fn of_referral(caller: Caller, agency: Str, referral: Referral, today: Today) ->
       none
     },
     decision: referral.decision().map(decision => of_decision(caller, agency, decision)),
+    earlier_decisions: referral.earlier_decisions.map(made => of_decision(caller, agency, made)),
   }
 }
 
@@ -153,7 +162,8 @@ pub fn of_entry(caller: Caller, entry: Entry) -> EntryView? {
       or (caller.role is :applicant and entry.event.officer is not none))
 
   claim if result is some(view) {
-    (view.event, view.agency, view.text) == (entry.event.kind, entry.event.agency, entry.event.text)
+    (view.event, view.agency) == (entry.event.kind, entry.event.agency)
+      and view.text == if hides_text(caller, entry) { none } else { entry.event.text }
       and view.on == date_of(entry.on)
       and view.by
         == if caller.role is :applicant and entry.by != caller.id { none } else { entry.by }
@@ -168,7 +178,11 @@ pub fn of_entry(caller: Caller, entry: Entry) -> EntryView? {
     agency: entry.event.agency,
     by: if caller.role is :applicant and entry.by != caller.id { none } else { entry.by },
     officer: entry.event.officer,
-    text: entry.event.text,
+    text: if caller.role is :applicant and entry.event.kind is :set_aside {
+      none
+    } else {
+      entry.event.text
+    },
     recorded_at: entry.recorded_at,
   }
 }

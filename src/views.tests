@@ -37,6 +37,7 @@ const for_other_staff: List<Str> = [
   "POST /cases/:id/referrals",
   "POST /cases/:id/owners",
   "POST /cases/:id/license",
+  "POST /cases/:id/referrals/:agency/set-aside",
   "PUT /cases/:id/referrals/:agency/officer",
 ]
 

@@ -1,12 +1,7 @@
-import server/scenarios { TestClient, move_clock }
-import ../scenes { a_question, add_person, approval, with_cast }
+import server/scenarios { move_clock }
+import ../scenes { a_question, add_person, approval, queue, with_cast }
 
 with scenarios
-
-fn queue(client: TestClient) -> Text {
-  reply = client.get("/queue")
-  List.filled_by(reply.int_at("total"), i => reply.text_at("items.{i}.task")).join(" ")
-}
 
 test "work moves from one queue to the next" {
   with_cast(cast => {

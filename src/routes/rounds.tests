@@ -1,0 +1,128 @@
+import time
+import server/scenarios { Reply, TestClient, move_clock }
+import ../scenes {
+  Cast, a_question, a_reason, a_tie_found, admin, an_answer, approval, queue, refusal, tie,
+  with_cast,
+}
+
+with scenarios
+
+const fire: Str = `
+  {"name": "Fire", "terms": {"limit_days": 10, "counting": "working_days", "by_default": "approved",
+   "requests": {"max_count": 1, "within_days": 5}}}
+  `
+
+const health: Str = `
+  {"name": "Health", "terms": {"limit_days": 20, "counting": "calendar_days",
+   "by_default": "refused", "requests": {"max_count": 1, "within_days": 20}}}
+  `
+
+// Ann's case is referred to both agencies on Monday, March 1.
+fn with_case(scene: fn(Cast, Text)) {
+  with_cast(cast => {
+    expect admin().put("/agencies/fire", fire).status() == 200
+    expect admin().put("/agencies/health", health).status() == 200
+    scene(cast, cast.file_and_refer())
+  })
+}
+
+// Moves the clock to this day of March. April 1 is the 32nd.
+fn on_march(day: Int) {
+  first = time.Date.of(2027, 3, 1) else panic("that's a date")
+  move_clock(24h * (first.day_number() + day - 1 - Clock.now().seconds() / 86_400))
+}
+
+fn take_and_decide(officer: TestClient, referral: Str, decision: Str) {
+  expect officer.post("{referral}/take", "").status() == 200
+  expect officer.post("{referral}/decision", decision).status() == 200
+}
+
+fn Cast.set_aside(self, case: Str, agency: Str) -> Reply {
+  @clerk.post("{case}/referrals/{agency}/set-aside", a_tie_found)
+}
+
+fn refused(reply: Reply) -> Text { "{reply.status()} {reply.text_at("error")}" }
+
+// Returns the entry that's `back` before the last one that the client is shown, as JSON.
+fn last_entry(client: TestClient, case: Str, back: Int = 0) -> Text {
+  history = client.get("{case}/history")
+  entry = history.json_at("items.{history.int_at("items.size") - 1 - back}")
+  entry.cut_text(`,"recorded_at"`).0.trim_suffix("}") + "}"
+}
+
+test "an approval that's set aside for a tie gives way to a new round, which may lapse" {
+  with_case((cast, case) => {
+    on_march(2)
+    take_and_decide(cast.fay, "{case}/referrals/fire", approval)
+    take_and_decide(cast.hal, "{case}/referrals/health", approval)
+
+    on_march(3)
+    readable = [copy case, "{case}/history", "/cases", "/queue"]
+    before = [cast.ann, cast.hal].map(client => readable.map(path => client.get(path).body))
+    expect tie(cast.clerk, "fay", "B1") == 201
+    expect [cast.ann, cast.hal].map(client => readable.map(path => client.get(path).body)) == before
+    expect refused(cast.set_aside(case, "health")) == "409 no_tie"
+
+    on_march(4)
+    shown = cast.set_aside(case, "fire")
+    expect shown.text_at("status") == "in_review" and shown.json_at("decided_with_tie") == "[]"
+    expect shown.text_at("referrals.fire.deadline") == "2027-03-18"
+    expect shown.json_at("referrals.fire.earlier_decisions")
+      == `[{"verdict":"approved","on":"2027-03-02","is_deemed":false,"officer":"fay"}]`
+    expect last_entry(cast.ann, case) == `{"event":"set_aside","on":"2027-03-04","agency":"fire"}`
+    for staff in [cast.clerk, cast.finn] {
+      expect last_entry(staff, case).contains(`"by":"cleo","text":"The officer is a cousin`)
+    }
+
+    expect not cast.hal.get("{case}/history").contains("set_aside")
+    expect queue(cast.finn) == "take_up" and queue(cast.fay) == ""
+    expect refused(cast.set_aside(case, "fire")) == "409 no_tie"
+
+    on_march(19)
+    expect cast.ann.get(case).json_at("referrals.fire.decision")
+      == `{"verdict":"approved","on":"2027-03-18","is_deemed":true}`
+    expect cast.clerk.post("{case}/license", "").text_at("status") == "licensed"
+    expect last_entry(cast.ann, case, 1)
+      == `{"event":"deemed_approved","on":"2027-03-18","agency":"fire"}`
+  })
+}
+
+test "a new round has all of its requests, and its own extra day" {
+  with_case((cast, case) => {
+    referral = "{case}/referrals/health"
+    holly = scenes.add_officer("holly", "health")
+    for (officer, last_day, extra_day) in [
+      (cast.hal, 21, "2027-03-22"),
+      (holly, 41, "2027-04-11"),
+    ] {
+      on_march(last_day)
+      expect officer.post("{referral}/take", "").status() == 200
+      expect officer.post("{referral}/request", a_question).status() == 200
+      expect cast.ann.post("{referral}/answer", an_answer).text_at("referrals.health.deadline")
+        == extra_day
+      expect officer.post("{referral}/decision", refusal).status() == 200
+      expect tie(cast.clerk, officer.get("/me").text_at("id"), "P1") == 201
+      expect cast.set_aside(case, "health").int_at("referrals.health.requests_made") == 0
+    }
+
+    expect cast.ann.get(case).int_at("referrals.health.earlier_decisions.size") == 2
+  })
+}
+
+test "only a clerk sets a decision aside, with a reason, and not once the case is withdrawn" {
+  with_case((cast, case) => {
+    take_and_decide(cast.fay, "{case}/referrals/fire", approval)
+    expect tie(cast.clerk, "fay", "B1") == 201
+    for other in [cast.ann, cast.finn, admin()] {
+      expect refused(other.post("{case}/referrals/fire/set-aside", a_tie_found))
+        == "403 not_allowed"
+    }
+
+    expect cast.clerk.post("{case}/referrals/fire/set-aside", `{"reason":" "}`).status() == 400
+    expect refused(cast.set_aside(case, "zoning")) == "404 not_referred"
+    expect cast.ann.post("{case}/withdrawal", a_reason).status() == 200
+    for agency in ["fire", "health"] {
+      expect refused(cast.set_aside(case, agency)) == "409 case_closed"
+    }
+  })
+}
