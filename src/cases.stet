@@ -172,8 +172,13 @@ pub spec fn Case.has_tied_decision(self, agency: Str, ties: Ties) -> Bool {
   @referrals.get(agency)?.decision()?.officer is some(officer) and @has_tie(officer, ties)
 }
 
+pub spec fn Case.has_any_tied_decision(self, ties: Ties) -> Bool {
+  any agency, _ in @referrals { @has_tied_decision(agency, ties) }
+}
+
 pub fn Case.decided_with_tie(self, ties: Ties) -> List<Text> {
   claim every agency: Text { result.has(agency) == @has_tied_decision(agency, ties) }
+  claim result.is_empty() == not @has_any_tied_decision(ties)
 
   var agencies = List<Text>()
   for agency, referral in @referrals {
@@ -347,13 +352,15 @@ pub fn Case.mark_extra_day(edit self, agency: Str) {
   @referrals[agency].mark_extra_day()
 }
 
-pub fn Case.issue_license(edit self, today: Day) {
-  claim succeeds == ((old self).status() is :approved)
+pub fn Case.issue_license(edit self, ties: Ties, today: Day) {
+  claim succeeds
+    == ((old self).status() is :approved and not (old self).has_any_tied_decision(ties))
   claim @ending == if succeeds { :licensed(today) } else { old @ending }
   claim identical(@referrals, old @referrals) and @owners == old @owners
 
   @check_open()
   if @status() is not :approved { fail Refusal.not_all_approved }
+  if not @decided_with_tie(ties).is_empty() { fail Refusal.decided_with_tie }
   @ending = :licensed(today)
 }
 

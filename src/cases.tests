@@ -177,5 +177,5 @@ test "a case agrees with a model that counts day by day" (
   for _ in 0..8 { world.take_step(:pass_days(4)) }
   world.take_step(:look)
   all_approved = world.models.all(model => model.outcome is some((:approved, _)))
-  expect works(() => world.case.issue_license(world.date.day_number())) == all_approved
+  expect works(() => world.case.issue_license(Ties(), world.date.day_number())) == all_approved
 }

@@ -6,10 +6,12 @@ import ./calendar { Today, date_of }
 import ./cases { Case }
 import ./referrals { Referral }
 import ./state { State }
+import ./ties { Ties }
 
 pub type TaskKind is Json =
   | refer
   | assign
+  | set_aside
   | issue_license
   | take_up
   | review
@@ -36,8 +38,8 @@ pub fn tasks_of(state: State, caller: Caller, today: Today) -> List<Task> {
   for row in candidates {
     case = access.visible_case(state, caller, row.value(), today) else continue
     business = case.application.business.name
-    if case_task(caller, case) is some(task) {
-      tasks.push(Task { task, case: row.key(), business })
+    for (task, agency) in case_tasks(caller, case, state.ties) {
+      tasks.push(Task { task, case: row.key(), business, agency })
     }
 
     for agency, referral in case.referrals {
@@ -51,12 +53,18 @@ pub fn tasks_of(state: State, caller: Caller, today: Today) -> List<Task> {
   tasks
 }
 
-fn case_task(caller: Caller, case: Case) -> TaskKind? {
-  if caller.role is not :clerk | :administrator { return none }
-  match case.status() {
-    :submitted => :refer
-    :approved => :issue_license
-    :in_review | :refused | :licensed | :withdrawn => none
+// Returns the tasks that have no deadline, each with its agency if it has one.
+fn case_tasks(caller: Caller, case: Case, ties: Ties) -> List<(TaskKind, Text?)> {
+  if caller.role is not :clerk | :administrator { return [] }
+  status = case.status()
+  match status {
+    :submitted => [(:refer, none)]
+    :in_review | :approved => {
+      tied = case.decided_with_tie(ties)
+      if status is :approved and tied.is_empty() { return [(:issue_license, none)] }
+      tied.map(agency => (TaskKind.set_aside, some(agency)))
+    }
+    :refused | :licensed | :withdrawn => []
   }
 }
 

@@ -19,6 +19,7 @@ pub table Refusal      | status: u16 | message: Literal {
   request_too_soon     | 409         | "too few days have passed since the last answer"
   nothing_to_answer    | 409         | "that agency isn't waiting for an answer"
   not_all_approved     | 409         | "not every agency has approved"
+  decided_with_tie     | 409         | "an officer who approved has a tie, so set that decision aside"
   no_tie               | 409         | "that agency has no decision by an officer with a tie"
   case_closed          | 409         | "the case is closed"
   too_many             | 409         | "the case has as many of those as it can hold"

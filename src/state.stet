@@ -148,6 +148,18 @@ pub State is saved_state.Stored {
       tx.keeps_rule("a decision is replaced only for its officer's tie", replaced_for_cause)
     proved require kept_replaced_for_cause
 
+    // That every agency has approved is a claim of Case's.
+    licensed_without_tie = cases.all_changes(before.cases, (_, old_case, new_case) => {
+      case = new_case else return true
+      case.ending is not some(:licensed(_))
+        or old_case?.ending == case.ending
+        or case.decided_with_tie(ties).is_empty()
+    })
+
+    kept_licensed_without_tie =
+      tx.keeps_rule("no license issues on the approval of a tied officer", licensed_without_tie)
+    proved require kept_licensed_without_tie
+
     clocks_keep_time = cases.all_changes(before.cases, (_, old_case, new_case) => {
       case = new_case else return true
       (ends_upgrade and old_case is some(was) and case.only_marks_extra_days_of(was))

@@ -312,8 +312,8 @@ test "only a clerk refers, adds an owner or licenses, and a referred case is its
   submitted = unrecorded(assigned, case => case = bistro_case(0))
   expect who_may(submitted, case => case.refer("fire", fire_terms, 0)) == "<cleo>"
   expect who_may(assigned, case => case.add_owner(partner)) == "<cleo>"
-  expect who_may(decided(assigned, :approved), case => case.issue_license(0)) == "<cleo>"
-  expect who_may(decided(assigned, :approved), case => case.issue_license(0), day: 1) == ""
+  expect who_may(decided(assigned, :approved), case => case.issue_license(Ties(), 0)) == "<cleo>"
+  expect who_may(decided(assigned, :approved), case => case.issue_license(Ties(), 0), day: 1) == ""
   expect who_may(submitted, case => case.withdraw(on(0))) == "<ann><cleo>"
   expect who_may(assigned, case => case.withdraw(on(0))) == "<ann>"
   expect who_may(assigned, case => case.withdraw(on(0)), day: 1) == ""
@@ -387,4 +387,15 @@ test "a decision that's replaced is kept as it was, and isn't made up" {
   expect broken(decided(open, :approved), refused, "cleo").contains("decision is never changed")
   expect broken(approved, refused, "cleo").contains("decision is never changed")
   expect broken(open, refused, "cleo").contains(clock_rule)
+}
+
+test "no license issues on a tied officer's approval, but one that has issued stands" {
+  var approved = decided(desk_with_case("fire"), :approved)
+  var licensed = changed(approved, case => case.issue_license(Ties(), 0))
+  add_tie(edit approved)
+  expect broken(approved, changed(approved, case => case.issue_license(Ties(), 0)), "cleo")
+    .contains("no license issues")
+
+  add_tie(edit licensed)
+  expect who_may(licensed, case => case.add_owner(partner)) == "<cleo>"
 }

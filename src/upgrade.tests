@@ -10,18 +10,24 @@
 // B-6  Finn asked on March 3, and was answered on the 4th. He asked and was answered on March 15.
 // B-7  Finn asked and was answered on March 3, and again on March 15.
 import server/scenarios { TestClient, kill, move_clock, start }
-import ./scenes { a_question, admin, an_answer, approval, signed_in, with_server }
+import ./scenes {
+  a_question, a_tie_found, admin, an_answer, approval, queue, signed_in, tie, with_server,
+}
 
 with scenarios
 
 const old_data = embed "old_data/"
 
+fn start_on(files: [(Str, [u8])], after: Duration) {
+  kill()
+  move_clock(after)
+  for (name, bytes) in files { scenarios.write_file("data/{name}", bytes) }
+  start([])
+}
+
 fn with_old_desk(scene: fn()) {
   with_server(() => {
-    kill()
-    move_clock(24h * 14 + 1h)
-    for (name, bytes) in old_data { scenarios.write_file("data/{name}", bytes) }
-    start([])
+    start_on(old_data, 24h * 14 + 1h)
     scene()
   })
 }
@@ -73,5 +79,37 @@ test "a stored referral can ask on its last day, but not if it's already on its 
       expect finn.post("{fire}/request", a_question).text_at("error") == "request_too_late"
       expect finn.post("{fire}/decision", approval).status() == 200
     }
+  })
+}
+
+// The last release without rounds wrote this. Fire has 10 working days, and approves by default. On
+// March 2, 2027, Hal approved three cases for health, and Fay decided them for fire.
+//
+// B-1  She refused the first. She approved the second, which was licensed.
+// B-2  She approved it, and then her tie to B-2 was recorded.
+const old_decided = embed "old_decided/"
+
+test "a stored refusal can be set aside, and a stored license stands" {
+  with_server(() => {
+    start_on(old_decided, 24h * 2)
+    (clerk, first, second) = (client("cleo"), case_of("B-1", 1), case_of("B-1"))
+    expect tie(clerk, "fay", "B-1") == 201
+    shown = clerk.post("{first}/referrals/fire/set-aside", a_tie_found)
+    expect shown.text_at("status") == "in_review"
+    expect shown.text_at("referrals.fire.deadline") == "2027-03-17"
+
+    refused = clerk.post("{second}/referrals/fire/set-aside", a_tie_found)
+    expect refused.status() == 409 and refused.text_at("error") == "case_closed"
+    expect clerk.get(second).text_at("status") == "licensed"
+    expect clerk.get(second).json_at("decided_with_tie") == `["fire"]`
+  })
+}
+
+test "a stored approval by a tied officer no longer leads to a license" {
+  with_server(() => {
+    start_on(old_decided, 24h * 2)
+    clerk = client("cleo")
+    expect queue(clerk) == "set_aside"
+    expect clerk.post("{case_of("B-2")}/license", "").text_at("error") == "decided_with_tie"
   })
 }

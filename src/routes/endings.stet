@@ -16,7 +16,7 @@ pub fn add_routes(edit router: http.Router<Text>) {
 fn issue_license(user: SignedIn<Text>, request: Request, id: Str) -> Response {
   database.write(request, user, (state, tx) => {
     desk.change_case(edit state, edit tx, id, :handle_case, (case, context) => {
-      case.issue_license(context.today.day)
+      case.issue_license(context.state.ties, context.today.day)
       [Event { kind: :license_issued }]
     })
   })

@@ -1,3 +1,4 @@
+import tasks
 import time
 import server/scenarios { Reply, TestClient, move_clock }
 import ../scenes {
@@ -61,6 +62,11 @@ test "an approval that's set aside for a tie gives way to a new round, which may
     before = [cast.ann, cast.hal].map(client => readable.map(path => client.get(path).body))
     expect tie(cast.clerk, "fay", "B1") == 201
     expect [cast.ann, cast.hal].map(client => readable.map(path => client.get(path).body)) == before
+    for staff in [cast.clerk, admin()] {
+      expect queue(staff) == "set_aside" and staff.get("/queue").text_at("items.0.agency") == "fire"
+    }
+
+    expect refused(cast.clerk.post("{case}/license", "")) == "409 decided_with_tie"
     expect refused(cast.set_aside(case, "health")) == "409 no_tie"
 
     on_march(4)
@@ -124,5 +130,39 @@ test "only a clerk sets a decision aside, with a reason, and not once the case i
     for agency in ["fire", "health"] {
       expect refused(cast.set_aside(case, agency)) == "409 case_closed"
     }
+  })
+}
+
+test "clerks have a task for each tied decision, unless the case is refused" {
+  with_case((cast, case) => {
+    take_and_decide(cast.fay, "{case}/referrals/fire", approval)
+    expect tie(cast.clerk, "fay", "P1") == 201
+    expect queue(cast.clerk) == "assign set_aside"
+    expect refused(cast.clerk.post("{case}/license", "")) == "409 not_all_approved"
+
+    take_and_decide(cast.hal, "{case}/referrals/health", refusal)
+    expect tie(cast.clerk, "hal", "P1") == 201
+    expect queue(cast.clerk) == ""
+    expect cast.set_aside(case, "health").text_at("status") == "in_review"
+    expect queue(cast.clerk) == "assign set_aside"
+  })
+}
+
+test "when a tie races a license, the license has issued or can't" {
+  with_case((cast, case) => {
+    take_and_decide(cast.fay, "{case}/referrals/fire", approval)
+    take_and_decide(cast.hal, "{case}/referrals/health", approval)
+    (issued, _, set) = simulate(
+      only: [],
+      () => tasks.all(
+        () => cast.clerk.post("{case}/license", "").status(),
+        () => tie(cast.fay, "fay", "B1"),
+        () => cast.set_aside(case, "fire").status(),
+      ),
+    )
+
+    expect (issued, set, cast.ann.get(case).text_at("status")) is (200, 409, "licensed")
+      | (409, 409, "approved")
+      | (409, 200, "in_review")
   })
 }
