@@ -4,8 +4,8 @@ import server/access_test { Customer }
 import server/request_search
 import server/scenarios { Reply, TestClient }
 import ./scenes {
-  a_question, a_tie_found, add_officer, add_person, admin, an_answer, approval, bistro, fire,
-  health, with_server,
+  a_question, a_reason, a_tie_found, add_officer, add_person, admin, an_answer, approval, bistro,
+  fire_with_appeals, refusal, some_grounds, health, with_server,
 }
 
 with scenarios
@@ -32,7 +32,7 @@ fn decide_new_case(
 fn set_up(name: Str) -> Customer {
   suffix = name.size
   agency = "fire-{suffix}"
-  succeed(admin().put("/agencies/{agency}", fire))
+  succeed(admin().put("/agencies/{agency}", fire_with_appeals()))
   applicant = add_person(name, "applicant")
   clerk = add_person("clerk-{suffix}", "clerk")
   officer = add_officer("officer-{suffix}", agency)
@@ -76,11 +76,16 @@ fn set_up(name: Str) -> Customer {
     if stage >= 5 { succeed(clerk.post("{case}/license", "")) }
   }
 
-  // Two decisions turn out to have a tie, and one of them is set aside.
+  // Three cases are refused. Two are appealed, and one of those is then withdrawn.
+  refused = List.filled_by(3, _ => decide_new_case(applicant, clerk, officer, agency, refusal))
+  for referral in refused[1..] { succeed(applicant.post("{referral}/appeal", some_grounds)) }
+  succeed(applicant.post("{refused[2].cut_text("/referrals").0}/withdrawal", a_reason))
+
+  // Four decisions turn out to have a tie, and two of them are set aside.
   cousin = add_officer("cousin-{suffix}", agency)
-  tied = List.filled_by(2, _ => decide_new_case(applicant, clerk, cousin, agency, approval))
+  tied = List.filled_by(4, _ => decide_new_case(applicant, clerk, cousin, agency, approval))
   succeed(clerk.post("/people/cousin-{suffix}/ties", `{"party":"B1","reason":"Shares"}`))
-  succeed(clerk.post("{tied[0]}/set-aside", a_tie_found))
+  for referral in tied[2..] { succeed(clerk.post("{referral}/set-aside", a_tie_found)) }
 
   for path in [
     "/cases?status=submitted&business=B1&limit=9", "/queue?task=answer&offset=0&limit=9",
@@ -97,7 +102,7 @@ fn set_up(name: Str) -> Customer {
       "PUT DELETE /calendar/*",
       "/cases/:id/license",
       "/cases/:id/owners",
-      "/cases/:id/referrals/* except /cases/:id/referrals/:agency/answer",
+      "/cases/:id/referrals/* except /cases/:id/referrals/:agency/answer /cases/:id/referrals/:agency/appeal",
     ],
     refused: [(clerk, "PUT DELETE /calendar/*"), (officer, "PUT DELETE /*")],
   }

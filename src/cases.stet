@@ -35,7 +35,7 @@ pub type Case {
   claim every method { @has_decisions_of(old self) }
 
   // Only a new round changes a referral that has ended.
-  claim every method except [set_aside] {
+  claim every method except [appeal, set_aside] {
     every agency, was in old @referrals {
       @referrals.get(agency) is some(referral)
         and (was.is_open() or referral.standing == was.standing)
@@ -43,7 +43,7 @@ pub type Case {
   }
 
   // Only a request gives an agency its extra day, and only the upgrade marks an earlier one.
-  claim every method except [ask, mark_extra_day, set_aside] {
+  claim every method except [ask, mark_extra_day, appeal, set_aside] {
     every agency, referral in @referrals {
       referral.has_extra_day == ((old @referrals).get(agency)?.has_extra_day else false)
     }
@@ -204,6 +204,23 @@ pub fn Case.set_aside(edit self, agency: Str, ties: Ties, today: Day) {
   @referrals[agency].set_aside(today)
 }
 
+pub fn Case.appeal(edit self, agency: Str, today: Today) {
+  claim succeeds
+    == ((old @ending) is none
+      and (old @referrals).get(agency) is some(was)
+      and was.may_appeal(today))
+  claim if succeeds {
+    @referrals[agency].is_appealed_from((old @referrals)[agency], today.day)
+  }
+
+  claim if fails { self == old self }
+  claim @differs_only_at(old self, agency)
+
+  if @ending is not none { fail Refusal.case_closed }
+  edit referral = @referrals.get(agency) else fail Refusal.not_referred
+  referral.appeal(today)
+}
+
 pub fn Case.unassign(edit self, agency: Str) {
   claim (old @referrals).get(agency) is some(was) and @referrals[agency].is_handed_from(was, none)
   claim @differs_only_at(old self, agency)
@@ -265,12 +282,14 @@ pub fn Case.take_back(edit self, agencies: Set<Text>, today: Today) -> List<(Tex
 }
 
 pub fn Case.assign(edit self, agency: Str, officer: Str, ties: Ties, today: Today) {
-  // A referral can be given to any officer who has no tie, for as long as it's open and in time.
+  // A referral can be given to any officer who has no tie, for as long as it's open and in time,
+  // unless it's the appeal against their refusal.
   claim succeeds
     == (not (old self).has_tie(officer, ties)
       and (old @referrals).get(agency) is some(was)
       and was.is_open()
-      and not was.is_out_of_time(today))
+      and not was.is_out_of_time(today)
+      and not was.is_appeal_against(officer))
 
   claim if succeeds {
     @referrals[agency].is_handed_from((old @referrals)[agency], officer)

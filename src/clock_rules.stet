@@ -51,7 +51,12 @@ pub fn starts_today(referral: Referral, terms: Terms, today: Today) -> Bool {
 }
 
 pub fn starts_first_round(referral: Referral, terms: Terms, today: Today) -> Bool {
-  referral.round() == 0 and starts_today(referral, terms, today)
+  referral.round() == 0 and referral.appealed is none and starts_today(referral, terms, today)
+}
+
+// A new round has the referral's own terms, but an appeal is refused by default.
+fn terms_after(was: Referral, now: Referral) -> Terms {
+  if now.appealed == was.appealed { was.terms } else { Terms { ..was.terms, by_default: :refused } }
 }
 
 // What `starts_next_round` allows, in the words of a referral's own claims.
@@ -59,12 +64,12 @@ pub spec fn is_next_round(was: Referral, now: Referral, today: Today) -> Bool {
   replaced = now.earlier_decisions.get(was.round()) else return false
   now.round() == was.round() + 1
     and (was.decision() == replaced or was.has_default(replaced, today))
-    and starts_today(now, was.terms, today)
+    and starts_today(now, terms_after(was, now), today)
     and now.assignee() is none
 }
 
-// Whether a round starts today, under the referral's own terms and with no officer. The one before
-// it has to have been decided, though its default may not have been saved until now.
+// Whether a round starts today, with no officer. The one before it has to have been decided, though
+// its default may not have been saved until now.
 fn starts_next_round(was: Referral, now: Referral, today: Today) -> Bool {
   claim result == is_next_round(was, now, today)
 
@@ -72,7 +77,7 @@ fn starts_next_round(was: Referral, now: Referral, today: Today) -> Bool {
   now.round() == was.round() + 1
     and (was.decision() == replaced
       or (replaced.officer is none and is_default(was, replaced, today)))
-    and starts_today(now, was.terms, today)
+    and starts_today(now, terms_after(was, now), today)
     and now.assignee() is none
 }
 

@@ -3,6 +3,7 @@ import json { Json }
 import server/store
 import ./calendar { Day }
 import ./cases { Case }
+import ./referrals { Decision, Referral }
 
 pub type Kind is Json =
   | filed
@@ -20,6 +21,7 @@ pub type Kind is Json =
   | license_issued
   | withdrawn
   | set_aside
+  | appealed
 
 pub data Event {
   kind: Kind,
@@ -58,12 +60,21 @@ pub fn History.append(edit self, case_id: Str, entry: Entry) {
   @entries.insert((case_id, @entries.count_under(case_id)), entry)
 }
 
+// Returns the deemed decision that has ended a round since it was saved. An appeal may already have
+// replaced it.
+fn new_default(saved: Referral?, now: Referral) -> Decision? {
+  if saved?.standing is some(:decided(_)) { return none }
+  decision = try now.decision_in(saved?.round() else 0)
+  if decision.officer is none { decision } else { none }
+}
+
 // Whether `settled` has a deemed decision that the saved case doesn't.
 pub spec fn has_new_default(saved: Case, settled: Case) -> Bool {
   any agency, referral in settled.referrals {
-    referral.decision() is some(decision)
+    was = saved.referrals.get(agency)
+    referral.decision_in(was?.round() else 0) is some(decision)
       and decision.officer is none
-      and saved.referrals.get(agency)?.decision() is none
+      and was?.decision() is none
   }
 }
 
@@ -73,11 +84,7 @@ pub fn deemed_since(saved: Case, settled: Case) -> List<Entry> {
 
   var entries = List<Entry>()
   for agency, referral in settled.referrals {
-    decision = referral.decision() else continue
-    if decision.officer is not none or saved.referrals.get(agency)?.decision() is not none {
-      continue
-    }
-
+    decision = new_default(saved.referrals.get(agency), referral) else continue
     kind: Kind = match decision.verdict {
       :approved => :deemed_approved
       :refused => :deemed_refused

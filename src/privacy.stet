@@ -26,6 +26,7 @@ spec fn read_alike(caller: Caller, agency: Text, x: Decision, y: Decision) -> Bo
 // Whether two referrals differ only in the letters and staff that are hidden from the caller.
 spec fn look_alike(caller: Caller, agency: Text, a: Referral, b: Referral) -> Bool {
   (a.terms, a.referred_on, a.requests_made) == (b.terms, b.referred_on, b.requests_made)
+    and (a.appealed is none) == (b.appealed is none)
     and (hides_staff(caller, agency) or a.assignee() == b.assignee())
     and a.earlier_decisions.size == b.earlier_decisions.size
     and (every at, x in a.earlier_decisions {

@@ -75,7 +75,7 @@ fn referral_task(caller: Caller, agency: Str, referral: Referral) -> TaskKind? {
     :applicant => if is_paused { :answer } else { none }
     :clerk | :administrator => if referral.assignee() is none { :assign } else { none }
     :officer => {
-      if caller.agency != agency { return none }
+      if caller.agency != agency or referral.is_appeal_against(caller.id) { return none }
       officer = referral.assignee() else return :take_up
       if officer != caller.id { none } else if is_paused { :await_answer } else { :review }
     }

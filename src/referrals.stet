@@ -20,6 +20,8 @@ pub data Decision {
   reason: Prose? = none,
 }
 
+pub data Appeal { refused_by: Text? }  // none if the refusal was deemed
+
 pub type Standing = running(Countdown) | paused(Pause) | decided(Decision) | stopped
 
 pub type Referral {
@@ -32,11 +34,25 @@ pub type Referral {
   pub readonly has_extra_day: Bool = false,
   officer: Text? = none,
   pub readonly earlier_decisions: List<Decision> = [],  // one for each earlier round, oldest first
+
+  // Once the applicant has appealed, every later round is that appeal.
+  pub readonly appealed: Appeal? = none,
 }
   claim @requests_made <= @terms.requests.max_count
 
+  // Silence never overturns a refusal.
+  claim @appealed is none or @terms.by_default is :refused
+
+  // Nobody has or decides the appeal against their own refusal.
+  claim if @appealed?.refused_by is some(refuser) {
+    @officer != refuser and if @standing is :decided(decision) { decision.officer != refuser }
+  }
+
+  // Nothing else uses the appeal, and nothing restores it.
+  claim every method except [appeal] { @appealed == old @appealed }
+
   // Only a new round changes the terms or the day of the referral, or gives back a request.
-  claim every method except [set_aside] {
+  claim every method except [appeal, set_aside] {
     @terms == old @terms
       and @earlier_decisions == old @earlier_decisions
       and @referred_on == old @referred_on
@@ -44,10 +60,10 @@ pub type Referral {
   }
 
   // A round never forgets that its extra day was given.
-  claim every method except [set_aside] { @has_extra_day or not old @has_extra_day }
+  claim every method except [appeal, set_aside] { @has_extra_day or not old @has_extra_day }
 
   // Only a request gives it, and only the upgrade marks one that was given earlier.
-  claim every method except [ask, mark_extra_day, set_aside] {
+  claim every method except [ask, mark_extra_day, appeal, set_aside] {
     @has_extra_day == old @has_extra_day
   }
 
@@ -55,7 +71,7 @@ pub type Referral {
   claim every method except [ask, answer] { @standing == old @standing or not @is_open() }
 
   // A withdrawal is final, and so is a decision unless a new round replaces it.
-  claim every method except [set_aside] {
+  claim every method except [appeal, set_aside] {
     if not (old self).is_open() { @standing == old @standing }
   }
 
@@ -75,7 +91,7 @@ pub spec fn Referral.is_fresh(self, terms: Terms, day: Day) -> Bool {
 }
 
 pub spec fn Referral.is_new(self, terms: Terms, day: Day) -> Bool {
-  @is_fresh(terms, day) and @earlier_decisions.is_empty()
+  @is_fresh(terms, day) and @earlier_decisions.is_empty() and @appealed is none
 }
 
 pub fn Referral.new(terms: Terms, today: Day) -> Referral {
@@ -204,10 +220,16 @@ pub spec fn Referral.is_handed_from(self, was: Referral, officer: Text?) -> Bool
   self == Referral { ..was, officer }
 }
 
+// Whether this is the appeal against that officer's own refusal.
+pub fn Referral.is_appeal_against(self, officer: Str) -> Bool { @appealed?.refused_by == officer }
+
 pub fn Referral.assign(edit self, officer: Str, today: Today) {
-  claim succeeds == ((old self).is_open() and not (old self).is_out_of_time(today))
+  spec was = old self
+  claim succeeds
+    == (was.is_open() and not was.is_out_of_time(today) and not was.is_appeal_against(officer))
   claim if fails { self == old self } else { @is_handed_from(old self, officer) }
 
+  if @is_appeal_against(officer) { fail Refusal.same_officer }
   @check_open(today)
   @officer = officer
 }
@@ -293,7 +315,7 @@ pub spec fn Referral.is_paused_from(self, was: Referral, question: Prose, today:
     and @standing is :paused(pause)
     and pause.question == question
     and (@terms, @referred_on, @officer) == (was.terms, was.referred_on, was.officer)
-    and @earlier_decisions == was.earlier_decisions
+    and (@earlier_decisions, @appealed) == (was.earlier_decisions, was.appealed)
 }
 
 pub fn Referral.ask(edit self, officer: Str, question: Prose, today: Today) {
@@ -335,21 +357,59 @@ pub spec fn Referral.is_round_after(self, was: Referral, terms: Terms, day: Day)
     and @is_fresh(terms, day)
 }
 
-fn Referral.next_round(take self, terms: Terms, today: Day) -> Referral {
-  claim result.is_round_after(old self, terms, today)
-
+fn Referral.next_round(take self, appealed: Appeal?, today: Day) -> Referral {
   replaced = @decision() else panic("only a decision is replaced")
-  Referral { ..Referral(terms, today), earlier_decisions: @earlier_decisions + [replaced] }
+  terms = if appealed is none { @terms } else { Terms { ..@terms, by_default: :refused } }
+  Referral {
+    ..Referral(terms, today),
+    earlier_decisions: @earlier_decisions + [replaced],
+    appealed,
+  }
 }
 
 pub spec fn Referral.is_set_aside_from(self, was: Referral, day: Day) -> Bool {
-  @is_round_after(was, was.terms, day)
+  @is_round_after(was, was.terms, day) and @appealed == was.appealed
 }
 
 pub fn Referral.set_aside(edit self, today: Day) {
   claim @is_set_aside_from(old self, today)
 
-  self = @next_round(@terms, today)
+  self = @next_round(@appealed, today)
+}
+
+// Whether a refusal stands, the appeal is unused, and the days for making it haven't all ended.
+pub spec fn Referral.may_appeal(self, today: Today) -> Bool {
+  @standing is :decided(decision)
+    and decision.verdict is :refused
+    and @appealed is none
+    and @terms.appeal_days is some(days)
+    and today.calendar.counted(@terms.counting, decision.on, today.day - 1) < days
+}
+
+// Returns the last day for an appeal, if one can be made today.
+fn Referral.check_appeal(self, today: Today) -> Day {
+  claim succeeds == @may_appeal(today)
+
+  :decided(Decision { verdict: :refused, on, .. }) = @standing else fail Refusal.nothing_to_appeal
+  days = @terms.appeal_days else fail Refusal.no_appeal_left
+  if @appealed is not none { fail Refusal.no_appeal_left }
+  last_day = today.calendar.nth_day_after(@terms.counting, on, days)
+  if today.day > last_day { fail Refusal.appeal_too_late }
+  last_day
+}
+
+pub spec fn Referral.is_appealed_from(self, was: Referral, day: Day) -> Bool {
+  @is_round_after(was, Terms { ..was.terms, by_default: :refused }, day)
+    and @appealed == Appeal { refused_by: was.decision()?.officer }
+}
+
+pub fn Referral.appeal(edit self, today: Today) {
+  claim succeeds == (old self).may_appeal(today)
+  claim if fails { self == old self } else { @is_appealed_from(old self, today.day) }
+
+  _ = @check_appeal(today)
+  appealed = Appeal { refused_by: @decision()?.officer }
+  self = @next_round(appealed, today.day)
 }
 
 // Whether this is `was` with its extra day marked, and nothing else changed.

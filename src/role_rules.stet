@@ -70,6 +70,7 @@ type Mover = anyone | clerk | its_officer | applicant | withdrawal
 
 fn mover(was: Referral?, now: Referral) -> Mover {
   earlier = was else return :clerk
+  if now.appealed != earlier.appealed { return :applicant }
   if now.round() != earlier.round() { return :clerk }
   if now.standing == earlier.standing { return :anyone }
   match now.standing {

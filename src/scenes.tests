@@ -31,6 +31,9 @@ pub const fire: Str = `
    "requests": {"max_count": 2, "within_days": 5, "days_between": 2}}}
   `
 
+// The same, with 5 working days to appeal.
+pub fn fire_with_appeals() -> Text { fire.replace(`"requests"`, `"appeal_days": 5, "requests"`) }
+
 // Returns a client that sends the token in this reply.
 pub fn signed_in(id: Str, issued: Reply) -> TestClient {
   as_user(id).with_header("authorization", "Bearer {issued.text_at("token")}")
@@ -126,6 +129,7 @@ pub fn tie(by: TestClient, officer: Str, party: Str) -> Int {
 
 pub const to_fire: Str = `{"agencies": ["fire"]}`
 pub const a_reason: Str = `{"reason": "Plans have changed"}`
+pub const some_grounds: Str = `{"grounds": "The back door was overlooked"}`
 pub const a_tie_found: Str = `{"reason": "The officer is a cousin of the owner"}`
 
 // Returns the kinds of task in someone's queue, with spaces between.

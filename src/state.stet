@@ -141,11 +141,13 @@ pub State is saved_state.Stored {
 
     replaced_for_cause = cases.all_changes(before.cases, (_, old_case, new_case) => {
       was = old_case else return true
-      new_case is some(case) and round_rules.allow(was, case, ties)
+      new_case is some(case) and round_rules.allow(was, case, ties, today)
     })
 
-    kept_replaced_for_cause =
-      tx.keeps_rule("a decision is replaced only for its officer's tie", replaced_for_cause)
+    kept_replaced_for_cause = tx.keeps_rule(
+      "a decision is replaced only by a timely first appeal, or for a tie",
+      replaced_for_cause,
+    )
     proved require kept_replaced_for_cause
 
     // That every agency has approved is a claim of Case's.

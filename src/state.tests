@@ -17,6 +17,7 @@ const fire_terms = Terms {
   counting: :working_days,
   by_default: :refused,
   requests: RequestRules { max_count: 2, within_days: 5 },
+  appeal_days: 2,
 }
 
 // Has one case, which fire has assigned to Fay, who is an officer of `agency`.
@@ -398,4 +399,38 @@ test "no license issues on a tied officer's approval, but one that has issued st
 
   add_tie(edit licensed)
   expect who_may(licensed, case => case.add_owner(partner)) == "<cleo>"
+}
+
+test "only the applicant appeals, and not once the time for it has passed" {
+  before = decided(desk_with_case("fire"), :refused)
+  expect who_may(before, case => case.appeal("fire", on(4)), day: 4) == "<ann>"
+  expect who_may(before, case => case.appeal("fire", on(4)), day: 3) == ""
+
+  var other_calendar = Calendar()
+  other_calendar.set_holiday(1, "Invented", 0)
+  late =
+    changed(before, case => case.appeal("fire", Today { day: 5, calendar: copy other_calendar }))
+  expect broken(before, late, "ann", 5).contains("replaced only")
+}
+
+test "a default can be appealed in the change that saves it, but can't come early" {
+  before = desk_with_case("fire")
+  after = changed(before, case => {
+    case.settle(on(8))
+    case.appeal("fire", on(8))
+  })
+
+  expect broken(before, after, "ann", 8) == ""
+  expect broken(before, after, "ann", 7).contains(clock_rule)
+}
+
+test "an appeal can't be passed off as a setting aside, or undone" {
+  var refused = decided(desk_with_case("fire"), :refused)
+  add_tie(edit refused)
+  appealed = changed(refused, case => case.appeal("fire", on(0)))
+  expect broken(refused, appealed, "cleo").contains("only the right person")
+
+  var restored = changed(refused, case => case.set_aside("fire", imagined_tie(), 0))
+  record(edit restored)
+  expect broken(appealed, restored, each("ann", "cleo")).contains("replaced only")
 }

@@ -1,4 +1,5 @@
-// What the law gives an agency: its time limit, its default, and its rules for requests.
+// What the law gives an agency: its time limit, its default, and its rules for requests and
+// appeals.
 import json { Json }
 
 pub type Verdict is Json = approved | refused
@@ -20,4 +21,5 @@ pub data Terms is Json {
   counting: Counting,
   by_default: Verdict,
   requests: RequestRules,
+  appeal_days: Limit? = none,  // none if a refusal can't be appealed
 }

@@ -11,7 +11,8 @@
 // B-7  Finn asked and was answered on March 3, and again on March 15.
 import server/scenarios { TestClient, kill, move_clock, start }
 import ./scenes {
-  a_question, a_tie_found, admin, an_answer, approval, queue, signed_in, tie, with_server,
+  a_question, a_tie_found, admin, an_answer, approval, lenient_fire, queue, signed_in, some_grounds,
+  tie, with_server,
 }
 
 with scenarios
@@ -89,10 +90,15 @@ test "a stored referral can ask on its last day, but not if it's already on its 
 // B-2  She approved it, and then her tie to B-2 was recorded.
 const old_decided = embed "old_decided/"
 
-test "a stored refusal can be set aside, and a stored license stands" {
+test "a stored refusal can be set aside but not appealed, and a stored license stands" {
   with_server(() => {
     start_on(old_decided, 24h * 2)
     (clerk, first, second) = (client("cleo"), case_of("B-1", 1), case_of("B-1"))
+    terms = lenient_fire.replace(`"requests"`, `"appeal_days": 5, "requests"`)
+    expect admin().put("/agencies/fire", terms).status() == 200
+    appealed = client("ann").post("{first}/referrals/fire/appeal", some_grounds)
+    expect appealed.status() == 409 and appealed.text_at("error") == "no_appeal_left"
+
     expect tie(clerk, "fay", "B-1") == 201
     shown = clerk.post("{first}/referrals/fire/set-aside", a_tie_found)
     expect shown.text_at("status") == "in_review"

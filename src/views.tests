@@ -4,8 +4,8 @@ import json
 import server/scenarios { Reply, TestClient }
 import server/two_worlds { Worlds }
 import ./scenes {
-  Cast, a_question, add_person, an_answer, approval, bistro, cast_of_desk, tie, to_fire,
-  with_server,
+  Cast, a_question, add_person, an_answer, approval, bistro, cast_of_desk, some_grounds, tie,
+  to_fire, with_server,
 }
 
 with scenarios
@@ -43,6 +43,13 @@ const for_other_staff: List<Str> = [
 
 fn in_two_worlds(scene: concurrent fn(edit Worlds, Cast)) {
   two_worlds.run(with_server, worlds => scene(edit worlds, cast_of_desk()), except: for_other_staff)
+}
+
+// The runs can't make up an appeal by themselves, so each outsider tries one.
+fn try_appeal(outsiders: [TestClient], case: Str) {
+  for outsider in outsiders {
+    _ = outsider.post("{case}/referrals/fire/appeal", some_grounds)
+  }
 }
 
 // Has Fay and Ann write `words` in each kind of letter. One case is left waiting for its answer.
@@ -88,6 +95,8 @@ test "neither the applicant nor another agency can tell which officer has had a 
       () => review_all(cast.fay, cast.ann, cases),
       () => review_all(cast.finn, cast.ann, cases),
     )
+
+    try_appeal([cast.ann, cast.hal], cases[2])
   })
 }
 
@@ -101,6 +110,8 @@ test "only clerks and administrators can tell that an officer who decided has a 
       outsiders: [cast.ann, cast.finn, cast.hal],
       () => cast.clerk.post("/people/fay/ties", `{"party":"P1","reason":"My aunt"}`),
     )
+
+    try_appeal([cast.ann, cast.finn, cast.hal], case)
   })
 }
 
@@ -122,6 +133,7 @@ test "neither the applicant nor another agency can tell that an officer was recu
     }
 
     expect cast.hal.post("{case}/referrals/health/decision", approval).status() == 200
+    try_appeal([cast.ann, cast.hal], case)
     worlds.also_get(List.filled_by(5, n => "{case}/history?limit={n + 1}"))
   })
 }
@@ -146,6 +158,7 @@ test "another applicant, another agency and a tied officer can't tell what a cas
       (cast.finn, 403, 403),
     ] {
       expect outsider.post("{case}/referrals/fire/answer", an_answer).status() == answered
+      expect outsider.post("{case}/referrals/fire/appeal", some_grounds).status() == answered
       expect outsider.post("{case}/referrals/fire/decision", approval).status() == decided
     }
   })

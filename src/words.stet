@@ -16,7 +16,7 @@ expect Handle.of("fire-2") is not none
 expect Handle.of(each("", "Fire", "admin:ann", "a b")) is none
 expect Name.of(each("", " \t")) is none
 
-// A description, a question, an answer or a reason.
+// A description, a question, an answer, a reason or an appeal's grounds.
 pub type Prose = Text
   where it.char_count() <= 4000 and not unicode.trim(it).is_empty(),
     "must be 1 to 4000 characters, and not blank"

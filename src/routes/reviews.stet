@@ -39,8 +39,11 @@ fn take_up(user: SignedIn<Text>, request: Request, id: Str, agency: Str) -> Resp
   database.write(request, user, (state, tx) => {
     desk.change_case(edit state, edit tx, id, :review, (case, context) => {
       if context.caller.agency != agency { fail Refusal.other_agency }
-      if case.referrals.get(agency)?.assignee() is not none { fail Refusal.already_assigned }
+      holder = case.referrals.get(agency)?.assignee()
+
+      // An officer who can never have it is told that first.
       case.assign(agency, context.caller.id, context.state.ties, context.today)
+      if holder is not none { fail Refusal.already_assigned }
       [Event { kind: :assigned, agency, officer: context.caller.id }]
     })
   })

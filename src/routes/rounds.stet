@@ -8,7 +8,25 @@ import ../state { database }
 import ../words { Prose }
 
 pub fn add_routes(edit router: http.Router<Text>) {
+  router.write("POST /cases/:id/referrals/:agency/appeal", appeal)
   router.write("POST /cases/:id/referrals/:agency/set-aside", set_aside)
+}
+
+data NewAppeal is Json { grounds: Prose }
+
+fn appeal(
+  user: SignedIn<Text>,
+  request: Request,
+  id: Str,
+  agency: Str,
+  new: NewAppeal,
+) -> Response {
+  database.write(request, user, (state, tx) => {
+    desk.change_case(edit state, edit tx, id, :apply, (case, context) => {
+      case.appeal(agency, context.today)
+      [Event { kind: :appealed, agency, text: new.grounds }]
+    })
+  })
 }
 
 data SettingAside is Json { reason: Prose }

@@ -1,21 +1,21 @@
 import tasks
 import time
-import server/scenarios { Reply, TestClient, move_clock }
+import server/scenarios { Reply, TestClient, kill, move_clock, start }
 import ../scenes {
-  Cast, a_question, a_reason, a_tie_found, admin, an_answer, approval, queue, refusal, tie,
-  with_cast,
+  Cast, a_question, a_reason, a_tie_found, admin, an_answer, approval, queue, refusal, some_grounds,
+  tie, with_cast,
 }
 
 with scenarios
 
 const fire: Str = `
   {"name": "Fire", "terms": {"limit_days": 10, "counting": "working_days", "by_default": "approved",
-   "requests": {"max_count": 1, "within_days": 5}}}
+   "requests": {"max_count": 1, "within_days": 5}, "appeal_days": 5}}
   `
 
 const health: Str = `
   {"name": "Health", "terms": {"limit_days": 20, "counting": "calendar_days",
-   "by_default": "refused", "requests": {"max_count": 1, "within_days": 20}}}
+   "by_default": "refused", "requests": {"max_count": 1, "within_days": 20}, "appeal_days": 7}}
   `
 
 // Ann's case is referred to both agencies on Monday, March 1.
@@ -40,6 +40,10 @@ fn take_and_decide(officer: TestClient, referral: Str, decision: Str) {
 
 fn Cast.set_aside(self, case: Str, agency: Str) -> Reply {
   @clerk.post("{case}/referrals/{agency}/set-aside", a_tie_found)
+}
+
+fn Cast.appeal(self, case: Str, agency: Str) -> Reply {
+  @ann.post("{case}/referrals/{agency}/appeal", some_grounds)
 }
 
 fn refused(reply: Reply) -> Text { "{reply.status()} {reply.text_at("error")}" }
@@ -164,5 +168,207 @@ test "when a tie races a license, the license has issued or can't" {
     expect (issued, set, cast.ann.get(case).text_at("status")) is (200, 409, "licensed")
       | (409, 409, "approved")
       | (409, 200, "in_review")
+  })
+}
+
+test "an appeal goes to another officer of that agency alone, and may win the license" {
+  with_case((cast, case) => {
+    referral = "{case}/referrals/fire"
+    on_march(2)
+    take_and_decide(cast.hal, "{case}/referrals/health", approval)
+    expect cast.fay.post("{referral}/take", "").status() == 200
+    expect cast.fay.post("{referral}/request", a_question).status() == 200
+    expect cast.ann.post("{referral}/answer", an_answer).status() == 200
+
+    on_march(3)
+    expect cast.fay.post("{referral}/decision", refusal).text_at("status") == "refused"
+    expect refused(cast.appeal(case, "health")) == "409 nothing_to_appeal"
+
+    on_march(10)
+    shown = cast.appeal(case, "fire")
+    expect shown.text_at("status") == "in_review"
+    expect ["status", "referred_on", "deadline"].map(key => shown.text_at("referrals.fire.{key}"))
+      == ["running", "2027-03-10", "2027-03-24"]
+    expect shown.int_at("referrals.fire.requests_made") == 0
+    expect not shown.json_at("referrals.fire").contains(`"decision"`)
+    expect shown.text_at("referrals.fire.earlier_decisions.0.on") == "2027-03-03"
+    expect last_entry(cast.fay, case).contains(`"by":"ann","text":"The back door was overlooked"`)
+    expect refused(cast.appeal(case, "fire")) == "409 nothing_to_appeal"
+
+    expect queue(cast.finn) == "take_up" and queue(cast.fay) == ""
+    for is_taken in [false, true] {
+      if is_taken { expect cast.finn.post("{referral}/take", "").status() == 200 }
+      expect refused(cast.fay.post("{referral}/take", "")) == "403 same_officer"
+      expect refused(cast.clerk.put("{referral}/officer", `{"officer":"fay"}`))
+        == "403 same_officer"
+      expect refused(cast.fay.post("{referral}/decision", refusal)) == "403 not_assigned"
+    }
+
+    expect cast.finn.post("{referral}/decision", approval).status() == 200
+    licensed = cast.clerk.post("{case}/license", "")
+    expect licensed.text_at("status") == "licensed"
+    expect licensed.text_at("referrals.health.decision.on") == "2027-03-02"
+    expect refused(cast.appeal(case, "fire")) == "409 case_closed"
+  })
+}
+
+test "the time for an appeal is in the referral's counted days" {
+  has_holiday = each(false, true)
+  with_case((cast, case) => {
+    on_march(3)
+    take_and_decide(cast.fay, "{case}/referrals/fire", refusal)
+    on_march(4)
+    if has_holiday {
+      expect admin().put("/calendar/holidays/2027-03-08", `{"name":"Spring"}`).status() == 204
+    }
+
+    on_march(11)
+    if has_holiday {
+      expect cast.appeal(case, "fire").status() == 200
+    } else {
+      expect refused(cast.appeal(case, "fire")) == "409 appeal_too_late"
+    }
+  })
+}
+
+test "an appeal keeps the referral's terms, is refused by default, and is the only one" {
+  with_case((cast, case) => {
+    on_march(2)
+    take_and_decide(cast.hal, "{case}/referrals/health", approval)
+    on_march(3)
+    take_and_decide(cast.fay, "{case}/referrals/fire", refusal)
+    on_march(4)
+    expect admin().put("/agencies/fire", fire.replace("10", "30")).status() == 200
+    shown = cast.appeal(case, "fire")
+    expect shown.text_at("referrals.fire.deadline") == "2027-03-18"
+    expect shown.int_at("referrals.fire.terms.limit_days") == 10
+    expect shown.text_at("referrals.fire.terms.by_default") == "refused"
+
+    on_march(19)
+    expect cast.ann.get(case).json_at("referrals.fire.decision")
+      == `{"verdict":"refused","on":"2027-03-18","is_deemed":true}`
+    expect cast.ann.get(case).text_at("status") == "refused"
+    expect refused(cast.appeal(case, "fire")) == "409 no_appeal_left"
+  })
+}
+
+test "a deemed refusal can be appealed, and is in the history even if it wasn't saved first" {
+  was_down = each(false, true)
+  with_case((cast, case) => {
+    on_march(2)
+    take_and_decide(cast.finn, "{case}/referrals/fire", approval)
+    on_march(20)
+    if was_down { kill() }
+    on_march(26)
+    if was_down { start([]) } else { expect not has_saved_default(cast, case) }
+    expect cast.ann.get(case).text_at("referrals.health.decision.on") == "2027-03-21"
+    expect cast.appeal(case, "health").text_at("referrals.health.deadline") == "2027-04-15"
+
+    on_march(31 + 16)
+    for _ in 0..2 {
+      history = cast.ann.get("{case}/history")
+      expect history.int_at("items.size") == 7
+      expect [4, 5, 6].map(
+        at => "{history.text_at("items.{at}.event")} {history.text_at("items.{at}.on")}"
+      ) == ["deemed_refused 2027-03-21", "appealed 2027-03-26", "deemed_refused 2027-04-15"]
+      scenarios.wait(10s)
+    }
+
+    expect has_saved_default(cast, case)
+  })
+}
+
+// Whether the history ends with a deemed decision that the job has saved.
+fn has_saved_default(cast: Cast, case: Str) -> Bool {
+  history = cast.ann.get("{case}/history")
+  last = history.json_at("items.{history.int_at("items.size") - 1}")
+  last.contains("deemed") and last.contains("recorded_at")
+}
+
+test "a case stays refused until each refusal is appealed, and can then be withdrawn" {
+  with_case((cast, case) => {
+    on_march(3)
+    take_and_decide(cast.fay, "{case}/referrals/fire", refusal)
+    take_and_decide(cast.hal, "{case}/referrals/health", refusal)
+    on_march(4)
+    shown = cast.appeal(case, "fire")
+    expect shown.text_at("referrals.fire.deadline") == "2027-03-18"
+    expect shown.text_at("status") == "refused"
+    expect refused(cast.ann.post("{case}/withdrawal", a_reason)) == "409 case_closed"
+
+    expect cast.hal.get(case).json_at("referrals.fire.earlier_decisions")
+      == `[{"verdict":"refused","on":"2027-03-03","is_deemed":false}]`
+    for path in [copy case, "{case}/history"] { expect not cast.hal.get(path).contains("door") }
+    expect shown.json_at("referrals.fire.earlier_decisions.0")
+      == `{"verdict":"refused","on":"2027-03-03","is_deemed":false,"reason":"There is no second exit"}`
+
+    expect cast.appeal(case, "health").text_at("status") == "in_review"
+    withdrawn = cast.ann.post("{case}/withdrawal", a_reason)
+    for agency in ["fire", "health"] {
+      expect withdrawn.text_at("referrals.{agency}.status") == "stopped"
+      expect withdrawn.text_at("referrals.{agency}.earlier_decisions.0.verdict") == "refused"
+      expect refused(cast.appeal(case, agency)) == "409 case_closed"
+    }
+  })
+}
+
+test "when an appeal's decision is set aside, the new round is still that appeal" {
+  with_case((cast, case) => {
+    on_march(2)
+    take_and_decide(cast.hal, "{case}/referrals/health", approval)
+    on_march(3)
+    take_and_decide(cast.fay, "{case}/referrals/fire", refusal)
+    on_march(4)
+    expect cast.appeal(case, "fire").status() == 200
+    on_march(5)
+    take_and_decide(cast.finn, "{case}/referrals/fire", approval)
+
+    on_march(8)
+    expect tie(cast.clerk, "finn", "B1") == 201
+    shown = cast.set_aside(case, "fire")
+    expect shown.text_at("referrals.fire.deadline") == "2027-03-22"
+    expect [0, 1].map(at => shown.text_at("referrals.fire.earlier_decisions.{at}.verdict"))
+      == ["refused", "approved"]
+    expect refused(cast.fay.post("{case}/referrals/fire/take", "")) == "403 same_officer"
+
+    on_march(23)
+    expect cast.ann.get(case).json_at("referrals.fire.decision")
+      == `{"verdict":"refused","on":"2027-03-22","is_deemed":true}`
+    expect refused(cast.appeal(case, "fire")) == "409 no_appeal_left"
+  })
+}
+
+test "only the applicant appeals, with grounds" {
+  with_case((cast, case) => {
+    take_and_decide(cast.fay, "{case}/referrals/fire", refusal)
+    path = "{case}/referrals/fire/appeal"
+    for staff in [cast.clerk, cast.finn, admin()] {
+      expect refused(staff.post(path, some_grounds)) == "403 not_allowed"
+    }
+
+    expect scenes.add_person("bo", "applicant").post(path, some_grounds).status() == 404
+    expect cast.ann.post(path, `{"grounds":" "}`).status() == 400
+    expect refused(cast.appeal(case, "zoning")) == "404 not_referred"
+  })
+}
+
+test "of two appeals and a setting aside at once, just one replaces the refusal" {
+  with_case((cast, case) => {
+    take_and_decide(cast.fay, "{case}/referrals/fire", refusal)
+    expect tie(cast.clerk, "fay", "B1") == 201
+    statuses = simulate(
+      only: [],
+      () => tasks.all(
+        () => cast.appeal(case, "fire").status(),
+        () => cast.appeal(case, "fire").status(),
+        () => cast.set_aside(case, "fire").status(),
+      ),
+    )
+
+    expect statuses is (200, 409, 409) | (409, 200, 409) | (409, 409, 200)
+    shown = cast.ann.get(case)
+    expect shown.int_at("referrals.fire.earlier_decisions.size") == 1
+    expect shown.text_at("referrals.fire.terms.by_default")
+      == if statuses.2 == 200 { "approved" } else { "refused" }
   })
 }
