@@ -17,6 +17,7 @@ pub type TaskKind is Json =
   | review
   | await_answer
   | answer
+  | appeal
 
 pub data Task is Json {
   task: TaskKind,
@@ -43,6 +44,16 @@ pub fn tasks_of(state: State, caller: Caller, today: Today) -> List<Task> {
     }
 
     for agency, referral in case.referrals {
+      if caller.role is :applicant and referral.appeal_by(today) is some(day) {
+        tasks.push(Task {
+          task: :appeal,
+          case: row.key(),
+          business,
+          agency,
+          deadline: date_of(day),
+        })
+      }
+
       task = referral_task(caller, agency, referral) else continue
       deadline = referral.deadline(today.calendar).map(date_of)
       tasks.push(Task { task, case: row.key(), business, agency, deadline })

@@ -398,6 +398,21 @@ fn Referral.check_appeal(self, today: Today) -> Day {
   last_day
 }
 
+// A case that has ended has no refusal standing, so this needn't know about that.
+pub fn Referral.appeal_by(self, today: Today) -> Day? {
+  claim (result is not none) == @may_appeal(today)
+
+  // It's the day on which the count since the refusal reaches `appeal_days`.
+  claim if result is some(day) and @standing is :decided(refusal) {
+    today.calendar.counts(@terms.counting, day)
+      and @terms.appeal_days is some(days)
+      and today.calendar.counted(@terms.counting, refusal.on, day) == days
+  }
+
+  last_day = @check_appeal(today) catch _ { return none }
+  last_day
+}
+
 pub spec fn Referral.is_appealed_from(self, was: Referral, day: Day) -> Bool {
   @is_round_after(was, Terms { ..was.terms, by_default: :refused }, day)
     and @appealed == Appeal { refused_by: was.decision()?.officer }

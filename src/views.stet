@@ -68,6 +68,7 @@ data ReferralView {
   referred_on: time.Date,
   terms: Terms,
   deadline: time.Date?,
+  appeal_by: time.Date?,
   officer: Text?,
   requests_made: Int,
   request: RequestView?,
@@ -104,6 +105,7 @@ fn of_referral(caller: Caller, agency: Str, referral: Referral, today: Today) ->
     referred_on: date_of(referral.referred_on),
     terms: referral.terms,
     deadline: referral.deadline(today.calendar).map(date_of),
+    appeal_by: referral.appeal_by(today).map(date_of),
     officer: if caller.sees_staff_of(agency) { referral.assignee() } else { none },
     requests_made: referral.requests_made,
     request: if referral.standing is :paused(pause) {

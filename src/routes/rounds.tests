@@ -46,6 +46,19 @@ fn Cast.appeal(self, case: Str, agency: Str) -> Reply {
   @ann.post("{case}/referrals/{agency}/appeal", some_grounds)
 }
 
+// Returns the referral's `appeal_by`, having checked that Ann's queue agrees with it.
+fn appeal_by(cast: Cast, case: Str, agency: Str) -> Text? {
+  (shown, queued) = (cast.ann.get(case), cast.ann.get("/queue?task=appeal"))
+  if not shown.json_at("referrals.{agency}").contains("appeal_by") {
+    expect not queued.contains(agency)
+    return none
+  }
+
+  day = shown.text_at("referrals.{agency}.appeal_by")
+  expect queued.body.contains("\"agency\":\"{agency}\",\"deadline\":\"{day}\"")
+  day
+}
+
 fn refused(reply: Reply) -> Text { "{reply.status()} {reply.text_at("error")}" }
 
 // Returns the entry that's `back` before the last one that the client is shown, as JSON.
@@ -182,6 +195,7 @@ test "an appeal goes to another officer of that agency alone, and may win the li
 
     on_march(3)
     expect cast.fay.post("{referral}/decision", refusal).text_at("status") == "refused"
+    expect appeal_by(cast, case, "fire") == "2027-03-10" and queue(cast.clerk) == ""
     expect refused(cast.appeal(case, "health")) == "409 nothing_to_appeal"
 
     on_march(10)
@@ -194,6 +208,7 @@ test "an appeal goes to another officer of that agency alone, and may win the li
     expect shown.text_at("referrals.fire.earlier_decisions.0.on") == "2027-03-03"
     expect last_entry(cast.fay, case).contains(`"by":"ann","text":"The back door was overlooked"`)
     expect refused(cast.appeal(case, "fire")) == "409 nothing_to_appeal"
+    expect appeal_by(cast, case, "fire") is none
 
     expect queue(cast.finn) == "take_up" and queue(cast.fay) == ""
     for is_taken in [false, true] {
@@ -223,6 +238,7 @@ test "the time for an appeal is in the referral's counted days" {
     }
 
     on_march(11)
+    expect appeal_by(cast, case, "fire") == if has_holiday { "2027-03-11" } else { none }
     if has_holiday {
       expect cast.appeal(case, "fire").status() == 200
     } else {
@@ -248,6 +264,7 @@ test "an appeal keeps the referral's terms, is refused by default, and is the on
     expect cast.ann.get(case).json_at("referrals.fire.decision")
       == `{"verdict":"refused","on":"2027-03-18","is_deemed":true}`
     expect cast.ann.get(case).text_at("status") == "refused"
+    expect appeal_by(cast, case, "fire") is none
     expect refused(cast.appeal(case, "fire")) == "409 no_appeal_left"
   })
 }
@@ -262,6 +279,7 @@ test "a deemed refusal can be appealed, and is in the history even if it wasn't 
     on_march(26)
     if was_down { start([]) } else { expect not has_saved_default(cast, case) }
     expect cast.ann.get(case).text_at("referrals.health.decision.on") == "2027-03-21"
+    expect appeal_by(cast, case, "health") == "2027-03-28"
     expect cast.appeal(case, "health").text_at("referrals.health.deadline") == "2027-04-15"
 
     on_march(31 + 16)
@@ -370,5 +388,21 @@ test "of two appeals and a setting aside at once, just one replaces the refusal"
     expect shown.int_at("referrals.fire.earlier_decisions.size") == 1
     expect shown.text_at("referrals.fire.terms.by_default")
       == if statuses.2 == 200 { "approved" } else { "refused" }
+  })
+}
+
+test "setting aside leaves the appeal unused, and its days count from the new refusal" {
+  with_case((cast, case) => {
+    take_and_decide(cast.fay, "{case}/referrals/fire", refusal)
+    expect tie(cast.clerk, "fay", "B1") == 201
+    expect appeal_by(cast, case, "fire") == "2027-03-08"
+
+    on_march(15)
+    expect cast.set_aside(case, "fire").text_at("referrals.fire.terms.by_default") == "approved"
+    expect appeal_by(cast, case, "fire") is none
+    take_and_decide(cast.finn, "{case}/referrals/fire", refusal)
+    expect appeal_by(cast, case, "fire") == "2027-03-22"
+    expect cast.appeal(case, "fire").status() == 200
+    expect refused(cast.finn.post("{case}/referrals/fire/take", "")) == "403 same_officer"
   })
 }
