@@ -3,7 +3,8 @@
 import time
 import ./calendar { Calendar }
 import ./parties { id_of }
-import ./terms { Counting, RequestRules }
+import ./terms { Counting, Limit, RequestRules }
+import ./ties { Tie }
 
 type Small = Int where 0 <= it <= 4
 
@@ -14,6 +15,7 @@ data SmallTerms {
   count: Small,
   within: Small,
   between: Small,
+  appeal: Small,  // 0 if there's no appeal
 }
 
 fn SmallTerms.terms(self) -> Terms {
@@ -23,7 +25,13 @@ fn SmallTerms.terms(self) -> Terms {
     days_between: @between,
   }
 
-  Terms { limit_days: @limit * 2 + 1, counting: @counting, by_default: @by_default, requests }
+  Terms {
+    limit_days: @limit * 2 + 1,
+    counting: @counting,
+    by_default: @by_default,
+    requests,
+    appeal_days: Limit.of(@appeal * 2 - 1),
+  }
 }
 
 data Model {
@@ -35,17 +43,33 @@ data Model {
   requests: Int = 0,
   days_since_answer: Int = 0,
   outcome: (Verdict, time.Date)? = none,
+  is_deemed: Bool = false,
+  earlier: List<(Verdict, time.Date)> = [],
+  has_appealed: Bool = false,
+  days_to_appeal: Int? = none,  // not including today, and none while there can be no appeal
+}
+
+fn Model.end_round(edit self, verdict: Verdict, date: time.Date) {
+  @outcome = (verdict, date)
+  if verdict is :refused and not @has_appealed and @terms.appeal_days is some(days) {
+    @days_to_appeal = days
+  }
 }
 
 fn Model.pass_midnight(edit self, ended: time.Date, begun: time.Date, holidays: Set<Text>) {
-  if @outcome is not none or @is_paused { return }
-  if @days_left == 0 {
-    @outcome = (@terms.by_default, ended)
-    return
+  if @outcome is none and not @is_paused and @days_left == 0 {
+    @end_round(@terms.by_default, ended)
+    @is_deemed = true
   }
 
-  @is_today_counted =
+  counts =
     @terms.counting is :calendar_days or (begun.weekday() <= 5 and not holidays.has("{begun}"))
+  if @days_to_appeal is some(days) {
+    @days_to_appeal = if days == 0 { none } else { days - Int(counts) }
+  }
+
+  if @outcome is not none or @is_paused { return }
+  @is_today_counted = counts
   @days_left -= Int(@is_today_counted)
   @days_run += Int(@is_today_counted)
   @days_since_answer += Int(@is_today_counted)
@@ -70,7 +94,31 @@ fn Model.answer(edit self) -> Bool { @outcome is none and replace(edit @is_pause
 
 fn Model.decide(edit self, verdict: Verdict, today: time.Date) -> Bool {
   if @outcome is not none { return false }
-  @outcome = (verdict, today)
+  @end_round(verdict, today)
+  true
+}
+
+fn Model.start_round(edit self) {
+  replaced = @outcome else panic("it was decided")
+  self = Model {
+    terms: @terms,
+    days_left: @terms.limit_days,
+    earlier: @earlier + [replaced],
+    has_appealed: @has_appealed,
+  }
+}
+
+fn Model.appeal(edit self) -> Bool {
+  if @days_to_appeal is none { return false }
+  @has_appealed = true
+  @terms.by_default = :refused
+  @start_round()
+  true
+}
+
+fn Model.set_aside(edit self, has_tie: Bool) -> Bool {
+  if not has_tie or @outcome is none or @is_deemed { return false }
+  @start_round()
   true
 }
 
@@ -82,6 +130,9 @@ type Step =
   | answer(Agency)
   | ask_and_answer(Agency, Small)
   | decide(Agency, Verdict)
+  | appeal(Agency)
+  | refuse_and_appeal(Agency, Small)
+  | set_aside(Agency, Bool)  // whether the officer turns out to have a tie
   | set_holiday(Small, Bool)
   | look
 
@@ -108,6 +159,17 @@ fn works(action: fn() fails Refusal) -> Bool {
   true
 }
 
+// Each round has an officer of its own.
+fn World.officer(self, agency: Agency) -> Text { "olga-{@models[Int(agency)].earlier.size}" }
+
+fn World.assign(edit self, agency: Agency) {
+  @case.assign(agency.name, @officer(agency), Ties(), @today())
+}
+
+fn dated(decision: Decision) -> (Verdict, time.Date) {
+  (decision.verdict, calendar.date_of(decision.on))
+}
+
 fn World.take_step(edit self, step: Step) {
   today = @today()
   match step {
@@ -117,7 +179,7 @@ fn World.take_step(edit self, step: Step) {
       @date = begun
     }
     :ask(agency) => {
-      expect works(() => @case.ask(agency.name, "olga", "Why?", today))
+      expect works(() => @case.ask(agency.name, @officer(agency), "Why?", today))
         == @models[Int(agency)].ask()
     }
     :answer(agency) =>
@@ -130,8 +192,35 @@ fn World.take_step(edit self, step: Step) {
       @take_step(part)
     }
     :decide(agency, verdict) => {
-      expect works(() => @case.decide(agency.name, "olga", verdict, "Because", Ties(), today))
-        == @models[Int(agency)].decide(verdict, @date)
+      expect works(
+        () => @case.decide(agency.name, @officer(agency), verdict, "Because", Ties(), today)
+      ) == @models[Int(agency)].decide(verdict, @date)
+    }
+    :appeal(agency) => {
+      refuser = @officer(agency)
+      was_deemed = @models[Int(agency)].is_deemed
+      @case.settle(today)
+      has_appealed = works(() => @case.appeal(agency.name, today))
+      expect has_appealed == @models[Int(agency)].appeal()
+      if has_appealed {
+        expect works(() => @case.assign(agency.name, refuser, Ties(), today)) == was_deemed
+        @assign(agency)
+      }
+    }
+    :refuse_and_appeal(agency, days) => for part in [
+      Step.decide(agency, :refused),
+      :pass_days(days),
+      :appeal(agency),
+    ] {
+      @take_step(part)
+    }
+    :set_aside(agency, has_tie) => {
+      var ties = Ties()
+      tie = Tie { reason: "Aunt", recorded_by: "cleo", recorded_at: Moment.epoch() }
+      _ = ties.record(if has_tie { @officer(agency) } else { "other" }, id_of("P1"), tie)
+      is_set_aside = works(() => @case.set_aside(agency.name, ties, today.day))
+      expect is_set_aside == @models[Int(agency)].set_aside(has_tie)
+      if is_set_aside { @assign(agency) }
     }
     :set_holiday(ahead, is_holiday) => {
       date = @in_days(ahead + 1)
@@ -141,9 +230,12 @@ fn World.take_step(edit self, step: Step) {
     :look => {
       @case.settle(today)
       for agency in Agency.all {
-        decision = @case.referrals[agency.name].decision()
-        expect decision.map(made => (made.verdict, calendar.date_of(made.on)))
-          == @models[Int(agency)].outcome
+        referral = @case.referrals[agency.name]
+        model = @models[Int(agency)]
+        expect referral.decision().map(dated) == model.outcome
+        expect referral.earlier_decisions.map(dated) == model.earlier
+        expect (referral.appeal_by(today) is none) == (model.days_to_appeal is none)
+        expect (referral.appeal_by(today) == today.day) == (model.days_to_appeal == 0)
       }
     }
   }
@@ -166,8 +258,8 @@ test "a case agrees with a model that counts day by day" (
   for agency in Agency.all {
     given = terms[Int(agency)].terms()
     world.case.refer(agency.name, given, date.day_number())
-    world.case.assign(agency.name, "olga", Ties(), world.today())
     world.models.push(Model { terms: given, days_left: given.limit_days })
+    world.assign(agency)
   }
 
   for step in steps { world.take_step(step) }

@@ -1,7 +1,9 @@
 // Compares the server with a model of who is barred from which case. The model keeps no list of a
 // business's owners, and looks through every case each time.
 import server/scenarios { TestClient, kill, start }
-import ./scenes { Cast, a_reason, an_owner, approval, file_for, tie, to_fire, with_cast }
+import ./scenes {
+  Cast, a_reason, a_tie_found, an_owner, approval, file_for, tie, to_fire, with_cast,
+}
 
 type Business = b1 | b2
 type Owner = p1 | p2 | p3
@@ -18,6 +20,8 @@ type Step =
   | tie_to_business(Officer, Business)
   | take_up(Pick, Officer)
   | decide(Pick, Officer)
+  | set_aside(Pick)
+  | license(Pick)
   | restart
 
 type Steps = List<Step> where it.size <= 10
@@ -32,6 +36,7 @@ data ModelCase {
   holder: Officer? = none,
   decider: Officer? = none,
   recusals: Int = 0,
+  decisions_set_aside: Int = 0,
 }
 
 type World { cast: Cast, cases: List<ModelCase> = [], ties: Set<(Text, Text)> = Set() }
@@ -48,6 +53,10 @@ fn World.is_barred(self, officer: Officer, case: ModelCase) -> Bool {
 
   @ties.has((officer.name, case.business.name))
     or counted.any(other => other.owners.any(owner => @ties.has((officer.name, owner.name))))
+}
+
+fn World.is_decided_with_tie(self, case: ModelCase) -> Bool {
+  case.decider is some(officer) and @is_barred(officer, case)
 }
 
 fn World.at(self, pick: Pick) -> Int { max(@cases.size - 1 - pick, 0) }
@@ -91,7 +100,8 @@ fn World.take_step(edit self, step: Step) {
     :tie_to_business(officer, business) => @add_tie(officer, business.name)
     :take_up(pick, officer) => {
       case = @cases[@at(pick)]
-      is_free = case.is_referred and not case.has_ended and case.holder is none
+      is_free =
+        case.is_referred and not case.has_ended and case.holder is none and case.decider is none
       works = is_free and not @is_barred(officer, case)
       reply = @client(officer).post("{case.path}/referrals/fire/take", "")
       expect (reply.status() == 200) == works
@@ -103,8 +113,24 @@ fn World.take_step(edit self, step: Step) {
       reply = @client(officer).post("{case.path}/referrals/fire/decision", approval)
       expect (reply.status() == 200) == works
       if works {
-        @cases[@at(pick)] = ModelCase { ..case, holder: none, decider: officer, has_ended: true }
+        @cases[@at(pick)] = ModelCase { ..case, holder: none, decider: officer }
       }
+    }
+    :set_aside(pick) => {
+      works = not @cases[@at(pick)].has_ended and @is_decided_with_tie(@cases[@at(pick)])
+      edit case = @cases[@at(pick)]
+      reply = @cast.clerk.post("{case.path}/referrals/fire/set-aside", a_tie_found)
+      expect (reply.status() == 200) == works
+      if works {
+        case.decider = none
+        case.decisions_set_aside += 1
+      }
+    }
+    :license(pick) => {
+      case = @cases[@at(pick)]
+      works = not case.has_ended and case.decider is not none and not @is_decided_with_tie(case)
+      expect (@cast.clerk.post("{case.path}/license", "").status() == 200) == works
+      if works { @cases[@at(pick)].has_ended = true }
     }
     :restart => {
       kill()
@@ -132,9 +158,11 @@ fn World.compare(self) {
   for case in @cases {
     shown = @cast.clerk.get(case.path)
     expect shown.int_at("owners.size") == case.owners.size
-    expect shown.contains(`"officer"`) == (case.holder is not none or case.decider is not none)
-    expect (shown.json_at("decided_with_tie") == `["fire"]`)
-      == (case.decider is some(officer) and @is_barred(officer, case))
+    expect shown.body.count(`"officer"`)
+      == Int(case.holder is not none or case.decider is not none) + case.decisions_set_aside
+    expect (shown.json_at("decided_with_tie") == `["fire"]`) == @is_decided_with_tie(case)
+    expect @cast.clerk.get("/queue?task=set_aside").contains(case.path.trim_prefix("/cases/"))
+      == (not case.has_ended and @is_decided_with_tie(case))
     expect @cast.clerk.get("{case.path}/history").body.count("recused") == case.recusals
   }
 }
@@ -151,6 +179,25 @@ test "officers are kept from just the cases of a business that they're tied to" 
     for step in steps {
       world.take_step(step)
       world.compare()
+    }
+  })
+}
+
+test "just the approvals of tied officers block a license, and can be set aside" (steps: Steps)
+    with scenarios {
+  set_time_limit(120s)
+  with_cast(cast => {
+    var world = World { cast }
+
+    // Fay starts with an approval, and a tie that may come to touch it.
+    opening = [Step.file_refer_and_take(:b1, :p1, :fay), :decide(0, :fay), :tie_to_owner(:fay, :p2)]
+    for step in opening { world.take_step(step) }
+    for step in steps { world.take_step(step) }
+    for pick in 0..=2 {
+      for step in [Step.license(pick), :set_aside(pick), :take_up(pick, :finn)] {
+        world.compare()
+        world.take_step(step)
+      }
     }
   })
 }

@@ -4,8 +4,8 @@ import json
 import server/scenarios { Reply, TestClient }
 import server/two_worlds { Worlds }
 import ./scenes {
-  Cast, a_question, add_person, an_answer, approval, bistro, cast_of_desk, some_grounds, tie,
-  to_fire, with_server,
+  Cast, a_question, add_person, an_answer, approval, bistro, cast_of_desk, admin, fire_with_appeals,
+  refusal, some_grounds, tie, to_fire, with_server,
 }
 
 with scenarios
@@ -161,5 +161,50 @@ test "another applicant, another agency and a tied officer can't tell what a cas
       expect outsider.post("{case}/referrals/fire/appeal", some_grounds).status() == answered
       expect outsider.post("{case}/referrals/fire/decision", approval).status() == decided
     }
+  })
+}
+
+// Has an officer refuse for fire, and Ann appeal with these grounds.
+fn refuse_and_appeal(officer: TestClient, ann: TestClient, case: Str, grounds: Str) -> Reply {
+  _ = review(officer, ann, case, :taken)
+  expect officer.post("{case}/referrals/fire/decision", refusal).status() == 200
+  ann.post("{case}/referrals/fire/appeal", json.object().put("grounds", grounds).finish())
+}
+
+test "another agency can't tell an appeal's grounds, or whose refusal it's against" {
+  set_time_limit(5m)
+  in_two_worlds((worlds, cast) => {
+    expect admin().put("/agencies/fire", fire_with_appeals()).status() == 200
+    case = cast.file_and_refer()
+    _ = worlds.secretly_either(
+      owner: cast.clerk,
+      outsiders: [cast.hal],
+      () => refuse_and_appeal(cast.fay, cast.ann, case, "The back door"),
+      () => refuse_and_appeal(cast.finn, cast.ann, case, "The sprinklers"),
+    )
+  })
+}
+
+// Has one of fire's officers refuse, and the other approve on appeal and turn out to have a tie.
+fn set_aside_appeal(cast: Cast, case: Str, tied: Str) -> Reply {
+  (first, second) = if tied == "finn" { (cast.fay, cast.finn) } else { (cast.finn, cast.fay) }
+  expect refuse_and_appeal(first, cast.ann, case, "The back door").status() == 200
+  expect review(second, cast.ann, case, :decided).status() == 200
+  expect tie(cast.clerk, tied, "P1") == 201
+  reason = json.object().put("reason", "Pat is the aunt of {tied}").finish()
+  cast.clerk.post("{case}/referrals/fire/set-aside", reason)
+}
+
+test "neither the applicant nor another agency can tell whose tie set a decision aside" {
+  set_time_limit(5m)
+  in_two_worlds((worlds, cast) => {
+    expect admin().put("/agencies/fire", fire_with_appeals()).status() == 200
+    case = cast.file_and_refer()
+    _ = worlds.secretly_either(
+      owner: cast.clerk,
+      outsiders: [cast.ann, cast.hal],
+      () => set_aside_appeal(cast, case, "fay"),
+      () => set_aside_appeal(cast, case, "finn"),
+    )
   })
 }
