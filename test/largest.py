@@ -49,7 +49,7 @@ def add_person(id, role, **more):
 def add_agency(id, limit_days):
     requests = {"max_count": 100, "within_days": limit_days}
     terms = {"limit_days": limit_days, "counting": "working_days", "by_default": "approved", "requests": requests}
-    call(ADMIN, "PUT", f"/agencies/{id}", {"name": NAME, "terms": terms}, 201)
+    call(ADMIN, "PUT", f"/agencies/{id}", {"name": NAME, "terms": {**terms, "appeal_days": 1000}}, 201)
     return add_person(f"officer-{id}", "officer", agency=id)
 
 
@@ -59,6 +59,25 @@ def file(applicant, owners, name, description):
     return "/cases/" + call(applicant, "POST", "/cases", body, 201)["id"]
 
 
+def appeal_and_set_aside(clerk, ann, case, officers):
+    """Each agency refuses, and approves on appeal by an officer who turns out to have a tie."""
+    def decide(officer, agency, verdict):
+        call(officer, "POST", f"{case}/referrals/{agency}/take")
+        call(officer, "POST", f"{case}/referrals/{agency}/decision", {"verdict": verdict, "reason": PROSE})
+
+    for agency in officers:
+        decide(add_person(f"refuser-{agency}", "officer", agency=agency), agency, "refused")
+    assert call(ann, "GET", "/queue?task=appeal")["total"] == 50
+    for agency in officers:
+        call(ann, "POST", f"{case}/referrals/{agency}/appeal", {"grounds": PROSE})
+        decide(add_person(f"cousin-{agency}", "officer", agency=agency), agency, "approved")
+        call(clerk, "POST", f"/people/cousin-{agency}/ties", {"party": "X899", "reason": PROSE}, 201)
+    assert call(clerk, "GET", "/queue?task=set_aside")["total"] == 50
+    assert call(clerk, "POST", f"{case}/license", status=409)["error"] == "decided_with_tie"
+    for agency in officers:
+        call(clerk, "POST", f"{case}/referrals/{agency}/set-aside", {"reason": PROSE})
+
+
 def largest_case(clerk):
     ann = add_person("ann", "applicant")
     officers = {f"a{i}": add_agency(f"a{i}", 1000) for i in range(50)}
@@ -66,6 +85,7 @@ def largest_case(clerk):
     for i in range(901):
         call(clerk, "POST", f"{case}/owners", {"id": f"X{i}", "name": NAME}, 200 if i < 900 else 409)
     call(clerk, "POST", f"{case}/referrals", {"agencies": list(officers)})
+    appeal_and_set_aside(clerk, ann, case, officers)
     for agency, officer in officers.items():
         call(officer, "POST", f"{case}/referrals/{agency}/take")
         call(officer, "POST", f"{case}/referrals/{agency}/request", {"question": PROSE})
@@ -79,7 +99,7 @@ def largest_case(clerk):
     while cursor is not None:
         page = call(clerk, "GET", f"{case}/history?limit=200&from={cursor}")
         events, cursor = events + len(page["items"]), page["next"]
-    assert events == 1 + 900 + 50 * 5 + 1, events
+    assert events == 1 + 900 + 50 * 11 + 1, events
     return case
 
 
@@ -137,7 +157,9 @@ try:
     server.kill()
     server.wait()
     server = start()
-    assert call(clerk, "GET", case)["status"] == "licensed"
+    shown = call(clerk, "GET", case)
+    assert shown["status"] == "licensed"
+    assert [len(referral["earlier_decisions"]) for referral in shown["referrals"].values()] == [2] * 50
     assert call(clerk, "GET", "/queue?task=assign")["total"] == CASES * 3 + HEAVY_CASES
 finally:
     server.kill()
