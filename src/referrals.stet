@@ -120,8 +120,13 @@ pub fn Referral.decision_in(self, round: Size) -> Decision? {
 
 // Whether this has every decision of an earlier version, as it was and in the same round.
 pub fn Referral.keeps_decisions_of(self, was: Referral) -> Bool {
-  @earlier_decisions.starts_with(was.earlier_decisions)
-    and (was.standing is not :decided(_) or @decision_in(was.round()) == was.decision())
+  if not @earlier_decisions.starts_with(was.earlier_decisions) { return false }
+  :decided(decision) = was.standing else return true
+  if @round() == was.round() {
+    @standing == was.standing
+  } else {
+    @earlier_decisions[was.round()] == decision
+  }
 }
 
 // Whether the clock is running, and all of the days that it had left have ended.
