@@ -3,8 +3,8 @@
 import tasks
 import server/scenarios { Reply, wait }
 import ./scenes {
-  Cast, admin, an_owner, approval, bistro, cast_of_desk, file_for, tie, to_fire, with_cast,
-  with_small_store,
+  Cast, a_tie_found, add_officer, admin, an_owner, approval, bistro, cast_of_desk, file_for,
+  refusal, tie, to_fire, with_cast, with_small_store,
 }
 
 with scenarios
@@ -118,5 +118,34 @@ test "an officer who races their own sweeps decides only before they're barred" 
     expect (decided, history.text_at("items.5.event")) is (200, "approved")
       | (403, "recused" | "unassigned")
     expect unassigned(cast) == if decided == 200 { 20 } else { 21 }
+  })
+}
+
+test "an officer is taken off cases that their earlier rounds have made too large to save together" {
+  set_time_limit(120s)
+  with_small_store(() => {
+    cast = cast_of_desk()
+    cases = List.filled_by(11, _ => cast.file_and_refer())
+    decision = refusal.replace("There is no second exit", "🍜".repeat(4000))
+    for round in 0..4 {
+      cousin = add_officer("cousin-{round}", "fire")
+      for case in cases {
+        expect cousin.post("{case}/referrals/fire/take", "").status() == 200
+        expect cousin.post("{case}/referrals/fire/decision", decision).status() == 200
+      }
+
+      expect tie(cast.clerk, "cousin-{round}", "B1") == 201
+      for case in cases {
+        expect cast.clerk.post("{case}/referrals/fire/set-aside", a_tie_found).status() == 200
+      }
+    }
+
+    for case in cases {
+      expect cast.fay.post("{case}/referrals/fire/take", "").status() == 200
+    }
+
+    expect unassigned(cast) == 11
+    expect tie(cast.clerk, "fay", "B1") == 201
+    expect unassigned(cast) == 22
   })
 }
