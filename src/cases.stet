@@ -428,6 +428,8 @@ pub fn Case.is_checked_since(self, earlier: Case?) -> Bool {
 }
 
 pub spec fn Case.has_decisions_of(self, earlier: Case) -> Bool {
+  opaque
+
   every agency, was in earlier.referrals {
     @referrals.get(agency) is some(referral) and referral.keeps_decisions_of(was)
   }

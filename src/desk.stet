@@ -10,6 +10,7 @@ import ./clock_rules
 import ./history { Entry, Event, Kind }
 import ./refusals { Refusal }
 import ./role_rules { Actor }
+import ./round_rules
 import ./state { State }
 import ./sweeps
 import ./views
@@ -53,7 +54,7 @@ pub fn change_case(
     // change and these recusals as one.
     prove only_checks(before, saved, today)
     take_off(edit state, tx, officers, id, caller.id, today)
-    proof tidying_after_checking(before, saved, state, today)
+    proof tidying_after_checking(before, saved, state, tx.user_id, today)
     case = access.find_case(state, caller, id, today)  // It may have lost an officer.
   }
 

@@ -64,10 +64,23 @@ spec fn only_checks(before: State, after: State, today: Today) -> Bool {
   }
 }
 
-proof fn tidying_after_checking(first: State, second: State, third: State, today: Today) {
+proof fn tidying_after_checking(
+  first: State,
+  second: State,
+  third: State,
+  user: Text,
+  today: Today,
+) {
   require only_checks(first, second, today), only_tidies(second, third, today)
 
   claim only_checks(first, third, today)
+  claim every id: Text {
+    if first.cases.row(id) is some(was) and third.people.row(user)?.role == :clerk {
+      third.cases.row(id) is some(case)
+        and actor_of(user, third).moves_fairly(was, case, third.ties)
+    }
+  }
+
   claim every id: Text {
     if first.cases.row(id) is some(was) {
       third.cases.row(id) is some(case) and case.has_decisions_of(was)
@@ -80,9 +93,10 @@ spec fn actor_of(user: Text, state: State) -> Actor {
 }
 
 // Whether a user may take a case's referrals from `was` to `now`, in a change that leaves `state`.
-spec fn is_fair(was: Case, now: Case, user: Text, state: State, today: Today) -> Bool {
+pub spec fn is_fair(was: Case, now: Case, user: Text, state: State, today: Today) -> Bool {
   actor = actor_of(user, state)
   clock_rules.all_lawful(was, now, state.agencies, today)
+    and round_rules.all_justified(was, now, state.ties, today)
     and actor.decides_fairly(was, now, state.ties)
     and actor.moves_fairly(was, now, state.ties)
     and actor.assigns_fairly(was, now, state.people, state.ties)
@@ -104,9 +118,23 @@ proof fn settling_first_is_fair(
   spec actor = actor_of(user, state)
   claim clock_rules.all_lawful(saved, now, state.agencies, today)
   claim actor.decides_fairly(saved, now, state.ties)
+  claim if now.has_decisions_of(settled) { now.has_decisions_of(saved) }
+  claim if round_rules.all_justified(settled, now, state.ties, today) {
+    round_rules.all_justified(saved, now, state.ties, today)
+  }
+
   claim if actor.moves_fairly(settled, now, state.ties) {
     actor.moves_fairly(saved, now, state.ties)
   }
+}
+
+pub proof fn withdrawing_is_fair(was: Case, now: Case, user: Text, state: State, today: Today) {
+  require now.ending is some(:withdrawn(_))
+  require every agency, referral in now.referrals {
+    was.referrals.get(agency) is some(earlier) and referral.is_stopped_from(earlier, today)
+  }
+
+  claim is_fair(was, now, user, state, today)
 }
 
 pub spec fn all_fair(before: State, after: State, user: Text, today: Today) -> Bool {

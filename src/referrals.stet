@@ -67,8 +67,10 @@ pub type Referral {
     @has_extra_day == old @has_extra_day
   }
 
-  // Only a request pauses a clock, and only an answer restarts it.
-  claim every method except [ask, answer] { @standing == old @standing or not @is_open() }
+  // Within a round, only a request pauses a clock, and only an answer restarts it.
+  claim every method except [ask, answer, appeal, set_aside] {
+    @standing == old @standing or not @is_open()
+  }
 
   // A withdrawal is final, and so is a decision unless a new round replaces it.
   claim every method except [appeal, set_aside] {
@@ -447,6 +449,8 @@ pub fn Referral.mark_extra_day(edit self) {
 // Whether this is `was` after its case was withdrawn today. A decision stands, even a default that
 // nobody had seen yet, and any other clock stops.
 pub spec fn Referral.is_stopped_from(self, was: Referral, today: Today) -> Bool {
+  opaque
+
   if was.is_open() and not was.is_out_of_time(today) {
     self == Referral { ..was, standing: :stopped }
   } else {

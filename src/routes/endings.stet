@@ -32,7 +32,9 @@ fn withdraw(user: SignedIn<Text>, request: Request, id: Str, new: Withdrawal) ->
         fail Refusal.applicant_only
       }
 
+      spec was = case
       case.withdraw(context.today)
+      proof desk.withdrawing_is_fair(was, case, context.caller.id, context.state, context.today)
       [Event { kind: :withdrawn, text: new.reason }]
     })
   })
