@@ -431,7 +431,7 @@ pub spec fn Case.has_decisions_of(self, earlier: Case) -> Bool {
   opaque
 
   every agency, was in earlier.referrals {
-    @referrals.get(agency) is some(referral) and referral.keeps_decisions_of(was)
+    @referrals.get(agency) is some(referral) and referral.has_decisions_of(was)
   }
 }
 

@@ -140,7 +140,9 @@ pub proof fn withdrawing_is_fair(was: Case, now: Case, user: Text, state: State,
 pub spec fn all_fair(before: State, after: State, user: Text, today: Today) -> Bool {
   every id: Text {
     if after.cases.row(id) is some(case) {
-      before.cases.row(id) is some(was) and is_fair(was, case, user, after, today)
+      before.cases.row(id) is some(was)
+        and case.has_decisions_of(was)
+        and is_fair(was, case, user, after, today)
     }
   }
 }

@@ -71,6 +71,7 @@ pub proof fn case_hides_secrets(
       if of_referral(caller, agency, b.referrals[agency], today) returns second { first == second }
     }
   } by {
+    // Each referral looks the same in both, so the whole case does.
     referral_hides_secrets(caller, agency, referral, b.referrals[agency], today)
   }
 }

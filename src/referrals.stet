@@ -78,7 +78,7 @@ pub type Referral {
   }
 
   // Even then, no decision is altered or lost.
-  claim every method { @keeps_decisions_of(old self) }
+  claim every method { @has_decisions_of(old self) }
 
 pub Referral is store.Row
 
@@ -121,7 +121,15 @@ pub fn Referral.decision_in(self, round: Size) -> Decision? {
 }
 
 // Whether this has every decision of an earlier version, as it was and in the same round.
+pub spec fn Referral.has_decisions_of(self, was: Referral) -> Bool {
+  @round() >= was.round()
+    and @earlier_decisions[..was.round()] == was.earlier_decisions
+    and (was.decision() is none or @decision_in(was.round()) == was.decision())
+}
+
 pub fn Referral.keeps_decisions_of(self, was: Referral) -> Bool {
+  claim result == @has_decisions_of(was)
+
   if not @earlier_decisions.starts_with(was.earlier_decisions) { return false }
   :decided(decision) = was.standing else return true
   if @round() == was.round() {
