@@ -2,7 +2,8 @@
 
 An HTTP service where clerks refer business license applications to several agencies. It keeps each
 agency's legal deadline, applies its default when the time runs out, and keeps officers away from
-cases that they have a tie to. NOTES.md has the rules, and how days are counted.
+cases that they have a tie to. One agency can look again, on an appeal or when its decision is set
+aside for a tie. NOTES.md has the rules, and how days are counted.
 
 ## Running it
 
@@ -47,7 +48,7 @@ done twice. A list takes `limit` and `from`, which is the previous page's `next`
 | Route | Who | Body, or what it does |
 |-|-|-|
 | `GET /me`, `/agencies`, `/calendar` | anyone signed in | |
-| `PUT /agencies/:id` | administrator | As above. `counting` is `working_days` or `calendar_days`, and `by_default` is `approved` or `refused`. The agency may make `max_count` requests, in its first `within_days` counted days, each at least `days_between` counted days after the last answer |
+| `PUT /agencies/:id` | administrator | As above. `counting` is `working_days` or `calendar_days`, and `by_default` is `approved` or `refused`. The agency may make `max_count` requests, in its first `within_days` counted days, each at least `days_between` counted days after the last answer. With `appeal_days?` (1 to 1000), a refusal can be appealed for that many counted days |
 | `PUT /calendar/time-zone` | administrator | `name` |
 | `PUT`, `DELETE /calendar/holidays/:date` | administrator | `name`, to add one |
 | `GET /people` | administrator, clerk | |
@@ -65,17 +66,24 @@ done twice. A list takes `limit` and `from`, which is the previous page's `next`
 | `POST /cases/:id/referrals/:agency/request` | its officer | `question`. Pauses the clock |
 | `POST /cases/:id/referrals/:agency/answer` | the applicant | `answer`. Restarts the clock |
 | `POST /cases/:id/referrals/:agency/decision` | its officer | `verdict`, and a `reason` if it's `refused` |
-| `POST /cases/:id/license` | clerk | Issues the license |
+| `POST /cases/:id/referrals/:agency/appeal` | the applicant | `grounds`. Starts a new round against a refusal, once for each agency, until the referral's `appeal_by` |
+| `POST /cases/:id/referrals/:agency/set-aside` | clerk | `reason`. Starts a new round for an agency in `decided_with_tie` |
+| `POST /cases/:id/license` | clerk | Issues the license, unless anything is in `decided_with_tie` |
 | `POST /cases/:id/withdrawal` | the applicant, or a clerk before any referral | `reason`. Stops every clock |
 
 A case is `submitted`, `in_review`, `approved`, `refused`, `licensed` or `withdrawn`.
 
-- **Applicants** see their own cases, without staff's names. Their task is `answer`.
+- **Applicants** see their own cases, without staff's names or the reason for a setting aside. Their
+  tasks are `answer` and `appeal`.
 - **Officers** see the cases referred to their agency, unless they have a tie. They see where other
   agencies stand, but not their letters or staff. Their tasks are `take_up`, `review` and `await_answer`.
 - **Clerks and administrators** see everything, including `decided_with_tie`: the agencies whose
-  officer turned out to have a tie after deciding. Their tasks are `refer`, `assign` and
+  officer turned out to have a tie after deciding. Their tasks are `refer`, `assign`, `set_aside` and
   `issue_license`, which only clerks can do.
+
+A new *round* runs as if that agency had been referred today, under the referral's own terms. The
+decision that it replaces goes to the end of the referral's `earlier_decisions`, and no longer counts.
+An appeal is refused by default, and the officer who refused can't have it (`same_officer`).
 
 A case is *checked* once a clerk has referred it or added an owner to it. All of its owners are then
 *known owners* of its business, and count on every case with that business id, earlier or later,
@@ -84,9 +92,9 @@ unchecked application counts for no other case, and a case's `owners` lists only
 limits: the desk can't know of a sale, so a former owner goes on counting, and an owner whom nobody has
 listed isn't seen.
 
-A tie, a new owner, a revoked token or a transfer bars the officer as soon as it's saved. A *sweep* then
-takes them off their cases, ten at a time, and carries on after a restart. The reply waits for that, for
-up to 10 s.
+A tie, a new owner, a revoked token or a transfer bars the officer as soon as it's saved. A *sweep*
+then takes them off their cases, up to ten at a time, and carries on after a restart. The reply waits
+for that, for up to 10 s.
 
 An applicant may file 1,000 cases. A case may have 50 agencies and 1,000 owners, of whom 100 can be
 in the application. A time limit may be 1,000 days, a name 200 characters and other text 4,000.
@@ -97,7 +105,12 @@ in the application. A time limit may be 1,000 days, a name 200 characters and ot
 (`State.rules`). "Today" is the day of that write.
 - A clock starts today, with its agency's terms and all of its time. Only a request that meets those
   terms pauses it. The agency keeps its unused days, and they run again from the answer.
-- A deemed decision is the agency's default. It's never saved before the counted days have all ended,
+- A decision is replaced only by the applicant's first appeal against that agency, if it's a refusal
+  and `appeal_days` haven't ended, or by a clerk if its officer has a tie. Never once the case has ended.
+- The new round starts today, with no officer, all of its time and requests, and the referral's own
+  terms, except that an appeal is refused by default. Setting aside neither uses nor restores the appeal.
+- No license issues while a latest round's decision is by an officer whose tie is on record.
+- A deemed decision is the round's default. It's never saved before the counted days have all ended,
   and dates from the last of them. By then it's too late to decide, ask or stop the clock.
 - Only the assigned officer asks or decides: in person, for their own agency, and with no tie to the
   business or to a listed or known owner. Their decision is dated today.
@@ -106,14 +119,17 @@ in the application. A time limit may be 1,000 days, a name 200 characters and ot
 - A referral is given only to an officer of its agency who has no tie. A referral or a new owner makes
   all of the case's owners known.
 - No application, decision, license, withdrawal, tie or history entry is changed or removed, and no
-  owner or known owner is taken off. Nor does a holiday change once its day has begun.
+  owner or known owner is taken off. A decision that's replaced is kept, in order. Nor does a holiday
+  change once its day has begun.
 - Each change to a case adds to its history, apart from that first start's marking of extra days.
 
 **Proved,** of the steps that routes take:
-- No case has a license unless it was referred, and every one of its agencies has approved.
-- Referring, assigning, asking, answering, deciding and withdrawing each work exactly when the case
-  and its terms allow it. A step for one agency touches no other's referral.
-- Over any series of writes, a clock runs for no more counted days than its limit and one more, and its
+- No case has a license unless it was referred, and each agency's latest round has approved.
+- Nobody has or decides the appeal against their own refusal, even after a setting aside.
+- Referring, assigning, asking, answering, deciding, appealing, setting aside, licensing and
+  withdrawing each work exactly when the case and its terms allow it. A step for one agency touches no
+  other's referral.
+- Over any series of writes, a round's clock runs for no more counted days than its limit and one more, and its
   default never comes before the limit. It gets the extra day only by asking on its last, and can't ask
   again. This doesn't cover a referral that an earlier release had already prolonged.
 - Bringing a case up to date applies each default whose time has run out, and changes nothing else.
@@ -127,15 +143,16 @@ in the application. A time limit may be 1,000 days, a name 200 characters and ot
 - Looking up a case finds it for exactly those who may see it, which leaves out a tied officer, and
   brings it up to date.
 - What an applicant or an officer is shown of a case doesn't depend on the letters or the staff that
-  are hidden from them, or on anyone's ties. Those who may see letters and staff are shown them.
+  are hidden from them, in any round, or on anyone's ties. Those who may see letters and staff are shown them.
 - An officer is shown no history entry of another agency's. An applicant is shown none about staffing,
-  and nobody's id but their own as an entry's author.
+  nobody's id but their own as an entry's author, and no reason for a setting aside.
 
 The proofs trust the store's own code. They don't cover timing, or a machine whose clock is wrong.
 
 **Only tested:**
-- That a route passes on the verdict and the words that were sent, writes the right history entry, and
-  doesn't refuse a valid request.
+- That a route passes on the verdict and the words that were sent, writes the right history entry,
+  doesn't refuse a valid request, and gives the right code for one that it refuses.
+- That the `appeal_by` that's shown is the last day on which an appeal works.
 - That routes reply through that lookup and those views, and that lists, queues, cursors and refusals
   give nothing more away. src/views.tests runs the server with and without each secret, and compares
   what outsiders are sent. A case's id shows when it was filed.
@@ -146,16 +163,18 @@ The proofs trust the store's own code. They don't cover timing, or a machine who
 - Matching ids, sign-in, who may manage people, ties, agencies and the calendar, queues, which
   referrals the upgrade marks, races, and surviving crashes.
 
-The clocks are also compared with a day-by-day model, and ties with a model of who is barred.
+The clocks, rounds and time for appeals are also compared with a day-by-day model. Ties, and the
+licenses that they block, are compared with a model of who is barred.
 
-test/largest.py runs the largest case through the built server. With 10,000 open cases, a queue took
-0.1 s, or 0.2 s for an officer with 100 ties. Taking an officer off all of them, for a new tie or a new
-owner, took 2.3 s.
+test/largest.py runs the largest case through the built server, with an appeal and a setting aside at
+each agency. With 10,000 open cases, a queue took 0.1 s, or 0.2 s for an officer with 100 ties. Taking
+an officer off all of them, for a new tie or a new owner, took 2.3 s.
 
 ## The code
-src/referrals.stet is one agency's clock and decision, src/cases.stet is a case, and src/calendar.stet
-counts days. src/state.stet has the stored data and its rules, which call src/clock_rules.stet and
-src/role_rules.stet. src/access.stet says who may do and see what, src/views.stet shows it, and
-src/privacy.stet proves that it shows no more. The routes in src/routes/ change cases through
-src/desk.stet. In the background, src/deadlines.stet saves deemed decisions, and src/sweeps.stet takes
-officers off cases. src/upgrade.stet brings an earlier release's data up to date.
+src/referrals.stet is one agency's rounds and decisions, src/cases.stet is a case, and
+src/calendar.stet counts days. src/state.stet has the stored data and its rules, which call
+src/clock_rules.stet, src/round_rules.stet and src/role_rules.stet. src/access.stet says who may do
+and see what, src/views.stet shows it, and src/privacy.stet proves that it shows no more. The routes
+in src/routes/ change cases through src/desk.stet. In the background, src/deadlines.stet saves deemed
+decisions, and src/sweeps.stet takes officers off cases. src/upgrade.stet brings an earlier release's
+data up to date.
