@@ -167,8 +167,9 @@ The clocks, rounds and time for appeals are also compared with a day-by-day mode
 licenses that they block, are compared with a model of who is barred.
 
 test/largest.py runs the largest case through the built server, with an appeal and a setting aside at
-each agency. With 10,000 open cases, a queue took 0.1 s, or 0.2 s for an officer with 100 ties. Taking
-an officer off all of them, for a new tie or a new owner, took 2.3 s.
+each agency. With 10,000 open cases, a queue took 0.1 s, or 0.2 s for an officer with 100 ties, or for
+a clerk once that officer had decided them all. Taking an officer off all of them, for a new tie or a
+new owner, took 2.3 s.
 
 ## The code
 src/referrals.stet is one agency's rounds and decisions, src/cases.stet is a case, and
