@@ -1,9 +1,11 @@
 # Notes
 
 ## Open questions
-1. **May an agency's own officers read why its decision was set aside?** They may, with the clerk's
-   name, as they read the rest of that agency's history and its recusals. The ticket hides those only
-   from the applicant. The alternative is to keep them for clerks and administrators.
+1. **What should a handover do with a referral that the colleague may not have?** The ticket moves every
+   one, but rules 2 and 9 outrank it if the colleague has a tie to the case, or made the refusal that's
+   being appealed. Such a referral loses its officer, so that clerks get an `assign` task for it. It gains
+   an `unassigned` entry, and isn't counted in `moved`. The alternative is to leave it with the first
+   officer, where no clerk would see its time running out.
 
 ## What must always hold
 1. No license issues unless every agency's latest round has approved, and none of those approvals is
@@ -22,6 +24,9 @@
    agency's letters or staff. Nor does either learn of those officers' ties or recusals. The one
    exception is that a setting aside shows that there was a tie, but never whose.
 9. Nobody decides the appeal against their own refusal.
+10. A handover changes no deadline, pause, count of requests or decision.
+11. A handover loses no work. Afterward each open referral is in its officer's queue, or in the clerks'
+    if it has no officer.
 
 ## Other rules
 - The day of referral isn't counted, and an agency may act until the end of its last counted day, in
@@ -64,6 +69,10 @@
   round is still that appeal, with its default and its barred officer. Any other has the agency's usual
   default, even after a refusal.
 - A decision on a refused case can be set aside, though clerks get no task for it.
+- If the colleague loses their token or leaves the agency during a handover, it still gets 200, and the
+  rest of the referrals go to the clerks' queue, as those that had moved do.
+- A handover that's cut short doesn't resume by itself. When it's sent again, `moved` counts only what
+  that request moved. A referral that the first officer takes while it runs may stay with them.
 
 The owner has settled these:
 - Cases that an earlier release let an agency prolong are left as they are. A decision that was made
@@ -76,3 +85,4 @@ The owner has settled these:
 - If the machine's clock jumps forward by mistake, each default that seems due is saved at once, and
   stands after the clock is put right.
 - An officer's ties aren't limited in number.
+- An agency's own officers may read why its decision was set aside, and by whom.
