@@ -6,13 +6,9 @@ import server/http
 import server/jobs
 import server/saved_state { Tx }
 import ./calendar { Today }
+import ./caseloads
 import ./desk
 import ./state { State, Sweep, database }
-
-// A change gets 64 MiB and about a second. Ten of the largest cases take a third of each, apart
-// from their earlier decisions. Nothing limits those, so cases with many go one at a time.
-const cases_per_change = 10
-const earlier_decisions_per_change = 20
 
 const longest_wait = 10s
 
@@ -46,42 +42,14 @@ fn go_on(edit state: State, edit tx: Tx, key: (Text, Text)) {
   tx.allow_when_full()  // A tie or a revocation has to take full effect even then.
   (by, officer) = key
   sweep = state.sweeps.get(key) else panic("a sweep that's due is there")
-  is_heavy = earlier_decisions_in(state, next_cases(state, officer, sweep.done_through))
-    > earlier_decisions_per_change
-  limit = if is_heavy { 1 } else { cases_per_change }
-  ids = next_cases(state, officer, sweep.done_through, limit)
+  limit = caseloads.batch_size(state, officer, sweep.done_through)
+  ids = caseloads.next_cases(state, officer, sweep.done_through, limit)
   take_off_each(edit state, tx, officer, ids, by, state.calendar.today(tx.now))
   if ids.size < limit {
     state.sweeps.remove(key)
   } else {
     state.sweeps.put(key, Sweep { due: sweep.due + 1ms, done_through: ids.last() })
   }
-}
-
-fn earlier_decisions_in(state: State, ids: [Text]) -> Int {
-  ids.sum(id => {
-    case = state.cases.get(id) else panic("a case is never removed")
-    case.referrals.map((_, referral) => referral.earlier_decisions.size).sum()
-  })
-}
-
-fn next_cases(
-  state: State,
-  officer: Str,
-  done_through: Text?,
-  limit: Int = cases_per_change,
-) -> List<Text> {
-  require 1 <= limit <= cases_per_change
-
-  claim result.size <= limit
-  claim every id: Text {
-    is_left = if done_through is some(last) { last < id } else { true }
-    is_beyond = result.size == limit and result[result.size - 1] < id
-    not is_left or is_beyond or result.has(id) or desk.holds_fitly(state, officer, id)
-  }
-
-  cases = state.cases.all_with_key(it => it.assignee, officer)
-  cases.after(done_through).limit(limit).keys()
 }
 
 fn take_off_each(edit state: State, tx: Tx, officer: Str, ids: [Text], by: Str, today: Today) {
