@@ -5,7 +5,7 @@ import server/request_search
 import server/scenarios { Reply, TestClient }
 import ./scenes {
   a_question, a_reason, a_tie_found, add_officer, add_person, admin, an_answer, approval, bistro,
-  fire_with_appeals, refusal, some_grounds, health, with_server,
+  fire_with_appeals, hand_over, refusal, some_grounds, health, with_server,
 }
 
 with scenarios
@@ -75,6 +75,11 @@ fn set_up(name: Str) -> Customer {
     succeed(applicant.get("{case}/history?limit=9"))
     if stage >= 5 { succeed(clerk.post("{case}/license", "")) }
   }
+
+  // The officer's caseload goes to a deputy, and comes back.
+  _ = add_officer("deputy-{suffix}", agency)
+  succeed(hand_over(clerk, "officer-{suffix}", "deputy-{suffix}"))
+  succeed(hand_over(clerk, "deputy-{suffix}", "officer-{suffix}"))
 
   // Three cases are refused. Two are appealed, and one of those is then withdrawn.
   refused = List.filled_by(3, _ => decide_new_case(applicant, clerk, officer, agency, refusal))

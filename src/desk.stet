@@ -125,7 +125,7 @@ pub fn count_owners(edit state: State, edit tx: Tx, case: Case) -> Set<Text> {
 }
 
 // Whether an officer may go on having one of a case's referrals.
-fn may_keep(state: State, officer: Str, case: Case, agency: Str) -> Bool {
+pub fn may_keep(state: State, officer: Str, case: Case, agency: Str) -> Bool {
   claim result == is_fit(state, officer, case, agency)
 
   person = state.people.get(officer) else return false

@@ -1,8 +1,9 @@
 // What the scenario tests share. They run the real server on a simulated network, disk and clock,
 // which starts on Monday 2027-03-01 at 09:00 UTC.
 import json
+import time
 import server/saved_state
-import server/scenarios { Reply, TestClient, as_user }
+import server/scenarios { Reply, TestClient, as_user, move_clock }
 import ./main
 
 const admin_token = "token-of-the-administrator"
@@ -136,4 +137,23 @@ pub const a_tie_found: Str = `{"reason": "The officer is a cousin of the owner"}
 pub fn queue(client: TestClient) -> Text {
   reply = client.get("/queue")
   List.filled_by(reply.int_at("total"), i => reply.text_at("items.{i}.task")).join(" ")
+}
+
+// Moves the clock to this day of March. April 1 is the 32nd.
+pub fn on_march(day: Int) {
+  first = time.Date.of(2027, 3, 1) else panic("that's a date")
+  move_clock(24h * (first.day_number() + day - 1 - Clock.now().seconds() / 86_400))
+}
+
+pub fn refused(reply: Reply) -> Text { "{reply.status()} {reply.text_at("error")}" }
+
+// Returns the entry that's `back` before the last one that the client is shown, as JSON.
+pub fn last_entry(client: TestClient, case: Str, back: Int = 0) -> Text {
+  history = client.get("{case}/history")
+  entry = history.json_at("items.{history.int_at("items.size") - 1 - back}")
+  entry.cut_text(`,"recorded_at"`).0.trim_suffix("}") + "}"
+}
+
+pub fn hand_over(by: TestClient, officer: Str, colleague: Str) -> Reply {
+  by.post("/people/{officer}/handover", json.object().put("officer", colleague).finish())
 }

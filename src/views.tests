@@ -34,6 +34,7 @@ const for_other_staff: List<Str> = [
   "POST /people/:id/token",
   "DELETE /people/:id/token",
   "PUT /people/:id/agency",
+  "POST /people/:id/handover",
   "POST /cases/:id/referrals",
   "POST /cases/:id/owners",
   "POST /cases/:id/license",

@@ -1,17 +1,21 @@
-// What clerks do with a case.
+// What clerks do with a case, or with all of an officer's.
+import error
 import json { Json }
 import server/http { Request, Response, SignedIn }
 import server/verbs { Verbs }
+import ../access
 import ../cases { max_referrals }
 import ../desk
+import ../handovers { Handover }
 import ../history { Event }
 import ../refusals { Refusal }
-import ../state { database }
+import ../state { State, database }
 import ../sweeps
 import ../words { Handle }
 
 pub fn add_routes(edit router: http.Router<Text>) {
   router.write("POST /cases/:id/referrals", refer)
+  router.write("POST /people/:id/handover", hand_over)
 }
 
 type Agencies = List<Handle> where 1 <= it.size <= max_referrals
@@ -44,4 +48,39 @@ fn refer(user: SignedIn<Text>, request: Request, id: Str, new: NewReferrals) -> 
 
   sweeps.wait_for(user.id)
   response
+}
+
+data Colleague is Json { officer: Text? }
+data HandedOver is Json { moved: Int }
+
+fn check_handover(state: State, user_id: Str, id: Str, body: http.Later<Colleague>) -> Handover {
+  _ = access.permit(state, user_id, :handle_case)
+  agency = error.found(state.people.get(id)?.agency)  // Only an officer has one.
+  colleague = body.read().officer else fail Refusal.unknown_officer.to_error()
+  person = state.people.get(colleague) else fail Refusal.unknown_officer.to_error()
+  if colleague == id or person.agency != agency or person.token_hash is none {
+    fail Refusal.unknown_officer.to_error()
+  }
+
+  Handover { officer: id, colleague }
+}
+
+fn hand_over(user: SignedIn<Text>, id: Str, body: http.Later<Colleague>) -> HandedOver {
+  handover = check_handover(database.state(), user.id, id, body)
+  HandedOver { moved: hand_over_all(user, handover) }
+}
+
+// A caseload can be more than one change holds. Returns how many referrals the colleague got.
+fn hand_over_all(user: SignedIn<Text>, handover: Handover) -> Int {
+  var moved = 0, done_through: Text? = none
+  loop {
+    batch = database.change(user, (state, tx) => {
+      _ = access.permit(state, tx.user_id, :handle_case)
+      handovers.go_on(edit state, tx, handover, done_through)
+    })
+
+    moved += batch.moved
+    if batch.done_through is none { return moved }
+    done_through = batch.done_through
+  }
 }

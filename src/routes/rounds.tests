@@ -1,9 +1,8 @@
 import tasks
-import time
 import server/scenarios { Reply, TestClient, kill, move_clock, start }
 import ../scenes {
-  Cast, a_question, a_reason, a_tie_found, admin, an_answer, approval, queue, refusal, some_grounds,
-  tie, with_cast,
+  Cast, a_question, a_reason, a_tie_found, admin, an_answer, approval, last_entry, on_march, queue,
+  refusal, refused, some_grounds, tie, with_cast,
 }
 
 with scenarios
@@ -25,12 +24,6 @@ fn with_case(scene: fn(Cast, Text)) {
     expect admin().put("/agencies/health", health).status() == 200
     scene(cast, cast.file_and_refer())
   })
-}
-
-// Moves the clock to this day of March. April 1 is the 32nd.
-fn on_march(day: Int) {
-  first = time.Date.of(2027, 3, 1) else panic("that's a date")
-  move_clock(24h * (first.day_number() + day - 1 - Clock.now().seconds() / 86_400))
 }
 
 fn take_and_decide(officer: TestClient, referral: Str, decision: Str) {
@@ -57,15 +50,6 @@ fn appeal_by(cast: Cast, case: Str, agency: Str) -> Text? {
   day = shown.text_at("referrals.{agency}.appeal_by")
   expect queued.body.contains("\"agency\":\"{agency}\",\"deadline\":\"{day}\"")
   day
-}
-
-fn refused(reply: Reply) -> Text { "{reply.status()} {reply.text_at("error")}" }
-
-// Returns the entry that's `back` before the last one that the client is shown, as JSON.
-fn last_entry(client: TestClient, case: Str, back: Int = 0) -> Text {
-  history = client.get("{case}/history")
-  entry = history.json_at("items.{history.int_at("items.size") - 1 - back}")
-  entry.cut_text(`,"recorded_at"`).0.trim_suffix("}") + "}"
 }
 
 test "an approval that's set aside for a tie gives way to a new round, which may lapse" {

@@ -1,0 +1,203 @@
+import server/scenarios { TestClient }
+import ./scenes {
+  Cast, a_question, a_reason, add_officer, admin, an_answer, an_owner, approval, file_for,
+  hand_over, last_entry, on_march, queue, refusal, refused, some_grounds, tie, to_fire, with_cast,
+}
+
+with scenarios
+
+const fire: Str = `
+  {"name": "Fire", "terms": {"limit_days": 10, "counting": "working_days", "by_default": "approved",
+   "requests": {"max_count": 1, "within_days": 5}, "appeal_days": 5}}
+  `
+
+const health: Str = `
+  {"name": "Health", "terms": {"limit_days": 20, "counting": "calendar_days",
+   "by_default": "refused", "requests": {"max_count": 1, "within_days": 20}}}
+  `
+
+// On Monday, March 1, three cases are referred to both agencies, and Fay and Hal take them all.
+fn with_cases(scene: fn(Cast, Text, Text, Text)) {
+  with_cast(cast => {
+    expect admin().put("/agencies/fire", fire).status() == 200
+    expect admin().put("/agencies/health", health).status() == 200
+    scene(cast, cast.file_and_assign(), cast.file_and_assign(), cast.file_and_assign())
+  })
+}
+
+// Has Cleo hand Fay's caseload to Finn, and returns how many referrals moved.
+fn Cast.fay_to_finn(self) -> Int {
+  reply = hand_over(@clerk, "fay", "finn")
+  expect reply.status() == 200
+  reply.int_at("moved")
+}
+
+fn Cast.histories(self, cases: [Text]) -> List<Text> {
+  cases.map(case => @clerk.get("{case}/history").body)
+}
+
+// Returns who has the case at fire.
+fn Cast.holder(self, case: Str) -> Text? {
+  shown = @clerk.get(case)
+  if not shown.json_at("referrals.fire").cut_text("requests_made").0.contains("officer") {
+    return none
+  }
+
+  shown.text_at("referrals.fire.officer")
+}
+
+// Returns the paths of the cases that someone has this task for.
+fn queued(client: TestClient, task: Str) -> List<Text> {
+  reply = client.get("/queue?task={task}&limit=200")
+  List.filled_by(reply.int_at("total"), at => "/cases/{reply.text_at("items.{at}.case")}")
+}
+
+test "a handover gives the colleague every task, with its deadline" {
+  with_cases((cast, a, b, c) => {
+    on_march(3)
+    hals_queue = cast.hal.get("/queue").body
+    expect hand_over(cast.clerk, "fay", "finn").body == `{"moved":3}`
+    expect queued(cast.finn, "review") == [a, b, c] and queue(cast.fay) == ""
+    expect cast.finn.get("/queue").body.count(`"deadline":"2027-03-15"`) == 3
+    for case in [a, b, c] {
+      expect last_entry(cast.clerk, case)
+        == `{"event":"assigned","on":"2027-03-03","agency":"fire","by":"cleo","officer":"finn"}`
+    }
+
+    expect cast.hal.get("/queue").body == hals_queue
+
+    histories = cast.histories([a, b, c])
+    expect cast.fay_to_finn() == 0
+    expect cast.histories([a, b, c]) == histories
+    expect refused(cast.fay.post("{a}/referrals/fire/decision", approval)) == "403 not_assigned"
+    expect cast.finn.post("{a}/referrals/fire/decision", approval).status() == 200
+  })
+}
+
+test "a handover keeps a pause, and the count of requests" {
+  with_cases((cast, a, _, _) => {
+    on_march(2)
+    expect cast.fay.post("{a}/referrals/fire/request", a_question).status() == 200
+    on_march(3)
+    expect cast.fay_to_finn() == 3
+    shown = cast.clerk.get(a)
+    expect shown.text_at("referrals.fire.status") == "paused"
+    expect shown.int_at("referrals.fire.request.days_left") == 9
+    expect queued(cast.finn, "await_answer") == [a]
+
+    on_march(5)
+    answered = cast.ann.post("{a}/referrals/fire/answer", an_answer)
+    expect answered.text_at("referrals.fire.deadline") == "2027-03-18"
+    expect refused(cast.finn.post("{a}/referrals/fire/request", a_question))
+      == "409 no_requests_left"
+  })
+}
+
+test "a handover leaves what's decided or stopped, but moves a refused case's open referral" {
+  with_cases((cast, a, b, c) => {
+    on_march(2)
+    expect cast.fay.post("{a}/referrals/fire/decision", approval).status() == 200
+    expect cast.ann.post("{b}/withdrawal", a_reason).status() == 200
+    expect cast.hal.post("{c}/referrals/health/decision", refusal).status() == 200
+    histories = cast.histories([a, b])
+
+    expect cast.fay_to_finn() == 1
+    expect queued(cast.finn, "review") == [c]
+    expect cast.clerk.get(c).text_at("status") == "refused"
+    expect cast.clerk.get(a).text_at("referrals.fire.decision.officer") == "fay"
+    expect cast.histories([a, b]) == histories
+  })
+}
+
+test "a handover moves a referral on its last day, but not once it's out of time" {
+  (day, moved) = each((15, 3), (16, 1))
+  with_cases((cast, a, b, c) => {
+    on_march(2)
+    expect cast.fay.post("{a}/referrals/fire/request", a_question).status() == 200
+    on_march(day)
+    expect cast.fay_to_finn() == moved
+    expect cast.holder(a) == "finn"
+    if day == 15 { return }
+
+    for case in [b, c] {
+      expect cast.clerk.get(case).json_at("referrals.fire.decision")
+        == `{"verdict":"approved","on":"2027-03-15","is_deemed":true}`
+      expect not cast.clerk.get("{case}/history").contains("finn")
+    }
+  })
+}
+
+test "a handover leaves what somebody else has, or nobody, and the officer can take more" {
+  with_cases((cast, _, _, c) => {
+    _ = add_officer("flo", "fire")
+    on_march(2)
+    expect cast.clerk.put("{c}/referrals/fire/officer", `{"officer":"flo"}`).status() == 200
+    d = cast.file()
+    expect cast.clerk.post("{d}/referrals", to_fire).status() == 200
+
+    expect cast.fay_to_finn() == 2
+    expect cast.holder(c) == "flo" and cast.holder(d) is none
+    expect cast.fay.post("{d}/referrals/fire/take", "").status() == 200
+  })
+}
+
+test "a handover is refused for its caller, then its officer, then its colleague" {
+  with_cases((cast, a, b, c) => {
+    histories = cast.histories([a, b, c])
+    for body in [`{"officer":"finn"}`, `{"officer":"nobody"}`, `{"officer":7}`] {
+      for caller in [cast.fay, cast.finn, cast.ann, admin()] {
+        for id in ["fay", "nobody"] {
+          expect refused(caller.post("/people/{id}/handover", body)) == "403 not_allowed"
+        }
+      }
+
+      for id in ["ann", "cleo", "nobody"] {
+        expect refused(cast.clerk.post("/people/{id}/handover", body)) == "404 not_found"
+      }
+    }
+
+    for colleague in ["fay", "hal", "cleo", "nobody", "", "Not a handle"] {
+      expect refused(hand_over(cast.clerk, "fay", colleague)) == "400 unknown_officer"
+    }
+
+    expect refused(cast.clerk.post("/people/fay/handover", `{}`)) == "400 unknown_officer"
+    expect admin().delete("/people/finn/token").status() == 204
+    expect refused(hand_over(cast.clerk, "fay", "finn")) == "400 unknown_officer"
+    expect queued(cast.fay, "review") == [a, b, c] and cast.histories([a, b, c]) == histories
+  })
+}
+
+type Bar = tie_to_business | tie_to_owner | tie_to_known_owner | own_refusal
+
+test "a handover gives the clerks a referral that the colleague may not have" {
+  bar = each(Bar.all)
+  with_cases((cast, a, b, c) => {
+    barred = file_for(cast.ann, "B2", "P2")
+    referral = "{barred}/referrals/fire"
+    expect cast.clerk.post("{barred}/referrals", to_fire).status() == 200
+    match bar {
+      :tie_to_business => expect tie(cast.clerk, "finn", "B2") == 201
+      :tie_to_owner => expect tie(cast.clerk, "finn", "P2") == 201
+      :tie_to_known_owner => {
+        other = file_for(cast.ann, "B2", "P2")
+        expect cast.clerk.post("{other}/owners", an_owner("P9")).status() == 200
+        expect tie(cast.clerk, "finn", "P9") == 201
+      }
+      :own_refusal => {
+        expect cast.finn.post("{referral}/take", "").status() == 200
+        expect cast.finn.post("{referral}/decision", refusal).status() == 200
+        expect cast.ann.post("{referral}/appeal", some_grounds).status() == 200
+      }
+    }
+
+    expect cast.fay.post("{referral}/take", "").status() == 200
+    later = cast.file_and_assign()
+
+    expect cast.fay_to_finn() == 4
+    expect queued(cast.finn, "review") == [a, b, c, later]
+    expect queued(cast.clerk, "assign") == [barred] and cast.holder(barred) is none
+    expect cast.clerk.get(barred).text_at("referrals.fire.deadline") == "2027-03-15"
+    expect last_entry(cast.clerk, barred)
+      == `{"event":"unassigned","on":"2027-03-01","agency":"fire","by":"cleo","officer":"fay"}`
+  })
+}
