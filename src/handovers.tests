@@ -201,3 +201,19 @@ test "a handover gives the clerks a referral that the colleague may not have" {
       == `{"event":"unassigned","on":"2027-03-01","agency":"fire","by":"cleo","officer":"fay"}`
   })
 }
+
+test "a handover that repeats an idempotency key gets the first reply, and moves nothing more" {
+  with_cases((cast, _, _, _) => {
+    _ = add_officer("flo", "fire")
+    repeating = cast.clerk.with_header("idempotency-key", "a-key-that-cleo-has-kept")
+    expect refused(hand_over(repeating, "fay", "hal")) == "400 unknown_officer"
+    expect hand_over(repeating, "fay", "finn").body == `{"moved":3}`
+
+    d = cast.file_and_assign()
+    expect hand_over(repeating, "fay", "finn").body == `{"moved":3}`
+    expect refused(hand_over(repeating, "fay", "flo")) == "409 key_reused"
+    expect admin().delete("/people/finn/token").status() == 204
+    expect hand_over(repeating, "fay", "finn").body == `{"moved":3}`
+    expect queued(cast.fay, "review") == [d]
+  })
+}

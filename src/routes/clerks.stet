@@ -65,9 +65,24 @@ fn check_handover(state: State, user_id: Str, id: Str, body: http.Later<Colleagu
   Handover { officer: id, colleague }
 }
 
-fn hand_over(user: SignedIn<Text>, id: Str, body: http.Later<Colleague>) -> HandedOver {
+fn hand_over(
+  user: SignedIn<Text>,
+  request: Request,
+  id: Str,
+  body: http.Later<Colleague>,
+) -> Response {
+  // The reply is stored last, once its count is known, but a repeat of an idempotency key has to be
+  // noticed before anything moves. A write that rolls back and refuses leaves a new key unused.
+  earlier = database.write(request, user, (_, tx) => {
+    tx.rollback()
+    http.empty(409)
+  })
+
+  if earlier.is_repeat { return earlier }
+
   handover = check_handover(database.state(), user.id, id, body)
-  HandedOver { moved: hand_over_all(user, handover) }
+  moved = hand_over_all(user, handover)
+  database.write(request, user, (_, _) => http.json_of(200, HandedOver { moved }))
 }
 
 // A caseload can be more than one change holds. Returns how many referrals the colleague got.
