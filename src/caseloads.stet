@@ -1,5 +1,4 @@
 // Goes through the cases that an officer has, in batches that each fit in one change.
-import ./desk
 import ./state { State }
 
 // A change gets 64 MiB and about a second. Ten of the largest cases take a third of each, apart
@@ -21,6 +20,12 @@ fn earlier_decisions_in(state: State, ids: [Text]) -> Int {
   })
 }
 
+// Whether an officer has none of this case's open referrals.
+pub spec fn has_none_of(state: State, officer: Text, id: Text) -> Bool {
+  case = state.cases.row(id) else return true
+  every _, referral in case.referrals { referral.assignee() != officer }
+}
+
 pub fn next_cases(
   state: State,
   officer: Str,
@@ -33,7 +38,7 @@ pub fn next_cases(
   claim every id: Text {
     is_left = if done_through is some(last) { last < id } else { true }
     is_beyond = result.size == limit and result[result.size - 1] < id
-    not is_left or is_beyond or result.has(id) or desk.holds_fitly(state, officer, id)
+    not is_left or is_beyond or result.has(id) or has_none_of(state, officer, id)
   }
 
   cases = state.cases.all_with_key(it => it.assignee, officer)

@@ -1,7 +1,9 @@
-import server/scenarios { TestClient }
+import tasks
+import server/scenarios { TestClient, set_disk_fault, wait }
 import ./scenes {
-  Cast, a_question, a_reason, add_officer, admin, an_answer, an_owner, approval, file_for,
-  hand_over, last_entry, on_march, queue, refusal, refused, some_grounds, tie, to_fire, with_cast,
+  Cast, a_question, a_reason, add_officer, admin, an_answer, an_owner, approval, bistro,
+  cast_of_desk, file_for, hand_over, last_entry, on_march, queue, refusal, refused, some_grounds,
+  tie, to_fire, with_cast, with_small_store,
 }
 
 with scenarios
@@ -215,5 +217,102 @@ test "a handover that repeats an idempotency key gets the first reply, and moves
     expect admin().delete("/people/finn/token").status() == 204
     expect hand_over(repeating, "fay", "finn").body == `{"moved":3}`
     expect queued(cast.fay, "review") == [d]
+  })
+}
+
+test "a handover moves more cases than one change can hold" {
+  set_time_limit(120s)
+  size = each(10, 11, 45)
+  with_small_store(() => {
+    cast = cast_of_desk()
+    application = bistro.replace("Forty seats and a wood oven", "🍜".repeat(4000))
+    for _ in 0..size {
+      case = "/cases/{cast.ann.post("/cases", application).text_at("id")}"
+      expect cast.clerk.post("{case}/referrals", to_fire).status() == 200
+      expect cast.fay.post("{case}/referrals/fire/take", "").status() == 200
+    }
+
+    expect cast.fay_to_finn() == size
+    expect queued(cast.finn, "review").size == size and queue(cast.fay) == ""
+  })
+}
+
+// Fay has enough cases for three batches.
+fn with_caseload(scene: fn(Cast, List<Text>)) {
+  with_cast(cast => scene(cast, List.filled_by(21, _ => cast.file_and_assign())))
+}
+
+test "a handover may take longer than other requests" {
+  with_caseload((cast, _) => {
+    set_disk_fault(:slow(12s))
+    began = Clock.now()
+    expect hand_over(cast.clerk.with_timeout(10m), "fay", "finn").body == `{"moved":21}`
+    expect Clock.now() - began > 30s
+    set_disk_fault(:ok)
+  })
+}
+
+test "whatever cuts a handover short, no work is lost, and sending it again carries on" {
+  set_time_limit(120s)
+  with_caseload((cast, cases) => {
+    repeating = cast.clerk.with_header("idempotency-key", "a-key-that-cleo-has-kept")
+    first = simulate(() => hand_over(repeating, "fay", "finn"))
+    expect queued(cast.finn, "review") + queued(cast.fay, "review") == cases
+    if first.end is :status(200) { expect queue(cast.fay) == "" }
+
+    expect hand_over(repeating, "fay", "finn").status() == 200
+    expect queued(cast.finn, "review") == cases
+    expect cast.histories(cases).all(history => history.count("finn") == 1)
+  })
+}
+
+type Rival = tie | revocation | transfer | hand_back | same_handover
+
+test "no work is lost, whatever races a handover" {
+  set_time_limit(120s)
+  rival = each(Rival.all)
+  with_caseload((cast, cases) => {
+    (reply, other) = simulate(
+      only: [],
+      () => tasks.all(
+        () => hand_over(cast.clerk, "fay", "finn"),
+        () => match rival {
+          :tie => cast.finn.post("/people/finn/ties", `{"party":"B1","reason":"Shares"}`)
+          :revocation => admin().delete("/people/finn/token")
+          :transfer => admin().put("/people/finn/agency", `{"agency":"health"}`)
+          :hand_back => hand_over(cast.clerk, "finn", "fay")
+          :same_handover => hand_over(cast.clerk, "fay", "finn")
+        },
+      ),
+    )
+
+    expect other.status() < 300
+    if rival is :revocation | :transfer and reply.status() == 400 {
+      expect queued(cast.fay, "review") == cases
+      return
+    }
+
+    expect reply.status() == 200
+    match rival {
+      :tie | :revocation | :transfer => expect queued(cast.clerk, "assign") == cases
+      :hand_back =>
+        expect (queued(cast.fay, "review") + queued(cast.finn, "review")).sorted() == cases
+      :same_handover => {
+        expect reply.int_at("moved") + other.int_at("moved") == 21
+        expect queued(cast.finn, "review") == cases
+      }
+    }
+  })
+}
+
+test "the applicant and other agencies are shown nothing of a handover, or of a tie that it meets" {
+  is_tied = each(false, true)
+  with_cases((cast, a, _, _) => {
+    paths = [copy a, "{a}/history", "/cases", "/queue"]
+    outsiders = [cast.ann, cast.hal]
+    before = outsiders.map(outsider => paths.map(path => outsider.get(path).body))
+    if is_tied { expect tie(cast.clerk, "finn", "B1") == 201 }
+    expect cast.fay_to_finn() == if is_tied { 0 } else { 3 }
+    expect outsiders.map(outsider => paths.map(path => outsider.get(path).body)) == before
   })
 }

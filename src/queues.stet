@@ -80,6 +80,17 @@ fn case_tasks(caller: Caller, case: Case, ties: Ties) -> List<(TaskKind, Text?)>
 }
 
 fn referral_task(caller: Caller, agency: Str, referral: Referral) -> TaskKind? {
+  // An open referral is a task for its officer, or for the clerks if it has none.
+  claim if referral.is_open() and referral.assignee() is none and caller.role is :clerk {
+    result == :assign
+  }
+
+  claim if referral.assignee() == caller.id
+      and caller.role is :officer
+      and caller.agency == agency {
+    result is some(:review | :await_answer)
+  }
+
   if not referral.is_open() { return none }
   is_paused = referral.standing is :paused(_)
   match caller.role {

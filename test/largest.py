@@ -1,5 +1,5 @@
 #!/usr/bin/env python3
-"""Runs the built server on the largest case that it allows, a busy desk and a heavy caseload, then
+"""Runs the built server on the largest case that it allows, a busy desk and heavy caseloads, then
 kills it and checks that nothing was lost. CASES sets how many ordinary cases are open at once."""
 import http.client
 import json
@@ -59,6 +59,16 @@ def file(applicant, owners, name, description):
     return "/cases/" + call(applicant, "POST", "/cases", body, 201)["id"]
 
 
+def hand_over(clerk, officer, colleague):
+    return call(clerk, "POST", f"/people/{officer}/handover", {"officer": colleague})["moved"]
+
+
+def hand_over_and_back(clerk, agency, count):
+    add_person(f"deputy-{agency}", "officer", agency=agency)
+    assert hand_over(clerk, f"officer-{agency}", f"deputy-{agency}") == count
+    assert hand_over(clerk, f"deputy-{agency}", f"officer-{agency}") == count
+
+
 def appeal_and_set_aside(clerk, ann, case, officers):
     """Each agency refuses, and approves on appeal by an officer who turns out to have a tie."""
     def decide(officer, agency, verdict):
@@ -90,6 +100,7 @@ def largest_case(clerk):
         call(officer, "POST", f"{case}/referrals/{agency}/take")
         call(officer, "POST", f"{case}/referrals/{agency}/request", {"question": PROSE})
     assert call(ann, "GET", "/queue")["total"] == 50
+    hand_over_and_back(clerk, "a0", 1)
     for agency, officer in officers.items():
         call(ann, "POST", f"{case}/referrals/{agency}/answer", {"answer": PROSE})
         call(officer, "POST", f"{case}/referrals/{agency}/decision", {"verdict": "approved", "reason": PROSE})
@@ -99,7 +110,7 @@ def largest_case(clerk):
     while cursor is not None:
         page = call(clerk, "GET", f"{case}/history?limit=200&from={cursor}")
         events, cursor = events + len(page["items"]), page["next"]
-    assert events == 1 + 900 + 50 * 11 + 1, events
+    assert events == 1 + 900 + 50 * 11 + 2 + 1, events
     return case
 
 
@@ -118,6 +129,7 @@ def busy_desk(clerk):
     assert call(officers["b0"], "GET", "/queue")["total"] == CASES
     assert call(clerk, "GET", "/queue")["total"] == CASES
     assert call(clerk, "GET", "/cases?status=refused")["items"] == []
+    hand_over_and_back(clerk, "b0", CASES)
 
     # This takes the officer off every one of the cases, in one change.
     call(clerk, "POST", "/people/officer-b0/ties", {"party": "B1", "reason": PROSE}, 201)
@@ -143,9 +155,26 @@ def heavy_caseload(clerk):
 
     with ThreadPoolExecutor(16) as pool:
         cases = list(pool.map(open_case, range(HEAVY_CASES)))
+    hand_over_and_back(clerk, "c0", HEAVY_CASES)
     call(clerk, "POST", "/people/officer-c0/ties", {"party": "B1", "reason": PROSE}, 201)
     call(officer, "POST", f"{cases[-1]}/referrals/c0/decision", {"verdict": "approved"}, 403)
     assert call(clerk, "GET", "/queue?task=assign")["total"] == CASES * 3 + HEAVY_CASES
+
+
+def handed_caseload(clerk):
+    """Fay hands Finn three ordinary cases and 900 long ones. Returns their tokens."""
+    fay, applicant = add_agency("d0", 10), add_person("cy", "applicant")
+    finn = add_person("finn", "officer", agency="d0")
+
+    def open_case(i):
+        case = file(applicant, 1, "Bistro", "Forty seats") if i < 3 else file(applicant, 100, "n" * 200, "d" * 4000)
+        call(clerk, "POST", f"{case}/referrals", {"agencies": ["d0"]})
+        call(fay, "POST", f"{case}/referrals/d0/take")
+
+    with ThreadPoolExecutor(16) as pool:
+        list(pool.map(open_case, range(903)))
+    assert hand_over(clerk, "officer-d0", "finn") == 903
+    return fay, finn
 
 
 server = start()
@@ -154,6 +183,7 @@ try:
     case = largest_case(clerk)
     busy_desk(clerk)
     heavy_caseload(clerk)
+    fay, finn = handed_caseload(clerk)
     server.kill()
     server.wait()
     server = start()
@@ -161,6 +191,8 @@ try:
     assert shown["status"] == "licensed"
     assert [len(referral["earlier_decisions"]) for referral in shown["referrals"].values()] == [2] * 50
     assert call(clerk, "GET", "/queue?task=assign")["total"] == CASES * 3 + HEAVY_CASES
+    assert call(finn, "GET", "/queue?task=review")["total"] == 903
+    assert call(fay, "GET", "/queue")["total"] == 0
 finally:
     server.kill()
     server.wait()

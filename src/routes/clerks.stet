@@ -15,7 +15,12 @@ import ../words { Handle }
 
 pub fn add_routes(edit router: http.Router<Text>) {
   router.write("POST /cases/:id/referrals", refer)
-  router.write("POST /people/:id/handover", hand_over)
+
+  // Nothing limits a caseload, so the usual limits on a request's total time mustn't apply. With
+  // `forever`, the server would still stop it for its CPU time.
+  router.with(http.Options { time_limit: 24h }, group => {
+    group.write("POST /people/:id/handover", hand_over)
+  })
 }
 
 type Agencies = List<Handle> where 1 <= it.size <= max_referrals
