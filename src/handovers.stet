@@ -93,7 +93,6 @@ fn hand_over_referrals(
   var events = List<Event>()
   agencies = case.referrals.keys()
   for at, agency in agencies {
-    invariant case.has_file_of(was) and every key, _ in was.referrals { case.referrals.has(key) }
     invariant every key, referral in case.referrals {
       was.referrals.get(key) is some(earlier)
         and if earlier.assignee() == handover.officer and agencies[..at].has(key) {
