@@ -56,6 +56,7 @@ done twice. A list takes `limit` and `from`, which is the previous page's `next`
 | `POST`, `DELETE /people/:id/token` | administrator | Replaces or revokes it. Revoking hands back an officer's referrals |
 | `PUT /people/:id/agency` | administrator | `agency`. The officer leaves their referrals, and keeps their ties |
 | `GET`, `POST /people/:id/ties` | that officer, clerk, administrator | `party` (a business's or owner's id), `reason`. The officer is taken off those cases |
+| `POST /people/:id/handover` | clerk | `officer`, a colleague in the same agency. Gives them that officer's open referrals, and replies with how many `moved` |
 | `POST /cases` | applicant | As above. A business's or owner's `id` is its official number, compared without case, spaces, hyphens, dots or slashes |
 | `GET /cases`, `/cases/:id`, `/cases/:id/history` | see below | The list takes `status` and `business` |
 | `GET /queue` | anyone signed in | The caller's tasks, nearest deadline first. It takes `task`, `offset` and `limit` |
@@ -95,6 +96,10 @@ listed isn't seen.
 A tie, a new owner, a revoked token or a transfer bars the officer as soon as it's saved. A *sweep*
 then takes them off their cases, up to ten at a time, and carries on after a restart. The reply waits
 for that, for up to 10 s.
+
+A *handover* moves an officer's running and paused referrals, up to ten cases at a time, and replies when
+it's done. If it's cut short, send it again. A referral that the colleague may not have, for a tie or as
+the appeal against their own refusal, goes to the clerks' queue instead, and isn't counted in `moved`.
 
 An applicant may file 1,000 cases. A case may have 50 agencies and 1,000 owners, of whom 100 can be
 in the application. A time limit may be 1,000 days, a name 200 characters and other text 4,000.
@@ -138,6 +143,10 @@ in the application. A time limit may be 1,000 days, a name 200 characters and ot
   newly known one.
 - A sweep skips none of an officer's cases. It takes them off a referral just if they have a tie to it,
   have left its agency or have lost their token, and it pauses no clock.
+- Each batch of a handover skips none of the officer's cases. Their referrals that are open and in time
+  go to the colleague if the colleague can sign in and work on them, and otherwise to nobody. Nothing
+  else in any case changes, so no deadline, pause, count of requests or decision does, though a default
+  that had already taken effect may be saved.
 
 **Proved,** of what's shown:
 - Looking up a case finds it for exactly those who may see it, which leaves out a tied officer, and
@@ -146,6 +155,8 @@ in the application. A time limit may be 1,000 days, a name 200 characters and ot
   are hidden from them, in any round, or on anyone's ties. Those who may see letters and staff are shown them.
 - An officer is shown no history entry of another agency's. An applicant is shown none about staffing,
   nobody's id but their own as an entry's author, and no reason for a setting aside.
+- An open referral is a task for its officer while they're at its agency, or for clerks if it has no
+  officer. That a queue finds the case and lists that task is only tested.
 
 The proofs trust the store's own code. They don't cover timing, or a machine whose clock is wrong.
 
@@ -159,6 +170,8 @@ The proofs trust the store's own code. They don't cover timing, or a machine who
 - That a new tie, a transfer or a revoked token starts a sweep, that a sweep ends whatever the caseload,
   and that unchecked applications don't count. A tied officer couldn't ask or decide even if a recusal
   were missed.
+- That a handover goes on to its last batch whatever the caseload, counts what it moved, and isn't done
+  again for a repeated `idempotency-key`.
 - Which days are working days, and what day it is in a time zone. The rules share these with the code.
 - Matching ids, sign-in, who may manage people, ties, agencies and the calendar, queues, which
   referrals the upgrade marks, races, and surviving crashes.
@@ -169,7 +182,7 @@ licenses that they block, are compared with a model of who is barred.
 test/largest.py runs the largest case through the built server, with an appeal and a setting aside at
 each agency. With 10,000 open cases, a queue took 0.1 s, or 0.2 s for an officer with 100 ties, or for
 a clerk once that officer had decided them all. Taking an officer off all of them, for a new tie or a
-new owner, took 2.3 s.
+new owner, took 2.3 s. Handing over 6,000 cases, each with 50 agencies and the longest time limit, took 14 s.
 
 ## The code
 src/referrals.stet is one agency's rounds and decisions, src/cases.stet is a case, and
@@ -177,5 +190,6 @@ src/calendar.stet counts days. src/state.stet has the stored data and its rules,
 src/clock_rules.stet, src/round_rules.stet and src/role_rules.stet. src/access.stet says who may do
 and see what, src/views.stet shows it, and src/privacy.stet proves that it shows no more. The routes
 in src/routes/ change cases through src/desk.stet. In the background, src/deadlines.stet saves deemed
-decisions, and src/sweeps.stet takes officers off cases. src/upgrade.stet brings an earlier release's
+decisions, and src/sweeps.stet takes officers off cases. src/handovers.stet gives an officer's cases to a
+colleague, and both go through them by src/caseloads.stet. src/upgrade.stet brings an earlier release's
 data up to date.
