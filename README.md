@@ -170,8 +170,8 @@ The proofs trust the store's own code. They don't cover timing, or a machine who
 - That a new tie, a transfer or a revoked token starts a sweep, that a sweep ends whatever the caseload,
   and that unchecked applications don't count. A tied officer couldn't ask or decide even if a recusal
   were missed.
-- That a handover goes on to its last batch whatever the caseload, counts what it moved, and isn't done
-  again for a repeated `idempotency-key`.
+- That a handover goes on to its last batch, counts what it moved, and isn't done again for
+  a repeated `idempotency-key`.
 - Which days are working days, and what day it is in a time zone. The rules share these with the code.
 - Matching ids, sign-in, who may manage people, ties, agencies and the calendar, queues, which
   referrals the upgrade marks, races, and surviving crashes.
@@ -182,7 +182,8 @@ licenses that they block, are compared with a model of who is barred.
 test/largest.py runs the largest case through the built server, with an appeal and a setting aside at
 each agency. With 10,000 open cases, a queue took 0.1 s, or 0.2 s for an officer with 100 ties, or for
 a clerk once that officer had decided them all. Taking an officer off all of them, for a new tie or a
-new owner, took 2.3 s. Handing over 6,000 cases, each with 50 agencies and the longest time limit, took 14 s.
+new owner, took 2.3 s. Handing over 13,000 cases, each with 50 agencies and the longest time limit, took
+28 s. A handover is cut short after 40 minutes of CPU time.
 
 ## The code
 src/referrals.stet is one agency's rounds and decisions, src/cases.stet is a case, and

@@ -16,9 +16,9 @@ import ../words { Handle }
 pub fn add_routes(edit router: http.Router<Text>) {
   router.write("POST /cases/:id/referrals", refer)
 
-  // Nothing limits a caseload, so the usual limits on a request's total time mustn't apply. With
-  // `forever`, the server would still stop it for its CPU time.
-  router.with(http.Options { time_limit: 24h }, group => {
+  // Nothing limits a caseload. A request may use 40 times its `cpu` in all, which is usually 10 s.
+  // This one holds nobody up for long, since it waits after each batch.
+  router.with(http.Options { time_limit: 24h, cpu: 60s }, group => {
     group.write("POST /people/:id/handover", hand_over)
   })
 }
