@@ -1,0 +1,60 @@
+# Reviews
+
+## 2027-01-06, at e1a5263
+Two bugs, both in handovers that overlap and share an `idempotency-key`. Neither loses a referral.
+
+### Bugs
+Both were seen on the built server. Fay, Finn and Flo are Fire's officers, with no ties, and Cleo is a
+clerk. Fay has taken every referral. The numbers vary from run to run.
+
+**1. A handover that's refused still moves referrals.**
+- Input: Fay has 900. Cleo sends two `POST /people/fay/handover` at once with the same key, one with
+  `{"officer": "finn"}` and one with `{"officer": "flo"}`.
+- Right answer: one moves all 900, and the other is refused and moves none, as when they're sent in
+  turn. The ticket says that "a failed request changes nothing".
+- What it did: Finn's got 200 with `moved` 420. Flo's got 409 `key_reused`, yet Flo then had 480. The
+  caseload was split in 3 runs of 3. With 30 referrals, in 2 runs of 3, Finn's got the 409 and he had all
+  30, while Flo's got 200 with `moved` 0.
+
+**2. A handover that's retried while it runs gives the wrong `moved`, and keeps giving it.**
+- Input: Fay has 900. Cleo sends `{"officer": "finn"}` with a key, drops the connection after 20 ms as
+  if it had timed out, and sends it again with that key. Sending both at once does the same.
+- Right answer: `{"moved": 900}`, since that's "how many referrals changed hands", and README.md says
+  that a write with a repeated key isn't done twice. Refusing the repeat until the first ends would do too.
+- What it did: 200 with `moved` 360, and the same on a later repeat, though Finn had all 900. The count
+  was wrong in 8 runs of 8. With 30 referrals it was 10, 20, 0 and 10, so a clerk can be told that nothing
+  moved when everything did. With 3 it was right. The last session's closing note mentions this, but
+  README.md and NOTES.md didn't.
+
+### For the owner to decide
+Each of these was tried. They aren't counted as bugs, but could hurt someone.
+1. **A handover's reply doesn't say that a referral went to the clerks** (the open question in NOTES.md).
+   With Finn tied to one case, it was a plain 200. Nobody picked that one up, and it was approved by default.
+2. **A handover that a crash cuts short stays half done.** Fay still had 442 of 902 until it was sent
+   again, and clerks have no task for those.
+3. **Appealing before a tie is found loses the remedy for the tie.** Fay refuses, Ann appeals, and then
+   Fay's tie is recorded. Nothing is flagged, and setting aside gets `no_tie`. Ann's one appeal has gone
+   on a tied officer's refusal, and is refused by default. Had the tie come first, she could have had a
+   fresh round and kept her appeal.
+4. **Clerks get no task for a tied officer's refusal,** so it stands unless someone opens the case. If
+   it's set aside and nobody acts, an agency that approves by default turns it into an approval.
+5. **A referral that no officer may have still runs out.** With all of Fire's officers tied, it was
+   approved by default, and licensed. An appeal that nobody could hear was refused by default.
+6. **A pause has no limit.** An unanswered case was still `in_review` after 400 days.
+7. **A license stands if its approver's tie is found later.** Setting aside gets `case_closed`.
+8. **At the largest sizes, the clerks' queue can't be read.** With 50 agencies of 1,000 working days on
+   every case, it took 8 s for 1,000 cases and 27 s for 3,000. For 6,000 it got 504 after 30 s, which is
+   under half of the caseload that README.md times a handover on. No real desk is likely to look like
+   that: 10,000 cases with 5 agencies of 60 days took 0.6 s.
+
+### What else was tried, with no fault found
+- 5,000 random steps over 480 simulated days, with restarts, against a separate model written from
+  NOTES.md. They covered requests, holidays, defaults, appeals, setting aside, ties, transfers and
+  handovers, and compared statuses, dates, officers, `moved` and the lengths of queues.
+- A handover from each role and a stranger, with odd ids and bodies, repeated after a restart, killed
+  partway, raced by opposite handovers, and with the colleague revoked partway.
+- Handing over 10,000 ordinary cases (1.6 s), and 12 with 1,000 owners and 50 paused referrals each.
+- 30 queues read at once, paging a long history as three roles, bad cursors, odd names, dates and time
+  zones, and replaying a key to get a token again or to read a case after a tie.
+
+The upgrade from earlier releases was only read, and a full disk wasn't tried.
