@@ -131,9 +131,10 @@ in the application. A time limit may be 1,000 days, a name 200 characters and ot
 **Proved,** of the steps that routes take:
 - No case has a license unless it was referred, and each agency's latest round has approved.
 - Nobody has or decides the appeal against their own refusal, even after a setting aside.
-- Referring, assigning, asking, answering, deciding, appealing, setting aside, licensing and
-  withdrawing each work exactly when the case and its terms allow it. A step for one agency touches no
-  other's referral.
+- Referring, assigning, asking, answering, deciding, appealing, setting aside and withdrawing each work
+  exactly when the case and its terms allow it. A step for one agency touches no other's referral.
+- An `approved` case can be licensed unless an officer who approved it has a tie. That a case becomes
+  `approved` once every agency has approved is only tested.
 - Over any series of writes, a round's clock runs for no more counted days than its limit and one more, and its
   default never comes before the limit. It gets the extra day only by asking on its last, and can't ask
   again. This doesn't cover a referral that an earlier release had already prolonged.
@@ -144,25 +145,32 @@ in the application. A time limit may be 1,000 days, a name 200 characters and ot
 - A sweep skips none of an officer's cases. It takes them off a referral just if they have a tie to it,
   have left its agency or have lost their token, and it pauses no clock.
 - Each batch of a handover skips none of the officer's cases. Their referrals that are open and in time
-  go to the colleague if the colleague can sign in and work on them, and otherwise to nobody. Nothing
-  else in any case changes, so no deadline, pause, count of requests or decision does, though a default
-  that had already taken effect may be saved.
+  go to the colleague. One goes to nobody instead if the colleague can't sign in, isn't at its agency,
+  has a tie to the case or made the refusal under appeal.
+- A batch changes no deadline, pause, count of requests or decision, though it may save a default that
+  had already taken effect.
 
 **Proved,** of what's shown:
 - Looking up a case finds it for exactly those who may see it, which leaves out a tied officer, and
   brings it up to date.
-- What an applicant or an officer is shown of a case doesn't depend on the letters or the staff that
-  are hidden from them, in any round, or on anyone's ties. Those who may see letters and staff are shown them.
-- An officer is shown no history entry of another agency's. An applicant is shown none about staffing,
-  nobody's id but their own as an entry's author, and no reason for a setting aside.
+- A case doesn't show an applicant who has had it or decided it, in any round. Nor does it show an
+  officer another agency's staff, questions or reasons. Those who may see these are shown them.
+- A case shows no tie to an applicant or an officer. What follows from a tie can still show: both see
+  that a decision was set aside, and an agency's officers see in the history which colleague was `recused`.
+- An officer is shown no history entry that's marked as another agency's. An applicant is shown none
+  that's marked as about an officer, no author but themselves, and no reason for a setting aside. That
+  each entry is marked rightly is only tested.
 - An open referral is a task for its officer while they're at its agency, or for clerks if it has no
   officer. That a queue finds the case and lists that task is only tested.
 
-The proofs trust the store's own code. They don't cover timing, or a machine whose clock is wrong.
+The proofs trust the store's own code. They don't cover timing, or a machine whose clock is wrong. Nor do
+they cover what people write: an officer who signs a question gives the applicant their name.
 
 **Only tested:**
-- That a route passes on the verdict and the words that were sent, writes the right history entry,
-  doesn't refuse a valid request, and gives the right code for one that it refuses.
+- Who a token belongs to, and whether they're an administrator. Every rule about who may do or see
+  something rests on this.
+- That a route passes on the verdict, the officers and the words that were sent, writes the right history
+  entry, doesn't refuse a valid request, and gives the right code for one that it refuses.
 - That the `appeal_by` that's shown is the last day on which an appeal works.
 - That routes reply through that lookup and those views, and that lists, queues, cursors and refusals
   give nothing more away. src/views.tests runs the server with and without each secret, and compares
@@ -171,9 +179,9 @@ The proofs trust the store's own code. They don't cover timing, or a machine who
   and that unchecked applications don't count. A tied officer couldn't ask or decide even if a recusal
   were missed.
 - That a handover goes on to its last batch, counts what it moved, and isn't done again for
-  a repeated `idempotency-key`.
+  a repeated `idempotency-key`. The last two fail if the repeat comes while it's still running (REVIEWS.md).
 - Which days are working days, and what day it is in a time zone. The rules share these with the code.
-- Matching ids, sign-in, who may manage people, ties, agencies and the calendar, queues, which
+- Matching ids, who may manage people, ties, agencies and the calendar, queues, which
   referrals the upgrade marks, races, and surviving crashes.
 
 The clocks, rounds and time for appeals are also compared with a day-by-day model. Ties, and the
