@@ -58,3 +58,57 @@ Each of these was tried. They aren't counted as bugs, but could hurt someone.
   zones, and replaying a key to get a token again or to read a case after a tie.
 
 The upgrade from earlier releases was only read, and a full disk wasn't tried.
+
+## 2027-01-07, at f134b0b
+This looked where the review above didn't. It found one more bug, in the upgrade, which takes unusually
+large data. The code hasn't changed, so the two bugs above are still open.
+
+### Bugs
+**1. A large upgrade from the first release fails, and then neither release starts.**
+- Input: on the first release (398358c), Fire has 10 working days, and may ask on any of them. On
+  2027-03-01, 3,000 cases are referred to it and Fay takes them. Each is the size of the ticket's case 7,
+  with a description of 4,000 characters and 100 owners with names of 200. On March 15, her last day, she
+  asks about each. The server is stopped, and today's release is started on its data.
+- Right answer: it starts, and those referrals keep their extra day but can't ask again, as README.md says
+  of the first start. All of it is within README.md's limits, and the first release restarts on that data.
+- What it did: it exited with 1 and "a change can write at most 67108864 bytes", and did so again when
+  restarted. The first release then refused the data too, since it "would have to drop the table
+  ties.known_owners". So the desk is down while its clocks run. No case was lost: with the `go-back:`
+  line from its log, the first release started and had all 3,000.
+- How likely: not very. It needs about 64 MiB of open cases whose agency asked on its last day, on a desk
+  that hasn't left the first release. 800 failed too, with four-byte characters in their text. But 900 of
+  the ticket's size were upgraded, and so were 20,000 ordinary ones, in 1.4 s.
+
+### For the owner to decide
+Each of these was tried, and is in addition to the eight above.
+1. **A tied officer can get a case approved by doing nothing.** Fay took a referral and let it run out,
+   and her tie was recorded afterward. `decided_with_tie` was empty, setting aside got `no_tie`, and the
+   license issued. Had she approved it herself, the license would have been blocked.
+2. **A leading zero hides a tie.** Fay had a tie to `01234567`. She took and approved a case that was filed
+   for `1234567`, and it was licensed. The applicant types that id, and no route corrects it.
+3. **People's and businesses' numbers are compared with each other.** A tie to the person `123-45-6789`
+   barred Finn from the business `12-3456789`, and a tie can't be removed.
+4. **A tied officer's requests still count.** Fay made Fire's one request and was then recused. Finn took
+   over, and got `no_requests_left`.
+5. **A forgotten agency can't be added while a refusal stands.** It gets `case_closed`, though NOTES.md says
+   that a clerk can add one until the license issues. So the applicant doesn't learn that agency's objections.
+6. **Revoking an absent officer's token first leaves nothing to hand over.** The handover got 200 with
+   `moved` 0, and the clerk had to assign each referral.
+7. **Clocks run while the disk is full.** On a simulated full disk, Hal's refusal on his last day got 507,
+   and the case was then approved by default for Health. A handover, a tie and a revocation got 507 too.
+   When only memory was short, a decision, a tie and a revocation worked, but a handover got 507.
+
+### What else was tried, with no fault found
+- Upgrading 924 cases with random histories, written by three earlier releases (398358c, 667de2d and
+  c636e81). Each case and history was compared before and after, and recusals and extra days were compared
+  with a separate model. Also killing an upgrade partway, and going back, which worked or was refused.
+- A journal that was cut short, had a bit flipped or was missing, and a second server on the same folder.
+  Each was refused with a clear message. A data folder reached through a link worked.
+- Decisions sent through midnight in four time zones, across changes of the clocks and on a leap day.
+- 300 races among a decision, a request, a new tied owner, a license, an appeal, a setting aside and a
+  withdrawal. A sweep of 1,000 cases that was killed halfway, and SIGTERM during a handover.
+- 150,000 cases that all lapsed while the server was down, with no list or queue over 0.6 s. One new owner
+  who barred 50 officers from 11 cases of 1,000 owners each, which took 10 to 14 s.
+- Very long and odd paths, cursors and offsets, repeated JSON fields, and holidays in the years 0 and 9999.
+
+A real full disk wasn't tried, so it's not known whether the store's reserve lets a tie through there.
