@@ -7,19 +7,18 @@ import server/scenarios { Reply, TestClient, as_user, move_clock }
 import ./main
 
 const admin_token = "token-of-the-administrator"
+pub const admin_setting: Text = "ADMIN_TOKENS=ada:{admin_token}"
 
-pub fn with_server(scene: fn()) {
-  scenarios.run(main.main, settings: ["ADMIN_TOKENS=ada:{admin_token}"], scene)
-}
+pub fn with_server(scene: fn()) { scenarios.run(main.main, settings: [admin_setting], scene) }
 
-fn main_with_small_store() -> u8 {
+pub fn main_with_small_store() -> u8 {
   main.serve(saved_state.Options { max_change_bytes: 512 << 10 }) catch _ { return 1 }
   0
 }
 
 // Here the store refuses a change of over 512 KiB, where the real one allows 64 MiB.
 pub fn with_small_store(scene: fn()) {
-  scenarios.run(main_with_small_store, settings: ["ADMIN_TOKENS=ada:{admin_token}"], scene)
+  scenarios.run(main_with_small_store, settings: [admin_setting], scene)
 }
 
 pub fn admin() -> TestClient {

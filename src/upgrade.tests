@@ -10,9 +10,10 @@
 // B-6  Finn asked on March 3, and was answered on the 4th. He asked and was answered on March 15.
 // B-7  Finn asked and was answered on March 3, and again on March 15.
 import server/scenarios { TestClient, kill, move_clock, start }
+import ./first_release { with_old_cases }
 import ./scenes {
-  a_question, a_tie_found, admin, an_answer, approval, lenient_fire, queue, signed_in, some_grounds,
-  tie, with_server,
+  a_question, a_tie_found, admin, an_answer, approval, lenient_fire, queue, refused, signed_in,
+  some_grounds, tie, with_server,
 }
 
 with scenarios
@@ -83,6 +84,26 @@ test "a stored referral can ask on its last day, but not if it's already on its 
   })
 }
 
+// Checks that Fay is waiting for `size` answers, and then has just her extra day for each.
+fn expect_extra_days(size: Int) {
+  (ann, fay) = (client("ann"), client("fay"))
+  waiting = fay.get("/queue?task=await_answer&limit=200")
+  expect waiting.int_at("total") == size
+  for at in 0..size {
+    fire = "/cases/{waiting.text_at("items.{at}.case")}/referrals/fire"
+    expect ann.post("{fire}/answer", an_answer).text_at("referrals.fire.deadline") == "2027-03-17"
+    expect refused(fay.post("{fire}/request", a_question)) == "409 request_too_late"
+  }
+}
+
+test "the upgrade marks the extra days of more cases than one change can hold" {
+  set_time_limit(120s)
+  with_old_cases(45, 1, () => {
+    start([])
+    expect_extra_days(45)
+  })
+}
+
 // The last release without rounds wrote this. Fire has 10 working days, and approves by default. On
 // March 2, 2027, Hal approved three cases for health, and Fay decided them for fire.
 //
@@ -104,8 +125,8 @@ test "a stored refusal can be set aside but not appealed, and a stored license s
     expect shown.text_at("status") == "in_review"
     expect shown.text_at("referrals.fire.deadline") == "2027-03-17"
 
-    refused = clerk.post("{second}/referrals/fire/set-aside", a_tie_found)
-    expect refused.status() == 409 and refused.text_at("error") == "case_closed"
+    expect refused(clerk.post("{second}/referrals/fire/set-aside", a_tie_found))
+      == "409 case_closed"
     expect clerk.get(second).text_at("status") == "licensed"
     expect clerk.get(second).json_at("decided_with_tie") == `["fire"]`
   })
