@@ -84,8 +84,10 @@ test "a stored referral can ask on its last day, but not if it's already on its 
   })
 }
 
-// Checks that Fay is waiting for `size` answers, and then has just her extra day for each.
-fn expect_extra_days(size: Int) {
+// Checks that every case's owners are known, and that Fay is waiting for an answer on each, and
+// then has just her extra day.
+fn expect_upgraded(size: Int, owners: Int) {
+  expect scenarios.stored_rows("ties.known_owners").size == size * owners
   (ann, fay) = (client("ann"), client("fay"))
   waiting = fay.get("/queue?task=await_answer&limit=200")
   expect waiting.int_at("total") == size
@@ -100,7 +102,37 @@ test "the upgrade marks the extra days of more cases than one change can hold" {
   set_time_limit(120s)
   with_old_cases(45, 1, () => {
     start([])
-    expect_extra_days(45)
+    expect_upgraded(45, 1)
+  })
+}
+
+type Caseload = Int where 0 <= it <= 70
+
+// The store is 128 times smaller than the real one, where a case may have 1,000 owners.
+type Owners = Int where 1 <= it <= 8
+
+test "old data is upgraded whatever its size" (size: Caseload, owners: Owners) {
+  set_time_limit(120s)
+  with_old_cases(size, owners, () => {
+    start([])
+    expect_upgraded(size, owners)
+  })
+}
+
+test "the upgrade counts more owners than one change can hold" {
+  set_time_limit(120s)
+  with_old_cases(500, 8, () => {
+    start([])
+    expect scenarios.stored_rows("ties.known_owners").size == 500 * 8
+    expect client("fay").get("/queue?task=await_answer").int_at("total") == 500
+  })
+}
+
+test "whatever cuts the upgrade short, a later start finishes it" {
+  set_time_limit(120s)
+  with_old_cases(35, 2, () => {
+    simulate(() => start([]))
+    expect_upgraded(35, 2)
   })
 }
 
