@@ -119,12 +119,13 @@ pub State is saved_state.Stored {
     kept_history_is_fixed = tx.keeps_rule("history is never edited or removed", history_is_fixed)
     proved require kept_history_is_fixed
 
-    // The change that finishes the upgrade may mark the extra days that histories already show.
-    ends_upgrade = is_upgraded and not before.is_upgraded
+    // The upgrade may mark the extra days that histories already show. No request is served until
+    // it has finished.
+    is_upgrading = not before.is_upgraded
     is_recorded = cases.all_changes(before.cases, (id, old_case, new_case) => {
       case = new_case else return false
       history.entries.count_under(id) > before.history.entries.count_under(id)
-        or (ends_upgrade and old_case is some(was) and case.only_marks_extra_days_of(was))
+        or (is_upgrading and old_case is some(was) and case.only_marks_extra_days_of(was))
     })
 
     kept_is_recorded =
@@ -164,7 +165,7 @@ pub State is saved_state.Stored {
 
     clocks_keep_time = cases.all_changes(before.cases, (_, old_case, new_case) => {
       case = new_case else return true
-      (ends_upgrade and old_case is some(was) and case.only_marks_extra_days_of(was))
+      (is_upgrading and old_case is some(was) and case.only_marks_extra_days_of(was))
         or clock_rules.allow(old_case, case, agencies, today)
     })
 

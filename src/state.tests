@@ -135,10 +135,10 @@ fn desk_with_request() -> State {
   unrecorded(desk_with_case("fire"), case => case.ask("fire", "fay", "Why?", Calendar().today(now)))
 }
 
-test "only the one change that finishes the upgrade may mark an extra day with no history" {
+test "only until the upgrade has finished may an extra day be marked with no history" {
   var before = desk_with_request()
   var after = unrecorded(before, case => case.mark_extra_day("fire"))
-  expect broken(before, after).contains("in its history")
+  expect broken(before, after) == ""
   after.finish_upgrade()
   expect broken(before, after) == ""
 
@@ -149,7 +149,7 @@ test "only the one change that finishes the upgrade may mark an extra day with n
 
 type OtherEdit = decide | answer | unassign | refer | add_owner | withdraw | refile
 
-test "the change that finishes the upgrade is excused nothing else" {
+test "the upgrade is excused nothing else" {
   before = desk_with_request()
   today = before.calendar.today(now)
   other_edit = each(OtherEdit.all)
@@ -254,7 +254,8 @@ test "a referral starts today, with its agency's terms, and never starts again" 
 }
 
 test "outside the upgrade, an extra day can't be marked even with a history entry" {
-  before = desk_with_request()
+  var before = desk_with_request()
+  before.finish_upgrade()
   expect broken(before, changed(before, case => case.mark_extra_day("fire"))).contains(clock_rule)
 }
 

@@ -7,20 +7,27 @@ import ./history { Entry }
 import ./referrals { Referral }
 import ./state { State, database }
 
-const cases_per_change = 200
+// A change gets 64 MiB. The owners of 200 of the largest cases take under half of that, and so do
+// ten such cases themselves.
+const counted_per_change = 200
+const marked_per_change = 10
 
 pub fn run() {
   if database.state().is_upgraded { return }
   case_ids = database.state().cases.all().keys()
-  for ids in case_ids.chunks(cases_per_change) {
+  for ids in case_ids.chunks(counted_per_change) {
     database.change(rules.no_caller(), (state, tx) => count_owners(edit state, edit tx, ids))
   }
 
-  database.change(rules.no_caller(), (state, _) => {
-    if state.is_upgraded { panic("the upgrade only runs once") }
-    mark_all_extra_days(edit state)
-    state.finish_upgrade()
-  })
+  unmarked = cases_to_mark(database.state())
+  for ids in unmarked.chunks(marked_per_change) {
+    database.change(rules.no_caller(), (state, _) => {
+      if state.is_upgraded { panic("the upgrade only runs once") }
+      mark_each(edit state, ids)
+    })
+  }
+
+  database.change(rules.no_caller(), (state, _) => state.finish_upgrade())
 }
 
 // Counts the owners of those of these cases that a clerk has checked.
@@ -45,19 +52,25 @@ spec fn only_marks(before: State, after: State) -> Bool {
   }
 }
 
-fn mark_all_extra_days(edit state: State) {
+fn cases_to_mark(state: State) -> List<Text> {
+  state.cases.all_by(it => it.unfinished).keys().filter(id => {
+    case = state.cases.get(id) else panic("a case is never removed")
+    case.referrals.any((agency, referral) => lacks_mark(state, id, agency, referral))
+  })
+}
+
+fn mark_each(edit state: State, ids: [Text]) {
   claim only_marks(old state, state)
 
-  for id in state.cases.all_by(it => it.unfinished).keys() { mark_extra_days(edit state, id) }
+  for id in ids { mark_extra_days(edit state, id) }
 }
 
 fn mark_extra_days(edit state: State, id: Str) {
   claim only_marks(old state, state)
 
   var case = state.cases.get(id) else panic("a case is never removed")
-  agencies = case.referrals.keys()
-    .filter(agency => has_asked_on_last_day(state, id, agency, case.referrals[agency]))
-  if agencies.is_empty() { return }
+  agencies =
+    case.referrals.keys().filter(agency => lacks_mark(state, id, agency, case.referrals[agency]))
 
   spec saved = case
   for agency in agencies {
@@ -69,11 +82,14 @@ fn mark_extra_days(edit state: State, id: Str) {
   state.cases.put(id, case)
 }
 
-// Holidays that have passed can't be changed, so this counts the days as they were counted then.
-fn has_asked_on_last_day(state: State, id: Str, agency: Str, referral: Referral) -> Bool {
+// Whether the agency asked on its last day, and that has yet to be marked. Holidays that have
+// passed can't be changed, so this counts the days as they were counted then.
+fn lacks_mark(state: State, id: Str, agency: Str, referral: Referral) -> Bool {
   claim if result { referral.is_open() and referral.requests_made > 0 }
 
-  if not referral.is_open() or referral.requests_made == 0 { return false }
+  if not referral.is_open() or referral.requests_made == 0 or referral.has_extra_day {
+    return false
+  }
 
   var since = referral.referred_on, days_run = 0
   for row in state.history.entries.all().under(id) {

@@ -9,7 +9,7 @@
 // B-5  Finn asked on March 15, and is waiting.
 // B-6  Finn asked on March 3, and was answered on the 4th. He asked and was answered on March 15.
 // B-7  Finn asked and was answered on March 3, and again on March 15.
-import server/scenarios { TestClient, kill, move_clock, start }
+import server/scenarios { TestClient, becomes_true, kill, move_clock, start }
 import ./first_release { with_old_cases }
 import ./scenes {
   a_question, a_tie_found, admin, an_answer, approval, lenient_fire, queue, refused, signed_in,
@@ -20,11 +20,21 @@ with scenarios
 
 const old_data = embed "old_data/"
 
+// The server doesn't listen until it has upgraded its data.
+fn await_upgrade() {
+  expect becomes_true(1m, () => admin().get("/me").end is :status(200))
+}
+
+fn start_and_upgrade() {
+  start([])
+  await_upgrade()
+}
+
 fn start_on(files: [(Str, [u8])], after: Duration) {
   kill()
   move_clock(after)
   for (name, bytes) in files { scenarios.write_file("data/{name}", bytes) }
-  start([])
+  start_and_upgrade()
 }
 
 fn with_old_desk(scene: fn()) {
@@ -101,7 +111,7 @@ fn expect_upgraded(size: Int, owners: Int) {
 test "the upgrade marks the extra days of more cases than one change can hold" {
   set_time_limit(120s)
   with_old_cases(45, 1, () => {
-    start([])
+    start_and_upgrade()
     expect_upgraded(45, 1)
   })
 }
@@ -114,7 +124,7 @@ type Owners = Int where 1 <= it <= 8
 test "old data is upgraded whatever its size" (size: Caseload, owners: Owners) {
   set_time_limit(120s)
   with_old_cases(size, owners, () => {
-    start([])
+    start_and_upgrade()
     expect_upgraded(size, owners)
   })
 }
@@ -122,7 +132,7 @@ test "old data is upgraded whatever its size" (size: Caseload, owners: Owners) {
 test "the upgrade counts more owners than one change can hold" {
   set_time_limit(120s)
   with_old_cases(500, 8, () => {
-    start([])
+    start_and_upgrade()
     expect scenarios.stored_rows("ties.known_owners").size == 500 * 8
     expect client("fay").get("/queue?task=await_answer").int_at("total") == 500
   })
@@ -131,7 +141,12 @@ test "the upgrade counts more owners than one change can hold" {
 test "whatever cuts the upgrade short, a later start finishes it" {
   set_time_limit(120s)
   with_old_cases(35, 2, () => {
-    simulate(() => start([]))
+    simulate(() => {
+      start([])
+      scenarios.wait(1s)
+    })
+
+    await_upgrade()
     expect_upgraded(35, 2)
   })
 }
