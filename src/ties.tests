@@ -1,9 +1,9 @@
 // A tie to an owner on one of a business's cases reaches its other cases.
 import tasks
-import server/scenarios
+import server/scenarios { TestClient }
 import ./scenes {
-  Cast, a_reason, add_person, admin, an_owner, approval, file_for, lenient_fire, tie, to_fire,
-  with_cast,
+  Cast, a_reason, add_person, admin, an_owner, approval, file_for, last_entry, lenient_fire,
+  refused, tie, to_fire, with_cast,
 }
 
 with scenarios
@@ -155,5 +155,61 @@ test "when another case's referral races a decision, the officer has decided or 
     history = cast.clerk.get("{case}/history")
     expect referred == 200 and history.int_at("items.size") == 4
     expect (decided, history.text_at("items.3.event")) is (200, "approved") | (403, "recused")
+  })
+}
+
+// Has an officer try to take a new case, and returns the reply's status and any code.
+fn try_new_case(cast: Cast, officer: TestClient, business: Str, owner: Str) -> Text {
+  case = file_for(cast.ann, business, owner)
+  refer(cast, case)
+  taken = officer.post("{case}/referrals/fire/take", "")
+  if taken.status() == 200 { "200" } else { refused(taken) }
+}
+
+test "zeros at the start of an id hide no tie, and are still shown" {
+  with_tied_fay(cast => {
+    expect tie(cast.clerk, "fay", "01234567") == 201
+    for (business, owner) in [("1234567", "P-1"), ("00-123 4567", "P-1"), ("B-3", "001234567")] {
+      expect try_new_case(cast, cast.fay, business, owner) == "403 conflict_of_interest"
+    }
+
+    listed = cast.clerk.get("/cases?business=01234567")
+    expect listed.int_at("items.size") == 2
+    expect [0, 1].map(at => listed.text_at("items.{at}.business.id")) == ["001234567", "1234567"]
+
+    again = cast.clerk.post("/people/fay/ties", `{"party":"1234567","reason":"Shares"}`)
+    expect refused(again) == "409 already_recorded"
+    expect cast.clerk.get("/people/fay/ties").text_at("items.0.party") == "01234567"
+
+    case = "/cases/{cast.clerk.get("/cases?business=B3").text_at("items.0.id")}"
+    expect refused(cast.clerk.post("{case}/owners", an_owner("1234567"))) == "409 already_an_owner"
+    expect cast.clerk.get(case).text_at("owners.0.id") == "001234567"
+    expect try_new_case(cast, cast.fay, "12345670", "P-1") == "200"
+  })
+}
+
+test "every other zero counts, and ids that are all zeros are one id" {
+  with_tied_fay(cast => {
+    for party in ["SC012345", "000"] { expect tie(cast.clerk, "finn", party) == 201 }
+    expect try_new_case(cast, cast.finn, "SC12345", "P-1") == "200"
+    expect try_new_case(cast, cast.finn, "0", "P-1") == "403 conflict_of_interest"
+    expect try_new_case(cast, cast.fay, "00", "P-1") == "200"
+    expect try_new_case(cast, cast.fay, "0", "P-9") == "403 conflict_of_interest"
+    expect try_new_case(cast, cast.fay, "0-0-0", "P-1") == "403 conflict_of_interest"
+    expect try_new_case(cast, cast.fay, "B-7", "P-1") == "200"
+  })
+}
+
+test "a known owner counts for a business whatever zeros lead its id" {
+  with_tied_fay(cast => {
+    case = file_for(cast.ann, "77", "P-1")
+    give_to_fay(cast, case)
+    other = file_for(cast.ann, "0077", "P-9")
+    expect cast.fay.get(case).text_at("referrals.fire.officer") == "fay"
+
+    refer(cast, other)
+    expect last_entry(cast.clerk, case).starts_with(`{"event":"recused"`)
+    expect refused(cast.fay.post("{case}/referrals/fire/decision", approval))
+      == "403 conflict_of_interest"
   })
 }

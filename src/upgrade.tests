@@ -12,8 +12,8 @@
 import server/scenarios { TestClient, becomes_true, kill, move_clock, start }
 import ./first_release { with_old_cases }
 import ./scenes {
-  a_question, a_tie_found, admin, an_answer, approval, lenient_fire, queue, refused, signed_in,
-  some_grounds, tie, with_server,
+  a_question, a_tie_found, admin, an_answer, approval, last_entry, lenient_fire, queue, refused,
+  signed_in, some_grounds, tie, with_server,
 }
 
 with scenarios
@@ -185,5 +185,56 @@ test "a stored approval by a tied officer no longer leads to a license" {
     clerk = client("cleo")
     expect queue(clerk) == "set_aside"
     expect clerk.post("{case_of("B-2")}/license", "").text_at("error") == "decided_with_tie"
+  })
+}
+
+// The last release in which leading zeros counted wrote this. Fire has the terms of `lenient_fire`,
+// and Fay has ties to 0555, 00555 and 9. On March 1 she took these cases.
+//
+// 555   Three. On March 2 she approved the first, with an idempotency key, and the second, which
+// was
+//       licensed.
+// 77    One. A later case is for 0077, and a clerk added the owner 009 to it.
+// 5550  One, whose owner is 90.
+const old_zeros = embed "old_zeros/"
+
+test "the first start recuses an officer whose stored tie was hidden by zeros, and only once" {
+  with_server(() => {
+    start_on(old_zeros, 24h * 2)
+    clerk = client("cleo")
+    for _ in 0..2 {
+      assignable = clerk.get("/queue?task=assign")
+      expect assignable.int_at("total") == 2
+      for at, case in [case_of("555"), case_of("77", 1)] {
+        expect "/cases/{assignable.text_at("items.{at}.case")}" == case
+        expect assignable.text_at("items.{at}.deadline") == "2027-03-15"
+        expect clerk.get("{case}/history").int_at("items.size") == 4
+        expect last_entry(clerk, case)
+          == `{"event":"recused","on":"2027-03-03","agency":"fire","officer":"fay"}`
+      }
+
+      expect clerk.get(case_of("5550")).text_at("referrals.fire.officer") == "fay"
+      kill()
+      start_and_upgrade()
+    }
+  })
+}
+
+test "a stored tie that zeros hid blocks a license, and is listed as before" {
+  with_server(() => {
+    start_on(old_zeros, 24h + 1h)
+    (clerk, approved) = (client("cleo"), case_of("555", 2))
+    expect clerk.get(approved).json_at("decided_with_tie") == `["fire"]`
+    expect refused(clerk.post("{approved}/license", "")) == "409 decided_with_tie"
+    expect clerk.get(case_of("555", 1)).text_at("status") == "licensed"
+
+    ties = clerk.get("/people/fay/ties")
+    expect List.filled_by(ties.int_at("items.size"), at => ties.text_at("items.{at}.party"))
+      == ["00555", "0555", "9"]
+
+    // Nor can she read the case again by repeating her request.
+    repeating = client("fay").with_header("idempotency-key", "a-key-that-fay-has-kept")
+    expect refused(repeating.post("{approved}/referrals/fire/decision", approval))
+      == "409 already_done"
   })
 }
