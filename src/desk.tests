@@ -1,12 +1,14 @@
 // Compares the server with a model of who is barred from which case. The model keeps no list of a
-// business's owners, and looks through every case each time.
+// business's owners, and looks through every case each time. It knows who each party is, while the
+// server is sent their ids in one spelling after another.
 import server/scenarios { TestClient, kill, start }
 import ./scenes {
   Cast, a_reason, a_tie_found, an_owner, approval, file_for, tie, to_fire, with_cast,
 }
 
-type Business = b1 | b2
-type Owner = p1 | p2 | p3
+// These are all different parties, though some differ only by a zero.
+type Business = b1 | b10
+type Owner = p1 | p2 | p01
 type Officer = fay | finn
 type Pick = Int where 0 <= it <= 2  // a case, counting back from the newest
 
@@ -39,7 +41,27 @@ data ModelCase {
   decisions_set_aside: Int = 0,
 }
 
-type World { cast: Cast, cases: List<ModelCase> = [], ties: Set<(Text, Text)> = Set() }
+table Spelling | prefix: Str {
+  bare         | ""
+  one_zero     | "0"
+  two_zeros    | "00"
+  parted_zeros | " 0-0."
+}
+
+type Spellings = [Spelling; 5]
+
+type World {
+  cast: Cast,
+  spellings: Spellings,
+  ids_sent: Int = 0,
+  cases: List<ModelCase> = [],
+  ties: Set<(Text, Text)> = Set(),
+}
+
+fn World.spell(edit self, party: Str) -> Text {
+  @ids_sent += 1
+  "{@spellings[@ids_sent % @spellings.size].prefix}{party}"
+}
 
 fn World.client(self, officer: Officer) -> TestClient {
   if officer is :fay { @cast.fay } else { @cast.finn }
@@ -62,14 +84,16 @@ fn World.is_decided_with_tie(self, case: ModelCase) -> Bool {
 fn World.at(self, pick: Pick) -> Int { max(@cases.size - 1 - pick, 0) }
 
 fn World.add_tie(edit self, officer: Officer, party: Str) {
-  expect (tie(@cast.clerk, officer.name, party) == 201) != @ties.has((officer.name, party))
+  id = @spell(party)
+  expect (tie(@cast.clerk, officer.name, id) == 201) != @ties.has((officer.name, party))
   @ties.add((officer.name, party))
 }
 
 fn World.take_step(edit self, step: Step) {
   match step {
     :file(business, owner) => {
-      path = file_for(@cast.ann, business.name, owner.name)
+      (business_id, owner_id) = (@spell(business.name), @spell(owner.name))
+      path = file_for(@cast.ann, business_id, owner_id)
       @cases.push(ModelCase { path, business, owners: [owner] })
     }
     :file_refer_and_take(business, owner, officer) => {
@@ -82,9 +106,10 @@ fn World.take_step(edit self, step: Step) {
       if works { case.is_referred = true }
     }
     :add_owner(pick, owner) => {
+      id = @spell(owner.name)
       edit case = @cases[@at(pick)]
       works = not case.owners.has(owner)
-      expect (@cast.clerk.post("{case.path}/owners", an_owner(owner.name)).status() == 200) == works
+      expect (@cast.clerk.post("{case.path}/owners", an_owner(id)).status() == 200) == works
       if works {
         case.owners.push(owner)
         case.has_added_owner = true
@@ -146,7 +171,13 @@ fn World.take_step(edit self, step: Step) {
   }
 }
 
-fn World.compare(self) {
+fn World.compare(edit self) {
+  for business in Business.all {
+    id = @spell(business.name)
+    expect @cast.clerk.get("/cases?business={id.percent_encode()}").int_at("items.size")
+      == @cases.count(case => case.business == business)
+  }
+
   for officer in Officer.all {
     listed = @client(officer).get("/cases")
     for case in @cases {
@@ -167,11 +198,13 @@ fn World.compare(self) {
   }
 }
 
-test "officers are kept from just the cases of a business that they're tied to" (steps: Steps)
-    with scenarios {
+test "officers are kept from just the cases of a business that they're tied to" (
+  steps: Steps,
+  spellings: Spellings,
+) with scenarios {
   set_time_limit(120s)
   with_cast(cast => {
-    var world = World { cast }
+    var world = World { cast, spellings }
 
     // Fay starts with a case to lose, and a tie that may come to touch it.
     world.take_step(:file_refer_and_take(:b1, :p1, :fay))
@@ -183,11 +216,13 @@ test "officers are kept from just the cases of a business that they're tied to" 
   })
 }
 
-test "just the approvals of tied officers block a license, and can be set aside" (steps: Steps)
-    with scenarios {
+test "just the approvals of tied officers block a license, and can be set aside" (
+  steps: Steps,
+  spellings: Spellings,
+) with scenarios {
   set_time_limit(120s)
   with_cast(cast => {
-    var world = World { cast }
+    var world = World { cast, spellings }
 
     // Fay starts with an approval, and a tie that may come to touch it.
     opening = [Step.file_refer_and_take(:b1, :p1, :fay), :decide(0, :fay), :tie_to_owner(:fay, :p2)]
