@@ -11,7 +11,7 @@
 1. No license issues unless every agency's latest round has approved, and none of those approvals is
    by an officer whose tie is on record by then.
 2. An officer with a recorded tie to a business, or to anyone who counts as its owner, never decides
-   any of that business's cases.
+   any of that business's cases, whatever zeros lead the ids.
 3. When an agency's counted time runs out, its default takes effect, dated that day, however late
    anyone looks. It never takes effect sooner, and no officer can decide that round afterward.
 4. Only a request that meets the agency's rules pauses a clock. It pauses that agency's alone, until
@@ -27,6 +27,7 @@
 10. A handover changes no deadline, pause, count of requests or decision.
 11. A handover loses no work. Afterward each open referral is in its officer's queue, or in the clerks'
     if it has no officer.
+12. An earlier release's data opens whatever its size, and nothing in it is lost.
 
 ## Other rules
 - The day of referral isn't counted, and an agency may act until the end of its last counted day, in
@@ -48,6 +49,9 @@
   poor one, and an officer may decide without waiting for it.
 - A tie can't be removed, even one that was recorded by mistake, and nor can an owner. Neither a tie
   nor a change of officer stops a clock, so if all of an agency's officers are tied, its default applies.
+- Two ties that an earlier release stored for one party, with different zeros, are both listed.
+- An officer who has any tie gets `already_done` if they repeat a write from before the upgrade, since
+  its reply may show a case that they're now barred from.
 - An officer who gets a new token, or moves back, before their sweep has ended keeps the referrals that
   it hasn't reached.
 - If a tie comes to light after the officer has decided, the decision stands until a clerk sets it

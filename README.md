@@ -35,9 +35,10 @@ call $cleo POST /cases/$id/license | field status                               
 ```
 
 At its first start on an earlier release's data, it reads the cases' histories to find each business's
-known owners, and recuses the officers who are tied to them. Those `recused` entries have no `by`. It
-also finds the open referrals that have had their extra day, which keep their deadlines but can't ask
-again. Going back to any earlier release may take a backup.
+known owners, and recuses each officer who is now barred, through one of those or by a tie that leading
+zeros hid. Those `recused` entries have no `by`. It also finds the open referrals that have had their
+extra day, which keep their deadlines but can't ask again. It does all this in batches, before it listens,
+and if it's cut short the next start finishes it. Going back to any earlier release may take a backup.
 
 ## The API
 
@@ -57,7 +58,7 @@ done twice. A list takes `limit` and `from`, which is the previous page's `next`
 | `PUT /people/:id/agency` | administrator | `agency`. The officer leaves their referrals, and keeps their ties |
 | `GET`, `POST /people/:id/ties` | that officer, clerk, administrator | `party` (a business's or owner's id), `reason`. The officer is taken off those cases |
 | `POST /people/:id/handover` | clerk | `officer`, a colleague in the same agency. Gives them that officer's open referrals, and replies with how many `moved` |
-| `POST /cases` | applicant | As above. A business's or owner's `id` is its official number, compared without case, spaces, hyphens, dots or slashes |
+| `POST /cases` | applicant | As above. A business's or owner's `id` is its official number, compared without case, spaces, hyphens, dots, slashes or leading zeros |
 | `GET /cases`, `/cases/:id`, `/cases/:id/history` | see below | The list takes `status` and `business` |
 | `GET /queue` | anyone signed in | The caller's tasks, nearest deadline first. It takes `task`, `offset` and `limit` |
 | `POST /cases/:id/referrals` | clerk | `agencies`. Their clocks start, and the case's owners count for its business |
@@ -85,6 +86,10 @@ A case is `submitted`, `in_review`, `approved`, `refused`, `licensed` or `withdr
 A new *round* runs as if that agency had been referred today, under the referral's own terms. The
 decision that it replaces goes to the end of the referral's `earlier_decisions`, and no longer counts.
 An appeal is refused by default, and the officer who refused can't have it (`same_officer`).
+
+Wherever ids are compared, zeros at the start don't count, once separators are dropped. So `00-123 4567`
+is the same business as `1234567`, though it's shown as `001234567`. Every other zero does count, so a tie
+to `SC012345` doesn't bar an officer from `SC12345`.
 
 A case is *checked* once a clerk has referred it or added an owner to it. All of its owners are then
 *known owners* of its business, and count on every case with that business id, earlier or later,

@@ -140,30 +140,30 @@ pub fn Case.refer(edit self, agency: Str, terms: Terms, today: Day) {
 }
 
 pub fn Case.add_owner(edit self, owner: Party) {
-  claim fails == ((old @owners).size >= 1000 or (old @owners).any(listed => listed.id == owner.id))
+  claim fails == ((old @owners).size >= 1000 or (old @owners).any(listed => listed.key() == owner.key()))
   claim @owners == if succeeds { old @owners + [owner] } else { old @owners }
   claim identical(@referrals, old @referrals) and @ending == old @ending
 
-  if @owners.any(listed => listed.id == owner.id) { fail Refusal.already_an_owner }
+  if @owners.any(listed => listed.key() == owner.key()) { fail Refusal.already_an_owner }
   if @owners.size >= max_owners { fail Refusal.too_many }
   @owners.push(owner)
 }
 
 // Whether an officer has a tie to the business, or to any of its listed or known owners.
 pub spec fn Case.has_tie(self, officer: Str, ties: Ties) -> Bool {
-  business = Text(@application.business.id)
-  ties.entries.has((officer, business))
-    or any owner in @owners { ties.entries.has((officer, Text(owner.id))) }
+  business = @application.business.key()
+  ties.has(officer, business)
+    or any owner in @owners { ties.has(officer, owner.key()) }
     or any owner: Text {
-      ties.known_owners.has((business, owner)) and ties.entries.has((officer, owner))
+      ties.known_owners.has((business, owner)) and ties.has(officer, owner)
     }
 }
 
 pub fn Case.is_tied_to(self, officer: Str, ties: Ties) -> Bool {
   claim result == @has_tie(officer, ties)
 
-  ties.link(officer, @application.business)
-    or @owners.any(owner => ties.link(officer, owner))
+  ties.link(officer, @application.business.key())
+    or @owners.any(owner => ties.link(officer, owner.key()))
     or ties.link_to_known_owner(officer, @application.business)
 }
 

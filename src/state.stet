@@ -31,12 +31,18 @@ pub type State {
   // The sweeps that are under way, by who set each off and whose cases it goes through.
   pub sweeps: store.Table<(Text, Text), Sweep, store.InMemory, SweepIndexes> = store.Table(),
 
-  pub readonly is_upgraded: Bool = false,  // whether upgrade.stet has done its work
+  // Whether upgrade.stet has marked extra days, and whether it has gone through the ties by their
+  // keys.
+  pub readonly is_upgraded: Bool = false,
+  pub readonly has_party_keys: Bool = false,
 }
 
 pub State is store.Tables
 
-pub fn State.finish_upgrade(edit self) { @is_upgraded = true }
+pub fn State.finish_upgrade(edit self) {
+  @is_upgraded = true
+  @has_party_keys = true
+}
 
 // These go by what's saved, so they may still list a referral whose time has just run out.
 pub data CaseIndexes {
@@ -98,8 +104,19 @@ pub State is saved_state.Stored {
   }
 
   fn rules(before: State, after: State, edit tx: Tx) {
-    State { calendar, agencies, people, cases, ties, history, alarms: _, sweeps: _, is_upgraded } =
-      after
+    State {
+      calendar,
+      agencies,
+      people,
+      cases,
+      ties,
+      history,
+      alarms: _,
+      sweeps: _,
+      is_upgraded,
+      has_party_keys,
+    } = after
+
     today = before.calendar.today(tx.now)
 
     agencies_stay = agencies.all_changes(before.agencies, (_, _, agency) => agency is not none)
@@ -111,7 +128,8 @@ pub State is saved_state.Stored {
     kept_people_stay = tx.keeps_rule("a person is never removed", people_stay)
     proved require kept_people_stay
 
-    upgrade_stays = is_upgraded or not before.is_upgraded
+    upgrade_stays =
+      (is_upgraded or not before.is_upgraded) and (has_party_keys or not before.has_party_keys)
     kept_upgrade_stays = tx.keeps_rule("the upgrade is never undone", upgrade_stays)
     proved require kept_upgrade_stays
 

@@ -4,6 +4,7 @@
 import tasks
 import server/http
 import server/jobs
+import server/rules
 import server/saved_state { Tx }
 import ./calendar { Today }
 import ./caseloads
@@ -70,6 +71,13 @@ fn take_off_each(edit state: State, tx: Tx, officer: Str, ids: [Text], by: Str, 
   }
 
   proof desk.tidying_is_fair(old state, state, tx.user_id, today)
+}
+
+// Does the job's work, for a server that isn't serving yet.
+pub fn finish_all() {
+  while database.state().sweeps.all().limit(1).keys().first() is some(key) {
+    database.change(rules.no_caller(), (state, tx) => go_on(edit state, edit tx, key))
+  }
 }
 
 // Lets a route reply once the sweeps that its user started have ended. Its write is already saved,

@@ -1,25 +1,31 @@
 // Officers' conflicts of interest, and the owners through whom they reach a business. Both are for
 // good: nothing edits or removes a tie or a known owner.
 import server/store
-import ./parties { Party, PartyId }
+import ./parties { Party, PartyId, key_of }
 import ./words { Prose }
 
 pub data Tie { reason: Prose, recorded_by: Text, recorded_at: Moment }
 
 pub type Ties {
-  // by officer and party
+  // By officer, and the party's id as it's shown. An earlier release may have saved two ids that
+  // have one key.
   pub readonly entries: store.Table<(Text, Text), Tie, store.InMemory, TieIndexes> = store.Table(),
 
-  // The owners on each business's checked cases, by business and owner.
+  // The owners on each business's checked cases, by the business's key and the owner's. An earlier
+  // release's rows may have leading zeros. Those match nothing, and the upgrade adds them without.
   pub readonly known_owners: store.Table<(Text, Text), ()> = store.Table(),
 }
 
 pub Ties is store.Tables
 
-pub data TieIndexes { party: store.Index<Text> }
+// These go by the party's key.
+pub data TieIndexes { party: store.Index<Text>, officer_and_party: store.Index<(Text, Text)> }
 
 TieIndexes is store.Indexes<(Text, Text), Tie> {
-  fn add_keys(edit self, key: (Text, Text), _tie: Tie) { @party.add(key.1) }
+  fn add_keys(edit self, key: (Text, Text), _tie: Tie) {
+    @party.add(key_of(key.1))
+    @officer_and_party.add((key.0, key_of(key.1)))
+  }
 }
 
 pub fn Ties.new() -> Ties { Ties {} }
@@ -31,33 +37,42 @@ pub spec fn Ties.keeps(self, was: Ties) -> Bool {
   }
 }
 
+// Whether an officer has a tie to the party who has this key, under any of its ids.
+pub spec fn Ties.has(self, officer: Text, party: Text) -> Bool {
+  any id: Text { @entries.has((officer, id)) and key_of(id) == party }
+}
+
+pub fn Ties.link(self, officer: Str, party: Str) -> Bool {
+  claim result == @has(officer, party)
+
+  @entries.count_by(it => it.officer_and_party, (officer, party)) > 0
+}
+
 // Returns false, and keeps the first record, if the officer already has this tie.
 pub fn Ties.record(edit self, officer: Str, party: PartyId, tie: Tie) -> Bool {
-  claim result == not (old @entries).has((officer, Text(party)))
-  claim @entries.has((officer, Text(party)))
+  claim result == not (old self).has(officer, key_of(Text(party)))
+  claim @has(officer, key_of(Text(party)))
   claim @entries.differs_only_at(old @entries, (officer, Text(party)))
 
-  if @entries.has((officer, Text(party))) { return false }
+  if @link(officer, key_of(Text(party))) { return false }
   @entries.insert((officer, Text(party)), tie)
   true
 }
 
-pub fn Ties.link(self, officer: Str, party: Party) -> Bool {
-  @entries.has((officer, Text(party.id)))
-}
+pub fn Ties.officers(self) -> Set<Text> { Set.of(@entries.all().keys().map(key => key.0)) }
 
 fn Ties.knows_owner(self, business: Party, owner: Party) -> Bool {
-  @known_owners.has((Text(business.id), Text(owner.id)))
+  @known_owners.has((business.key(), owner.key()))
 }
 
 pub fn Ties.knows_owners(self, business: Party, owners: [Party]) -> Bool {
-  claim result == every owner in owners { @known_owners.has((Text(business.id), Text(owner.id))) }
+  claim result == every owner in owners { @known_owners.has((business.key(), owner.key())) }
 
   owners.all(owner => @knows_owner(business, owner))
 }
 
 spec fn lists(owners: [Party], id: Text) -> Bool {
-  any owner in owners { Text(owner.id) == id }
+  any owner in owners { owner.key() == id }
 }
 
 // Whether an officer has a tie to one of these owners, who isn't yet known for the business.
@@ -68,13 +83,13 @@ pub spec fn Ties.has_tie_to_new_owner(
   owners: [Party],
 ) -> Bool {
   any owner in owners {
-    @entries.has((officer, Text(owner.id))) and not @known_owners.has((business, Text(owner.id)))
+    @has(officer, owner.key()) and not @known_owners.has((business, owner.key()))
   }
 }
 
 // Returns the officers who have a tie to any of these owners who weren't known before.
 pub fn Ties.learn_owners(edit self, business: Party, owners: [Party]) -> Set<Text> {
-  spec id = Text(business.id)
+  spec id = business.key()
 
   // These owners become known for this business, and nobody else does for any.
   claim every key: (Text, Text) {
@@ -100,7 +115,7 @@ pub fn Ties.learn_owners(edit self, business: Party, owners: [Party]) -> Set<Tex
     }
 
     if @knows_owner(business, owner) { continue }
-    @known_owners.insert((Text(business.id), Text(owner.id)), ())
+    @known_owners.insert((business.key(), owner.key()), ())
     officers.extend(@officers_tied_to(owner))
   }
 
@@ -108,24 +123,22 @@ pub fn Ties.learn_owners(edit self, business: Party, owners: [Party]) -> Set<Tex
 }
 
 fn Ties.officers_tied_to(self, party: Party) -> List<Text> {
-  claim every officer: Text {
-    result.has(officer) == @entries.has((officer, Text(party.id)))
-  }
+  claim every officer: Text { result.has(officer) == @has(officer, party.key()) }
 
-  @entries.all_with_key(it => it.party, Text(party.id)).keys().map(key => key.0)
+  @entries.all_with_key(it => it.party, party.key()).keys().map(key => key.0)
 }
 
 pub fn Ties.link_to_known_owner(self, officer: Str, business: Party) -> Bool {
   claim result == any owner: Text {
-    @known_owners.has((Text(business.id), owner)) and @entries.has((officer, owner))
+    @known_owners.has((business.key(), owner)) and @has(officer, owner)
   }
 
-  id = Text(business.id)
+  id = business.key()
 
   // A queue asks this of every case, and either list can be long, so go through the shorter.
   if @entries.count_under(officer) <= @known_owners.count_under(id) {
-    @entries.all().under(officer).keys().any(((_, party)) => @known_owners.has((id, party)))
+    @entries.all().under(officer).keys().any(((_, party)) => @known_owners.has((id, key_of(party))))
   } else {
-    @known_owners.all().under(id).keys().any(((_, owner)) => @entries.has((officer, owner)))
+    @known_owners.all().under(id).keys().any(((_, owner)) => @link(officer, owner))
   }
 }

@@ -6,6 +6,7 @@ import ./desk
 import ./history { Entry }
 import ./referrals { Referral }
 import ./state { State, database }
+import ./sweeps
 
 // A change gets 64 MiB. The owners of 200 of the largest cases take under half of that, and so do
 // ten such cases themselves.
@@ -13,20 +14,14 @@ const counted_per_change = 200
 const marked_per_change = 10
 
 pub fn run() {
-  if database.state().is_upgraded { return }
+  if database.state().has_party_keys { return }
   case_ids = database.state().cases.all().keys()
   for ids in case_ids.chunks(counted_per_change) {
     database.change(rules.no_caller(), (state, tx) => count_owners(edit state, edit tx, ids))
   }
 
-  unmarked = cases_to_mark(database.state())
-  for ids in unmarked.chunks(marked_per_change) {
-    database.change(rules.no_caller(), (state, _) => {
-      if state.is_upgraded { panic("the upgrade only runs once") }
-      mark_each(edit state, ids)
-    })
-  }
-
+  if not database.state().is_upgraded { mark_all_extra_days() }
+  recuse_tied_officers()
   database.change(rules.no_caller(), (state, _) => state.finish_upgrade())
 }
 
@@ -39,6 +34,31 @@ fn count_owners(edit state: State, edit tx: Tx, ids: [Text]) {
       case = state.cases.get(id) else panic("a case is never removed")
       _ = desk.count_owners(edit state, edit tx, case)
     }
+  }
+}
+
+// A tie may reach more cases than it did, now that zeros at the start of an id don't count.
+fn recuse_tied_officers() {
+  for officer in database.state().ties.officers() {
+    database.change(rules.no_caller(), (state, tx) => {
+      tx.withhold_stored_responses(officer)
+      cases = state.cases.all_with_key(it => it.assignee, officer)
+      if cases.any(row => row.value().is_tied_to(officer, state.ties)) {
+        sweeps.start(edit state, tx, officer)
+      }
+    })
+  }
+
+  sweeps.finish_all()
+}
+
+fn mark_all_extra_days() {
+  unmarked = cases_to_mark(database.state())
+  for ids in unmarked.chunks(marked_per_change) {
+    database.change(rules.no_caller(), (state, _) => {
+      if state.is_upgraded { panic("extra days are only marked once") }
+      mark_each(edit state, ids)
+    })
   }
 }
 
