@@ -140,7 +140,8 @@ pub fn Case.refer(edit self, agency: Str, terms: Terms, today: Day) {
 }
 
 pub fn Case.add_owner(edit self, owner: Party) {
-  claim fails == ((old @owners).size >= 1000 or (old @owners).any(listed => listed.key() == owner.key()))
+  claim fails
+    == ((old @owners).size >= 1000 or (old @owners).any(listed => listed.key() == owner.key()))
   claim @owners == if succeeds { old @owners + [owner] } else { old @owners }
   claim identical(@referrals, old @referrals) and @ending == old @ending
 

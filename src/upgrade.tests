@@ -238,3 +238,22 @@ test "a stored tie that zeros hid blocks a license, and is listed as before" {
       == "409 already_done"
   })
 }
+
+// The same release wrote this. On March 1 Fay took a case for B-1, which was approved by default.
+// On March 16 her tie to B-1 was recorded. She then took a case for B-2, which Cleo handed to Finn
+// with an idempotency key.
+const old_default = embed "old_default/"
+
+test "a stored default that ran out in a tied officer's hands no longer leads to a license" {
+  with_server(() => {
+    start_on(old_default, 24h * 15 + 1h)
+    (clerk, case) = (client("cleo"), case_of("B-1"))
+    expect clerk.get(case).json_at("referrals.fire.decision")
+      == `{"verdict":"approved","on":"2027-03-15","is_deemed":true}`
+    expect clerk.get(case).json_at("decided_with_tie") == `["fire"]` and queue(clerk) == "set_aside"
+    expect refused(clerk.post("{case}/license", "")) == "409 decided_with_tie"
+    expect clerk.post("{case}/referrals/fire/set-aside", a_tie_found)
+        .text_at("referrals.fire.deadline")
+      == "2027-03-30"
+  })
+}

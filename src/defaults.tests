@@ -1,0 +1,106 @@
+// A default is flagged if the officer who let the time run out has a tie.
+import server/scenarios
+import ./scenes {
+  Cast, a_tie_found, admin, file_for, last_entry, lenient_fire, on_march, queue, refused,
+  some_grounds, tie, with_cast,
+}
+
+with scenarios
+
+const health: Str = `
+  {"name": "Health", "terms": {"limit_days": 20, "counting": "calendar_days",
+   "by_default": "refused", "requests": {"max_count": 1, "within_days": 20}, "appeal_days": 7}}
+  `
+
+fn with_agencies(scene: fn(Cast)) {
+  with_cast(cast => {
+    expect admin().put("/agencies/fire", lenient_fire).status() == 200
+    expect admin().put("/agencies/health", health).status() == 200
+    scene(cast)
+  })
+}
+
+// Has a case referred to one agency, and returns its path.
+fn Cast.referred(self, business: Str, agency: Str) -> Text {
+  case = file_for(@ann, business, "P1")
+  expect @clerk.post("{case}/referrals", "\{\"agencies\":[\"{agency}\"]}").status() == 200
+  case
+}
+
+// The same, and has Fay or Hal take it.
+fn Cast.taken(self, business: Str, agency: Str) -> Text {
+  case = @referred(business, agency)
+  officer = if agency == "fire" { @fay } else { @hal }
+  expect officer.post("{case}/referrals/{agency}/take", "").status() == 200
+  case
+}
+
+fn Cast.flags(self, case: Str) -> Text { @clerk.get(case).json_at("decided_with_tie") }
+
+test "a default that ran out in a tied officer's hands blocks the license until it's set aside" {
+  is_saved = each(false, true)
+  with_agencies(cast => {
+    case = cast.taken("B1", "fire")
+    on_march(16)
+    if is_saved { scenarios.wait(10s) }
+    readable = [copy case, "/cases", "/queue"] + if is_saved { ["{case}/history"] } else { [] }
+    before = readable.map(path => cast.ann.get(path).body)
+    expect tie(cast.clerk, "fay", "B1") == 201
+    expect readable.map(path => cast.ann.get(path).body) == before
+
+    expect last_entry(cast.ann, case)
+      == `{"event":"deemed_approved","on":"2027-03-15","agency":"fire"}`
+    expect cast.clerk.get(case).json_at("referrals.fire.decision")
+      == `{"verdict":"approved","on":"2027-03-15","is_deemed":true}`
+    expect not cast.clerk.get(case).contains("fay")
+    expect cast.flags(case) == `["fire"]` and queue(cast.clerk) == "set_aside"
+    expect refused(cast.clerk.post("{case}/license", "")) == "409 decided_with_tie"
+    expect cast.clerk.post("{case}/referrals/fire/set-aside", a_tie_found)
+        .text_at("referrals.fire.deadline")
+      == "2027-03-30"
+
+    on_march(31)
+    expect cast.clerk.get(case).json_at("referrals.fire.decision")
+      == `{"verdict":"approved","on":"2027-03-30","is_deemed":true}`
+    expect cast.flags(case) == "[]"
+    expect cast.clerk.post("{case}/license", "").text_at("status") == "licensed"
+  })
+}
+
+test "a default is flagged only for the officer who had it when its time ran out" {
+  tied_on = each(15, 16)
+  with_agencies(cast => {
+    cases = [cast.taken("B1", "fire"), cast.taken("B1", "fire"), cast.referred("B1", "fire")]
+    on_march(2)
+    expect cast.clerk.put("{cases[0]}/referrals/fire/officer", `{"officer":"finn"}`).status() == 200
+    on_march(tied_on)
+    expect tie(cast.clerk, "fay", "B1") == 201
+    expect cast.clerk.get("{cases[1]}/history").contains("recused") == (tied_on == 15)
+
+    on_march(16)
+    for at, case in cases {
+      is_flagged = at == 1 and tied_on == 16
+      expect cast.flags(case) == if is_flagged { `["fire"]` } else { "[]" }
+      expect cast.clerk.post("{case}/license", "").status() == if is_flagged { 409 } else { 200 }
+    }
+  })
+}
+
+test "a deemed refusal can be set aside for a tie, and an appeal against one bars nobody" {
+  with_agencies(cast => {
+    (tied, other) = (cast.taken("B1", "health"), cast.taken("B2", "health"))
+    on_march(22)
+    expect tie(cast.clerk, "hal", "B1") == 201
+    for case in [tied, other] {
+      expect cast.clerk.get(case).json_at("referrals.health.decision")
+        == `{"verdict":"refused","on":"2027-03-21","is_deemed":true}`
+    }
+
+    expect cast.flags(tied) == `["health"]` and cast.flags(other) == "[]"
+    expect cast.clerk.post("{tied}/referrals/health/set-aside", a_tie_found)
+        .text_at("referrals.health.deadline")
+      == "2027-04-11"
+    expect cast.ann.post("{other}/referrals/health/appeal", some_grounds).status() == 200
+    expect cast.hal.post("{other}/referrals/health/take", "").status() == 200
+  })
+}
