@@ -375,6 +375,16 @@ pub fn Case.mark_extra_day(edit self, agency: Str) {
 pub fn Case.issue_license(edit self, ties: Ties, today: Day) {
   claim succeeds
     == ((old self).status() is :approved and not (old self).has_any_tied_decision(ties))
+
+  // No officer who has a tie gets a case licensed, by approving it or by doing nothing.
+  claim every officer: Text {
+    if succeeds and (old self).has_tie(officer, ties) {
+      every _, referral in @referrals {
+        referral.decision()?.officer != officer and not referral.ran_out_with(officer)
+      }
+    }
+  }
+
   claim @ending == if succeeds { :licensed(today) } else { old @ending }
   claim identical(@referrals, old @referrals) and @owners == old @owners
 

@@ -117,7 +117,7 @@ fn Model.appeal(edit self) -> Bool {
 }
 
 fn Model.set_aside(edit self, has_tie: Bool) -> Bool {
-  if not has_tie or @outcome is none or @is_deemed { return false }
+  if not has_tie or @outcome is none { return false }
   @start_round()
   true
 }
@@ -132,7 +132,7 @@ type Step =
   | decide(Agency, Verdict)
   | appeal(Agency)
   | refuse_and_appeal(Agency, Small)
-  | set_aside(Agency, Bool)  // whether the officer turns out to have a tie
+  | set_aside(Agency, Bool)  // whether the round's officer turns out to have a tie
   | set_holiday(Small, Bool)
   | look
 
@@ -218,6 +218,7 @@ fn World.take_step(edit self, step: Step) {
       var ties = Ties()
       tie = Tie { reason: "Aunt", recorded_by: "cleo", recorded_at: Moment.epoch() }
       _ = ties.record(if has_tie { @officer(agency) } else { "other" }, id_of("P1"), tie)
+      @case.settle(today)
       is_set_aside = works(() => @case.set_aside(agency.name, ties, today.day))
       expect is_set_aside == @models[Int(agency)].set_aside(has_tie)
       if is_set_aside { @assign(agency) }

@@ -1,9 +1,10 @@
 // Compares the server with a model of who is barred from which case. The model keeps no list of a
 // business's owners, and looks through every case each time. It knows who each party is, while the
 // server is sent their ids in one spelling after another.
-import server/scenarios { TestClient, kill, start }
+import server/scenarios { TestClient, kill, move_clock, start }
 import ./scenes {
-  Cast, a_reason, a_tie_found, an_owner, approval, file_for, tie, to_fire, with_cast,
+  Cast, a_reason, a_tie_found, admin, an_owner, approval, file_for, lenient_fire, tie, to_fire,
+  with_cast,
 }
 
 // These are all different parties, though some differ only by a zero.
@@ -22,6 +23,7 @@ type Step =
   | tie_to_business(Officer, Business)
   | take_up(Pick, Officer)
   | decide(Pick, Officer)
+  | let_time_run_out
   | set_aside(Pick)
   | license(Pick)
   | restart
@@ -36,9 +38,11 @@ data ModelCase {
   has_added_owner: Bool = false,
   has_ended: Bool = false,
   holder: Officer? = none,
-  decider: Officer? = none,
+  is_approved: Bool = false,
+  is_deemed: Bool = false,
+  decider: Officer? = none,  // whoever approved it, or had it when its time ran out
   recusals: Int = 0,
-  decisions_set_aside: Int = 0,
+  officers_set_aside: Int = 0,  // the earlier decisions that name an officer
 }
 
 table Spelling | prefix: Str {
@@ -126,7 +130,7 @@ fn World.take_step(edit self, step: Step) {
     :take_up(pick, officer) => {
       case = @cases[@at(pick)]
       is_free =
-        case.is_referred and not case.has_ended and case.holder is none and case.decider is none
+        case.is_referred and not case.has_ended and case.holder is none and not case.is_approved
       works = is_free and not @is_barred(officer, case)
       reply = @client(officer).post("{case.path}/referrals/fire/take", "")
       expect (reply.status() == 200) == works
@@ -138,7 +142,21 @@ fn World.take_step(edit self, step: Step) {
       reply = @client(officer).post("{case.path}/referrals/fire/decision", approval)
       expect (reply.status() == 200) == works
       if works {
-        @cases[@at(pick)] = ModelCase { ..case, holder: none, decider: officer }
+        @cases[@at(pick)] = ModelCase { ..case, holder: none, is_approved: true, decider: officer }
+      }
+    }
+    :let_time_run_out => {
+      move_clock(24h * 21)
+      for edit case in @cases {
+        if case.is_referred and not case.has_ended and not case.is_approved {
+          case = ModelCase {
+            ..case,
+            holder: none,
+            is_approved: true,
+            is_deemed: true,
+            decider: case.holder,
+          }
+        }
       }
     }
     :set_aside(pick) => {
@@ -147,13 +165,13 @@ fn World.take_step(edit self, step: Step) {
       reply = @cast.clerk.post("{case.path}/referrals/fire/set-aside", a_tie_found)
       expect (reply.status() == 200) == works
       if works {
-        case.decider = none
-        case.decisions_set_aside += 1
+        case.officers_set_aside += Int(not case.is_deemed)
+        case = ModelCase { ..case, is_approved: false, is_deemed: false, decider: none }
       }
     }
     :license(pick) => {
       case = @cases[@at(pick)]
-      works = not case.has_ended and case.decider is not none and not @is_decided_with_tie(case)
+      works = not case.has_ended and case.is_approved and not @is_decided_with_tie(case)
       expect (@cast.clerk.post("{case.path}/license", "").status() == 200) == works
       if works { @cases[@at(pick)].has_ended = true }
     }
@@ -190,7 +208,8 @@ fn World.compare(edit self) {
     shown = @cast.clerk.get(case.path)
     expect shown.int_at("owners.size") == case.owners.size
     expect shown.body.count(`"officer"`)
-      == Int(case.holder is not none or case.decider is not none) + case.decisions_set_aside
+      == Int(case.holder is not none or (case.is_approved and not case.is_deemed))
+        + case.officers_set_aside
     expect (shown.json_at("decided_with_tie") == `["fire"]`) == @is_decided_with_tie(case)
     expect @cast.clerk.get("/queue?task=set_aside").contains(case.path.trim_prefix("/cases/"))
       == (not case.has_ended and @is_decided_with_tie(case))
@@ -204,6 +223,7 @@ test "officers are kept from just the cases of a business that they're tied to" 
 ) with scenarios {
   set_time_limit(120s)
   with_cast(cast => {
+    expect admin().put("/agencies/fire", lenient_fire).status() == 200
     var world = World { cast, spellings }
 
     // Fay starts with a case to lose, and a tie that may come to touch it.
@@ -222,10 +242,17 @@ test "just the approvals of tied officers block a license, and can be set aside"
 ) with scenarios {
   set_time_limit(120s)
   with_cast(cast => {
+    expect admin().put("/agencies/fire", lenient_fire).status() == 200
     var world = World { cast, spellings }
 
-    // Fay starts with an approval, and a tie that may come to touch it.
-    opening = [Step.file_refer_and_take(:b1, :p1, :fay), :decide(0, :fay), :tie_to_owner(:fay, :p2)]
+    // Fay starts with an approval, a default, and a tie that may come to touch them.
+    opening = [
+      Step.file_refer_and_take(:b1, :p1, :fay),
+      :decide(0, :fay),
+      :file_refer_and_take(:b1, :p1, :fay),
+      :let_time_run_out,
+      :tie_to_owner(:fay, :p2),
+    ]
     for step in opening { world.take_step(step) }
     for step in steps { world.take_step(step) }
     for pick in 0..=2 {

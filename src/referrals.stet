@@ -222,6 +222,11 @@ pub fn Referral.assignee(self) -> Text? {
   if @is_open() { @officer } else { none }
 }
 
+// Whether the latest round was decided by default while this officer had it.
+pub spec fn Referral.ran_out_with(self, officer: Text) -> Bool {
+  @standing is :decided(decision) and decision.officer is none and @officer == officer
+}
+
 // This doesn't rely on the caller to have settled the referral.
 fn Referral.check_open(self, today: Today) {
   claim succeeds == (@is_open() and not @is_out_of_time(today))
