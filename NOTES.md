@@ -9,7 +9,7 @@
 
 ## What must always hold
 1. No license issues unless every agency's latest round has approved, and none of those approvals is
-   by an officer whose tie is on record by then.
+   by an officer whose tie is on record by then, or is a default that ran out in such an officer's hands.
 2. An officer with a recorded tie to a business, or to anyone who counts as its owner, never decides
    any of that business's cases, whatever zeros lead the ids.
 3. When an agency's counted time runs out, its default takes effect, dated that day, however late
@@ -17,8 +17,8 @@
 4. Only a request that meets the agency's rules pauses a clock. It pauses that agency's alone, until
    the applicant answers.
 5. However often an agency asks, a round never runs for more counted days than its limit and one more.
-6. A decision is never altered or lost. It's replaced only by a timely first appeal, or for its
-   officer's recorded tie. Nothing is ever taken out of a case's history.
+6. A decision is never altered or lost. It's replaced only by a timely first appeal, or for the
+   recorded tie of the officer who made it or let its time run out. Nothing is ever taken out of a case's history.
 7. An applicant sees only their own cases, and an officer only those referred to their agency.
 8. An applicant never learns which staff have had their case, and an officer never learns another
    agency's letters or staff. Nor does either learn of those officers' ties or recusals. The one
@@ -56,6 +56,8 @@
   it hasn't reached.
 - If a tie comes to light after the officer has decided, the decision stands until a clerk sets it
   aside. It's flagged for clerks and administrators, and blocks the license. One already issued stands.
+- The same goes for a default, of either verdict, if the officer who had the referral when its time ran out has a
+  tie. That officer isn't shown with it. A default that nobody had is never flagged.
 - A license doesn't issue by itself. A clerk issues it, and can add a forgotten agency until then.
 - A case is refused for as long as any refusal stands, but the other agencies' clocks run on, so that
   the applicant learns every objection.

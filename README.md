@@ -80,8 +80,8 @@ A case is `submitted`, `in_review`, `approved`, `refused`, `licensed` or `withdr
 - **Officers** see the cases referred to their agency, unless they have a tie. They see where other
   agencies stand, but not their letters or staff. Their tasks are `take_up`, `review` and `await_answer`.
 - **Clerks and administrators** see everything, including `decided_with_tie`: the agencies whose
-  officer turned out to have a tie after deciding. Their tasks are `refer`, `assign`, `set_aside` and
-  `issue_license`, which only clerks can do.
+  officer turned out to have a tie after deciding, or after having the referral when its time ran out.
+  Their tasks are `refer`, `assign`, `set_aside` and `issue_license`, which only clerks can do.
 
 A new *round* runs as if that agency had been referred today, under the referral's own terms. The
 decision that it replaces goes to the end of the referral's `earlier_decisions`, and no longer counts.

@@ -168,9 +168,10 @@ pub fn Case.is_tied_to(self, officer: Str, ties: Ties) -> Bool {
     or ties.link_to_known_owner(officer, @application.business)
 }
 
-// Whether an agency's latest round was decided by an officer who has turned out to have a tie.
+// Whether an agency's latest round was decided, or left to run out, by an officer who has turned
+// out to have a tie.
 pub spec fn Case.has_tied_decision(self, agency: Str, ties: Ties) -> Bool {
-  @referrals.get(agency)?.decision()?.officer is some(officer) and @has_tie(officer, ties)
+  @referrals.get(agency)?.responsible_officer() is some(officer) and @has_tie(officer, ties)
 }
 
 pub spec fn Case.has_any_tied_decision(self, ties: Ties) -> Bool {
@@ -183,8 +184,8 @@ pub fn Case.decided_with_tie(self, ties: Ties) -> List<Text> {
 
   var agencies = List<Text>()
   for agency, referral in @referrals {
-    :decided(decision) = referral.standing else continue
-    if decision.officer is some(officer) and @is_tied_to(officer, ties) { agencies.push(agency) }
+    officer = referral.responsible_officer() else continue
+    if @is_tied_to(officer, ties) { agencies.push(agency) }
   }
 
   agencies

@@ -222,6 +222,15 @@ pub fn Referral.assignee(self) -> Text? {
   if @is_open() { @officer } else { none }
 }
 
+// Returns the officer who has the referral, or who had it when its latest round ended.
+pub fn Referral.holder(self) -> Text? { @officer }
+
+// Returns whoever made the latest round's decision, or had the referral when its time ran out.
+pub fn Referral.responsible_officer(self) -> Text? {
+  :decided(decision) = @standing else return none
+  decision.officer else @officer
+}
+
 // Whether the latest round was decided by default while this officer had it.
 pub spec fn Referral.ran_out_with(self, officer: Text) -> Bool {
   @standing is :decided(decision) and decision.officer is none and @officer == officer

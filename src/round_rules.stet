@@ -5,7 +5,8 @@ import ./cases { Case }
 import ./referrals { Appeal, Decision, Referral }
 import ./ties { Ties }
 
-// Whether the change replaces decisions only by a timely first appeal, or for their officer's tie.
+// Whether the change replaces decisions only by a timely first appeal, or for their officer's tie. A
+// default's officer is whoever had the referral when its time ran out.
 pub fn allow(was: Case, now: Case, ties: Ties, today: Today) -> Bool {
   claim result == all_justified(was, now, ties, today)
 
@@ -14,7 +15,7 @@ pub fn allow(was: Case, now: Case, ties: Ties, today: Today) -> Bool {
     if referral.round() == earlier.round() and referral.appealed == earlier.appealed { continue }
     replaced = referral.earlier_decisions.get(earlier.round()) else return false
     has_cause = if referral.appealed == earlier.appealed {
-      replaced.officer is some(officer) and now.is_tied_to(officer, ties)
+      (replaced.officer else earlier.holder()) is some(officer) and now.is_tied_to(officer, ties)
     } else {
       is_timely_first_appeal(earlier, referral, replaced, today)
     }
@@ -32,7 +33,7 @@ pub spec fn all_justified(was: Case, now: Case, ties: Ties, today: Today) -> Boo
       now.ending is none
         and referral.earlier_decisions.get(earlier.round()) is some(replaced)
         and if referral.appealed == earlier.appealed {
-          replaced.officer is some(officer) and now.has_tie(officer, ties)
+          (replaced.officer else earlier.holder()) is some(officer) and now.has_tie(officer, ties)
         } else {
           appeals_in_time(earlier, referral, replaced, today)
         }

@@ -435,3 +435,28 @@ test "an appeal can't be passed off as a setting aside, or undone" {
   record(edit restored)
   expect broken(appealed, restored, each("ann", "cleo")).contains("replaced only")
 }
+
+test "a tied officer's default blocks a license, and is cause to set it aside" {
+  var open = unrecorded(desk_with_case("fire"), case => {
+    case = bistro_case(0)
+    case.refer("fire", Terms { ..fire_terms, by_default: :approved }, 0)
+    case.assign("fire", "fay", Ties(), on(0))
+  })
+
+  var lapsed = unrecorded(open, case => case.settle(on(8)))
+  expect who_may(lapsed, case => case.issue_license(Ties(), 8), day: 8) == "<cleo>"
+  expect who_may(lapsed, case => case.set_aside("fire", imagined_tie(), 8), day: 8) == ""
+
+  add_tie(edit lapsed)
+  expect who_may(lapsed, case => case.issue_license(Ties(), 8), day: 8) == ""
+  expect who_may(lapsed, case => case.set_aside("fire", imagined_tie(), 8), day: 8) == "<cleo>"
+}
+
+test "nobody is taken off a referral once its time has run out, even if that isn't saved yet" {
+  open = desk_with_case("fire")
+  expect broken(open, changed(open, case => case.unassign("fire")), "cleo", 7) == ""
+
+  before = if each(false, true) { open } else { unrecorded(open, case => case.settle(on(8))) }
+  after = changed(before, case => case.unassign("fire"))
+  expect broken(before, after, "cleo", 8).contains(clock_rule)
+}
