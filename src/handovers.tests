@@ -1,5 +1,5 @@
 import tasks
-import server/scenarios { TestClient, set_disk_fault, wait }
+import server/scenarios { TestClient, becomes_true, kill, set_disk_fault, start, wait }
 import ./scenes {
   Cast, a_question, a_reason, add_officer, admin, an_answer, an_owner, approval, bistro,
   cast_of_desk, file_for, hand_over, last_entry, on_march, queue, refusal, refused, some_grounds,
@@ -32,6 +32,10 @@ fn Cast.fay_to_finn(self) -> Int {
   reply = hand_over(@clerk, "fay", "finn")
   expect reply.status() == 200
   reply.int_at("moved")
+}
+
+fn Cast.with_key(self) -> TestClient {
+  @clerk.with_header("idempotency-key", "a-key-that-cleo-has-kept")
 }
 
 fn Cast.histories(self, cases: [Text]) -> List<Text> {
@@ -207,7 +211,7 @@ test "a handover gives the clerks a referral that the colleague may not have" {
 test "a handover that repeats an idempotency key gets the first reply, and moves nothing more" {
   with_cases((cast, _, _, _) => {
     _ = add_officer("flo", "fire")
-    repeating = cast.clerk.with_header("idempotency-key", "a-key-that-cleo-has-kept")
+    repeating = cast.with_key()
     expect refused(hand_over(repeating, "fay", "hal")) == "400 unknown_officer"
     expect hand_over(repeating, "fay", "finn").body == `{"moved":3}`
 
@@ -237,13 +241,13 @@ test "a handover moves more cases than one change can hold" {
   })
 }
 
-// Fay has enough cases for three batches.
-fn with_caseload(scene: fn(Cast, List<Text>)) {
-  with_cast(cast => scene(cast, List.filled_by(21, _ => cast.file_and_assign())))
+// A batch is ten of Fay's cases.
+fn with_caseload(size: Int, scene: fn(Cast, List<Text>)) {
+  with_cast(cast => scene(cast, List.filled_by(size, _ => cast.file_and_assign())))
 }
 
 test "a handover may take longer than other requests" {
-  with_caseload((cast, _) => {
+  with_caseload(21, (cast, _) => {
     set_disk_fault(:slow(12s))
     began = Clock.now()
     expect hand_over(cast.clerk.with_timeout(10m), "fay", "finn").body == `{"moved":21}`
@@ -254,8 +258,8 @@ test "a handover may take longer than other requests" {
 
 test "whatever cuts a handover short, no work is lost, and sending it again carries on" {
   set_time_limit(120s)
-  with_caseload((cast, cases) => {
-    repeating = cast.clerk.with_header("idempotency-key", "a-key-that-cleo-has-kept")
+  with_caseload(21, (cast, cases) => {
+    repeating = cast.with_key()
     first = simulate(() => hand_over(repeating, "fay", "finn"))
     expect queued(cast.finn, "review") + queued(cast.fay, "review") == cases
     if first.end is :status(200) { expect queue(cast.fay) == "" }
@@ -266,12 +270,73 @@ test "whatever cuts a handover short, no work is lost, and sending it again carr
   })
 }
 
+test "of two handovers at once with one key, one moves everything and the other nothing" {
+  set_time_limit(120s)
+  with_caseload(30, (cast, cases) => {
+    names = ["finn", "flo"]
+    colleagues = [cast.finn, add_officer("flo", "fire")]
+    replies =
+      simulate(only: [], () => tasks.map(names, name => hand_over(cast.with_key(), "fay", name)))
+    winner = replies.find_where(reply => reply.status() == 200) else panic("one of them works")
+    loser = 1 - winner
+    expect replies[winner].body == `{"moved":30}` and queued(colleagues[winner], "review") == cases
+    expect refused(replies[loser]) == "409 key_reused"
+    expect not cast.histories(cases).any(history => history.contains(names[loser]))
+
+    expect hand_over(cast.with_key(), "fay", names[winner]).body == `{"moved":30}`
+    expect refused(hand_over(cast.with_key(), "fay", names[loser])) == "409 key_reused"
+  })
+}
+
+// Has Cleo send Fay's handover to Finn, and drop the connection once some have moved.
+fn Cast.begin_handover(self) {
+  set_disk_fault(:slow(1s))
+  expect hand_over(@with_key().with_timeout(500ms), "fay", "finn").end is :gave_up
+  expect becomes_true(10s, () => queue(@finn) != "")
+  expect queue(@fay) != ""
+}
+
+test "a handover that's sent again while it runs moves nothing, and all of it is counted" {
+  set_time_limit(120s)
+  with_caseload(50, (cast, cases) => {
+    cast.begin_handover()
+    again = hand_over(cast.with_key(), "fay", "finn")
+    expect again.body == `{"moved":50}` or again.status() == 409
+    expect becomes_true(1m, () => queue(cast.fay) == "")
+    set_disk_fault(:ok)
+
+    for _ in 0..2 {
+      expect hand_over(cast.with_key(), "fay", "finn").body == `{"moved":50}`
+      expect cast.histories(cases).all(history => history.count("finn") == 1)
+      kill()
+      start([])
+    }
+  })
+}
+
+test "after a crash, the same key moves the rest, and counts just those" {
+  set_time_limit(120s)
+  with_caseload(50, (cast, cases) => {
+    cast.begin_handover()
+    kill()
+    set_disk_fault(:ok)
+    start([])
+    left = queued(cast.fay, "review").size
+    expect 0 < left < 50
+    for _ in 0..2 {
+      expect hand_over(cast.with_key(), "fay", "finn").int_at("moved") == left
+    }
+
+    expect queued(cast.finn, "review") == cases
+  })
+}
+
 type Rival = tie | revocation | transfer | hand_back | same_handover
 
 test "no work is lost, whatever races a handover" {
   set_time_limit(120s)
   rival = each(Rival.all)
-  with_caseload((cast, cases) => {
+  with_caseload(21, (cast, cases) => {
     (reply, other) = simulate(
       only: [],
       () => tasks.all(
