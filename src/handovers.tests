@@ -1,5 +1,5 @@
 import tasks
-import server/scenarios { TestClient, becomes_true, kill, set_disk_fault, start, wait }
+import server/scenarios { Reply, TestClient, becomes_true, kill, set_disk_fault, start, wait }
 import ./scenes {
   Cast, a_question, a_reason, add_officer, admin, an_answer, an_owner, approval, bistro,
   cast_of_desk, file_for, hand_over, last_entry, on_march, queue, refusal, refused, some_grounds,
@@ -329,6 +329,72 @@ test "after a crash, the same key moves the rest, and counts just those" {
 
     expect queued(cast.finn, "review") == cases
   })
+}
+
+// The requests that may be sent with the key of Fay's handover to Finn.
+type Keyed = to_finn | to_flo | handing_back | other_route
+
+fn Keyed.send(self, cast: Cast) -> Reply {
+  match self {
+    :to_finn => hand_over(cast.with_key(), "fay", "finn")
+    :to_flo => hand_over(cast.with_key(), "fay", "flo")
+    :handing_back => hand_over(cast.with_key(), "finn", "fay")
+    :other_route => cast.with_key().post("/people/hal/ties", `{"party":"B9","reason":"Shares"}`)
+  }
+}
+
+type Caseload = Int where 1 <= it <= 50
+type Delay = Int where 0 <= it <= 12  // in halves of a write to the disk
+
+// Sends Fay's handover to Finn and these others, each after its delay, and then each again in turn.
+fn race_for_key(size: Caseload, delay: Delay, others: [(Keyed, Delay)]) {
+  with_caseload(size, (cast, cases) => {
+    flo = add_officer("flo", "fire")
+    sent = [(Keyed.to_finn, delay)] + others
+    set_disk_fault(:slow(1s))
+    replies = tasks.map(sent, ((request, after)) => {
+      wait(500ms * after)
+      request.send(cast)
+    })
+
+    set_disk_fault(:ok)
+
+    // The key is one request's. Any other is refused, and any reply to that one counts all it did.
+    winner = sent[replies.find_where(reply => reply.status() < 300) else panic("one works")].0
+    moved = if winner is :to_finn | :to_flo { size } else { 0 }
+    for at, (request, _) in sent {
+      repeat = request.send(cast)
+      if request != winner {
+        expect refused(replies[at]) == "409 key_reused" and refused(repeat) == "409 key_reused"
+      } else {
+        expect repeat.status() < 300 and (winner is :other_route or repeat.int_at("moved") == moved)
+        expect replies[at].body == repeat.body or refused(replies[at]) == "409 still_running"
+      }
+    }
+
+    holder = match winner {
+      :to_finn => cast.finn
+      :to_flo => flo
+      :handing_back | :other_route => cast.fay
+    }
+
+    expect queued(holder, "review") == cases
+    expect cast.histories(cases).sum(history => history.count(`"by":"cleo","officer"`)) == moved
+  })
+}
+
+test "no other request takes the key of a handover that has begun" {
+  set_time_limit(120s)
+  race_for_key(50, 0, [(each(Keyed.all), 1)])
+}
+
+test "of any requests that share a key, one is done, once, and the others change nothing" (
+  size: Caseload,
+  delay: Delay,
+  others: [(Keyed, Delay); 2],
+) {
+  set_time_limit(120s)
+  race_for_key(size, delay, others)
 }
 
 type Rival = tie | revocation | transfer | hand_back | same_handover
