@@ -28,6 +28,8 @@
 11. A handover loses no work. Afterward each open referral is in its officer's queue, or in the clerks'
     if it has no officer.
 12. An earlier release's data opens whatever its size, and nothing in it is lost.
+13. A handover that's refused for its key moves nothing. Unless it was cut short, `moved` counts all that
+    its key moved.
 
 ## Other rules
 - The day of referral isn't counted, and an agency may act until the end of its last counted day, in
@@ -77,8 +79,8 @@
 - A decision on a refused case can be set aside, though clerks get no task for it.
 - If the colleague loses their token or leaves the agency during a handover, it still gets 200, and the
   rest of the referrals go to the clerks' queue, as those that had moved do.
-- A handover that's cut short doesn't resume by itself. When it's sent again, `moved` counts only what
-  that request moved. A referral that the first officer takes while it runs may stay with them.
+- A handover that's cut short doesn't resume by itself. It keeps its key, so handing the rest to another
+  colleague takes a new one. A referral that the first officer takes while it runs may stay with them.
 
 The owner has settled these:
 - Cases that an earlier release let an agency prolong are left as they are. A decision that was made

@@ -103,8 +103,13 @@ then takes them off their cases, up to ten at a time, and carries on after a res
 for that, for up to 10 s.
 
 A *handover* moves an officer's running and paused referrals, up to ten cases at a time, and replies when
-it's done. If it's cut short, send it again. A referral that the colleague may not have, for a tie or as
-the appeal against their own refusal, goes to the clerks' queue instead, and isn't counted in `moved`.
+it's done. A referral that the colleague may not have, for a tie or as the appeal against their own
+refusal, goes to the clerks' queue instead, and isn't counted in `moved`.
+
+A handover takes its `idempotency-key` before anything moves, so any other request with that key gets 409
+`key_reused`. A repeat that comes while it's running doesn't wait: it moves nothing, and gets 409
+`still_running`. Once it has finished, a repeat gets its reply. If it's cut short, as by a crash, send it
+again with the same key, and `moved` counts what's moved then.
 
 An applicant may file 1,000 cases. A case may have 50 agencies and 1,000 owners, of whom 100 can be
 in the application. A time limit may be 1,000 days, a name 200 characters and other text 4,000.

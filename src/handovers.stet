@@ -32,7 +32,8 @@ pub fn go_on(edit state: State, tx: Tx, handover: Handover, done_through: Text?)
   limit = caseloads.batch_size(state, handover.officer, done_through)
   ids = caseloads.next_cases(state, handover.officer, done_through, limit)
   moved = hand_over_each(edit state, tx, handover, ids, state.calendar.today(tx.now))
-  Batch { moved, done_through: if ids.size < limit { none } else { ids.last() } }
+  is_last = caseloads.next_cases(state, handover.officer, ids.last(), 1).is_empty()
+  Batch { moved, done_through: if is_last { none } else { ids.last() } }
 }
 
 fn hand_over_each(edit state: State, tx: Tx, handover: Handover, ids: [Text], today: Today) -> Int {

@@ -300,8 +300,7 @@ test "a handover that's sent again while it runs moves nothing, and all of it is
   set_time_limit(120s)
   with_caseload(50, (cast, cases) => {
     cast.begin_handover()
-    again = hand_over(cast.with_key(), "fay", "finn")
-    expect again.body == `{"moved":50}` or again.status() == 409
+    expect refused(hand_over(cast.with_key(), "fay", "finn")) == "409 still_running"
     expect becomes_true(1m, () => queue(cast.fay) == "")
     set_disk_fault(:ok)
 
@@ -323,6 +322,7 @@ test "after a crash, the same key moves the rest, and counts just those" {
     start([])
     left = queued(cast.fay, "review").size
     expect 0 < left < 50
+    expect refused(hand_over(cast.with_key(), "finn", "fay")) == "409 key_reused"
     for _ in 0..2 {
       expect hand_over(cast.with_key(), "fay", "finn").int_at("moved") == left
     }

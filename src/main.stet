@@ -9,6 +9,7 @@ import system
 import server/config
 import server/http
 import server/saved_state
+import server/slots
 import ./access
 import ./deadlines
 import ./routes/accounts
@@ -55,7 +56,7 @@ pub fn serve(store_options: saved_state.Options) {
   // Check the settings first, since opening the data may upgrade it, and that can't be undone.
   http_config.validate(host)
   administrators = config.tokens_from_env("ADMIN_TOKENS")
-  with saved_state.Store = database.open(store_options) {
+  with saved_state.Store = database.open(store_options), slots.Slots = slots.SlotTable.new() {
     upgrade.run()
     cores.each(config.core_count(port), _ => {
       http.serve(

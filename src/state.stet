@@ -31,6 +31,9 @@ pub type State {
   // The sweeps that are under way, by who set each off and whose cases it goes through.
   pub sweeps: store.Table<(Text, Text), Sweep, store.InMemory, SweepIndexes> = store.Table(),
 
+  // How many referrals each handover that has finished moved, by its receipt.
+  pub handovers: store.Table<Text, Int> = store.Table(),
+
   // Whether upgrade.stet has marked extra days, and whether it has gone through the ties by their
   // keys.
   pub readonly is_upgraded: Bool = false,
@@ -113,6 +116,7 @@ pub State is saved_state.Stored {
       history,
       alarms: _,
       sweeps: _,
+      handovers: _,
       is_upgraded,
       has_party_keys,
     } = after

@@ -12,7 +12,7 @@
 import server/scenarios { TestClient, becomes_true, kill, move_clock, start }
 import ./first_release { with_old_cases }
 import ./scenes {
-  a_question, a_tie_found, admin, an_answer, approval, last_entry, lenient_fire, queue, refused,
+  a_question, a_tie_found, admin, an_answer, approval, hand_over, last_entry, lenient_fire, queue, refused,
   signed_in, some_grounds, tie, with_server,
 }
 
@@ -255,5 +255,15 @@ test "a stored default that ran out in a tied officer's hands no longer leads to
     expect clerk.post("{case}/referrals/fire/set-aside", a_tie_found)
         .text_at("referrals.fire.deadline")
       == "2027-03-30"
+  })
+}
+
+test "a handover that an earlier release made isn't done again for its key" {
+  with_server(() => {
+    start_on(old_default, 24h * 15 + 1h)
+    expect hand_over(client("cleo"), "finn", "fay").body == `{"moved":1}`
+    repeating = client("cleo").with_header("idempotency-key", "a-key-that-cleo-has-kept")
+    expect hand_over(repeating, "fay", "finn").body == `{"moved":1}`
+    expect queue(client("fay")) == "review"
   })
 }

@@ -15,17 +15,24 @@ NAME, PROSE = "\U0001F35C" * 200, "\U0001F35C" * 4000
 slowest = {}
 
 
-def call(token, method, path, body=None, status=200):
+def send(token, method, path, body=None, key=None):
     connection = http.client.HTTPConnection("127.0.0.1", int(os.environ["PORT"]), timeout=60)
     began = time.monotonic()
     headers = {"authorization": f"Bearer {token}", "content-type": "application/json"}
+    if key:
+        headers["idempotency-key"] = key
     connection.request(method, path, None if body is None else json.dumps(body).encode(), headers)
     response = connection.getresponse()
     text = response.read()
     connection.close()
-    assert response.status == status, (method, path, response.status, text[:300])
     route = method + " " + "/".join("*" if any(map(str.isdigit, p)) else p for p in path.split("/"))
     slowest[route] = max(slowest.get(route, 0), time.monotonic() - began)
+    return response.status, text
+
+
+def call(token, method, path, body=None, status=200):
+    got, text = send(token, method, path, body)
+    assert got == status, (method, path, got, text[:300])
     return json.loads(text) if text.startswith(b"{") else None
 
 
@@ -177,6 +184,24 @@ def handed_caseload(clerk):
     return fay, finn
 
 
+def overlapping_handovers(clerk):
+    """Finn's 903 are handed to Flo and to Fred at once, twice each and with one key, and then back."""
+    tokens = {id: add_person(id, "officer", agency="d0") for id in ["flo", "fred"]}
+
+    def hand_to(colleague):
+        status, text = send(clerk, "POST", "/people/finn/handover", {"officer": colleague}, "a-key-that-cleo-has-kept")
+        return json.loads(text)["moved" if status == 200 else "error"]
+
+    with ThreadPoolExecutor(4) as pool:
+        sent = {id: pool.map(hand_to, [id, id]) for id in tokens}
+    replies = {id: set(pair) for id, pair in sent.items()}
+    winner, loser = ("flo", "fred") if 903 in replies["flo"] else ("fred", "flo")
+    assert replies[winner] - {"still_running"} == {903} and replies[loser] == {"key_reused"}, replies
+    assert (hand_to(winner), hand_to(loser)) == (903, "key_reused")
+    assert call(tokens[loser], "GET", "/queue")["total"] == 0
+    assert hand_over(clerk, winner, "finn") == 903
+
+
 server = start()
 try:
     clerk = add_person("cleo", "clerk")
@@ -184,6 +209,7 @@ try:
     busy_desk(clerk)
     heavy_caseload(clerk)
     fay, finn = handed_caseload(clerk)
+    overlapping_handovers(clerk)
     server.kill()
     server.wait()
     server = start()

@@ -2,11 +2,12 @@
 import error
 import json { Json }
 import server/http { Request, Response, SignedIn }
+import server/slots
 import server/verbs { Verbs }
 import ../access
 import ../cases { max_referrals }
 import ../desk
-import ../handovers { Handover }
+import ../handovers { Batch, Handover }
 import ../history { Event }
 import ../refusals { Refusal }
 import ../state { State, database }
@@ -58,6 +59,8 @@ fn refer(user: SignedIn<Text>, request: Request, id: Str, new: NewReferrals) -> 
 data Colleague is Json { officer: Text? }
 data HandedOver is Json { moved: Int }
 
+const one_at_a_time = slots.Limit { name: "handover", max_per_key: 1 }
+
 fn check_handover(state: State, user_id: Str, id: Str, body: http.Later<Colleague>) -> Handover {
   _ = access.permit(state, user_id, :handle_case)
   agency = error.found(state.people.get(id)?.agency)  // Only an officer has one.
@@ -76,31 +79,43 @@ fn hand_over(
   id: Str,
   body: http.Later<Colleague>,
 ) -> Response {
-  // The reply is stored last, once its count is known, but a repeat of an idempotency key has to be
-  // noticed before anything moves. A write that rolls back and refuses leaves a new key unused.
-  earlier = database.write(request, user, (_, tx) => {
-    tx.rollback()
-    http.empty(409)
+  // A handover takes many changes, so it takes its idempotency key before the first. What's stored
+  // for the key is a receipt, by which a repeat finds out how the handover has gone.
+  accepted = database.write(request, user, (state, tx) => {
+    _ = check_handover(state, tx.user_id, id, body)
+    http.text(202, tx.new_id())
   })
 
-  if earlier.is_repeat { return earlier }
+  if accepted.status != 202 { return accepted }  // An earlier release stored the reply itself.
+  receipt = accepted.bytes()?.utf8() else panic("a receipt is text")
+  if database.state().handovers.get(receipt) is some(moved) {
+    return http.json_of(200, HandedOver { moved }).as_repeat()
+  }
 
-  handover = check_handover(database.state(), user.id, id, body)
-  moved = hand_over_all(user, handover)
-  database.write(request, user, (_, _) => http.json_of(200, HandedOver { moved }))
+  // It's new, it's still running, or it was cut short.
+  moved = slots.try_run(one_at_a_time, receipt, () => {
+    handover = check_handover(database.state(), user.id, id, body)
+    hand_over_all(user, handover, receipt)
+  }) else fail error.conflict("that handover is still running", code: "still_running")
+
+  http.json_of(200, HandedOver { moved })
 }
 
 // A caseload can be more than one change holds. Returns how many referrals the colleague got.
-fn hand_over_all(user: SignedIn<Text>, handover: Handover) -> Int {
-  var moved = 0, done_through: Text? = none
+fn hand_over_all(user: SignedIn<Text>, handover: Handover, receipt: Str) -> Int {
+  var so_far = Batch { moved: 0, done_through: none }
   loop {
-    batch = database.change(user, (state, tx) => {
+    so_far = database.change(user, (state, tx) => {
       _ = access.permit(state, tx.user_id, :handle_case)
-      handovers.go_on(edit state, tx, handover, done_through)
+
+      // Another request with this receipt may have only just finished.
+      if state.handovers.get(receipt) is some(moved) { return Batch { moved, done_through: none } }
+      batch = handovers.go_on(edit state, tx, handover, so_far.done_through)
+      moved = so_far.moved + batch.moved
+      if batch.done_through is none { state.handovers.insert(receipt, moved) }
+      Batch { ..batch, moved }
     })
 
-    moved += batch.moved
-    if batch.done_through is none { return moved }
-    done_through = batch.done_through
+    if so_far.done_through is none { return so_far.moved }
   }
 }
