@@ -141,11 +141,11 @@ pub fn Case.refer(edit self, agency: Str, terms: Terms, today: Day) {
 
 pub fn Case.add_owner(edit self, owner: Party) {
   claim fails
-    == ((old @owners).size >= 1000 or (old @owners).any(listed => listed.key() == owner.key()))
+    == ((old @owners).size >= 1000 or (old @owners).any(listed => listed.has_id(owner.id)))
   claim @owners == if succeeds { old @owners + [owner] } else { old @owners }
   claim identical(@referrals, old @referrals) and @ending == old @ending
 
-  if @owners.any(listed => listed.key() == owner.key()) { fail Refusal.already_an_owner }
+  if @owners.any(listed => listed.has_id(owner.id)) { fail Refusal.already_an_owner }
   if @owners.size >= max_owners { fail Refusal.too_many }
   @owners.push(owner)
 }
@@ -164,7 +164,7 @@ pub fn Case.is_tied_to(self, officer: Str, ties: Ties) -> Bool {
   claim result == @has_tie(officer, ties)
 
   ties.link(officer, @application.business.key())
-    or @owners.any(owner => ties.link(officer, owner.key()))
+    or ties.link_to_any(officer, @owners)
     or ties.link_to_known_owner(officer, @application.business)
 }
 

@@ -130,7 +130,9 @@ pub fn keeps_time(was: Referral, now: Referral, today: Today) -> Bool {
   }
 
   // Whoever had it when its time ran out stays on record, in case they turn out to have a tie.
-  claim if result and (was.is_out_of_time(today) or not was.is_open()) { now.holder() == was.holder() }
+  claim if result and (was.is_out_of_time(today) or not was.is_open()) {
+    now.holder() == was.holder()
+  }
 
   if now.terms != was.terms or now.referred_on != was.referred_on { return false }
   if now.holder() != was.holder() and not is_in_time(was, today) { return false }

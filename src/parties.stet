@@ -19,12 +19,14 @@ pub fn id_of(typed: TypedId) -> PartyId { PartyId(normalize(typed)) }
 fn normalize(typed: Str) -> Text { typed.split_in(separators).list().join("").upper_ascii() }
 
 // Returns what an id is compared by, so that zeros at its start can't hide a tie.
-pub fn key_of(id: Str) -> Text { id.trim_start_chars("0") }
+pub fn key_of(id: Str) -> Str { id.trim_start_chars("0") }
 
 pub data Party is Json { id: PartyId, name: Name }
 pub data TypedParty is Json { id: TypedId, name: Name }
 
-pub fn Party.key(self) -> Text { key_of(Text(@id)) }
+pub fn Party.key(self) -> Str { key_of(Str(@id)) }
+
+pub fn Party.has_id(self, id: PartyId) -> Bool { @key() == key_of(Str(id)) }
 
 pub fn TypedParty.party(self) -> Party { Party { id: id_of(@id), name: @name } }
 

@@ -5,8 +5,8 @@ import ./cases { Case }
 import ./referrals { Appeal, Decision, Referral }
 import ./ties { Ties }
 
-// Whether the change replaces decisions only by a timely first appeal, or for their officer's tie. A
-// default's officer is whoever had the referral when its time ran out.
+// Whether the change replaces decisions only by a timely first appeal, or for their officer's tie.
+// A default's officer is whoever had the referral when its time ran out.
 pub fn allow(was: Case, now: Case, ties: Ties, today: Today) -> Bool {
   claim result == all_justified(was, now, ties, today)
 

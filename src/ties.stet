@@ -39,6 +39,8 @@ pub spec fn Ties.keeps(self, was: Ties) -> Bool {
 
 // Whether an officer has a tie to the party who has this key, under any of its ids.
 pub spec fn Ties.has(self, officer: Text, party: Text) -> Bool {
+  opaque
+
   any id: Text { @entries.has((officer, id)) and key_of(id) == party }
 }
 
@@ -50,11 +52,11 @@ pub fn Ties.link(self, officer: Str, party: Str) -> Bool {
 
 // Returns false, and keeps the first record, if the officer already has this tie.
 pub fn Ties.record(edit self, officer: Str, party: PartyId, tie: Tie) -> Bool {
-  claim result == not (old self).has(officer, key_of(Text(party)))
-  claim @has(officer, key_of(Text(party)))
+  claim result == not (old self).has(officer, key_of(Str(party)))
+  claim @has(officer, key_of(Str(party)))
   claim @entries.differs_only_at(old @entries, (officer, Text(party)))
 
-  if @link(officer, key_of(Text(party))) { return false }
+  if @link(officer, key_of(Str(party))) { return false }
   @entries.insert((officer, Text(party)), tie)
   true
 }
@@ -128,6 +130,25 @@ fn Ties.officers_tied_to(self, party: Party) -> List<Text> {
   @entries.all_with_key(it => it.party, party.key()).keys().map(key => key.0)
 }
 
+// Returns the key of each party that an officer has a tie to.
+fn Ties.parties_of(self, officer: Str) -> List<Text> {
+  claim every party: Text { result.has(party) == @has(officer, party) }
+
+  @entries.all().under(officer).keys().map(key => Text(key_of(key.1)))
+}
+
+pub fn Ties.link_to_any(self, officer: Str, owners: [Party]) -> Bool {
+  claim result == any owner in owners { @has(officer, owner.key()) }
+
+  // Asking the index is slow, so read the officer's ties if there are fewer of those.
+  if @entries.count_under(officer) > owners.size {
+    return owners.any(owner => @link(officer, owner.key()))
+  }
+
+  tied = Set.of(@parties_of(officer))
+  owners.any(owner => tied.has(owner.key()))
+}
+
 pub fn Ties.link_to_known_owner(self, officer: Str, business: Party) -> Bool {
   claim result == any owner: Text {
     @known_owners.has((business.key(), owner)) and @has(officer, owner)
@@ -137,7 +158,7 @@ pub fn Ties.link_to_known_owner(self, officer: Str, business: Party) -> Bool {
 
   // A queue asks this of every case, and either list can be long, so go through the shorter.
   if @entries.count_under(officer) <= @known_owners.count_under(id) {
-    @entries.all().under(officer).keys().any(((_, party)) => @known_owners.has((id, key_of(party))))
+    @parties_of(officer).any(party => @known_owners.has((id, party)))
   } else {
     @known_owners.all().under(id).keys().any(((_, owner)) => @link(officer, owner))
   }

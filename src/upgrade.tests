@@ -12,8 +12,8 @@
 import server/scenarios { TestClient, becomes_true, kill, move_clock, start }
 import ./first_release { with_old_cases }
 import ./scenes {
-  a_question, a_tie_found, admin, an_answer, approval, hand_over, last_entry, lenient_fire, queue, refused,
-  signed_in, some_grounds, tie, with_server,
+  a_question, a_tie_found, admin, an_answer, approval, hand_over, last_entry, lenient_fire, queue,
+  refused, signed_in, some_grounds, tie, with_server,
 }
 
 with scenarios

@@ -42,9 +42,9 @@ fn list_cases(user: SignedIn<Text>, request: Request, search: Search) -> Page<Su
       :clerk | :administrator => state.cases.all_by(it => it.id)
     }
 
-    business = search.business.map(typed => parties.key_of(Text(parties.id_of(typed))))
+    business = search.business.map(parties.id_of)
     paging.of(candidates.reversed().page(search.from, search.limit, (id, saved) => {
-      if business is not none and saved.application.business.key() != business { return none }
+      if business is some(wanted) and not saved.application.business.has_id(wanted) { return none }
       case = try access.visible_case(state, caller, saved, today)
       if search.status is not none and case.status() != search.status { return none }
       some(summarize(id, case))
