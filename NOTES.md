@@ -1,11 +1,7 @@
 # Notes
 
 ## Open questions
-1. **What should a handover do with a referral that the colleague may not have?** The ticket moves every
-   one, but rules 2 and 9 outrank it if the colleague has a tie to the case, or made the refusal that's
-   being appealed. Such a referral loses its officer, so that clerks get an `assign` task for it. It gains
-   an `unassigned` entry, and isn't counted in `moved`. The alternative is to leave it with the first
-   officer, where no clerk would see its time running out.
+None.
 
 ## What must always hold
 1. No license issues unless every agency's latest round has approved, and none of those approvals is
@@ -60,7 +56,8 @@
   aside. It's flagged for clerks and administrators, and blocks the license. One already issued stands.
 - The same goes for a default, of either verdict, if the officer who had the referral when its time ran out has a
   tie. That officer isn't shown with it. A default that nobody had is never flagged.
-- A license doesn't issue by itself. A clerk issues it, and can add a forgotten agency until then.
+- A license doesn't issue by itself. A clerk issues it, and can add a forgotten agency until then, but
+  not while a refusal stands.
 - A case is refused for as long as any refusal stands, but the other agencies' clocks run on, so that
   the applicant learns every objection.
 - A case that's refused or licensed can't be withdrawn. Withdrawal leaves earlier decisions as they are.
@@ -94,3 +91,21 @@ The owner has settled these:
   stands after the clock is put right.
 - An officer's ties aren't limited in number.
 - An agency's own officers may read why its decision was set aside, and by whom.
+- In a handover, a referral that the colleague may not have goes to the clerks' queue, with an
+  `unassigned` entry. It isn't counted in `moved`, and the reply doesn't mention it.
+- A handover that a crash cuts short stays half done until it's sent again, and clerks get no task for it.
+- Revoking an officer's token first leaves nothing to hand over, so a clerk assigns each referral.
+- Once a refusal has been appealed, a tie that's found for its officer flags nothing, and the appeal
+  stays used.
+- Clerks get no task for a tied officer's refusal. If one is set aside and nobody acts, the agency's
+  default applies, even if that's an approval.
+- A referral that no officer may have still runs out, and so does an appeal that nobody can hear.
+- A pause has no time limit.
+- A license stands if a tie is found after it has issued.
+- People's and businesses' ids are compared with each other, so a tie to a person bars the officer from
+  a business that has the same number.
+- The requests that an officer made before being recused still count against the agency's.
+- No agency can be added while a refusal stands, so the applicant doesn't learn that one's objections.
+- Clocks run while the disk is full, though a decision, a tie or a handover may then get 507.
+- The clerks' queue may time out at the largest sizes, such as 6,000 cases that each have 50 agencies of
+  1,000 working days.

@@ -1,4 +1,6 @@
 # Reviews
+The three bugs below have since been fixed, as have the second review's first two points for the owner.
+The owner has settled the other points as built, and NOTES.md lists them.
 
 ## 2027-01-06, at e1a5263
 Two bugs, both in handovers that overlap and share an `idempotency-key`. Neither loses a referral.
