@@ -38,7 +38,9 @@ At its first start on an earlier release's data, it reads the cases' histories t
 known owners, and recuses each officer who is now barred, through one of those or by a tie that leading
 zeros hid. Those `recused` entries have no `by`. It also finds the open referrals that have had their
 extra day, which keep their deadlines but can't ask again. It does all this in batches, before it listens,
-and if it's cut short the next start finishes it. Going back to any earlier release may take a backup.
+and if it's cut short the next start finishes it. That took under 3 s for 3,000 cases with 100 owners each.
+It adds rows, so if the data nearly fills `STET_MEMORY`, raise that first. Going back to any earlier release
+may take a backup.
 
 ## The API
 
@@ -121,10 +123,12 @@ in the application. A time limit may be 1,000 days, a name 200 characters and ot
 - A clock starts today, with its agency's terms and all of its time. Only a request that meets those
   terms pauses it. The agency keeps its unused days, and they run again from the answer.
 - A decision is replaced only by the applicant's first appeal against that agency, if it's a refusal
-  and `appeal_days` haven't ended, or by a clerk if its officer has a tie. Never once the case has ended.
+  and `appeal_days` haven't ended, or by a clerk if the officer who made it or let its time run out has a
+  tie. Never once the case has ended.
 - The new round starts today, with no officer, all of its time and requests, and the referral's own
   terms, except that an appeal is refused by default. Setting aside neither uses nor restores the appeal.
-- No license issues while a latest round's decision is by an officer whose tie is on record.
+- No license issues while a latest round's decision is by an officer whose tie is on record, or is a
+  default that ran out in their hands. Once a round's time has run out, who had it never changes.
 - A deemed decision is the round's default. It's never saved before the counted days have all ended,
   and dates from the last of them. By then it's too late to decide, ask or stop the clock.
 - Only the assigned officer asks or decides: in person, for their own agency, and with no tie to the
@@ -143,8 +147,8 @@ in the application. A time limit may be 1,000 days, a name 200 characters and ot
 - Nobody has or decides the appeal against their own refusal, even after a setting aside.
 - Referring, assigning, asking, answering, deciding, appealing, setting aside and withdrawing each work
   exactly when the case and its terms allow it. A step for one agency touches no other's referral.
-- An `approved` case can be licensed unless an officer who approved it has a tie. That a case becomes
-  `approved` once every agency has approved is only tested.
+- An `approved` case can be licensed unless an officer who approved it, or let its time run out, has a
+  tie. That a case becomes `approved` once every agency has approved is only tested.
 - Over any series of writes, a round's clock runs for no more counted days than its limit and one more, and its
   default never comes before the limit. It gets the extra day only by asking on its last, and can't ask
   again. This doesn't cover a referral that an earlier release had already prolonged.
@@ -188,14 +192,16 @@ they cover what people write: an officer who signs a question gives the applican
 - That a new tie, a transfer or a revoked token starts a sweep, that a sweep ends whatever the caseload,
   and that unchecked applications don't count. A tied officer couldn't ask or decide even if a recusal
   were missed.
-- That a handover goes on to its last batch, counts what it moved, and isn't done again for
-  a repeated `idempotency-key`. The last two fail if the repeat comes while it's still running (REVIEWS.md).
+- That a handover goes on to its last batch and counts what it moved, and that of any requests that share
+  its `idempotency-key`, even at the same time, just one is done, once.
+- That the upgrade finishes whatever the data's size, and finds the known owners, the extra days and the
+  officers to recuse.
+- Which ids are the same. The rules share with the code the dropping of separators and leading zeros.
 - Which days are working days, and what day it is in a time zone. The rules share these with the code.
-- Matching ids, who may manage people, ties, agencies and the calendar, queues, which
-  referrals the upgrade marks, races, and surviving crashes.
+- Who may manage people, ties, agencies and the calendar, queues, races, and surviving crashes.
 
 The clocks, rounds and time for appeals are also compared with a day-by-day model. Ties, and the
-licenses that they block, are compared with a model of who is barred.
+licenses that they block, are compared with a model of who is barred, with ids in drawn spellings.
 
 test/largest.py runs the largest case through the built server, with an appeal and a setting aside at
 each agency. With 10,000 open cases, a queue took 0.1 s, or 0.2 s for an officer with 100 ties, or for

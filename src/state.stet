@@ -34,10 +34,9 @@ pub type State {
   // How many referrals each handover that has finished moved, by its receipt.
   pub handovers: store.Table<Text, Int> = store.Table(),
 
-  // Whether upgrade.stet has marked extra days, and whether it has gone through the ties by their
-  // keys.
-  pub readonly is_upgraded: Bool = false,
-  pub readonly has_party_keys: Bool = false,
+  // What upgrade.stet has done, in this release or an earlier one.
+  pub readonly is_upgraded: Bool = false,     // It has marked extra days.
+  pub readonly has_party_keys: Bool = false,  // It has counted owners and ties by their keys.
 }
 
 pub State is store.Tables

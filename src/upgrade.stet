@@ -1,5 +1,6 @@
 // Data from an earlier release lacks some facts that are now stored. This works them out from the
-// cases' histories, once, before any request is served. After a crash it's safe to start over.
+// cases' histories, once, before any request is served. No change grows with the data, and after a
+// crash it's safe to start over.
 import server/rules
 import server/saved_state { Tx }
 import ./desk
