@@ -11,9 +11,10 @@
 // B-7  Finn asked and was answered on March 3, and again on March 15.
 import server/scenarios { TestClient, becomes_true, kill, move_clock, start }
 import ./first_release { with_old_cases }
+import ./main
 import ./scenes {
-  a_question, a_tie_found, admin, an_answer, approval, hand_over, last_entry, lenient_fire, queue,
-  refused, signed_in, some_grounds, tie, with_server,
+  a_question, a_tie_found, admin, admin_setting, an_answer, approval, hand_over, last_entry,
+  lenient_fire, queue, refused, signed_in, some_grounds, tie, with_server,
 }
 
 with scenarios
@@ -27,6 +28,15 @@ fn await_upgrade() {
 
 fn start_and_upgrade() {
   start([])
+  await_upgrade()
+}
+
+fn start_through_faults() {
+  simulate(() => {
+    start([])
+    scenarios.wait(1s)
+  })
+
   await_upgrade()
 }
 
@@ -141,12 +151,7 @@ test "the upgrade counts more owners than one change can hold" {
 test "whatever cuts the upgrade short, a later start finishes it" {
   set_time_limit(120s)
   with_old_cases(35, 2, () => {
-    simulate(() => {
-      start([])
-      scenarios.wait(1s)
-    })
-
-    await_upgrade()
+    start_through_faults()
     expect_upgraded(35, 2)
   })
 }
@@ -216,6 +221,21 @@ test "the first start recuses an officer whose stored tie was hidden by zeros, a
       expect clerk.get(case_of("5550")).text_at("referrals.fire.officer") == "fay"
       kill()
       start_and_upgrade()
+    }
+  })
+}
+
+test "whatever cuts the first start short, each officer whom it bars is recused once" {
+  set_time_limit(120s)
+
+  // A power failure would undo what `start_on` writes, so the disk starts with these.
+  paths = old_zeros.map(((name, _)) => "data/{name}")
+  files = List.filled_by(paths.size, at => (paths[at][..], old_zeros[at].1))
+  scenarios.run(main.main, autostart: false, settings: [admin_setting], files: files, () => {
+    move_clock(24h * 2)
+    start_through_faults()
+    for case in [case_of("555"), case_of("77", 1)] {
+      expect admin().get("{case}/history").body.count("recused") == 1
     }
   })
 }
