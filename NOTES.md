@@ -14,7 +14,8 @@ None.
    the applicant answers.
 5. However often an agency asks, a round never runs for more counted days than its limit and one more.
 6. A decision is never altered or lost. It's replaced only by a timely first appeal, or for the
-   recorded tie of the officer who made it or let its time run out. Nothing is ever taken out of a case's history.
+   recorded tie of the officer who made it or let its time run out. Nothing is ever taken out of a
+   case's history.
 7. An applicant sees only their own cases, and an officer only those referred to their agency.
 8. An applicant never learns which staff have had their case, and an officer never learns another
    agency's letters or staff. Nor does either learn of those officers' ties or recusals. The one
@@ -54,8 +55,8 @@ None.
   it hasn't reached.
 - If a tie comes to light after the officer has decided, the decision stands until a clerk sets it
   aside. It's flagged for clerks and administrators, and blocks the license. One already issued stands.
-- The same goes for a default, of either verdict, if the officer who had the referral when its time ran out has a
-  tie. That officer isn't shown with it. A default that nobody had is never flagged.
+- The same goes for a default, of either verdict, if the officer who had the referral when its time ran
+  out has a tie. That officer isn't shown with it. A default that nobody had is never flagged.
 - A license doesn't issue by itself. A clerk issues it, and can add a forgotten agency until then, but
   not while a refusal stands.
 - A case is refused for as long as any refusal stands, but the other agencies' clocks run on, so that
