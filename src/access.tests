@@ -4,8 +4,8 @@ import server/access_test { Customer }
 import server/request_search
 import server/scenarios { Reply, TestClient }
 import ./scenes {
-  a_question, a_reason, a_tie_found, add_officer, add_person, admin, an_answer, approval, bistro,
-  fire_with_appeals, hand_over, refusal, some_grounds, health, with_server,
+  a_question, a_reason, a_tie_found, add_officer, add_person, admin, an_answer, appealable,
+  approval, bistro, fire, hand_over, health, refusal, some_grounds, with_server,
 }
 
 with scenarios
@@ -32,7 +32,7 @@ fn decide_new_case(
 fn set_up(name: Str) -> Customer {
   suffix = name.size
   agency = "fire-{suffix}"
-  succeed(admin().put("/agencies/{agency}", fire_with_appeals()))
+  succeed(admin().put("/agencies/{agency}", appealable(fire, 5)))
   applicant = add_person(name, "applicant")
   clerk = add_person("clerk-{suffix}", "clerk")
   officer = add_officer("officer-{suffix}", agency)

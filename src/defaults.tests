@@ -1,21 +1,16 @@
 // A default is flagged if the officer who let the time run out has a tie.
 import server/scenarios
 import ./scenes {
-  Cast, a_tie_found, admin, file_for, last_entry, lenient_fire, on_march, queue, refused,
-  some_grounds, tie, with_cast,
+  Cast, a_tie_found, appealable, file_for, last_entry, lenient_fire, on_march, queue, refused,
+  set_terms, some_grounds, strict_health, tie, with_cast,
 }
 
 with scenarios
 
-const health: Str = `
-  {"name": "Health", "terms": {"limit_days": 20, "counting": "calendar_days",
-   "by_default": "refused", "requests": {"max_count": 1, "within_days": 20}, "appeal_days": 7}}
-  `
-
 fn with_agencies(scene: fn(Cast)) {
   with_cast(cast => {
-    expect admin().put("/agencies/fire", lenient_fire).status() == 200
-    expect admin().put("/agencies/health", health).status() == 200
+    set_terms("fire", lenient_fire)
+    set_terms("health", appealable(strict_health, 7))
     scene(cast)
   })
 }

@@ -3,7 +3,7 @@
 // server is sent their ids in one spelling after another.
 import server/scenarios { TestClient, kill, move_clock, start }
 import ./scenes {
-  Cast, a_reason, a_tie_found, admin, an_owner, approval, file_for, lenient_fire, tie, to_fire,
+  Cast, a_reason, a_tie_found, an_owner, approval, file_for, lenient_fire, set_terms, tie, to_fire,
   with_cast,
 }
 
@@ -223,7 +223,7 @@ test "officers are kept from just the cases of a business that they're tied to" 
 ) with scenarios {
   set_time_limit(120s)
   with_cast(cast => {
-    expect admin().put("/agencies/fire", lenient_fire).status() == 200
+    set_terms("fire", lenient_fire)
     var world = World { cast, spellings }
 
     // Fay starts with a case to lose, and a tie that may come to touch it.
@@ -242,7 +242,7 @@ test "just the approvals of tied officers block a license, and can be set aside"
 ) with scenarios {
   set_time_limit(120s)
   with_cast(cast => {
-    expect admin().put("/agencies/fire", lenient_fire).status() == 200
+    set_terms("fire", lenient_fire)
     var world = World { cast, spellings }
 
     // Fay starts with an approval, a default, and a tie that may come to touch them.

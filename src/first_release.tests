@@ -31,7 +31,7 @@ const database = saved_state.Database<OldState>.new()
 const march_1 = 20_878
 const march_15 = march_1 + 14
 
-const fire = Terms {
+const fire_terms = Terms {
   limit_days: 10,
   counting: :working_days,
   by_default: :approved,
@@ -52,7 +52,7 @@ fn OldState.add_case(edit self, id: Str, number: Int, owners: Int) {
   }
 
   var case = Case("ann", march_1, application, List.filled_by(owners, at => party("P{at}")))
-  case.refer("fire", fire, march_1)
+  case.refer("fire", fire_terms, march_1)
   case.assign("fire", "fay", Ties(), Today { day: march_1, calendar: Calendar() })
 
   // This holiday leaves her the one day that she was given, without its being marked as extra.
@@ -69,7 +69,7 @@ fn OldState.add_case(edit self, id: Str, number: Int, owners: Int) {
 fn write_data(size: Int, owners: Int) {
   with saved_state.Store = database.open() {
     database.change(rules.no_caller(), (state, tx) => {
-      state.agencies.put("fire", Agency { name: "Fire", terms: fire })
+      state.agencies.put("fire", Agency { name: "Fire", terms: fire_terms })
       state.people.put("ann", Person {
         name: "Ann",
         role: :applicant,

@@ -1,28 +1,18 @@
 import tasks
 import server/scenarios { Reply, TestClient, becomes_true, kill, set_disk_fault, start, wait }
 import ./scenes {
-  Cast, a_question, a_reason, add_officer, admin, an_answer, an_owner, approval, bistro,
-  cast_of_desk, file_for, hand_over, last_entry, on_march, queue, refusal, refused, some_grounds,
-  tie, to_fire, with_cast, with_small_store,
+  Cast, a_question, a_reason, add_officer, admin, an_answer, an_owner, appealable, approval, bistro,
+  cast_of_desk, file_for, hand_over, last_entry, on_march, one_request_fire, queue, refusal,
+  refused, set_terms, some_grounds, strict_health, tie, to_fire, with_cast, with_small_store,
 }
 
 with scenarios
 
-const fire: Str = `
-  {"name": "Fire", "terms": {"limit_days": 10, "counting": "working_days", "by_default": "approved",
-   "requests": {"max_count": 1, "within_days": 5}, "appeal_days": 5}}
-  `
-
-const health: Str = `
-  {"name": "Health", "terms": {"limit_days": 20, "counting": "calendar_days",
-   "by_default": "refused", "requests": {"max_count": 1, "within_days": 20}}}
-  `
-
 // On Monday, March 1, three cases are referred to both agencies, and Fay and Hal take them all.
 fn with_cases(scene: fn(Cast, Text, Text, Text)) {
   with_cast(cast => {
-    expect admin().put("/agencies/fire", fire).status() == 200
-    expect admin().put("/agencies/health", health).status() == 200
+    set_terms("fire", appealable(one_request_fire, 5))
+    set_terms("health", strict_health)
     scene(cast, cast.file_and_assign(), cast.file_and_assign(), cast.file_and_assign())
   })
 }

@@ -31,8 +31,39 @@ pub const fire: Str = `
    "requests": {"max_count": 2, "within_days": 5, "days_between": 2}}}
   `
 
-// The same, with 5 working days to appeal.
-pub fn fire_with_appeals() -> Text { fire.replace(`"requests"`, `"appeal_days": 5, "requests"`) }
+// Here it approves by default, and may ask 3 times, on any of its days.
+pub const lenient_fire: Str = `
+  {"name": "Fire", "terms": {"limit_days": 10, "counting": "working_days", "by_default": "approved",
+   "requests": {"max_count": 3, "within_days": 10}}}
+  `
+
+// Here it approves by default, and may ask just once, in its first 5 days.
+pub const one_request_fire: Str = `
+  {"name": "Fire", "terms": {"limit_days": 10, "counting": "working_days", "by_default": "approved",
+   "requests": {"max_count": 1, "within_days": 5}}}
+  `
+
+// Health has 14 calendar days and approves by default. It may ask once, on any of them.
+pub const health: Str = `
+  {"name": "Health", "terms": {"limit_days": 14, "counting": "calendar_days",
+   "by_default": "approved", "requests": {"max_count": 1, "within_days": 14}}}
+  `
+
+// Here it has 20, and refuses by default.
+pub const strict_health: Str = `
+  {"name": "Health", "terms": {"limit_days": 20, "counting": "calendar_days",
+   "by_default": "refused", "requests": {"max_count": 1, "within_days": 20}}}
+  `
+
+// None of those allows an appeal. This adds the days for one.
+pub fn appealable(terms: Str, days: Int) -> Text {
+  terms.replace(`"requests"`, "\"appeal_days\": {days}, \"requests\"")
+}
+
+// Changes the terms of an agency that's already there.
+pub fn set_terms(agency: Str, terms: Str) {
+  expect admin().put("/agencies/{agency}", terms).status() == 200
+}
 
 // Returns a client that sends the token in this reply.
 pub fn signed_in(id: Str, issued: Reply) -> TestClient {
@@ -48,12 +79,6 @@ pub fn add_officer(id: Str, agency: Str) -> TestClient {
   person = json.object().put("id", id).put("name", id).put("role", "officer").put("agency", agency)
   signed_in(id, admin().post("/people", person.finish()))
 }
-
-// Health has 14 calendar days and approves by default. It may ask once, on any of them.
-pub const health: Str = `
-  {"name": "Health", "terms": {"limit_days": 14, "counting": "calendar_days",
-   "by_default": "approved", "requests": {"max_count": 1, "within_days": 14}}}
-  `
 
 pub const bistro: Str = `
   {"license_type": "restaurant", "description": "Forty seats and a wood oven",
@@ -106,12 +131,6 @@ pub const approval: Str = `{"verdict": "approved"}`
 pub const refusal: Str = `{"verdict": "refused", "reason": "There is no second exit"}`
 pub const a_question: Str = `{"question": "Where are the exits?"}`
 pub const an_answer: Str = `{"answer": "Front and back"}`
-
-// Here fire has 10 working days and approves by default. It may ask 3 times, on any of them.
-pub const lenient_fire: Str = `
-  {"name": "Fire", "terms": {"limit_days": 10, "counting": "working_days", "by_default": "approved",
-   "requests": {"max_count": 3, "within_days": 10}}}
-  `
 
 // Files a case for a business with one owner, and returns its path.
 pub fn file_for(applicant: TestClient, business: Str, owner: Str) -> Text {

@@ -2,8 +2,8 @@
 import tasks
 import server/scenarios { TestClient }
 import ./scenes {
-  Cast, a_reason, add_person, admin, an_owner, approval, file_for, last_entry, lenient_fire,
-  refused, tie, to_fire, with_cast,
+  Cast, a_reason, add_person, an_owner, approval, file_for, last_entry, lenient_fire, refused,
+  set_terms, tie, to_fire, with_cast,
 }
 
 with scenarios
@@ -11,7 +11,7 @@ with scenarios
 // Fay has a tie to P-9.
 fn with_tied_fay(scene: fn(Cast)) {
   with_cast(cast => {
-    expect admin().put("/agencies/fire", lenient_fire).status() == 200
+    set_terms("fire", lenient_fire)
     expect tie(cast.clerk, "fay", "P-9") == 201
     scene(cast)
   })

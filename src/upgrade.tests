@@ -13,8 +13,8 @@ import server/scenarios { TestClient, becomes_true, kill, move_clock, start }
 import ./first_release { with_old_cases }
 import ./main
 import ./scenes {
-  a_question, a_tie_found, admin, admin_setting, an_answer, approval, hand_over, last_entry,
-  lenient_fire, queue, refused, signed_in, some_grounds, tie, with_server,
+  a_question, a_tie_found, admin, admin_setting, an_answer, appealable, approval, hand_over,
+  last_entry, lenient_fire, queue, refused, set_terms, signed_in, some_grounds, tie, with_server,
 }
 
 with scenarios
@@ -167,8 +167,7 @@ test "a stored refusal can be set aside but not appealed, and a stored license s
   with_server(() => {
     start_on(old_decided, 24h * 2)
     (clerk, first, second) = (client("cleo"), case_of("B-1", 1), case_of("B-1"))
-    terms = lenient_fire.replace(`"requests"`, `"appeal_days": 5, "requests"`)
-    expect admin().put("/agencies/fire", terms).status() == 200
+    set_terms("fire", appealable(lenient_fire, 5))
     appealed = client("ann").post("{first}/referrals/fire/appeal", some_grounds)
     expect appealed.status() == 409 and appealed.text_at("error") == "no_appeal_left"
 

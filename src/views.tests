@@ -4,8 +4,8 @@ import json
 import server/scenarios { Reply, TestClient }
 import server/two_worlds { Worlds }
 import ./scenes {
-  Cast, a_question, add_person, an_answer, approval, bistro, cast_of_desk, admin, fire_with_appeals,
-  refusal, some_grounds, tie, to_fire, with_server,
+  Cast, a_question, add_person, an_answer, appealable, approval, bistro, cast_of_desk, fire,
+  refusal, refused, set_terms, some_grounds, tie, to_fire, with_server,
 }
 
 with scenarios
@@ -14,13 +14,13 @@ type Stage = taken | asked | decided
 
 // Has an officer take fire's referral, and go on with it as far as `stage`.
 fn review(officer: TestClient, ann: TestClient, case: Str, stage: Stage) -> Reply {
-  fire = "{case}/referrals/fire"
-  taken = officer.post("{fire}/take", "")
+  referral = "{case}/referrals/fire"
+  taken = officer.post("{referral}/take", "")
   if stage is :taken { return taken }
-  asked = officer.post("{fire}/request", a_question)
+  asked = officer.post("{referral}/request", a_question)
   if stage is :asked { return asked }
-  expect ann.post("{fire}/answer", an_answer).status() == 200
-  officer.post("{fire}/decision", approval)
+  expect ann.post("{referral}/answer", an_answer).status() == 200
+  officer.post("{referral}/decision", approval)
 }
 
 // These refuse applicants and officers before they read a case, and trying each takes two more
@@ -175,7 +175,7 @@ fn refuse_and_appeal(officer: TestClient, ann: TestClient, case: Str, grounds: S
 test "another agency can't tell an appeal's grounds, or whose refusal it's against" {
   set_time_limit(5m)
   in_two_worlds((worlds, cast) => {
-    expect admin().put("/agencies/fire", fire_with_appeals()).status() == 200
+    set_terms("fire", appealable(fire, 5))
     case = cast.file_and_refer()
     _ = worlds.secretly_either(
       owner: cast.clerk,
@@ -199,7 +199,7 @@ fn set_aside_appeal(cast: Cast, case: Str, tied: Str) -> Reply {
 test "neither the applicant nor another agency can tell whose tie set a decision aside" {
   set_time_limit(5m)
   in_two_worlds((worlds, cast) => {
-    expect admin().put("/agencies/fire", fire_with_appeals()).status() == 200
+    set_terms("fire", appealable(fire, 5))
     case = cast.file_and_refer()
     _ = worlds.secretly_either(
       owner: cast.clerk,

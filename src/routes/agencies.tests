@@ -1,5 +1,5 @@
 import server/scenarios { anonymous, kill, start }
-import ../scenes { admin, fire, fire_with_appeals, with_server }
+import ../scenes { admin, appealable, fire, with_server }
 
 with scenarios
 
@@ -27,8 +27,7 @@ test "terms may give 1 to 1000 days to appeal" {
     _ = admin().put("/agencies/fire", fire)
     expect not admin().get("/agencies").contains("appeal_days")
     for (days, status) in [(0, 400), (1001, 400), (1, 200), (1000, 200)] {
-      terms = fire_with_appeals().replace(`"appeal_days": 5`, "\"appeal_days\": {days}")
-      expect admin().put("/agencies/fire", terms).status() == status
+      expect admin().put("/agencies/fire", appealable(fire, days)).status() == status
     }
 
     expect admin().get("/agencies").int_at("items.0.terms.appeal_days") == 1000

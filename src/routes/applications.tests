@@ -1,5 +1,5 @@
 import server/scenarios { power_loss, start }
-import ../scenes { Cast, a_question, add_person, approval, bistro, with_cast }
+import ../scenes { a_question, add_person, approval, bistro, with_cast }
 
 with scenarios
 

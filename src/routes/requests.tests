@@ -1,6 +1,6 @@
 import server/scenarios { Reply, move_clock }
 import ../scenes {
-  Cast, a_question, add_person, admin, an_answer, lenient_fire, refusal, to_fire, with_cast,
+  Cast, a_question, add_person, an_answer, lenient_fire, refusal, set_terms, to_fire, with_cast,
 }
 
 with scenarios
@@ -93,7 +93,7 @@ test "an officer needn't wait for an answer that never comes" {
 // Gives the scene the path of a case that Finn took for fire on March 1. Its tenth day is March 15.
 fn with_finns_case(terms: Str, scene: fn(Cast, Str)) {
   with_cast(cast => {
-    expect admin().put("/agencies/fire", terms).status() == 200
+    set_terms("fire", terms)
     case = cast.file()
     expect cast.clerk.post("{case}/referrals", to_fire).status() == 200
     expect cast.finn.post("{case}/referrals/fire/take", "").status() == 200

@@ -1,27 +1,18 @@
 import tasks
 import server/scenarios { Reply, TestClient, kill, move_clock, start }
 import ../scenes {
-  Cast, a_question, a_reason, a_tie_found, admin, an_answer, approval, last_entry, on_march, queue,
-  refusal, refused, some_grounds, tie, with_cast,
+  Cast, a_question, a_reason, a_tie_found, admin, an_answer, appealable, approval, last_entry,
+  on_march, one_request_fire, queue, refusal, refused, set_terms, some_grounds, strict_health, tie,
+  with_cast,
 }
 
 with scenarios
 
-const fire: Str = `
-  {"name": "Fire", "terms": {"limit_days": 10, "counting": "working_days", "by_default": "approved",
-   "requests": {"max_count": 1, "within_days": 5}, "appeal_days": 5}}
-  `
-
-const health: Str = `
-  {"name": "Health", "terms": {"limit_days": 20, "counting": "calendar_days",
-   "by_default": "refused", "requests": {"max_count": 1, "within_days": 20}, "appeal_days": 7}}
-  `
-
 // Ann's case is referred to both agencies on Monday, March 1.
 fn with_case(scene: fn(Cast, Text)) {
   with_cast(cast => {
-    expect admin().put("/agencies/fire", fire).status() == 200
-    expect admin().put("/agencies/health", health).status() == 200
+    set_terms("fire", appealable(one_request_fire, 5))
+    set_terms("health", appealable(strict_health, 7))
     scene(cast, cast.file_and_refer())
   })
 }
@@ -238,7 +229,7 @@ test "an appeal keeps the referral's terms, is refused by default, and is the on
     on_march(3)
     take_and_decide(cast.fay, "{case}/referrals/fire", refusal)
     on_march(4)
-    expect admin().put("/agencies/fire", fire.replace("10", "30")).status() == 200
+    set_terms("fire", appealable(one_request_fire.replace("10", "30"), 5))
     shown = cast.appeal(case, "fire")
     expect shown.text_at("referrals.fire.deadline") == "2027-03-18"
     expect shown.int_at("referrals.fire.terms.limit_days") == 10
