@@ -5,7 +5,8 @@ import server/request_search
 import server/scenarios { Reply, TestClient }
 import ./scenes {
   a_question, a_reason, a_tie_found, add_officer, add_person, admin, an_answer, appealable,
-  approval, bistro, fire, hand_over, health, refusal, some_grounds, with_server,
+  approval, bistro, file_as, fire, hand_over, health, refer, refusal, some_grounds, take_and_decide,
+  take_up, with_server,
 }
 
 with scenarios
@@ -20,10 +21,9 @@ fn decide_new_case(
   agency: Str,
   decision: Str,
 ) -> Text {
-  case = "/cases/{applicant.post("/cases", bistro).text_at("id")}"
-  succeed(clerk.post("{case}/referrals", json.object().put("agencies", [agency]).finish()))
-  succeed(officer.post("{case}/referrals/{agency}/take", ""))
-  succeed(officer.post("{case}/referrals/{agency}/decision", decision))
+  case = file_as(applicant, bistro)
+  refer(clerk, case, [agency])
+  take_and_decide(officer, case, agency, decision)
   "{case}/referrals/{agency}"
 }
 
@@ -53,19 +53,16 @@ fn set_up(name: Str) -> Customer {
   )
 
   for stage in 0..6 {
-    case = "/cases/{applicant.post("/cases", bistro.replace("Bistro", name)).text_at("id")}"
+    case = file_as(applicant, bistro.replace("Bistro", name))
     referral = "{case}/referrals/{agency}"
-    if stage >= 1 {
-      succeed(clerk.post("{case}/referrals", json.object().put("agencies", [agency]).finish()))
-    }
-
+    if stage >= 1 { refer(clerk, case, [agency]) }
     if stage == 2 {
       succeed(
         clerk.put("{referral}/officer", json.object().put("officer", "officer-{suffix}").finish())
       )
     }
 
-    if stage >= 3 { succeed(officer.post("{referral}/take", "")) }
+    if stage >= 3 { take_up(officer, case, agency) }
     if stage >= 3 { succeed(officer.post("{referral}/request", a_question)) }
     if stage >= 4 {
       succeed(applicant.post("{referral}/answer", an_answer))

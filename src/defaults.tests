@@ -1,8 +1,8 @@
 // A default is flagged if the officer who let the time run out has a tie.
 import server/scenarios
 import ./scenes {
-  Cast, a_tie_found, appealable, file_for, last_entry, lenient_fire, on_march, queue, refused,
-  set_terms, some_grounds, strict_health, tie, with_cast,
+  Cast, a_tie_found, appealable, application_for, last_entry, lenient_fire, on_march, queue,
+  refused, set_terms, some_grounds, strict_health, tie, with_cast,
 }
 
 with scenarios
@@ -15,27 +15,12 @@ fn with_agencies(scene: fn(Cast)) {
   })
 }
 
-// Has a case referred to one agency, and returns its path.
-fn Cast.referred(self, business: Str, agency: Str) -> Text {
-  case = file_for(@ann, business, "P1")
-  expect @clerk.post("{case}/referrals", "\{\"agencies\":[\"{agency}\"]}").status() == 200
-  case
-}
-
-// The same, and has Fay or Hal take it.
-fn Cast.taken(self, business: Str, agency: Str) -> Text {
-  case = @referred(business, agency)
-  officer = if agency == "fire" { @fay } else { @hal }
-  expect officer.post("{case}/referrals/{agency}/take", "").status() == 200
-  case
-}
-
 fn Cast.flags(self, case: Str) -> Text { @clerk.get(case).json_at("decided_with_tie") }
 
 test "a default that ran out in a tied officer's hands blocks the license until it's set aside" {
   is_saved = each(false, true)
   with_agencies(cast => {
-    case = cast.taken("B1", "fire")
+    case = cast.file_and_assign([:fay])
     on_march(16)
     if is_saved { scenarios.wait(10s) }
     readable = [copy case, "/cases", "/queue"] + if is_saved { ["{case}/history"] } else { [] }
@@ -65,7 +50,11 @@ test "a default that ran out in a tied officer's hands blocks the license until 
 test "a default is flagged only for the officer who had it when its time ran out" {
   tied_on = each(15, 16)
   with_agencies(cast => {
-    cases = [cast.taken("B1", "fire"), cast.taken("B1", "fire"), cast.referred("B1", "fire")]
+    cases = [
+      cast.file_and_assign([:fay]),
+      cast.file_and_assign([:fay]),
+      cast.file_and_refer(["fire"]),
+    ]
     on_march(2)
     expect cast.clerk.put("{cases[0]}/referrals/fire/officer", `{"officer":"finn"}`).status() == 200
     on_march(tied_on)
@@ -83,7 +72,8 @@ test "a default is flagged only for the officer who had it when its time ran out
 
 test "a deemed refusal can be set aside for a tie, and an appeal against one bars nobody" {
   with_agencies(cast => {
-    (tied, other) = (cast.taken("B1", "health"), cast.taken("B2", "health"))
+    tied = cast.file_and_assign([:hal], application_for("B1"))
+    other = cast.file_and_assign([:hal], application_for("B2"))
     on_march(22)
     expect tie(cast.clerk, "hal", "B1") == 201
     for case in [tied, other] {

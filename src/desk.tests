@@ -3,8 +3,8 @@
 // server is sent their ids in one spelling after another.
 import server/scenarios { TestClient, kill, move_clock, start }
 import ./scenes {
-  Cast, a_reason, a_tie_found, an_owner, approval, file_for, lenient_fire, set_terms, tie, to_fire,
-  with_cast,
+  Cast, a_reason, a_tie_found, an_owner, application_for, approval, lenient_fire, refer, set_terms,
+  take_up, tie, to_fire, with_cast,
 }
 
 // These are all different parties, though some differ only by a zero.
@@ -97,7 +97,7 @@ fn World.take_step(edit self, step: Step) {
   match step {
     :file(business, owner) => {
       (business_id, owner_id) = (@spell(business.name), @spell(owner.name))
-      path = file_for(@cast.ann, business_id, owner_id)
+      path = @cast.file(application_for(business_id, owner_id))
       @cases.push(ModelCase { path, business, owners: [owner] })
     }
     :file_refer_and_take(business, owner, officer) => {

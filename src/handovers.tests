@@ -1,9 +1,10 @@
 import tasks
 import server/scenarios { Reply, TestClient, becomes_true, kill, set_disk_fault, start, wait }
 import ./scenes {
-  Cast, a_question, a_reason, add_officer, admin, an_answer, an_owner, appealable, approval, bistro,
-  cast_of_desk, file_for, hand_over, last_entry, on_march, one_request_fire, queue, refusal,
-  refused, set_terms, some_grounds, strict_health, tie, to_fire, with_cast, with_small_store,
+  Cast, a_question, a_reason, add_officer, admin, an_answer, an_owner, appealable, application_for,
+  approval, bistro, cast_of_desk, hand_over, last_entry, lengthened, on_march, one_request_fire,
+  queue, refusal, refused, set_terms, some_grounds, strict_health, take_and_decide, take_up, tie,
+  with_cast, with_small_store,
 }
 
 with scenarios
@@ -128,8 +129,7 @@ test "a handover leaves what somebody else has, or nobody, and the officer can t
     _ = add_officer("flo", "fire")
     on_march(2)
     expect cast.clerk.put("{c}/referrals/fire/officer", `{"officer":"flo"}`).status() == 200
-    d = cast.file()
-    expect cast.clerk.post("{d}/referrals", to_fire).status() == 200
+    d = cast.file_and_refer(["fire"])
 
     expect cast.fay_to_finn() == 2
     expect cast.holder(c) == "flo" and cast.holder(d) is none
@@ -168,25 +168,22 @@ type Bar = tie_to_business | tie_to_owner | tie_to_known_owner | own_refusal
 test "a handover gives the clerks a referral that the colleague may not have" {
   bar = each(Bar.all)
   with_cases((cast, a, b, c) => {
-    barred = file_for(cast.ann, "B2", "P2")
-    referral = "{barred}/referrals/fire"
-    expect cast.clerk.post("{barred}/referrals", to_fire).status() == 200
+    barred = cast.file_and_refer(["fire"], application_for("B2", "P2"))
     match bar {
       :tie_to_business => expect tie(cast.clerk, "finn", "B2") == 201
       :tie_to_owner => expect tie(cast.clerk, "finn", "P2") == 201
       :tie_to_known_owner => {
-        other = file_for(cast.ann, "B2", "P2")
+        other = cast.file(application_for("B2", "P2"))
         expect cast.clerk.post("{other}/owners", an_owner("P9")).status() == 200
         expect tie(cast.clerk, "finn", "P9") == 201
       }
       :own_refusal => {
-        expect cast.finn.post("{referral}/take", "").status() == 200
-        expect cast.finn.post("{referral}/decision", refusal).status() == 200
-        expect cast.ann.post("{referral}/appeal", some_grounds).status() == 200
+        take_and_decide(cast.finn, barred, "fire", refusal)
+        expect cast.ann.post("{barred}/referrals/fire/appeal", some_grounds).status() == 200
       }
     }
 
-    expect cast.fay.post("{referral}/take", "").status() == 200
+    take_up(cast.fay, barred, "fire")
     later = cast.file_and_assign()
 
     expect cast.fay_to_finn() == 4
@@ -219,13 +216,7 @@ test "a handover moves more cases than one change can hold" {
   size = each(10, 11, 45)
   with_small_store(() => {
     cast = cast_of_desk()
-    application = bistro.replace("Forty seats and a wood oven", "🍜".repeat(4000))
-    for _ in 0..size {
-      case = "/cases/{cast.ann.post("/cases", application).text_at("id")}"
-      expect cast.clerk.post("{case}/referrals", to_fire).status() == 200
-      expect cast.fay.post("{case}/referrals/fire/take", "").status() == 200
-    }
-
+    for _ in 0..size { _ = cast.file_and_assign([:fay], lengthened(bistro)) }
     expect cast.fay_to_finn() == size
     expect queued(cast.finn, "review").size == size and queue(cast.fay) == ""
   })

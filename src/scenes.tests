@@ -85,6 +85,35 @@ pub const bistro: Str = `
    "business": {"id": "b-1", "name": "Bistro"}, "owners": [{"id": "p-1", "name": "Pat"}]}
   `
 
+// The same application, for another business and its one owner.
+pub fn application_for(business: Str, owner: Str = "P1") -> Text {
+  bistro.replace("b-1", business).replace("p-1", owner)
+}
+
+// Gives an application the longest description. About 30 of those fill a change of the small store.
+pub fn lengthened(application: Str) -> Text {
+  application.replace("Forty seats and a wood oven", "🍜".repeat(4000))
+}
+
+// Returns the new case's path.
+pub fn file_as(applicant: TestClient, application: Str) -> Text {
+  "/cases/{applicant.post("/cases", application).text_at("id")}"
+}
+
+pub fn refer(clerk: TestClient, case: Str, agencies: [Str]) {
+  body = json.object().put("agencies", agencies).finish()
+  expect clerk.post("{case}/referrals", body).status() == 200
+}
+
+pub fn take_up(officer: TestClient, case: Str, agency: Str) {
+  expect officer.post("{case}/referrals/{agency}/take", "").status() == 200
+}
+
+pub fn take_and_decide(officer: TestClient, case: Str, agency: Str, decision: Str) {
+  take_up(officer, case, agency)
+  expect officer.post("{case}/referrals/{agency}/decision", decision).status() == 200
+}
+
 // Ann is an applicant. Fay and Finn are officers of fire, and Hal is one of health.
 pub data Cast {
   ann: TestClient,
@@ -109,21 +138,42 @@ pub fn cast_of_desk() -> Cast {
 
 pub fn with_cast(scene: fn(Cast)) { with_server(() => scene(cast_of_desk())) }
 
-// Has Ann file a case, and returns its path.
-pub fn Cast.file(self) -> Text { "/cases/{@ann.post("/cases", bistro).text_at("id")}" }
+pub table Officer | agency: Str {
+  fay             | "fire"
+  finn            | "fire"
+  hal             | "health"
+}
 
-// The same, and refers it to fire and health. From March 1, both have until Monday, March 15.
-pub fn Cast.file_and_refer(self) -> Text {
-  case = @file()
-  expect @clerk.post("{case}/referrals", `{"agencies":["fire","health"]}`).status() == 200
+pub fn Cast.client(self, officer: Officer) -> TestClient {
+  match officer {
+    :fay => @fay
+    :finn => @finn
+    :hal => @hal
+  }
+}
+
+// Has Ann file a case, and returns its path.
+pub fn Cast.file(self, application: Str = bistro) -> Text { file_as(@ann, application) }
+
+// The same, and has Cleo refer it. From March 1, `fire` and `health` both have until March 15.
+pub fn Cast.file_and_refer(
+  self,
+  agencies: [Str] = ["fire", "health"],
+  application: Str = bistro,
+) -> Text {
+  case = @file(application)
+  refer(@clerk, case, agencies)
   case
 }
 
-// The same, and has Fay and Hal take it up.
-pub fn Cast.file_and_assign(self) -> Text {
-  case = @file_and_refer()
-  expect @fay.post("{case}/referrals/fire/take", "").status() == 200
-  expect @hal.post("{case}/referrals/health/take", "").status() == 200
+// The same, to these officers' agencies, and has each of them take it up.
+pub fn Cast.file_and_assign(
+  self,
+  officers: [Officer] = [:fay, :hal],
+  application: Str = bistro,
+) -> Text {
+  case = @file_and_refer(officers.map(officer => officer.agency), application)
+  for officer in officers { take_up(@client(officer), case, officer.agency) }
   case
 }
 
@@ -131,12 +181,6 @@ pub const approval: Str = `{"verdict": "approved"}`
 pub const refusal: Str = `{"verdict": "refused", "reason": "There is no second exit"}`
 pub const a_question: Str = `{"question": "Where are the exits?"}`
 pub const an_answer: Str = `{"answer": "Front and back"}`
-
-// Files a case for a business with one owner, and returns its path.
-pub fn file_for(applicant: TestClient, business: Str, owner: Str) -> Text {
-  filed = applicant.post("/cases", bistro.replace("b-1", business).replace("p-1", owner))
-  "/cases/{filed.text_at("id")}"
-}
 
 // Names an owner for a clerk to add.
 pub fn an_owner(id: Str) -> Text { json.object().put("id", id).put("name", "Partner").finish() }

@@ -3,8 +3,8 @@
 import tasks
 import server/scenarios { Reply, wait }
 import ./scenes {
-  Cast, a_tie_found, add_officer, admin, an_owner, approval, bistro, cast_of_desk, file_for,
-  refusal, tie, to_fire, with_cast, with_small_store,
+  Cast, a_tie_found, add_officer, admin, an_owner, application_for, approval, cast_of_desk,
+  lengthened, refusal, take_and_decide, take_up, tie, to_fire, with_cast, with_small_store,
 }
 
 with scenarios
@@ -18,27 +18,15 @@ table Cause         | status: Int | event: Str   | by: Str {
   transfer          | 200         | "unassigned" | "admin:ada"
 }
 
-// Has Fay take a case with the longest description, and returns its path. B-1 is owned by P-1, and
-// B-2 by P-2.
-fn load_fay(cast: Cast, business: Int) -> Text {
-  application = bistro
-    .replace("b-1", "b-{business}")
-    .replace("p-1", "p-{business}")
-    .replace("Forty seats and a wood oven", "🍜".repeat(4000))
-  case = "/cases/{cast.ann.post("/cases", application).text_at("id")}"
-  expect cast.clerk.post("{case}/referrals", to_fire).status() == 200
-  expect cast.fay.post("{case}/referrals/fire/take", "").status() == 200
-  case
-}
-
 // Makes the request that bars Fay from B-1's cases, or from all of fire's.
 fn Cause.bring_about(self, cast: Cast) -> Reply {
   if self is :added_owner | :referred_refiling { expect tie(cast.clerk, "fay", "P9") == 201 }
   match self {
     :tie_to_business => cast.clerk.post("/people/fay/ties", `{"party":"B1","reason":"Shares"}`)
     :tie_to_owner => cast.fay.post("/people/fay/ties", `{"party":"P1","reason":"My aunt"}`)
-    :added_owner => cast.clerk.post("{file_for(cast.ann, "B1", "P1")}/owners", an_owner("P9"))
-    :referred_refiling => cast.clerk.post("{file_for(cast.ann, "B1", "P9")}/referrals", to_fire)
+    :added_owner => cast.clerk.post("{cast.file()}/owners", an_owner("P9"))
+    :referred_refiling =>
+      cast.clerk.post("{cast.file(application_for("B1", "P9"))}/referrals", to_fire)
     :revoked_token => admin().delete("/people/fay/token")
     :transfer => admin().put("/people/fay/agency", `{"agency":"health"}`)
   }
@@ -47,12 +35,16 @@ fn Cause.bring_about(self, cast: Cast) -> Reply {
 type Caseload = Int where 0 <= it <= 70
 type Gap = Int where 2 <= it <= 70
 
-// Fay has `size` cases. One in each `gap` is B-2's, and the rest are B-1's.
+// Fay has `size` cases. One in each `gap` is B-2's, owned by P-2, and the rest are B-1's,
+// owned by P-1.
 fn check(cause: Cause, size: Caseload, gap: Gap) {
   with_small_store(() => {
     cast = cast_of_desk()
     businesses = List.filled_by(size, at => if at % gap == 1 { 2 } else { 1 })
-    cases = businesses.map(business => load_fay(cast, business))
+    cases = businesses.map(number => {
+      cast.file_and_assign([:fay], lengthened(application_for("B-{number}", "P-{number}")))
+    })
+
     expect cause.bring_about(cast).status() == cause.status
 
     for at, case in cases {
@@ -129,21 +121,14 @@ test "an officer is taken off cases that their earlier rounds have made too larg
     decision = refusal.replace("There is no second exit", "🍜".repeat(4000))
     for round in 0..4 {
       cousin = add_officer("cousin-{round}", "fire")
-      for case in cases {
-        expect cousin.post("{case}/referrals/fire/take", "").status() == 200
-        expect cousin.post("{case}/referrals/fire/decision", decision).status() == 200
-      }
-
+      for case in cases { take_and_decide(cousin, case, "fire", decision) }
       expect tie(cast.clerk, "cousin-{round}", "B1") == 201
       for case in cases {
         expect cast.clerk.post("{case}/referrals/fire/set-aside", a_tie_found).status() == 200
       }
     }
 
-    for case in cases {
-      expect cast.fay.post("{case}/referrals/fire/take", "").status() == 200
-    }
-
+    for case in cases { take_up(cast.fay, case, "fire") }
     expect unassigned(cast) == 11
     expect tie(cast.clerk, "fay", "B1") == 201
     expect unassigned(cast) == 22

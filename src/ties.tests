@@ -2,8 +2,8 @@
 import tasks
 import server/scenarios { TestClient }
 import ./scenes {
-  Cast, a_reason, add_person, an_owner, approval, file_for, last_entry, lenient_fire, refused,
-  set_terms, tie, to_fire, with_cast,
+  Cast, a_reason, add_person, an_owner, application_for, approval, file_as, last_entry,
+  lenient_fire, refer, refused, set_terms, take_up, tie, to_fire, with_cast,
 }
 
 with scenarios
@@ -17,22 +17,12 @@ fn with_tied_fay(scene: fn(Cast)) {
   })
 }
 
-fn refer(cast: Cast, case: Str) {
-  expect cast.clerk.post("{case}/referrals", to_fire).status() == 200
-}
-
-fn give_to_fay(cast: Cast, case: Str) {
-  refer(cast, case)
-  expect cast.fay.post("{case}/referrals/fire/take", "").status() == 200
-}
-
 test "an owner whom a clerk has added still counts when the application is refiled" {
   with_tied_fay(cast => {
-    first = file_for(cast.ann, "B-7", "P-1")
+    first = cast.file(application_for("B-7", "P-1"))
     expect cast.clerk.post("{first}/owners", an_owner("P-9")).status() == 200
     expect cast.ann.post("{first}/withdrawal", a_reason).status() == 200
-    case = file_for(cast.ann, "b 7", "P-1")
-    refer(cast, case)
+    case = cast.file_and_refer(["fire"], application_for("b 7", "P-1"))
 
     for reply in [
       cast.fay.post("{case}/referrals/fire/take", ""),
@@ -56,10 +46,11 @@ test "an owner whom a clerk has added still counts when the application is refil
 test "an owner added to one case takes a tied officer off another, and its applicant isn't told" {
   with_tied_fay(cast => {
     bob = add_person("bob", "applicant")
-    anns = file_for(cast.ann, "B-7", "P-1")
-    bobs = file_for(bob, "B-7", "P-1")
-    refer(cast, anns)
-    give_to_fay(cast, bobs)
+    anns = cast.file(application_for("B-7", "P-1"))
+    bobs = file_as(bob, application_for("B-7", "P-1"))
+    refer(cast.clerk, anns, ["fire"])
+    refer(cast.clerk, bobs, ["fire"])
+    take_up(cast.fay, bobs, "fire")
     readable = [copy bobs, "{bobs}/history", "/cases", "/cases?business=B7", "/queue"]
     before = readable.map(path => bob.get(path).body)
 
@@ -79,13 +70,12 @@ test "an owner added to one case takes a tied officer off another, and its appli
 test "an application's owners count for other cases only once a clerk refers it" {
   is_referred = each(false, true)
   with_tied_fay(cast => {
-    anns = file_for(cast.ann, "B-7", "P-1")
-    give_to_fay(cast, anns)
-    bobs = file_for(add_person("bob", "applicant"), "B-7", "P-9")
+    anns = cast.file_and_assign([:fay], application_for("B-7", "P-1"))
+    bobs = file_as(add_person("bob", "applicant"), application_for("B-7", "P-9"))
     expect cast.fay.get(anns).text_at("referrals.fire.officer") == "fay"
 
     if is_referred {
-      refer(cast, bobs)
+      refer(cast.clerk, bobs, ["fire"])
       expect not cast.clerk.get(anns).contains(`"officer"`)
       expect cast.fay.post("{anns}/referrals/fire/decision", approval).status() == 403
     } else {
@@ -97,13 +87,11 @@ test "an application's owners count for other cases only once a clerk refers it"
 
 test "a later case's owner flags an earlier decision, and leaves other businesses alone" {
   with_tied_fay(cast => {
-    decided = file_for(cast.ann, "B-7", "P-1")
-    other = file_for(cast.ann, "B-8", "P-1")
-    give_to_fay(cast, decided)
-    give_to_fay(cast, other)
+    decided = cast.file_and_assign([:fay], application_for("B-7", "P-1"))
+    other = cast.file_and_assign([:fay], application_for("B-8", "P-1"))
     expect cast.fay.post("{decided}/referrals/fire/decision", approval).status() == 200
 
-    refer(cast, file_for(cast.ann, "B-7", "P-9"))
+    _ = cast.file_and_refer(["fire"], application_for("B-7", "P-9"))
     shown = cast.clerk.get(decided)
     expect shown.text_at("status") == "approved"
     expect shown.json_at("decided_with_tie") == `["fire"]`
@@ -113,25 +101,22 @@ test "a later case's owner flags an earlier decision, and leaves other businesse
 
 test "an officer can't read a case again by repeating a request, once an owner bars them" {
   with_tied_fay(cast => {
-    case = file_for(cast.ann, "B-7", "P-1")
-    refer(cast, case)
+    case = cast.file_and_refer(["fire"], application_for("B-7", "P-1"))
     repeating = cast.fay.with_header("idempotency-key", "a-key-that-fay-has-kept")
     for _ in 0..2 {
       expect repeating.post("{case}/referrals/fire/take", "").status() == 200
     }
 
-    refer(cast, file_for(cast.ann, "B-7", "P-9"))
+    _ = cast.file_and_refer(["fire"], application_for("B-7", "P-9"))
     expect repeating.post("{case}/referrals/fire/take", "").text_at("error") == "already_done"
   })
 }
 
 test "a new owner's reply shows the recusal, but a default that has taken effect needs none" {
   with_tied_fay(cast => {
-    lapsed = file_for(cast.ann, "B-7", "P-1")
-    give_to_fay(cast, lapsed)
+    lapsed = cast.file_and_assign([:fay], application_for("B-7", "P-1"))
     scenarios.move_clock(24h * 15)
-    case = file_for(cast.ann, "B-7", "P-1")
-    give_to_fay(cast, case)
+    case = cast.file_and_assign([:fay], application_for("B-7", "P-1"))
 
     expect not cast.clerk.post("{case}/owners", an_owner("P-9")).contains(`"officer"`)
     expect cast.clerk.get("{case}/history").text_at("items.4.event") == "recused"
@@ -141,9 +126,8 @@ test "a new owner's reply shows the recusal, but a default that has taken effect
 
 test "when another case's referral races a decision, the officer has decided or been recused" {
   with_tied_fay(cast => {
-    case = file_for(cast.ann, "B-7", "P-1")
-    give_to_fay(cast, case)
-    other = file_for(cast.ann, "B-7", "P-9")
+    case = cast.file_and_assign([:fay], application_for("B-7", "P-1"))
+    other = cast.file(application_for("B-7", "P-9"))
     (decided, referred) = simulate(
       only: [],
       () => tasks.all(
@@ -160,8 +144,7 @@ test "when another case's referral races a decision, the officer has decided or 
 
 // Has an officer try to take a new case, and returns the reply's status and any code.
 fn try_new_case(cast: Cast, officer: TestClient, business: Str, owner: Str) -> Text {
-  case = file_for(cast.ann, business, owner)
-  refer(cast, case)
+  case = cast.file_and_refer(["fire"], application_for(business, owner))
   taken = officer.post("{case}/referrals/fire/take", "")
   if taken.status() == 200 { "200" } else { refused(taken) }
 }
@@ -202,12 +185,11 @@ test "every other zero counts, and ids that are all zeros are one id" {
 
 test "a known owner counts for a business whatever zeros lead its id" {
   with_tied_fay(cast => {
-    case = file_for(cast.ann, "77", "P-1")
-    give_to_fay(cast, case)
-    other = file_for(cast.ann, "0077", "P-9")
+    case = cast.file_and_assign([:fay], application_for("77", "P-1"))
+    other = cast.file(application_for("0077", "P-9"))
     expect cast.fay.get(case).text_at("referrals.fire.officer") == "fay"
 
-    refer(cast, other)
+    refer(cast.clerk, other, ["fire"])
     expect last_entry(cast.clerk, case).starts_with(`{"event":"recused"`)
     expect refused(cast.fay.post("{case}/referrals/fire/decision", approval))
       == "403 conflict_of_interest"

@@ -4,8 +4,8 @@ import json
 import server/scenarios { Reply, TestClient }
 import server/two_worlds { Worlds }
 import ./scenes {
-  Cast, a_question, add_person, an_answer, appealable, approval, bistro, cast_of_desk, fire,
-  refusal, refused, set_terms, some_grounds, tie, to_fire, with_server,
+  Cast, a_question, add_person, an_answer, appealable, approval, bistro, cast_of_desk, fire, refer,
+  refusal, refused, set_terms, some_grounds, take_and_decide, tie, with_server,
 }
 
 with scenarios
@@ -152,7 +152,7 @@ test "another applicant, another agency and a tied officer can't tell what a cas
     )
 
     case = "/cases/{filed.text_at("id")}"
-    expect cast.clerk.post("{case}/referrals", to_fire).status() == 200
+    refer(cast.clerk, case, ["fire"])
     for (outsider, answered, decided) in [
       (bo, 404, 403),
       (cast.hal, 403, 404),
@@ -167,8 +167,7 @@ test "another applicant, another agency and a tied officer can't tell what a cas
 
 // Has an officer refuse for fire, and Ann appeal with these grounds.
 fn refuse_and_appeal(officer: TestClient, ann: TestClient, case: Str, grounds: Str) -> Reply {
-  _ = review(officer, ann, case, :taken)
-  expect officer.post("{case}/referrals/fire/decision", refusal).status() == 200
+  take_and_decide(officer, case, "fire", refusal)
   ann.post("{case}/referrals/fire/appeal", json.object().put("grounds", grounds).finish())
 }
 

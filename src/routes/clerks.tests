@@ -5,8 +5,7 @@ with scenarios
 
 test "each agency gets its own deadline, from the day that it's referred to" {
   with_cast(cast => {
-    case = cast.file()
-    expect cast.clerk.post("{case}/referrals", `{"agencies":["fire"]}`).status() == 200
+    case = cast.file_and_refer(["fire"])
     expect cast.fay.get(case).status() == 200 and cast.hal.get(case).status() == 404
 
     move_clock(48h)

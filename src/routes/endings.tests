@@ -72,8 +72,7 @@ test "a clerk may withdraw a case only before it's referred" {
 
 test "of a license, a further referral and a withdrawal at once, a license excludes the others" {
   with_cast(cast => {
-    case = cast.file()
-    _ = cast.clerk.post("{case}/referrals", `{"agencies":["health"]}`)
+    case = cast.file_and_refer(["health"])
     move_clock(24h * 15)
     (issued, referred, withdrawn) = simulate(
       only: [],

@@ -1,5 +1,5 @@
 import server/scenarios { move_clock }
-import ../scenes { a_question, add_person, approval, queue, with_cast }
+import ../scenes { a_question, add_person, approval, queue, refer, take_up, with_cast }
 
 with scenarios
 
@@ -8,10 +8,10 @@ test "work moves from one queue to the next" {
     case = cast.file()
     expect queue(cast.clerk) == "refer" and queue(cast.fay) == ""
 
-    _ = cast.clerk.post("{case}/referrals", `{"agencies":["fire","health"]}`)
+    refer(cast.clerk, case, ["fire", "health"])
     expect queue(cast.clerk) == "assign assign" and queue(cast.finn) == "take_up"
 
-    _ = cast.fay.post("{case}/referrals/fire/take", "")
+    take_up(cast.fay, case, "fire")
     expect queue(cast.clerk) == "assign" and queue(cast.fay) == "review" and queue(cast.finn) == ""
 
     _ = cast.fay.post("{case}/referrals/fire/request", a_question)
@@ -32,7 +32,7 @@ test "a queue has the nearest deadline first" {
     _ = cast.file()
     _ = cast.file_and_refer()
     move_clock(24h)
-    _ = cast.clerk.post("{older}/referrals", `{"agencies":["fire"]}`)
+    refer(cast.clerk, older, ["fire"])
     expect queue(cast.clerk) == "assign assign assign refer"
     expect cast.fay.get("/queue").text_at("items.0.deadline") == "2027-03-15"
     expect older.ends_with(cast.fay.get("/queue?offset=1").text_at("items.0.case"))

@@ -1,6 +1,6 @@
 import server/scenarios { Reply, move_clock }
 import ../scenes {
-  Cast, a_question, add_person, an_answer, lenient_fire, refusal, set_terms, to_fire, with_cast,
+  Cast, a_question, add_person, an_answer, lenient_fire, refusal, set_terms, with_cast,
 }
 
 with scenarios
@@ -90,17 +90,6 @@ test "an officer needn't wait for an answer that never comes" {
   })
 }
 
-// Gives the scene the path of a case that Finn took for fire on March 1. Its tenth day is March 15.
-fn with_finns_case(terms: Str, scene: fn(Cast, Str)) {
-  with_cast(cast => {
-    set_terms("fire", terms)
-    case = cast.file()
-    expect cast.clerk.post("{case}/referrals", to_fire).status() == 200
-    expect cast.finn.post("{case}/referrals/fire/take", "").status() == 200
-    scene(cast, case)
-  })
-}
-
 fn ask_as_finn(cast: Cast, case: Str) -> Reply {
   cast.finn.post("{case}/referrals/fire/request", a_question)
 }
@@ -111,7 +100,9 @@ fn deadline_after_answer(cast: Cast, case: Str) -> Text {
 }
 
 test "an agency that asked on its last day can't ask again, and its default follows the extra day" {
-  with_finns_case(lenient_fire, (cast, case) => {
+  with_cast(cast => {
+    set_terms("fire", lenient_fire)
+    case = cast.file_and_assign([:finn])
     move_clock(24h * 14)
     expect ask_as_finn(cast, case).status() == 200
     expect deadline_after_answer(cast, case) == "2027-03-16"
@@ -131,23 +122,24 @@ test "an agency that asked on its last day can't ask again, and its default foll
 }
 
 test "the extra day is only for deciding, however long the window for requests is" {
-  with_finns_case(
-    lenient_fire.replace(`"within_days": 10`, `"within_days": 1000`),
-    (cast, case) => {
-      move_clock(24h * 14)
-      expect ask_as_finn(cast, case).status() == 200
-      move_clock(24h * 3)
-      expect deadline_after_answer(cast, case) == "2027-03-19"
+  with_cast(cast => {
+    set_terms("fire", lenient_fire.replace(`"within_days": 10`, `"within_days": 1000`))
+    case = cast.file_and_assign([:finn])
+    move_clock(24h * 14)
+    expect ask_as_finn(cast, case).status() == 200
+    move_clock(24h * 3)
+    expect deadline_after_answer(cast, case) == "2027-03-19"
 
-      move_clock(24h)
-      expect ask_as_finn(cast, case).text_at("error") == "request_too_late"
-      expect cast.finn.post("{case}/referrals/fire/decision", refusal).status() == 200
-    },
-  )
+    move_clock(24h)
+    expect ask_as_finn(cast, case).text_at("error") == "request_too_late"
+    expect cast.finn.post("{case}/referrals/fire/decision", refusal).status() == 200
+  })
 }
 
 test "an agency that asked on its last day but one can still ask on its last" {
-  with_finns_case(lenient_fire, (cast, case) => {
+  with_cast(cast => {
+    set_terms("fire", lenient_fire)
+    case = cast.file_and_assign([:finn])
     move_clock(24h * 11)
     expect ask_as_finn(cast, case).status() == 200
     expect deadline_after_answer(cast, case) == "2027-03-15"
@@ -159,7 +151,9 @@ test "an agency that asked on its last day but one can still ask on its last" {
 }
 
 test "on its extra day, an agency that has used up its requests is told that" {
-  with_finns_case(lenient_fire.replace(`"max_count": 3`, `"max_count": 1`), (cast, case) => {
+  with_cast(cast => {
+    set_terms("fire", lenient_fire.replace(`"max_count": 3`, `"max_count": 1`))
+    case = cast.file_and_assign([:finn])
     move_clock(24h * 14)
     expect ask_as_finn(cast, case).status() == 200
     expect deadline_after_answer(cast, case) == "2027-03-16"

@@ -2,8 +2,8 @@ import tasks
 import server/scenarios { Reply, TestClient, kill, move_clock, start }
 import ../scenes {
   Cast, a_question, a_reason, a_tie_found, admin, an_answer, appealable, approval, last_entry,
-  on_march, one_request_fire, queue, refusal, refused, set_terms, some_grounds, strict_health, tie,
-  with_cast,
+  on_march, one_request_fire, queue, refusal, refused, set_terms, some_grounds, strict_health,
+  take_and_decide, take_up, tie, with_cast,
 }
 
 with scenarios
@@ -15,11 +15,6 @@ fn with_case(scene: fn(Cast, Text)) {
     set_terms("health", appealable(strict_health, 7))
     scene(cast, cast.file_and_refer())
   })
-}
-
-fn take_and_decide(officer: TestClient, referral: Str, decision: Str) {
-  expect officer.post("{referral}/take", "").status() == 200
-  expect officer.post("{referral}/decision", decision).status() == 200
 }
 
 fn Cast.set_aside(self, case: Str, agency: Str) -> Reply {
@@ -46,8 +41,8 @@ fn appeal_by(cast: Cast, case: Str, agency: Str) -> Text? {
 test "an approval that's set aside for a tie gives way to a new round, which may lapse" {
   with_case((cast, case) => {
     on_march(2)
-    take_and_decide(cast.fay, "{case}/referrals/fire", approval)
-    take_and_decide(cast.hal, "{case}/referrals/health", approval)
+    take_and_decide(cast.fay, case, "fire", approval)
+    take_and_decide(cast.hal, case, "health", approval)
 
     on_march(3)
     readable = [copy case, "{case}/history", "/cases", "/queue"]
@@ -94,7 +89,7 @@ test "a new round has all of its requests, and its own extra day" {
       (holly, 41, "2027-04-11"),
     ] {
       on_march(last_day)
-      expect officer.post("{referral}/take", "").status() == 200
+      take_up(officer, case, "health")
       expect officer.post("{referral}/request", a_question).status() == 200
       expect cast.ann.post("{referral}/answer", an_answer).text_at("referrals.health.deadline")
         == extra_day
@@ -109,7 +104,7 @@ test "a new round has all of its requests, and its own extra day" {
 
 test "only a clerk sets a decision aside, with a reason, and not once the case is withdrawn" {
   with_case((cast, case) => {
-    take_and_decide(cast.fay, "{case}/referrals/fire", approval)
+    take_and_decide(cast.fay, case, "fire", approval)
     expect tie(cast.clerk, "fay", "B1") == 201
     for other in [cast.ann, cast.finn, admin()] {
       expect refused(other.post("{case}/referrals/fire/set-aside", a_tie_found))
@@ -127,12 +122,12 @@ test "only a clerk sets a decision aside, with a reason, and not once the case i
 
 test "clerks have a task for each tied decision, unless the case is refused" {
   with_case((cast, case) => {
-    take_and_decide(cast.fay, "{case}/referrals/fire", approval)
+    take_and_decide(cast.fay, case, "fire", approval)
     expect tie(cast.clerk, "fay", "P1") == 201
     expect queue(cast.clerk) == "assign set_aside"
     expect refused(cast.clerk.post("{case}/license", "")) == "409 not_all_approved"
 
-    take_and_decide(cast.hal, "{case}/referrals/health", refusal)
+    take_and_decide(cast.hal, case, "health", refusal)
     expect tie(cast.clerk, "hal", "P1") == 201
     expect queue(cast.clerk) == ""
     expect cast.set_aside(case, "health").text_at("status") == "in_review"
@@ -142,8 +137,8 @@ test "clerks have a task for each tied decision, unless the case is refused" {
 
 test "when a tie races a license, the license has issued or can't" {
   with_case((cast, case) => {
-    take_and_decide(cast.fay, "{case}/referrals/fire", approval)
-    take_and_decide(cast.hal, "{case}/referrals/health", approval)
+    take_and_decide(cast.fay, case, "fire", approval)
+    take_and_decide(cast.hal, case, "health", approval)
     (issued, _, set) = simulate(
       only: [],
       () => tasks.all(
@@ -163,8 +158,8 @@ test "an appeal goes to another officer of that agency alone, and may win the li
   with_case((cast, case) => {
     referral = "{case}/referrals/fire"
     on_march(2)
-    take_and_decide(cast.hal, "{case}/referrals/health", approval)
-    expect cast.fay.post("{referral}/take", "").status() == 200
+    take_and_decide(cast.hal, case, "health", approval)
+    take_up(cast.fay, case, "fire")
     expect cast.fay.post("{referral}/request", a_question).status() == 200
     expect cast.ann.post("{referral}/answer", an_answer).status() == 200
 
@@ -187,7 +182,7 @@ test "an appeal goes to another officer of that agency alone, and may win the li
 
     expect queue(cast.finn) == "take_up" and queue(cast.fay) == ""
     for is_taken in [false, true] {
-      if is_taken { expect cast.finn.post("{referral}/take", "").status() == 200 }
+      if is_taken { take_up(cast.finn, case, "fire") }
       expect refused(cast.fay.post("{referral}/take", "")) == "403 same_officer"
       expect refused(cast.clerk.put("{referral}/officer", `{"officer":"fay"}`))
         == "403 same_officer"
@@ -206,7 +201,7 @@ test "the time for an appeal is in the referral's counted days" {
   has_holiday = each(false, true)
   with_case((cast, case) => {
     on_march(3)
-    take_and_decide(cast.fay, "{case}/referrals/fire", refusal)
+    take_and_decide(cast.fay, case, "fire", refusal)
     on_march(4)
     if has_holiday {
       expect admin().put("/calendar/holidays/2027-03-08", `{"name":"Spring"}`).status() == 204
@@ -225,9 +220,9 @@ test "the time for an appeal is in the referral's counted days" {
 test "an appeal keeps the referral's terms, is refused by default, and is the only one" {
   with_case((cast, case) => {
     on_march(2)
-    take_and_decide(cast.hal, "{case}/referrals/health", approval)
+    take_and_decide(cast.hal, case, "health", approval)
     on_march(3)
-    take_and_decide(cast.fay, "{case}/referrals/fire", refusal)
+    take_and_decide(cast.fay, case, "fire", refusal)
     on_march(4)
     set_terms("fire", appealable(one_request_fire.replace("10", "30"), 5))
     shown = cast.appeal(case, "fire")
@@ -248,7 +243,7 @@ test "a deemed refusal can be appealed, and is in the history even if it wasn't 
   was_down = each(false, true)
   with_case((cast, case) => {
     on_march(2)
-    take_and_decide(cast.finn, "{case}/referrals/fire", approval)
+    take_and_decide(cast.finn, case, "fire", approval)
     on_march(20)
     if was_down { kill() }
     on_march(26)
@@ -281,8 +276,8 @@ fn has_saved_default(cast: Cast, case: Str) -> Bool {
 test "a case stays refused until each refusal is appealed, and can then be withdrawn" {
   with_case((cast, case) => {
     on_march(3)
-    take_and_decide(cast.fay, "{case}/referrals/fire", refusal)
-    take_and_decide(cast.hal, "{case}/referrals/health", refusal)
+    take_and_decide(cast.fay, case, "fire", refusal)
+    take_and_decide(cast.hal, case, "health", refusal)
     on_march(4)
     shown = cast.appeal(case, "fire")
     expect shown.text_at("referrals.fire.deadline") == "2027-03-18"
@@ -308,13 +303,13 @@ test "a case stays refused until each refusal is appealed, and can then be withd
 test "when an appeal's decision is set aside, the new round is still that appeal" {
   with_case((cast, case) => {
     on_march(2)
-    take_and_decide(cast.hal, "{case}/referrals/health", approval)
+    take_and_decide(cast.hal, case, "health", approval)
     on_march(3)
-    take_and_decide(cast.fay, "{case}/referrals/fire", refusal)
+    take_and_decide(cast.fay, case, "fire", refusal)
     on_march(4)
     expect cast.appeal(case, "fire").status() == 200
     on_march(5)
-    take_and_decide(cast.finn, "{case}/referrals/fire", approval)
+    take_and_decide(cast.finn, case, "fire", approval)
 
     on_march(8)
     expect tie(cast.clerk, "finn", "B1") == 201
@@ -333,7 +328,7 @@ test "when an appeal's decision is set aside, the new round is still that appeal
 
 test "only the applicant appeals, with grounds" {
   with_case((cast, case) => {
-    take_and_decide(cast.fay, "{case}/referrals/fire", refusal)
+    take_and_decide(cast.fay, case, "fire", refusal)
     path = "{case}/referrals/fire/appeal"
     for staff in [cast.clerk, cast.finn, admin()] {
       expect refused(staff.post(path, some_grounds)) == "403 not_allowed"
@@ -347,7 +342,7 @@ test "only the applicant appeals, with grounds" {
 
 test "of two appeals and a setting aside at once, just one replaces the refusal" {
   with_case((cast, case) => {
-    take_and_decide(cast.fay, "{case}/referrals/fire", refusal)
+    take_and_decide(cast.fay, case, "fire", refusal)
     expect tie(cast.clerk, "fay", "B1") == 201
     statuses = simulate(
       only: [],
@@ -368,14 +363,14 @@ test "of two appeals and a setting aside at once, just one replaces the refusal"
 
 test "setting aside leaves the appeal unused, and its days count from the new refusal" {
   with_case((cast, case) => {
-    take_and_decide(cast.fay, "{case}/referrals/fire", refusal)
+    take_and_decide(cast.fay, case, "fire", refusal)
     expect tie(cast.clerk, "fay", "B1") == 201
     expect appeal_by(cast, case, "fire") == "2027-03-08"
 
     on_march(15)
     expect cast.set_aside(case, "fire").text_at("referrals.fire.terms.by_default") == "approved"
     expect appeal_by(cast, case, "fire") is none
-    take_and_decide(cast.finn, "{case}/referrals/fire", refusal)
+    take_and_decide(cast.finn, case, "fire", refusal)
     expect appeal_by(cast, case, "fire") == "2027-03-22"
     expect cast.appeal(case, "fire").status() == 200
     expect refused(cast.finn.post("{case}/referrals/fire/take", "")) == "403 same_officer"
