@@ -1,12 +1,12 @@
 import server/scenarios { kill, move_clock, start, wait }
-import ./scenes { admin, with_cast }
+import ./scenes { admin, late_on_march, on_date, on_march, with_cast }
 
 with scenarios
 
 test "a default takes effect when the last day ends, and not before" {
   with_cast(cast => {
     case = cast.file_and_refer()
-    move_clock(24h * 14 + 14h + 59m)
+    late_on_march(15)
     expect cast.ann.get(case).text_at("referrals.health.status") == "running"
 
     move_clock(1m)
@@ -27,7 +27,7 @@ test "a deemed decision keeps its date after months of downtime, and is in the h
   with_cast(cast => {
     case = cast.file_and_refer()
     kill()
-    move_clock(24h * 100)
+    on_date("2027-06-09")
     start([])
 
     // The job has saved it by the second look.
@@ -46,9 +46,9 @@ test "a deemed decision keeps its date after months of downtime, and is in the h
 test "setting the clock back doesn't undo a deemed decision that was saved" {
   with_cast(cast => {
     case = cast.file_and_refer()
-    move_clock(24h * 15)
+    on_march(16)
     wait(10s)
-    move_clock(-24h * 10)
+    on_march(6)
     expect cast.ann.get(case).text_at("referrals.health.status") == "approved"
   })
 }
@@ -57,11 +57,11 @@ test "the job waits for a deadline that a holiday has put off" {
   with_cast(cast => {
     case = cast.file_and_refer()
     _ = admin().put("/calendar/holidays/2027-03-15", `{"name":"Ides"}`)
-    move_clock(24h * 15)
+    on_march(16)
     wait(10s)
     expect cast.ann.get(case).text_at("referrals.fire.status") == "running"
 
-    move_clock(24h)
+    on_march(17)
     wait(10s)
     history = cast.ann.get("{case}/history")
     expect history.text_at("items.4.on") == "2027-03-16"

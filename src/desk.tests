@@ -30,6 +30,8 @@ type Step =
 
 type Steps = List<Step> where it.size <= 10
 
+const longer_than_a_round = 24h * 21
+
 data ModelCase {
   path: Text,
   business: Business,
@@ -146,7 +148,7 @@ fn World.take_step(edit self, step: Step) {
       }
     }
     :let_time_run_out => {
-      move_clock(24h * 21)
+      move_clock(longer_than_a_round)
       for edit case in @cases {
         if case.is_referred and not case.has_ended and not case.is_approved {
           case = ModelCase {

@@ -2,14 +2,14 @@
 // same rows, with no known owners and no extra days.
 import server/rules
 import server/saved_state { Tx }
-import server/scenarios { move_clock, start }
+import server/scenarios { start }
 import server/store
 import ./calendar { Calendar, Today }
 import ./cases { Application, Case }
 import ./history { Entry, Event, History, Kind }
 import ./parties { Party, TypedId }
 import ./people { Person }
-import ./scenes { admin_setting, main_with_small_store }
+import ./scenes { admin_setting, main_with_small_store, on_march }
 import ./state { Agency }
 import ./terms { RequestRules, Terms }
 import ./ties { Ties }
@@ -101,7 +101,7 @@ fn either_release() -> u8 {
 // 30 of them are more than its store saves in one change.
 pub fn with_old_cases(size: Int, owners: Int, scene: fn()) {
   scenarios.run(either_release, autostart: false, settings: [admin_setting, "DATA=data"], () => {
-    move_clock(24h * 15)
+    on_march(16)
     expect scenarios.run_command("{size} {owners}").exit_code == 0
     scene()
   })

@@ -201,10 +201,18 @@ pub fn queue(client: TestClient) -> Text {
   List.filled_by(reply.int_at("total"), i => reply.text_at("items.{i}.task")).join(" ")
 }
 
-// Moves the clock to this day of March. April 1 is the 32nd.
-pub fn on_march(day: Int) {
-  first = time.Date.of(2027, 3, 1) else panic("that's a date")
-  move_clock(24h * (first.day_number() + day - 1 - Clock.now().seconds() / 86_400))
+// Moves the clock to this date, forward or back, and keeps the time of day.
+pub fn on_date(date: Str) {
+  day = (time.Date.parse(date) else panic("that's a date")).day_number()
+  move_clock(24h * (day - Clock.now().seconds() / 86_400))
+}
+
+pub fn on_march(day: Int) { on_date("2027-03-{day.zero_pad(2)}") }
+
+// Moves the clock to 23:59 on this day of March.
+pub fn late_on_march(day: Int) {
+  on_march(day)
+  move_clock(1m * (23 * 60 + 59 - Clock.now().seconds() / 60 % (24 * 60)))
 }
 
 pub fn refused(reply: Reply) -> Text { "{reply.status()} {reply.text_at("error")}" }

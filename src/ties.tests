@@ -3,7 +3,7 @@ import tasks
 import server/scenarios { TestClient }
 import ./scenes {
   Cast, a_reason, add_person, an_owner, application_for, approval, file_as, last_entry,
-  lenient_fire, refer, refused, set_terms, take_up, tie, to_fire, with_cast,
+  lenient_fire, on_march, refer, refused, set_terms, take_up, tie, to_fire, with_cast,
 }
 
 with scenarios
@@ -115,7 +115,7 @@ test "an officer can't read a case again by repeating a request, once an owner b
 test "a new owner's reply shows the recusal, but a default that has taken effect needs none" {
   with_tied_fay(cast => {
     lapsed = cast.file_and_assign([:fay], application_for("B-7", "P-1"))
-    scenarios.move_clock(24h * 15)
+    on_march(16)
     case = cast.file_and_assign([:fay], application_for("B-7", "P-1"))
 
     expect not cast.clerk.post("{case}/owners", an_owner("P-9")).contains(`"officer"`)

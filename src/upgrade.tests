@@ -14,7 +14,8 @@ import ./first_release { with_old_cases }
 import ./main
 import ./scenes {
   a_question, a_tie_found, admin, admin_setting, an_answer, appealable, approval, hand_over,
-  last_entry, lenient_fire, queue, refused, set_terms, signed_in, some_grounds, tie, with_server,
+  last_entry, lenient_fire, on_march, queue, refused, set_terms, signed_in, some_grounds, tie,
+  with_server,
 }
 
 with scenarios
@@ -40,16 +41,18 @@ fn start_through_faults() {
   await_upgrade()
 }
 
-fn start_on(files: [(Str, [u8])], after: Duration) {
+// Restarts on these files, at 10:00 on this day of March. Each was written at about 09:00.
+fn start_on(files: [(Str, [u8])], march_day: Int) {
   kill()
-  move_clock(after)
+  on_march(march_day)
+  move_clock(1h)
   for (name, bytes) in files { scenarios.write_file("data/{name}", bytes) }
   start_and_upgrade()
 }
 
 fn with_old_desk(scene: fn()) {
   with_server(() => {
-    start_on(old_data, 24h * 14 + 1h)
+    start_on(old_data, march_day: 15)
     scene()
   })
 }
@@ -93,7 +96,7 @@ test "a stored referral can ask on its last day, but not if it's already on its 
     expect client("ann").post("{case_of("B-5")}/referrals/fire/answer", an_answer).status() == 200
 
     // The pause of March 4 made the 15th its ninth day, so this request is on its tenth.
-    move_clock(24h)
+    on_march(16)
     expect finn.post("{case_of("B-6")}/referrals/fire/request", a_question).status() == 200
 
     for business in ["B-5", "B-7"] {
@@ -165,7 +168,7 @@ const old_decided = embed "old_decided/"
 
 test "a stored refusal can be set aside but not appealed, and a stored license stands" {
   with_server(() => {
-    start_on(old_decided, 24h * 2)
+    start_on(old_decided, march_day: 3)
     (clerk, first, second) = (client("cleo"), case_of("B-1", 1), case_of("B-1"))
     set_terms("fire", appealable(lenient_fire, 5))
     appealed = client("ann").post("{first}/referrals/fire/appeal", some_grounds)
@@ -185,7 +188,7 @@ test "a stored refusal can be set aside but not appealed, and a stored license s
 
 test "a stored approval by a tied officer no longer leads to a license" {
   with_server(() => {
-    start_on(old_decided, 24h * 2)
+    start_on(old_decided, march_day: 3)
     clerk = client("cleo")
     expect queue(clerk) == "set_aside"
     expect clerk.post("{case_of("B-2")}/license", "").text_at("error") == "decided_with_tie"
@@ -204,7 +207,7 @@ const old_zeros = embed "old_zeros/"
 
 test "the first start recuses an officer whose stored tie was hidden by zeros, and only once" {
   with_server(() => {
-    start_on(old_zeros, 24h * 2)
+    start_on(old_zeros, march_day: 3)
     clerk = client("cleo")
     for _ in 0..2 {
       assignable = clerk.get("/queue?task=assign")
@@ -231,7 +234,7 @@ test "whatever cuts the first start short, each officer whom it bars is recused 
   paths = old_zeros.map(((name, _)) => "data/{name}")
   files = List.filled_by(paths.size, at => (paths[at][..], old_zeros[at].1))
   scenarios.run(main.main, autostart: false, settings: [admin_setting], files: files, () => {
-    move_clock(24h * 2)
+    on_march(3)
     start_through_faults()
     for case in [case_of("555"), case_of("77", 1)] {
       expect admin().get("{case}/history").body.count("recused") == 1
@@ -241,7 +244,7 @@ test "whatever cuts the first start short, each officer whom it bars is recused 
 
 test "a stored tie that zeros hid blocks a license, and is listed as before" {
   with_server(() => {
-    start_on(old_zeros, 24h + 1h)
+    start_on(old_zeros, march_day: 2)
     (clerk, approved) = (client("cleo"), case_of("555", 2))
     expect clerk.get(approved).json_at("decided_with_tie") == `["fire"]`
     expect refused(clerk.post("{approved}/license", "")) == "409 decided_with_tie"
@@ -265,7 +268,7 @@ const old_default = embed "old_default/"
 
 test "a stored default that ran out in a tied officer's hands no longer leads to a license" {
   with_server(() => {
-    start_on(old_default, 24h * 15 + 1h)
+    start_on(old_default, march_day: 16)
     (clerk, case) = (client("cleo"), case_of("B-1"))
     expect clerk.get(case).json_at("referrals.fire.decision")
       == `{"verdict":"approved","on":"2027-03-15","is_deemed":true}`
@@ -279,7 +282,7 @@ test "a stored default that ran out in a tied officer's hands no longer leads to
 
 test "a handover that an earlier release made isn't done again for its key" {
   with_server(() => {
-    start_on(old_default, 24h * 15 + 1h)
+    start_on(old_default, march_day: 16)
     expect hand_over(client("cleo"), "finn", "fay").body == `{"moved":1}`
     repeating = client("cleo").with_header("idempotency-key", "a-key-that-cleo-has-kept")
     expect hand_over(repeating, "fay", "finn").body == `{"moved":1}`

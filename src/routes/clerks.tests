@@ -1,5 +1,5 @@
-import server/scenarios { move_clock }
-import ../scenes { admin, fire, with_cast }
+import server/scenarios
+import ../scenes { admin, fire, on_march, with_cast }
 
 with scenarios
 
@@ -8,7 +8,7 @@ test "each agency gets its own deadline, from the day that it's referred to" {
     case = cast.file_and_refer(["fire"])
     expect cast.fay.get(case).status() == 200 and cast.hal.get(case).status() == 404
 
-    move_clock(48h)
+    on_march(3)
     shown = cast.clerk.post("{case}/referrals", `{"agencies":["health"]}`)
     expect shown.text_at("status") == "in_review"
     expect shown.text_at("referrals.fire.deadline") == "2027-03-15"

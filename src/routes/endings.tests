@@ -1,6 +1,6 @@
 import tasks
-import server/scenarios { move_clock }
-import ../scenes { a_question, admin, an_answer, approval, fire, refusal, with_cast }
+import server/scenarios
+import ../scenes { a_question, admin, an_answer, approval, fire, on_march, refusal, with_cast }
 
 with scenarios
 
@@ -14,7 +14,7 @@ test "a license issues once every agency has approved, in person or by default" 
     _ = cast.fay.post("{case}/referrals/fire/decision", approval)
     expect cast.clerk.post("{case}/license", "").text_at("error") == "not_all_approved"
 
-    move_clock(24h * 20)
+    on_march(21)
     expect cast.ann.post("{case}/license", "").status() == 403
     issued = cast.clerk.post("{case}/license", "")
     expect issued.text_at("status") == "licensed" and issued.text_at("licensed_on") == "2027-03-21"
@@ -39,7 +39,7 @@ test "a refusal, even by default, can't be licensed or hidden by withdrawing" {
   with_cast(cast => {
     case = cast.file_and_assign()
     if not by_default { _ = cast.fay.post("{case}/referrals/fire/decision", refusal) }
-    move_clock(24h * 15)
+    on_march(16)
     expect cast.clerk.post("{case}/license", "").status() == 409
     expect cast.ann.post("{case}/withdrawal", withdrawal).text_at("error") == "case_closed"
   })
@@ -51,7 +51,7 @@ test "withdrawal stops every clock for good" {
     _ = cast.fay.post("{case}/referrals/fire/request", a_question)
     expect cast.ann.post("{case}/withdrawal", withdrawal).text_at("status") == "withdrawn"
 
-    move_clock(24h * 30)
+    on_march(31)
     expect cast.ann.get(case).text_at("referrals.health.status") == "stopped"
     expect cast.ann.post("{case}/referrals/fire/answer", an_answer).status() == 409
     expect cast.hal.post("{case}/referrals/health/decision", approval).text_at("error")
@@ -73,7 +73,7 @@ test "a clerk may withdraw a case only before it's referred" {
 test "of a license, a further referral and a withdrawal at once, a license excludes the others" {
   with_cast(cast => {
     case = cast.file_and_refer(["health"])
-    move_clock(24h * 15)
+    on_march(16)
     (issued, referred, withdrawn) = simulate(
       only: [],
       () => tasks.all(

@@ -1,5 +1,5 @@
-import server/scenarios { move_clock }
-import ../scenes { add_person, admin, with_server }
+import server/scenarios
+import ../scenes { add_person, admin, on_march, with_server }
 
 with scenarios
 
@@ -13,7 +13,7 @@ test "only an administrator sets holidays, and only for days that haven't begun"
     expect admin().put("/calendar/holidays/2027-03-02", holiday).status() == 204
     expect admin().put("/calendar/holidays/2027-03-03", holiday).status() == 204
 
-    move_clock(24h)
+    on_march(2)
     expect admin().delete("/calendar/holidays/2027-03-02").text_at("error") == "day_has_begun"
     expect admin().delete("/calendar/holidays/2027-03-03").status() == 204
     expect clerk.get("/calendar").json_at("holidays")

@@ -1,5 +1,5 @@
-import server/scenarios { move_clock }
-import ../scenes { a_question, add_person, approval, queue, refer, take_up, with_cast }
+import server/scenarios
+import ../scenes { a_question, add_person, approval, on_march, queue, refer, take_up, with_cast }
 
 with scenarios
 
@@ -18,7 +18,7 @@ test "work moves from one queue to the next" {
     expect queue(cast.fay) == "await_answer" and queue(cast.ann) == "answer"
 
     _ = cast.fay.post("{case}/referrals/fire/decision", approval)
-    move_clock(24h * 15)
+    on_march(16)
     expect queue(cast.clerk) == "issue_license" and queue(cast.hal) == "" and queue(cast.ann) == ""
 
     _ = cast.clerk.post("{case}/license", "")
@@ -31,7 +31,7 @@ test "a queue has the nearest deadline first" {
     older = cast.file()
     _ = cast.file()
     _ = cast.file_and_refer()
-    move_clock(24h)
+    on_march(2)
     refer(cast.clerk, older, ["fire"])
     expect queue(cast.clerk) == "assign assign assign refer"
     expect cast.fay.get("/queue").text_at("items.0.deadline") == "2027-03-15"
@@ -64,7 +64,7 @@ test "cases are listed newest first, by page, and by their status as of today" {
     expect newer.ends_with(first.text_at("items.0.id"))
       and older.ends_with(second.text_at("items.0.id"))
 
-    move_clock(24h * 15)
+    on_march(16)
     counts = ["status=refused", "status=in_review", "business=b.1", "business=B2"].map(
       query => cast.clerk.get("/cases?{query}").int_at("items.size")
     )

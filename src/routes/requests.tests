@@ -1,6 +1,7 @@
-import server/scenarios { Reply, move_clock }
+import server/scenarios { Reply }
 import ../scenes {
-  Cast, a_question, add_person, an_answer, lenient_fire, refusal, set_terms, with_cast,
+  Cast, a_question, add_person, an_answer, late_on_march, lenient_fire, on_date, on_march, refusal,
+  refused, set_terms, with_cast,
 }
 
 with scenarios
@@ -8,10 +9,10 @@ with scenarios
 test "a request pauses that agency's clock alone, until the applicant answers" {
   with_cast(cast => {
     case = cast.file_and_assign()
-    move_clock(24h * 2)  // It's Wednesday, and fire has 8 days left after today.
+    on_march(3)  // It's Wednesday, and fire has 8 days left after today.
     expect cast.fay.post("{case}/referrals/fire/request", a_question).status() == 200
 
-    move_clock(24h * 28)
+    on_march(31)
     shown = cast.ann.get(case)
     expect shown.text_at("referrals.fire.status") == "paused"
     expect shown.json_at("referrals.fire.request")
@@ -33,13 +34,13 @@ test "a request that's too soon or one too many is refused, and pauses nothing" 
     expect cast.fay.post(ask, a_question).text_at("error") == "request_pending"
     _ = cast.ann.post("{case}/referrals/fire/answer", an_answer)
 
-    move_clock(24h)
+    on_march(2)
     expect cast.fay.post(ask, a_question).text_at("error") == "request_too_soon"
-    move_clock(24h)
+    on_march(3)
     expect cast.fay.post(ask, a_question).status() == 200
     _ = cast.ann.post("{case}/referrals/fire/answer", an_answer)
 
-    move_clock(48h)
+    on_march(5)
     expect cast.fay.post(ask, a_question).text_at("error") == "no_requests_left"
     expect cast.ann.get(case).text_at("referrals.fire.deadline") == "2027-03-15"
   })
@@ -49,9 +50,9 @@ test "a request can be made on the last day of its window, and not on the next" 
   with_cast(cast => {
     first = cast.file_and_assign()
     second = cast.file_and_assign()
-    move_clock(24h * 7)
+    on_march(8)
     expect cast.fay.post("{first}/referrals/fire/request", a_question).status() == 200
-    move_clock(24h)
+    on_march(9)
     expect cast.fay.post("{second}/referrals/fire/request", a_question).text_at("error")
       == "request_too_late"
   })
@@ -60,9 +61,9 @@ test "a request can be made on the last day of its window, and not on the next" 
 test "an agency that asks on its last day has a day to read the answer" {
   with_cast(cast => {
     case = cast.file_and_assign()
-    move_clock(24h * 14)
+    on_march(15)
     expect cast.hal.post("{case}/referrals/health/request", a_question).status() == 200
-    move_clock(24h * 3 + 14h + 59m)
+    late_on_march(18)
     answered = cast.ann.post("{case}/referrals/health/answer", an_answer)
     expect answered.text_at("referrals.health.deadline") == "2027-03-19"
   })
@@ -84,7 +85,7 @@ test "an officer needn't wait for an answer that never comes" {
   with_cast(cast => {
     fire = "{cast.file_and_assign()}/referrals/fire"
     _ = cast.fay.post("{fire}/request", a_question)
-    move_clock(24h * 365)
+    on_date("2028-02-29")
     expect cast.fay.post("{fire}/decision", refusal).status() == 200
     expect cast.ann.post("{fire}/answer", an_answer).status() == 409
   })
@@ -103,21 +104,21 @@ test "an agency that asked on its last day can't ask again, and its default foll
   with_cast(cast => {
     set_terms("fire", lenient_fire)
     case = cast.file_and_assign([:finn])
-    move_clock(24h * 14)
+    on_march(15)
     expect ask_as_finn(cast, case).status() == 200
     expect deadline_after_answer(cast, case) == "2027-03-16"
 
-    for _ in 15..=16 {
-      refused = ask_as_finn(cast, case)
-      expect refused.status() == 409 and refused.text_at("error") == "request_too_late"
+    for day in 15..=16 {
+      on_march(day)
+      expect refused(ask_as_finn(cast, case)) == "409 request_too_late"
       expect cast.ann.get(case).int_at("referrals.fire.requests_made") == 1
-      move_clock(24h)
     }
 
+    on_march(17)
     expect cast.ann.get(case).json_at("referrals.fire.decision")
       == `{"verdict":"approved","on":"2027-03-16","is_deemed":true}`
-    late = cast.finn.post("{case}/referrals/fire/decision", refusal)
-    expect late.status() == 409 and late.text_at("error") == "already_decided"
+    expect refused(cast.finn.post("{case}/referrals/fire/decision", refusal))
+      == "409 already_decided"
   })
 }
 
@@ -125,12 +126,12 @@ test "the extra day is only for deciding, however long the window for requests i
   with_cast(cast => {
     set_terms("fire", lenient_fire.replace(`"within_days": 10`, `"within_days": 1000`))
     case = cast.file_and_assign([:finn])
-    move_clock(24h * 14)
+    on_march(15)
     expect ask_as_finn(cast, case).status() == 200
-    move_clock(24h * 3)
+    on_march(18)
     expect deadline_after_answer(cast, case) == "2027-03-19"
 
-    move_clock(24h)
+    on_march(19)
     expect ask_as_finn(cast, case).text_at("error") == "request_too_late"
     expect cast.finn.post("{case}/referrals/fire/decision", refusal).status() == 200
   })
@@ -140,11 +141,11 @@ test "an agency that asked on its last day but one can still ask on its last" {
   with_cast(cast => {
     set_terms("fire", lenient_fire)
     case = cast.file_and_assign([:finn])
-    move_clock(24h * 11)
+    on_march(12)
     expect ask_as_finn(cast, case).status() == 200
     expect deadline_after_answer(cast, case) == "2027-03-15"
 
-    move_clock(24h * 3)
+    on_march(15)
     expect ask_as_finn(cast, case).int_at("referrals.fire.request.days_left") == 1
     expect deadline_after_answer(cast, case) == "2027-03-16"
   })
@@ -154,10 +155,10 @@ test "on its extra day, an agency that has used up its requests is told that" {
   with_cast(cast => {
     set_terms("fire", lenient_fire.replace(`"max_count": 3`, `"max_count": 1`))
     case = cast.file_and_assign([:finn])
-    move_clock(24h * 14)
+    on_march(15)
     expect ask_as_finn(cast, case).status() == 200
     expect deadline_after_answer(cast, case) == "2027-03-16"
-    move_clock(24h)
+    on_march(16)
     expect ask_as_finn(cast, case).text_at("error") == "no_requests_left"
   })
 }

@@ -1,6 +1,6 @@
 import tasks
 import server/scenarios { move_clock }
-import ../scenes { admin, approval, refusal, with_cast }
+import ../scenes { admin, approval, late_on_march, on_march, refusal, with_cast }
 
 with scenarios
 
@@ -24,7 +24,7 @@ test "only the assigned officer decides, and only once" {
 test "reassignment hands over the referral, and leaves its clock alone" {
   with_cast(cast => {
     fire = "{cast.file_and_assign()}/referrals/fire"
-    move_clock(24h * 3)
+    on_march(4)
     expect cast.clerk.put("{fire}/officer", `{"officer":"hal"}`).status() == 400
     expect cast.fay.put("{fire}/officer", `{"officer":"finn"}`).status() == 403
     shown = cast.clerk.put("{fire}/officer", `{"officer":"finn"}`)
@@ -37,7 +37,7 @@ test "reassignment hands over the referral, and leaves its clock alone" {
 test "an officer can decide in the last minute, and not in the next" {
   with_cast(cast => {
     case = cast.file_and_assign()
-    move_clock(24h * 14 + 14h + 59m)
+    late_on_march(15)
     expect cast.fay.post("{case}/referrals/fire/decision", approval).status() == 200
     move_clock(1m)
     expect cast.hal.post("{case}/referrals/health/decision", refusal).text_at("error")

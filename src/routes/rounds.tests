@@ -1,9 +1,9 @@
 import tasks
-import server/scenarios { Reply, TestClient, kill, move_clock, start }
+import server/scenarios { Reply, TestClient, kill, start }
 import ../scenes {
   Cast, a_question, a_reason, a_tie_found, admin, an_answer, appealable, approval, last_entry,
-  on_march, one_request_fire, queue, refusal, refused, set_terms, some_grounds, strict_health,
-  take_and_decide, take_up, tie, with_cast,
+  on_date, on_march, one_request_fire, queue, refusal, refused, set_terms, some_grounds,
+  strict_health, take_and_decide, take_up, tie, with_cast,
 }
 
 with scenarios
@@ -85,10 +85,10 @@ test "a new round has all of its requests, and its own extra day" {
     referral = "{case}/referrals/health"
     holly = scenes.add_officer("holly", "health")
     for (officer, last_day, extra_day) in [
-      (cast.hal, 21, "2027-03-22"),
-      (holly, 41, "2027-04-11"),
+      (cast.hal, "2027-03-21", "2027-03-22"),
+      (holly, "2027-04-10", "2027-04-11"),
     ] {
-      on_march(last_day)
+      on_date(last_day)
       take_up(officer, case, "health")
       expect officer.post("{referral}/request", a_question).status() == 200
       expect cast.ann.post("{referral}/answer", an_answer).text_at("referrals.health.deadline")
@@ -252,7 +252,7 @@ test "a deemed refusal can be appealed, and is in the history even if it wasn't 
     expect appeal_by(cast, case, "health") == "2027-03-28"
     expect cast.appeal(case, "health").text_at("referrals.health.deadline") == "2027-04-15"
 
-    on_march(31 + 16)
+    on_date("2027-04-16")
     for _ in 0..2 {
       history = cast.ann.get("{case}/history")
       expect history.int_at("items.size") == 7
