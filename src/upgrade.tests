@@ -10,7 +10,7 @@
 // B-6  Finn asked on March 3, and was answered on the 4th. He asked and was answered on March 15.
 // B-7  Finn asked and was answered on March 3, and again on March 15.
 import server/scenarios { TestClient, becomes_true, kill, move_clock, start }
-import ./first_release { with_old_cases }
+import ./fake_first_release { with_old_cases }
 import ./main
 import ./scenes {
   a_question, a_tie_found, admin, admin_setting, an_answer, appealable, approval, hand_over,

@@ -1,5 +1,5 @@
-// Stands in for the first release, to write more data than could be kept in old_data/. It saves the
-// same rows, with no known owners and no extra days.
+// A helper for upgrade.tests. It stands in for the first release, to write more data than could be
+// committed. It saves the same rows, with no known owners and no extra days.
 import server/rules
 import server/saved_state { Tx }
 import server/scenarios { start }
