@@ -1,8 +1,9 @@
 // A default is flagged if the officer who let the time run out has a tie.
 import server/scenarios
 import ./scenes {
-  Cast, a_tie_found, appealable, application_for, last_entry, lenient_fire, on_march, queue,
-  refused, set_terms, some_grounds, strict_health, tie, with_cast,
+  Cast, a_tie_found, add_officer, admin, allow_appeals, appealable, application_for, events,
+  hand_over, last_entry, lenient_fire, on_march, queue, refer, refusal, refused, set_terms,
+  some_grounds, strict_health, take_and_decide, take_up, tie, with_cast,
 }
 
 with scenarios
@@ -87,5 +88,74 @@ test "a deemed refusal can be set aside for a tie, and an appeal against one bar
       == "2027-04-11"
     expect cast.ann.post("{other}/referrals/health/appeal", some_grounds).status() == 200
     expect cast.hal.post("{other}/referrals/health/take", "").status() == 200
+  })
+}
+
+test "after a handover, a default is flagged for the colleague's tie, and not the first officer's" {
+  with_cast(cast => {
+    allow_appeals()
+    cases = ["77", "78", "79"].map(id => cast.file_and_assign([:fay], application_for(id)))
+    expect tie(cast.clerk, "finn", "077") == 201
+    on_march(2)
+    expect hand_over(cast.clerk, "fay", "finn").body == `{"moved":2}`
+    expect events(cast.clerk, cases[0]) == "filed referred assigned unassigned"
+
+    on_march(16)
+    for (officer, business) in [("fay", "77"), ("fay", "78"), ("finn", "79")] {
+      expect tie(cast.clerk, officer, business) == 201
+    }
+
+    for case in cases[..2] {
+      expect cast.flags(case) == "[]"
+      expect cast.clerk.post("{case}/license", "").text_at("status") == "licensed"
+    }
+
+    expect cast.flags(cases[2]) == `["fire"]`
+    expect refused(cast.clerk.post("{cases[2]}/license", "")) == "409 decided_with_tie"
+  })
+}
+
+test "a default is flagged through a later case's owner, even once its officer has left" {
+  with_cast(cast => {
+    allow_appeals()
+    case = cast.file_and_assign([:fay], application_for("77"))
+    on_march(16)
+    expect admin().put("/people/fay/agency", `{"agency":"health"}`).status() == 200
+    expect admin().delete("/people/fay/token").status() == 204
+    expect tie(cast.clerk, "fay", "P9") == 201
+    later = cast.file(application_for("077", "P9"))
+    expect cast.flags(case) == "[]"
+
+    refer(cast.clerk, later, ["health"])
+    expect cast.flags(case) == `["fire"]`
+    expect refused(cast.clerk.post("{case}/license", "")) == "409 decided_with_tie"
+    expect events(cast.clerk, case) == "filed referred assigned deemed_approved"
+  })
+}
+
+test "an appeal that ran out in a tied officer's hands can be set aside, and is still that appeal" {
+  with_cast(cast => {
+    allow_appeals()
+    flo = add_officer("flo", "fire")
+    case = cast.file_and_refer(["fire"])
+    referral = "{case}/referrals/fire"
+    take_and_decide(cast.fay, case, "fire", refusal)
+    on_march(2)
+    expect cast.ann.post("{referral}/appeal", some_grounds).status() == 200
+    take_up(cast.finn, case, "fire")
+
+    on_march(17)
+    expect tie(cast.clerk, "finn", "B1") == 201
+    expect cast.clerk.get(case).json_at("referrals.fire.decision")
+      == `{"verdict":"refused","on":"2027-03-16","is_deemed":true}`
+    expect cast.flags(case) == `["fire"]` and queue(cast.clerk) == ""
+
+    shown = cast.clerk.post("{referral}/set-aside", a_tie_found)
+    expect shown.text_at("referrals.fire.deadline") == "2027-03-31"
+    expect shown.text_at("referrals.fire.terms.by_default") == "refused"
+    expect shown.int_at("referrals.fire.earlier_decisions.size") == 2
+    expect refused(cast.fay.post("{referral}/take", "")) == "403 same_officer"
+    expect refused(cast.finn.post("{referral}/take", "")) == "403 conflict_of_interest"
+    expect flo.post("{referral}/take", "").status() == 200
   })
 }

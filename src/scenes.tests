@@ -60,6 +60,13 @@ pub fn appealable(terms: Str, days: Int) -> Text {
   terms.replace(`"requests"`, "\"appeal_days\": {days}, \"requests\"")
 }
 
+// Gives fire `lenient_fire`'s terms and health `strict_health`'s, with 3 requests each, and 5 and 7
+// days to appeal.
+pub fn allow_appeals() {
+  set_terms("fire", appealable(lenient_fire, 5))
+  set_terms("health", appealable(strict_health.replace(`"max_count": 1`, `"max_count": 3`), 7))
+}
+
 // Changes the terms of an agency that's already there.
 pub fn set_terms(agency: Str, terms: Str) {
   expect admin().put("/agencies/{agency}", terms).status() == 200
@@ -216,6 +223,12 @@ pub fn late_on_march(day: Int) {
 }
 
 pub fn refused(reply: Reply) -> Text { "{reply.status()} {reply.text_at("error")}" }
+
+// Returns the kinds of event that the client is shown in a case's history, with spaces between.
+pub fn events(client: TestClient, case: Str) -> Text {
+  history = client.get("{case}/history")
+  List.filled_by(history.int_at("items.size"), i => history.text_at("items.{i}.event")).join(" ")
+}
 
 // Returns the entry that's `back` before the last one that the client is shown, as JSON.
 pub fn last_entry(client: TestClient, case: Str, back: Int = 0) -> Text {

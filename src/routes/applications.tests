@@ -1,5 +1,7 @@
 import server/scenarios { power_loss, start }
-import ../scenes { a_question, add_person, approval, bistro, with_cast }
+import ../scenes {
+  a_question, a_reason, add_person, an_owner, approval, bistro, events, refused, with_cast,
+}
 
 with scenarios
 
@@ -33,6 +35,26 @@ test "only an applicant files, and has to name an owner" {
   })
 }
 
+test "an application may list one owner twice, but a clerk can't add them again" {
+  with_cast(cast => {
+    case = cast.file(bistro.replace(`"Pat"}`, `"Pat"}, {"id": "0-p1", "name": "Pat"}`))
+    shown = cast.ann.get(case)
+    expect [0, 1].map(at => shown.text_at("owners.{at}.id")) == ["P1", "0P1"]
+    expect refused(cast.clerk.post("{case}/owners", an_owner("00P1"))) == "409 already_an_owner"
+    expect events(cast.clerk, case) == "filed"
+  })
+}
+
+test "an applicant may file 1,000 cases, and withdrawing one makes no room" {
+  set_time_limit(120s)
+  with_cast(cast => {
+    cases = List.filled_by(1000, _ => cast.file())
+    expect refused(cast.ann.post("/cases", bistro)) == "409 over_quota"
+    expect cast.ann.post("{cases[0]}/withdrawal", a_reason).status() == 200
+    expect refused(cast.ann.post("/cases", bistro)) == "409 over_quota"
+  })
+}
+
 test "a history's pages have each entry that the caller may see, once and in order" {
   limit = each(1..=4)
   with_cast(cast => {
@@ -44,15 +66,15 @@ test "a history's pages have each entry that the caller may see, once and in ord
       (cast.hal, "filed referred assigned information_requested"),
       (cast.clerk, "filed referred referred assigned assigned information_requested approved"),
     ] {
-      var events = List<Text>(), cursor = ""
+      var kinds = List<Text>(), cursor = ""
       loop {
         page = reader.get("{case}/history?limit={limit}&from={cursor}")
-        events += List.filled_by(page.int_at("items.size"), i => page.text_at("items.{i}.event"))
+        kinds += List.filled_by(page.int_at("items.size"), i => page.text_at("items.{i}.event"))
         if page.json_at("next") == "null" { break }
         cursor = page.text_at("next")
       }
 
-      expect events.join(" ") == expected
+      expect kinds.join(" ") == expected
     }
 
     for (cursor, size) in [("junk", 5), ("-1", 5), ("99", 0)] {

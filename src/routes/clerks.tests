@@ -1,5 +1,5 @@
 import server/scenarios
-import ../scenes { admin, fire, on_march, with_cast }
+import ../scenes { admin, fire, on_march, refused, to_fire, with_cast }
 
 with scenarios
 
@@ -28,6 +28,18 @@ test "only a clerk refers, and one bad agency refuses the whole list" {
     expect cast.clerk.post("{case}/referrals", `{"agencies":["fire","fire"]}`).text_at("error")
       == "already_referred"
     expect cast.clerk.get(case).text_at("status") == "submitted"
+  })
+}
+
+test "a case may have 50 agencies, and no more" {
+  with_cast(cast => {
+    agencies = List.filled_by(50, number => "agency-{number}")
+    for agency in agencies {
+      expect admin().put("/agencies/{agency}", fire).status() == 201
+    }
+
+    case = cast.file_and_refer(agencies.map(agency => agency[..]))
+    expect refused(cast.clerk.post("{case}/referrals", to_fire)) == "409 too_many"
   })
 }
 

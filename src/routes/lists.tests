@@ -1,5 +1,8 @@
 import server/scenarios
-import ../scenes { a_question, add_person, approval, on_march, queue, refer, take_up, with_cast }
+import ../scenes {
+  a_question, add_person, allow_appeals, approval, on_march, queue, refer, refusal, take_and_decide,
+  take_up, with_cast,
+}
 
 with scenarios
 
@@ -38,6 +41,35 @@ test "a queue has the nearest deadline first" {
     expect older.ends_with(cast.fay.get("/queue?offset=1").text_at("items.0.case"))
     expect cast.fay.get("/queue?offset=9").int_at("items.size") == 0
     expect cast.clerk.get("/queue?task=refer").int_at("total") == 1
+  })
+}
+
+test "an applicant's queue has each appeal until its last day, and then the answers that are due" {
+  with_cast(cast => {
+    allow_appeals()
+    waiting = cast.file_and_assign([:fay])
+    expect cast.fay.post("{waiting}/referrals/fire/request", a_question).status() == 200
+    turned_down = cast.file_and_refer()
+    on_march(4)
+    take_and_decide(cast.hal, turned_down, "health", refusal)
+    on_march(5)
+    take_and_decide(cast.fay, turned_down, "fire", refusal)
+
+    expected = [
+      ("appeal", copy turned_down, `"agency":"health","deadline":"2027-03-11"}`),
+      ("appeal", copy turned_down, `"agency":"fire","deadline":"2027-03-12"}`),
+      ("answer", waiting, `"agency":"fire"}`),
+    ]
+    for (day, lapsed) in [(5, 0), (12, 1)] {
+      on_march(day)
+      shown = cast.ann.get("/queue")
+      expect shown.int_at("total") == expected.size - lapsed
+      for at, (task, case, ending) in expected[lapsed..] {
+        expect shown.text_at("items.{at}.task") == task
+        expect "/cases/{shown.text_at("items.{at}.case")}" == case
+        expect shown.json_at("items.{at}").ends_with(ending)
+      }
+    }
   })
 }
 

@@ -1,6 +1,9 @@
 import tasks
 import server/scenarios { move_clock }
-import ../scenes { admin, approval, late_on_march, on_march, refusal, with_cast }
+import ../scenes {
+  a_question, admin, allow_appeals, approval, late_on_march, on_march, refer, refusal, refused,
+  with_cast,
+}
 
 with scenarios
 
@@ -18,6 +21,26 @@ test "only the assigned officer decides, and only once" {
     expect cast.fay.post("{fire}/decision", `{"verdict":"refused"}`).status() == 400
     expect cast.fay.post("{fire}/decision", refusal).text_at("status") == "refused"
     expect cast.fay.post("{fire}/decision", approval).text_at("error") == "already_decided"
+  })
+}
+
+test "another agency's officer gets a step's own refusal, but is told at once that they can't take it" {
+  with_cast(cast => {
+    allow_appeals()
+    case = cast.file_and_assign([:fay])
+    refer(cast.clerk, case, ["health"])
+    referral = "{case}/referrals/fire"
+    expect refused(cast.hal.post("{referral}/request", a_question)) == "403 not_assigned"
+    expect refused(cast.hal.post("{referral}/decision", approval)) == "403 not_assigned"
+
+    expect cast.fay.post("{referral}/decision", approval).status() == 200
+    expect refused(cast.hal.post("{referral}/request", a_question)) == "409 already_decided"
+    expect refused(cast.hal.post("{referral}/decision", approval)) == "409 already_decided"
+    expect refused(cast.hal.post("{referral}/take", "")) == "403 other_agency"
+
+    unreferred = "{case}/referrals/zoning"
+    expect refused(cast.hal.post("{unreferred}/decision", approval)) == "404 not_referred"
+    expect refused(cast.hal.post("{unreferred}/take", "")) == "403 other_agency"
   })
 }
 
