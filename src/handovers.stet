@@ -1,24 +1,44 @@
 // Hands all of an officer's open referrals to a colleague, a batch of cases at a time.
 part handover_proofs
 
+import server/http { SignedIn }
 import server/saved_state { Tx }
+import ./access
 import ./calendar { Today }
 import ./caseloads
 import ./cases { Case }
 import ./desk
 import ./history { Event }
 import ./referrals { Referral }
-import ./state { State }
+import ./state { State, database }
 
 pub data Handover { officer: Text, colleague: Text } where officer != colleague
 
-pub data Batch {
-  moved: Int,
+data Batch {
+  moved: Int,           // how many of this batch's referrals the colleague got
   done_through: Text?,  // the id of the last case that it looked at, or none if no more are left
 }
 
+// Returns how many referrals the colleague got. A caseload can be more than one change holds, so
+// each batch is a change of its own, and the last also saves that total under the receipt.
+pub fn run(clerk: SignedIn<Text>, handover: Handover, receipt: Str) -> Int {
+  var total = 0, done_through: Text? = none
+  loop {
+    saved = database.change(clerk, (state, tx) => {
+      _ = access.permit(state, tx.user_id, :handle_case)
+      batch = go_on(edit state, tx, handover, done_through)
+      if batch.done_through is none { state.handovers.insert(receipt, total + batch.moved) }
+      batch
+    })
+
+    total += saved.moved
+    done_through = saved.done_through
+    if done_through is none { return total }
+  }
+}
+
 // Hands over the officer's next few cases.
-pub fn go_on(edit state: State, tx: Tx, handover: Handover, done_through: Text?) -> Batch {
+fn go_on(edit state: State, tx: Tx, handover: Handover, done_through: Text?) -> Batch {
   spec today = (old state).calendar.today(tx.now)
   claim only_hands_over(old state, state, handover, today)
 

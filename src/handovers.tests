@@ -203,7 +203,8 @@ test "a handover that repeats an idempotency key gets the first reply, and moves
     expect hand_over(repeating, "fay", "finn").body == `{"moved":3}`
 
     d = cast.file_and_assign()
-    expect hand_over(repeating, "fay", "finn").body == `{"moved":3}`
+    repeat = hand_over(repeating, "fay", "finn")
+    expect repeat.body == `{"moved":3}` and repeat.contains("x-already-done")
     expect refused(hand_over(repeating, "fay", "flo")) == "409 key_reused"
     expect admin().delete("/people/finn/token").status() == 204
     expect hand_over(repeating, "fay", "finn").body == `{"moved":3}`
@@ -309,6 +310,20 @@ test "after a crash, the same key moves the rest, and counts just those" {
     }
 
     expect queued(cast.finn, "review") == cases
+  })
+}
+
+test "a handover that was cut short is checked again before it carries on" {
+  set_time_limit(120s)
+  with_caseload(50, (cast, _) => {
+    cast.begin_handover()
+    kill()
+    set_disk_fault(:ok)
+    start([])
+    left = queued(cast.fay, "review")
+    expect admin().delete("/people/finn/token").status() == 204
+    expect refused(hand_over(cast.with_key(), "fay", "finn")) == "400 unknown_officer"
+    expect queued(cast.fay, "review") == left
   })
 }
 

@@ -18,6 +18,7 @@ import ./routes/applications
 import ./routes/clerks
 import ./routes/conflicts
 import ./routes/endings
+import ./routes/handover
 import ./routes/holidays
 import ./routes/lists
 import ./routes/requests
@@ -34,6 +35,7 @@ fn add_routes(edit router: http.Router<Text>) {
   clerks.add_routes(edit router)
   conflicts.add_routes(edit router)
   endings.add_routes(edit router)
+  handover.add_routes(edit router)
   holidays.add_routes(edit router)
   lists.add_routes(edit router)
   requests.add_routes(edit router)
