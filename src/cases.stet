@@ -456,7 +456,8 @@ pub fn Case.keeps_decisions_of(self, earlier: Case) -> Bool {
   })
 }
 
-pub spec fn Case.is_marked_from(self, was: Case) -> Bool {
+// Whether this is `was`, with each referral left alone or just its extra day marked.
+pub spec fn Case.is_at_most_marked_from(self, was: Case) -> Bool {
   @has_file_of(was)
     and (every agency, _ in was.referrals { @referrals.has(agency) })
     and every agency, referral in @referrals {
@@ -466,7 +467,7 @@ pub spec fn Case.is_marked_from(self, was: Case) -> Bool {
 
 // Whether this case is an earlier version, with nothing changed but that extra days are marked.
 pub fn Case.only_marks_extra_days_of(self, earlier: Case) -> Bool {
-  claim result == @is_marked_from(earlier)
+  claim result == @is_at_most_marked_from(earlier)
 
   Case { applicant, filed_on, application, owners, referrals, ending } = earlier
   @applicant == applicant

@@ -34,16 +34,21 @@ pub type State {
   // How many referrals each handover that has finished moved, by its receipt.
   pub handovers: store.Table<Text, Int> = store.Table(),
 
-  // What upgrade.stet has done, in this release or an earlier one.
-  pub readonly is_upgraded: Bool = false,     // It has marked extra days.
-  pub readonly has_party_keys: Bool = false,  // It has counted owners and ties by their keys.
+  // Each is set when upgrade.stet finishes. An earlier release's upgrade did less, and set only the
+  // first.
+  pub readonly has_marked_extra_days: Bool = false,
+  pub readonly has_finished_upgrade: Bool = false,
 }
 
-pub State is store.Tables
+// These are stored under the names that earlier releases gave them.
+pub State is store.Tables {
+  has_marked_extra_days as "is_upgraded"
+  has_finished_upgrade as "has_party_keys"
+}
 
 pub fn State.finish_upgrade(edit self) {
-  @is_upgraded = true
-  @has_party_keys = true
+  @has_marked_extra_days = true
+  @has_finished_upgrade = true
 }
 
 // These go by what's saved, so they may still list a referral whose time has just run out.
@@ -98,6 +103,12 @@ SweepIndexes is store.Indexes<(Text, Text), Sweep> {
 
 pub const database = saved_state.Database<State>.new()
 
+// The one exception to the rules on histories and clocks: the upgrade may mark the extra days that
+// histories already show. No request is served until it has finished.
+fn is_excused_marking(before: State, old_case: Case?, case: Case) -> Bool {
+  not before.has_marked_extra_days and old_case is some(was) and case.only_marks_extra_days_of(was)
+}
+
 pub State is saved_state.Stored {
   // A token may be revoked while a request that used it is still running.
   fn check_caller(self, user: saved_state.AppUser, _now: Moment) {
@@ -116,8 +127,8 @@ pub State is saved_state.Stored {
       alarms: _,
       sweeps: _,
       handovers: _,
-      is_upgraded,
-      has_party_keys,
+      has_marked_extra_days,
+      has_finished_upgrade,
     } = after
 
     today = before.calendar.today(tx.now)
@@ -131,8 +142,8 @@ pub State is saved_state.Stored {
     kept_people_stay = tx.keeps_rule("a person is never removed", people_stay)
     proved require kept_people_stay
 
-    upgrade_stays =
-      (is_upgraded or not before.is_upgraded) and (has_party_keys or not before.has_party_keys)
+    upgrade_stays = (has_marked_extra_days or not before.has_marked_extra_days)
+      and (has_finished_upgrade or not before.has_finished_upgrade)
     kept_upgrade_stays = tx.keeps_rule("the upgrade is never undone", upgrade_stays)
     proved require kept_upgrade_stays
 
@@ -140,13 +151,10 @@ pub State is saved_state.Stored {
     kept_history_is_fixed = tx.keeps_rule("history is never edited or removed", history_is_fixed)
     proved require kept_history_is_fixed
 
-    // The upgrade may mark the extra days that histories already show. No request is served until
-    // it has finished.
-    is_upgrading = not before.is_upgraded
     is_recorded = cases.all_changes(before.cases, (id, old_case, new_case) => {
       case = new_case else return false
       history.entries.count_under(id) > before.history.entries.count_under(id)
-        or (is_upgrading and old_case is some(was) and case.only_marks_extra_days_of(was))
+        or is_excused_marking(before, old_case, case)
     })
 
     kept_is_recorded =
@@ -186,7 +194,7 @@ pub State is saved_state.Stored {
 
     clocks_keep_time = cases.all_changes(before.cases, (_, old_case, new_case) => {
       case = new_case else return true
-      (is_upgrading and old_case is some(was) and case.only_marks_extra_days_of(was))
+      is_excused_marking(before, old_case, case)
         or clock_rules.allow(old_case, case, agencies, today)
     })
 

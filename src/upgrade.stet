@@ -15,19 +15,22 @@ const counted_per_change = 200
 const marked_per_change = 10
 
 pub fn run() {
-  if database.state().has_party_keys { return }
-  case_ids = database.state().cases.all().keys()
-  for ids in case_ids.chunks(counted_per_change) {
-    database.change(rules.no_caller(), (state, tx) => count_owners(edit state, edit tx, ids))
-  }
-
-  if not database.state().is_upgraded { mark_all_extra_days() }
+  if database.state().has_finished_upgrade { return }
+  backfill_known_owners()
+  if not database.state().has_marked_extra_days { backfill_extra_days() }
   recuse_tied_officers()
   database.change(rules.no_caller(), (state, _) => state.finish_upgrade())
 }
 
+fn backfill_known_owners() {
+  case_ids = database.state().cases.all().keys()
+  for ids in case_ids.chunks(counted_per_change) {
+    database.change(rules.no_caller(), (state, tx) => count_batch(edit state, edit tx, ids))
+  }
+}
+
 // Counts the owners of those of these cases that a clerk has checked.
-fn count_owners(edit state: State, edit tx: Tx, ids: [Text]) {
+fn count_batch(edit state: State, edit tx: Tx, ids: [Text]) {
   claim state.ties.keeps((old state).ties)
 
   for id in ids {
@@ -38,27 +41,12 @@ fn count_owners(edit state: State, edit tx: Tx, ids: [Text]) {
   }
 }
 
-// A tie may reach more cases than it did, now that zeros at the start of an id don't count.
-fn recuse_tied_officers() {
-  for officer in database.state().ties.officers() {
-    database.change(rules.no_caller(), (state, tx) => {
-      tx.withhold_stored_responses(officer)
-      cases = state.cases.all_with_key(it => it.assignee, officer)
-      if cases.any(row => row.value().is_tied_to(officer, state.ties)) {
-        sweeps.start(edit state, tx, officer)
-      }
-    })
-  }
-
-  sweeps.finish_all()
-}
-
-fn mark_all_extra_days() {
+fn backfill_extra_days() {
   unmarked = cases_to_mark(database.state())
   for ids in unmarked.chunks(marked_per_change) {
     database.change(rules.no_caller(), (state, _) => {
-      if state.is_upgraded { panic("extra days are only marked once") }
-      mark_each(edit state, ids)
+      if state.has_marked_extra_days { panic("extra days are only marked once") }
+      mark_batch(edit state, ids)
     })
   }
 }
@@ -67,7 +55,7 @@ fn mark_all_extra_days() {
 spec fn only_marks(before: State, after: State) -> Bool {
   every id: Text {
     match (before.cases.row(id), after.cases.row(id)) {
-      (some(was), some(case)) => case.is_marked_from(was)
+      (some(was), some(case)) => case.is_at_most_marked_from(was)
       (was, case) => was is none and case is none
     }
   }
@@ -80,13 +68,13 @@ fn cases_to_mark(state: State) -> List<Text> {
   })
 }
 
-fn mark_each(edit state: State, ids: [Text]) {
+fn mark_batch(edit state: State, ids: [Text]) {
   claim only_marks(old state, state)
 
-  for id in ids { mark_extra_days(edit state, id) }
+  for id in ids { mark_case(edit state, id) }
 }
 
-fn mark_extra_days(edit state: State, id: Str) {
+fn mark_case(edit state: State, id: Str) {
   claim only_marks(old state, state)
 
   var case = state.cases.get(id) else panic("a case is never removed")
@@ -95,7 +83,7 @@ fn mark_extra_days(edit state: State, id: Str) {
 
   spec saved = case
   for agency in agencies {
-    invariant case.is_marked_from(saved)
+    invariant case.is_at_most_marked_from(saved)
 
     case.mark_extra_day(agency)
   }
@@ -124,4 +112,19 @@ fn lacks_mark(state: State, id: Str, agency: Str, referral: Referral) -> Bool {
   }
 
   days_run >= referral.terms.limit_days
+}
+
+// A tie may reach more cases than it did, now that zeros at the start of an id don't count.
+fn recuse_tied_officers() {
+  for officer in database.state().ties.officers() {
+    database.change(rules.no_caller(), (state, tx) => {
+      tx.withhold_stored_responses(officer)
+      cases = state.cases.all_with_key(it => it.assignee, officer)
+      if cases.any(row => row.value().is_tied_to(officer, state.ties)) {
+        sweeps.start(edit state, tx, officer)
+      }
+    })
+  }
+
+  sweeps.finish_all()
 }
