@@ -1,14 +1,5 @@
-// old_data/ is a data folder that the first release wrote, from March 1 to 15, 2027. Fire has the
-// terms of `lenient_fire`, and Fay has a tie to P-9. Each business has a case with owner P-1, which
-// was referred to fire on March 1.
-//
-// B-1  Fay has it. An earlier case was withdrawn without a referral, after a clerk had added P-9.
-// B-2  Fay approved it. A later case, which lists P-9, was referred.
-// B-3  Fay has it. A later case lists P-9, and is unchecked.
-// B-4  Finn asked on March 12, and was answered that day.
-// B-5  Finn asked on March 15, and is waiting.
-// B-6  Finn asked on March 3, and was answered on the 4th. He asked and was answered on March 15.
-// B-7  Finn asked and was answered on March 3, and again on March 15.
+// Each folder in test/old_data/ is the data that an earlier release wrote, and is named after what
+// that release added.
 import server/scenarios { TestClient, becomes_true, kill, move_clock, start }
 import ./fake_first_release { with_old_cases }
 import ./main
@@ -19,8 +10,6 @@ import ./scenes {
 }
 
 with scenarios
-
-const old_data = embed "old_data/"
 
 // The server doesn't listen until it has upgraded its data.
 fn await_upgrade() {
@@ -50,13 +39,6 @@ fn start_on(files: [(Str, [u8])], march_day: Int) {
   start_and_upgrade()
 }
 
-fn with_old_desk(scene: fn()) {
-  with_server(() => {
-    start_on(old_data, march_day: 15)
-    scene()
-  })
-}
-
 fn client(id: Str) -> TestClient { signed_in(id, admin().post("/people/{id}/token", "")) }
 
 // Returns the path of a business's newest case, or of the one that's `age` before it.
@@ -64,8 +46,28 @@ fn case_of(business: Str, age: Int = 0) -> Text {
   "/cases/{admin().get("/cases?business={business}").text_at("items.{age}.id")}"
 }
 
+// The first release (398358c) wrote this, from March 1 to 15, 2027. Fire has the terms of
+// `lenient_fire`, and Fay has a tie to P-9. Each business has a case with owner P-1, which was
+// referred to fire on March 1.
+//
+// B-1  Fay has it. An earlier case was withdrawn without a referral, after a clerk had added P-9.
+// B-2  Fay approved it. A later case, which lists P-9, was referred.
+// B-3  Fay has it. A later case lists P-9, and is unchecked.
+// B-4  Finn asked on March 12, and was answered that day.
+// B-5  Finn asked on March 15, and is waiting.
+// B-6  Finn asked on March 3, and was answered on the 4th. He asked and was answered on March 15.
+// B-7  Finn asked and was answered on March 3, and again on March 15.
+const first_release = embed "../test/old_data/first_release/"
+
+fn with_first_release(scene: fn()) {
+  with_server(() => {
+    start_on(first_release, march_day: 15)
+    scene()
+  })
+}
+
 test "the owners of stored cases count if a clerk had checked them" {
-  with_old_desk(() => {
+  with_first_release(() => {
     fay = client("fay")
     expect fay.post("{case_of("B-1")}/referrals/fire/decision", approval).text_at("error")
       == "conflict_of_interest"
@@ -75,7 +77,7 @@ test "the owners of stored cases count if a clerk had checked them" {
 }
 
 test "an officer who is tied through a stored case is recused at the first start, and only then" {
-  with_old_desk(() => {
+  with_first_release(() => {
     case = case_of("B-1")
     for _ in 0..2 {
       history = admin().get("{case}/history")
@@ -90,7 +92,7 @@ test "an officer who is tied through a stored case is recused at the first start
 }
 
 test "a stored referral can ask on its last day, but not if it's already on its extra one" {
-  with_old_desk(() => {
+  with_first_release(() => {
     finn = client("finn")
     expect finn.post("{case_of("B-4")}/referrals/fire/request", a_question).status() == 200
     expect client("ann").post("{case_of("B-5")}/referrals/fire/answer", an_answer).status() == 200
@@ -159,16 +161,17 @@ test "whatever cuts the upgrade short, a later start finishes it" {
   })
 }
 
-// The last release without rounds wrote this. Fire has 10 working days, and approves by default. On
-// March 2, 2027, Hal approved three cases for health, and Fay decided them for fire.
+// The release that added sweeps (c636e81) wrote this, and was the last without rounds. Fire has 10
+// working days, and approves by default. On March 2, 2027, Hal approved three cases for health, and
+// Fay decided them for fire.
 //
 // B-1  She refused the first. She approved the second, which was licensed.
 // B-2  She approved it, and then her tie to B-2 was recorded.
-const old_decided = embed "old_decided/"
+const sweeps_release = embed "../test/old_data/sweeps_release/"
 
 test "a stored refusal can be set aside but not appealed, and a stored license stands" {
   with_server(() => {
-    start_on(old_decided, march_day: 3)
+    start_on(sweeps_release, march_day: 3)
     (clerk, first, second) = (client("cleo"), case_of("B-1", 1), case_of("B-1"))
     set_terms("fire", appealable(lenient_fire, 5))
     appealed = client("ann").post("{first}/referrals/fire/appeal", some_grounds)
@@ -188,26 +191,26 @@ test "a stored refusal can be set aside but not appealed, and a stored license s
 
 test "a stored approval by a tied officer no longer leads to a license" {
   with_server(() => {
-    start_on(old_decided, march_day: 3)
+    start_on(sweeps_release, march_day: 3)
     clerk = client("cleo")
     expect queue(clerk) == "set_aside"
     expect clerk.post("{case_of("B-2")}/license", "").text_at("error") == "decided_with_tie"
   })
 }
 
-// The last release in which leading zeros counted wrote this. Fire has the terms of `lenient_fire`,
-// and Fay has ties to 0555, 00555 and 9. On March 1 she took these cases.
+// The release that added handovers (bd80481) wrote this, and was the last in which leading zeros
+// counted. Fire has the terms of `lenient_fire`, and Fay has ties to 0555, 00555 and 9. On March 1
+// she took these cases.
 //
-// 555   Three. On March 2 she approved the first, with an idempotency key, and the second, which
-// was
-//       licensed.
+// 555   Three. On March 2 she approved the first, with an idempotency key. She also approved the
+//       second, which was licensed.
 // 77    One. A later case is for 0077, and a clerk added the owner 009 to it.
 // 5550  One, whose owner is 90.
-const old_zeros = embed "old_zeros/"
+const handovers_release_zeros = embed "../test/old_data/handovers_release_zeros/"
 
 test "the first start recuses an officer whose stored tie was hidden by zeros, and only once" {
   with_server(() => {
-    start_on(old_zeros, march_day: 3)
+    start_on(handovers_release_zeros, march_day: 3)
     clerk = client("cleo")
     for _ in 0..2 {
       assignable = clerk.get("/queue?task=assign")
@@ -231,8 +234,8 @@ test "whatever cuts the first start short, each officer whom it bars is recused 
   set_time_limit(120s)
 
   // A power failure would undo what `start_on` writes, so the disk starts with these.
-  paths = old_zeros.map(((name, _)) => "data/{name}")
-  files = List.filled_by(paths.size, at => (paths[at][..], old_zeros[at].1))
+  paths = handovers_release_zeros.map(((name, _)) => "data/{name}")
+  files = List.filled_by(paths.size, at => (paths[at][..], handovers_release_zeros[at].1))
   scenarios.run(main.main, autostart: false, settings: [admin_setting], files: files, () => {
     on_march(3)
     start_through_faults()
@@ -244,7 +247,7 @@ test "whatever cuts the first start short, each officer whom it bars is recused 
 
 test "a stored tie that zeros hid blocks a license, and is listed as before" {
   with_server(() => {
-    start_on(old_zeros, march_day: 2)
+    start_on(handovers_release_zeros, march_day: 2)
     (clerk, approved) = (client("cleo"), case_of("555", 2))
     expect clerk.get(approved).json_at("decided_with_tie") == `["fire"]`
     expect refused(clerk.post("{approved}/license", "")) == "409 decided_with_tie"
@@ -264,11 +267,11 @@ test "a stored tie that zeros hid blocks a license, and is listed as before" {
 // The same release wrote this. On March 1 Fay took a case for B-1, which was approved by default.
 // On March 16 her tie to B-1 was recorded. She then took a case for B-2, which Cleo handed to Finn
 // with an idempotency key.
-const old_default = embed "old_default/"
+const handovers_release_default = embed "../test/old_data/handovers_release_default/"
 
 test "a stored default that ran out in a tied officer's hands no longer leads to a license" {
   with_server(() => {
-    start_on(old_default, march_day: 16)
+    start_on(handovers_release_default, march_day: 16)
     (clerk, case) = (client("cleo"), case_of("B-1"))
     expect clerk.get(case).json_at("referrals.fire.decision")
       == `{"verdict":"approved","on":"2027-03-15","is_deemed":true}`
@@ -282,7 +285,7 @@ test "a stored default that ran out in a tied officer's hands no longer leads to
 
 test "a handover that an earlier release made isn't done again for its key" {
   with_server(() => {
-    start_on(old_default, march_day: 16)
+    start_on(handovers_release_default, march_day: 16)
     expect hand_over(client("cleo"), "finn", "fay").body == `{"moved":1}`
     repeating = client("cleo").with_header("idempotency-key", "a-key-that-cleo-has-kept")
     expect hand_over(repeating, "fay", "finn").body == `{"moved":1}`
