@@ -152,20 +152,20 @@ pub fn Case.add_owner(edit self, owner: Party) {
 
 // Whether an officer has a tie to the business, or to any of its listed or known owners.
 pub spec fn Case.has_tie(self, officer: Str, ties: Ties) -> Bool {
-  business = @application.business.key()
-  ties.has(officer, business)
-    or any owner in @owners { ties.has(officer, owner.key()) }
-    or any owner: Text {
-      ties.known_owners.has((business, owner)) and ties.has(officer, owner)
+  bare_business = @application.business.bare_id()
+  ties.has(officer, bare_business)
+    or any owner in @owners { ties.has(officer, owner.bare_id()) }
+    or any bare_owner: Text {
+      ties.known_owners.has((bare_business, bare_owner)) and ties.has(officer, bare_owner)
     }
 }
 
 pub fn Case.is_tied_to(self, officer: Str, ties: Ties) -> Bool {
   claim result == @has_tie(officer, ties)
 
-  ties.link(officer, @application.business.key())
-    or ties.link_to_any(officer, @owners)
-    or ties.link_to_known_owner(officer, @application.business)
+  ties.is_tied_to(officer, @application.business.id)
+    or ties.is_tied_to_any(officer, @owners)
+    or ties.is_tied_to_known_owner(officer, @application.business)
 }
 
 // Whether an agency's latest round was decided, or left to run out, by an officer who has turned

@@ -106,11 +106,14 @@ pub fn set_alarm(edit state: State, id: Str, case: Case, today: Today) {
 // Makes a checked case's owners count on all of its business's cases. Returns the officers who have
 // a tie to a newly known one, and starts a sweep of each one's cases.
 pub fn count_owners(edit state: State, edit tx: Tx, case: Case) -> Set<Text> {
-  spec business = case.application.business.key()
-  claim every owner in case.owners { state.ties.known_owners.has((business, owner.key())) }
+  spec bare_business = case.application.business.bare_id()
+  claim every owner in case.owners {
+    state.ties.known_owners.has((bare_business, owner.bare_id()))
+  }
+
   claim state.ties.keeps((old state).ties)
   claim every officer: Text {
-    if (old state.ties).has_tie_to_new_owner(officer, business, case.owners) {
+    if (old state.ties).has_tie_to_new_owner(officer, bare_business, case.owners) {
       result.has(officer) and sweeps.is_ahead(state, tx.user_id, officer)
     }
   }

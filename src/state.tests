@@ -61,8 +61,8 @@ fn record(edit state: State) {
   })
 }
 
-fn add_tie(edit state: State, party: PartyId = id_of("P1")) {
-  _ = state.ties.record("fay", party, Tie { reason: "Aunt", recorded_by: "fay", recorded_at: now })
+fn add_tie(edit state: State, id: PartyId = id_of("P1")) {
+  _ = state.ties.record("fay", id, Tie { reason: "Aunt", recorded_by: "fay", recorded_at: now })
 }
 
 // Returns the name of the rule that the change breaks, or "".

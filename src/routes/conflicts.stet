@@ -27,8 +27,13 @@ fn permit_ties_of(state: State, user_id: Str, officer: Str) {
 
 data TieView is Json { party: Text, reason: Text, recorded_by: Text, recorded_at: Moment }
 
-fn view(party: Str, tie: Tie) -> TieView {
-  TieView { party, reason: tie.reason, recorded_by: tie.recorded_by, recorded_at: tie.recorded_at }
+fn view(party_id: Str, tie: Tie) -> TieView {
+  TieView {
+    party: party_id,
+    reason: tie.reason,
+    recorded_by: tie.recorded_by,
+    recorded_at: tie.recorded_at,
+  }
 }
 
 fn list_ties(user: SignedIn<Text>, request: Request, id: Str, wanted: Wanted) -> Page<TieView> {
@@ -44,16 +49,16 @@ data NewTie is Json { party: TypedId, reason: Prose }
 fn record_tie(user: SignedIn<Text>, request: Request, id: Str, new: NewTie) -> Response {
   response = database.write(request, user, (state, tx) => {
     permit_ties_of(state, tx.user_id, id)
-    party = parties.id_of(new.party)
+    party_id = parties.id_of(new.party)
     tie = Tie { reason: new.reason, recorded_by: tx.user_id, recorded_at: tx.now }
-    if not state.ties.record(id, party, tie) {
+    if not state.ties.record(id, party_id, tie) {
       fail error.conflict("that tie is already recorded", code: "already_recorded")
     }
 
     sweeps.start(edit state, tx, id)
     tx.withhold_stored_responses(id)
     tx.allow_when_full()
-    http.json_of(201, view(Text(party), tie))
+    http.json_of(201, view(Text(party_id), tie))
   })
 
   sweeps.wait_for(user.id)
