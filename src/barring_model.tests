@@ -39,7 +39,7 @@ data ModelCase {
   is_referred: Bool = false,
   has_added_owner: Bool = false,
   has_ended: Bool = false,
-  holder: Officer? = none,
+  assignee: Officer? = none,
   is_approved: Bool = false,
   is_deemed: Bool = false,
   decider: Officer? = none,  // whoever approved it, or had it when its time ran out
@@ -125,26 +125,31 @@ fn World.take_step(edit self, step: Step) {
       edit case = @cases[@at(pick)]
       _ = @cast.ann.post("{case.path}/withdrawal", a_reason)
       case.has_ended = true
-      case.holder = none
+      case.assignee = none
     }
     :tie_to_owner(officer, owner) => @add_tie(officer, owner.name)
     :tie_to_business(officer, business) => @add_tie(officer, business.name)
     :take_up(pick, officer) => {
       case = @cases[@at(pick)]
       is_free =
-        case.is_referred and not case.has_ended and case.holder is none and not case.is_approved
+        case.is_referred and not case.has_ended and case.assignee is none and not case.is_approved
       works = is_free and not @is_barred(officer, case)
       reply = @client(officer).post("{case.path}/referrals/fire/take", "")
       expect (reply.status() == 200) == works
-      if works { @cases[@at(pick)].holder = officer }
+      if works { @cases[@at(pick)].assignee = officer }
     }
     :decide(pick, officer) => {
       case = @cases[@at(pick)]
-      works = case.holder == officer
+      works = case.assignee == officer
       reply = @client(officer).post("{case.path}/referrals/fire/decision", approval)
       expect (reply.status() == 200) == works
       if works {
-        @cases[@at(pick)] = ModelCase { ..case, holder: none, is_approved: true, decider: officer }
+        @cases[@at(pick)] = ModelCase {
+          ..case,
+          assignee: none,
+          is_approved: true,
+          decider: officer,
+        }
       }
     }
     :let_time_run_out => {
@@ -153,10 +158,10 @@ fn World.take_step(edit self, step: Step) {
         if case.is_referred and not case.has_ended and not case.is_approved {
           case = ModelCase {
             ..case,
-            holder: none,
+            assignee: none,
             is_approved: true,
             is_deemed: true,
-            decider: case.holder,
+            decider: case.assignee,
           }
         }
       }
@@ -184,8 +189,8 @@ fn World.take_step(edit self, step: Step) {
   }
 
   for at in 0..@cases.size {
-    if @cases[at].holder is some(officer) and @is_barred(officer, @cases[at]) {
-      @cases[at].holder = none
+    if @cases[at].assignee is some(officer) and @is_barred(officer, @cases[at]) {
+      @cases[at].assignee = none
       @cases[at].recusals += 1
     }
   }
@@ -210,7 +215,7 @@ fn World.compare(edit self) {
     shown = @cast.clerk.get(case.path)
     expect shown.int_at("owners.size") == case.owners.size
     expect shown.body.count(`"officer"`)
-      == Int(case.holder is not none or (case.is_approved and not case.is_deemed))
+      == Int(case.assignee is not none or (case.is_approved and not case.is_deemed))
         + case.officers_set_aside
     expect (shown.json_at("decided_with_tie") == `["fire"]`) == @is_decided_with_tie(case)
     expect @cast.clerk.get("/queue?task=set_aside").contains(case.path.trim_prefix("/cases/"))

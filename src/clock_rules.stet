@@ -85,7 +85,7 @@ fn starts_next_round(was: Referral, now: Referral, today: Today) -> Bool {
 pub spec fn is_lawful(was: Referral, now: Referral, today: Today) -> Bool {
   in_time = was.is_open() and not was.is_out_of_time(today)
   if now.terms != was.terms or now.referred_on != was.referred_on { return false }
-  if now.holder() != was.holder() and not in_time { return false }
+  if now.officer_on_record() != was.officer_on_record() and not in_time { return false }
   if was.standing is :running(_) and now.standing is :paused(_) {
     return was.may_ask(today) and now.keeps_unused_days_of(was, today)
   }
@@ -131,11 +131,14 @@ pub fn keeps_time(was: Referral, now: Referral, today: Today) -> Bool {
 
   // Whoever had it when its time ran out stays on record, in case they turn out to have a tie.
   claim if result and (was.is_out_of_time(today) or not was.is_open()) {
-    now.holder() == was.holder()
+    now.officer_on_record() == was.officer_on_record()
   }
 
   if now.terms != was.terms or now.referred_on != was.referred_on { return false }
-  if now.holder() != was.holder() and not is_in_time(was, today) { return false }
+  if now.officer_on_record() != was.officer_on_record() and not is_in_time(was, today) {
+    return false
+  }
+
   if was.standing is :running(countdown) and now.standing is :paused(pause) {
     return allows_request(was, countdown, today)
       and keeps_unused_days(was, countdown, now, pause, today)

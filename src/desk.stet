@@ -127,14 +127,17 @@ pub fn count_owners(edit state: State, edit tx: Tx, case: Case) -> Set<Text> {
   officers
 }
 
+// Whether this is one of the agency's officers, who can sign in.
+pub fn can_act_for(state: State, officer: Str, agency: Str) -> Bool {
+  person = state.people.get(officer) else return false
+  person.agency == agency and person.token_hash is not none
+}
+
 // Whether an officer may go on having one of a case's referrals.
 pub fn may_keep(state: State, officer: Str, case: Case, agency: Str) -> Bool {
   claim result == is_fit(state, officer, case, agency)
 
-  person = state.people.get(officer) else return false
-  person.agency == agency
-    and person.token_hash is not none
-    and not case.is_tied_to(officer, state.ties)
+  can_act_for(state, officer, agency) and not case.is_tied_to(officer, state.ties)
 }
 
 // Returns the agencies whose referral one of these officers has, but may not keep.

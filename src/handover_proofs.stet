@@ -110,8 +110,8 @@ pub proof fn handing_over_does_no_harm(
 
   // It isn't given to anyone who couldn't sign in and work on it.
   claim if after.cases.row(id) is some(case)
-      and case.referrals.get(agency)?.assignee() is some(holder)
-      and was.assignee() != holder {
-    desk.is_fit(after, holder, case, agency)
+      and case.referrals.get(agency)?.assignee() is some(assignee)
+      and was.assignee() != assignee {
+    desk.is_fit(after, assignee, case, agency)
   }
 }

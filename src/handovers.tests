@@ -34,7 +34,7 @@ fn Cast.histories(self, cases: [Text]) -> List<Text> {
 }
 
 // Returns who has the case at fire.
-fn Cast.holder(self, case: Str) -> Text? {
+fn Cast.assignee(self, case: Str) -> Text? {
   shown = @clerk.get(case)
   if not shown.json_at("referrals.fire").cut_text("requests_made").0.contains("officer") {
     return none
@@ -113,7 +113,7 @@ test "a handover moves a referral on its last day, but not once it's out of time
     expect cast.fay.post("{a}/referrals/fire/request", a_question).status() == 200
     on_march(day)
     expect cast.fay_to_finn() == moved
-    expect cast.holder(a) == "finn"
+    expect cast.assignee(a) == "finn"
     if day == 15 { return }
 
     for case in [b, c] {
@@ -132,7 +132,7 @@ test "a handover leaves what somebody else has, or nobody, and the officer can t
     d = cast.file_and_refer(["fire"])
 
     expect cast.fay_to_finn() == 2
-    expect cast.holder(c) == "flo" and cast.holder(d) is none
+    expect cast.assignee(c) == "flo" and cast.assignee(d) is none
     expect cast.fay.post("{d}/referrals/fire/take", "").status() == 200
   })
 }
@@ -188,7 +188,7 @@ test "a handover gives the clerks a referral that the colleague may not have" {
 
     expect cast.fay_to_finn() == 4
     expect queued(cast.finn, "review") == [a, b, c, later]
-    expect queued(cast.clerk, "assign") == [barred] and cast.holder(barred) is none
+    expect queued(cast.clerk, "assign") == [barred] and cast.assignee(barred) is none
     expect cast.clerk.get(barred).text_at("referrals.fire.deadline") == "2027-03-15"
     expect last_entry(cast.clerk, barred)
       == `{"event":"unassigned","on":"2027-03-01","agency":"fire","by":"cleo","officer":"fay"}`
@@ -368,13 +368,13 @@ fn race_for_key(size: Caseload, delay: Delay, others: [(Keyed, Delay)]) {
       }
     }
 
-    holder = match winner {
+    assignee = match winner {
       :to_finn => cast.finn
       :to_flo => flo
       :handing_back | :other_route => cast.fay
     }
 
-    expect queued(holder, "review") == cases
+    expect queued(assignee, "review") == cases
     expect cast.histories(cases).sum(history => history.count(`"by":"cleo","officer"`)) == moved
   })
 }

@@ -223,7 +223,7 @@ pub fn Referral.assignee(self) -> Text? {
 }
 
 // Returns the officer who has the referral, or who had it when its latest round ended.
-pub fn Referral.holder(self) -> Text? { @officer }
+pub fn Referral.officer_on_record(self) -> Text? { @officer }
 
 // Returns whoever made the latest round's decision, or had the referral when its time ran out.
 pub fn Referral.responsible_officer(self) -> Text? {

@@ -125,9 +125,9 @@ pub fn Actor.may_assign(
 
   for agency, referral in now.referrals {
     officer = referral.assignee() else continue
-    holder = was?.referrals.get(agency)?.assignee()
-    if holder == officer { continue }
-    if not @is_clerk() and (officer != @id or holder is not none) { return false }
+    earlier_assignee = was?.referrals.get(agency)?.assignee()
+    if earlier_assignee == officer { continue }
+    if not @is_clerk() and (officer != @id or earlier_assignee is not none) { return false }
     if people.get(officer)?.agency != agency or now.is_tied_to(officer, ties) { return false }
   }
 
@@ -142,9 +142,9 @@ pub spec fn Actor.assigns_fairly(
   ties: Ties,
 ) -> Bool {
   every agency, referral in now.referrals {
-    holder = was?.referrals.get(agency)?.assignee()
-    if referral.assignee() is some(officer) and holder != officer {
-      (@is_clerk() or (officer == @id and holder is none))
+    earlier_assignee = was?.referrals.get(agency)?.assignee()
+    if referral.assignee() is some(officer) and earlier_assignee != officer {
+      (@is_clerk() or (officer == @id and earlier_assignee is none))
         and people.row(officer)?.agency == agency
         and not now.has_tie(officer, ties)
     }

@@ -15,7 +15,8 @@ pub fn allow(was: Case, now: Case, ties: Ties, today: Today) -> Bool {
     if referral.round() == earlier.round() and referral.appealed == earlier.appealed { continue }
     replaced = referral.earlier_decisions.get(earlier.round()) else return false
     has_cause = if referral.appealed == earlier.appealed {
-      (replaced.officer else earlier.holder()) is some(officer) and now.is_tied_to(officer, ties)
+      (replaced.officer else earlier.officer_on_record()) is some(officer)
+        and now.is_tied_to(officer, ties)
     } else {
       is_timely_first_appeal(earlier, referral, replaced, today)
     }
@@ -33,7 +34,8 @@ pub spec fn all_justified(was: Case, now: Case, ties: Ties, today: Today) -> Boo
       now.ending is none
         and referral.earlier_decisions.get(earlier.round()) is some(replaced)
         and if referral.appealed == earlier.appealed {
-          (replaced.officer else earlier.holder()) is some(officer) and now.has_tie(officer, ties)
+          (replaced.officer else earlier.officer_on_record()) is some(officer)
+            and now.has_tie(officer, ties)
         } else {
           appeals_in_time(earlier, referral, replaced, today)
         }

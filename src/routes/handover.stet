@@ -9,6 +9,7 @@ import server/http { Request, Response, SignedIn }
 import server/slots
 import server/verbs { Verbs }
 import ../access
+import ../desk
 import ../handovers { Handover }
 import ../refusals { Refusal }
 import ../state { State, database }
@@ -68,10 +69,7 @@ fn check(state: State, user_id: Str, officer: Str, body: http.Later<Colleague>) 
   _ = access.permit(state, user_id, :handle_case)
   agency = error.found(state.people.get(officer)?.agency)  // Only an officer has one.
   colleague = requested(officer, body).colleague
-  person = state.people.get(colleague) else fail Refusal.unknown_officer.to_error()
-  if person.agency != agency or person.token_hash is none {
-    fail Refusal.unknown_officer.to_error()
-  }
+  if not desk.can_act_for(state, colleague, agency) { fail Refusal.unknown_officer.to_error() }
 }
 
 // What the store keeps for a key. The first release that had handovers kept the reply itself.

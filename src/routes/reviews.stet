@@ -26,8 +26,7 @@ fn assign(
 ) -> Response {
   database.write(request, user, (state, tx) => {
     desk.change_case(edit state, edit tx, id, :handle_case, (case, context) => {
-      person = context.state.people.get(new.officer) else fail Refusal.unknown_officer
-      if person.agency != agency or person.token_hash is none { fail Refusal.unknown_officer }
+      if not desk.can_act_for(context.state, new.officer, agency) { fail Refusal.unknown_officer }
       case.assign(agency, new.officer, context.state.ties, context.today)
       [Event { kind: :assigned, agency, officer: new.officer }]
     })
@@ -39,11 +38,11 @@ fn take_up(user: SignedIn<Text>, request: Request, id: Str, agency: Str) -> Resp
   database.write(request, user, (state, tx) => {
     desk.change_case(edit state, edit tx, id, :review, (case, context) => {
       if context.caller.agency != agency { fail Refusal.other_agency }
-      holder = case.referrals.get(agency)?.assignee()
+      earlier_assignee = case.referrals.get(agency)?.assignee()
 
       // An officer who can never have it is told that first.
       case.assign(agency, context.caller.id, context.state.ties, context.today)
-      if holder is not none { fail Refusal.already_assigned }
+      if earlier_assignee is not none { fail Refusal.already_assigned }
       [Event { kind: :assigned, agency, officer: context.caller.id }]
     })
   })
