@@ -1,4 +1,6 @@
 // A case is one application, and all that becomes of it.
+part case_proofs, case_rules
+
 import json { Json }
 import server/store
 import ./calendar { Day, Today }
@@ -79,29 +81,31 @@ pub fn Case.status(self) -> Status {
   :in_review
 }
 
-// Whether the two have the same application, owners and ending.
-pub spec fn Case.has_file_of(self, was: Case) -> Bool {
-  @applicant == was.applicant
-    and @filed_on == was.filed_on
-    and @application == was.application
-    and @owners == was.owners
-    and @ending == was.ending
+fn Case.check_open(self) {
+  claim fails == @is_closed()
+
+  if @status() is :refused | :licensed | :withdrawn { fail Refusal.case_closed }
 }
 
-// Whether the two are the same, apart from one agency's referral.
-pub spec fn Case.differs_only_at(self, was: Case, agency: Str) -> Bool {
-  @has_file_of(was) and every other: Text {
-    other == agency or @referrals.get(other) == was.referrals.get(other)
+pub fn Case.is_tied_to(self, officer: Str, ties: Ties) -> Bool {
+  claim result == @has_tie(officer, ties)
+
+  ties.is_tied_to(officer, @application.business.id)
+    or ties.is_tied_to_any(officer, @owners)
+    or ties.is_tied_to_known_owner(officer, @application.business)
+}
+
+pub fn Case.decided_with_tie(self, ties: Ties) -> List<Text> {
+  claim every agency: Text { result.has(agency) == @has_tied_decision(agency, ties) }
+  claim result.is_empty() == not @has_any_tied_decision(ties)
+
+  var agencies = List<Text>()
+  for agency, referral in @referrals {
+    officer = referral.responsible_officer() else continue
+    if @is_tied_to(officer, ties) { agencies.push(agency) }
   }
-}
 
-// Whether this is `was` as it stands today.
-pub spec fn Case.is_settled_from(self, was: Case, today: Today) -> Bool {
-  @has_file_of(was)
-    and (every agency, _ in was.referrals { @referrals.has(agency) })
-    and every agency, referral in @referrals {
-      was.referrals.get(agency) is some(earlier) and referral.is_settled_from(earlier, today)
-    }
+  agencies
 }
 
 // Applies the default of each agency whose time has run out.
@@ -110,20 +114,6 @@ pub fn Case.settle(edit self, today: Today) {
   claim every _, referral in @referrals { not referral.is_out_of_time(today) }
 
   for _, edit referral in @referrals { referral.settle(today) }
-}
-
-spec fn Case.has_refusal(self) -> Bool {
-  any _, referral in @referrals {
-    referral.standing is :decided(decision) and decision.verdict is :refused
-  }
-}
-
-spec fn Case.is_closed(self) -> Bool { @ending is not none or @has_refusal() }
-
-fn Case.check_open(self) {
-  claim fails == @is_closed()
-
-  if @status() is :refused | :licensed | :withdrawn { fail Refusal.case_closed }
 }
 
 pub fn Case.refer(edit self, agency: Str, terms: Terms, today: Day) {
@@ -150,77 +140,26 @@ pub fn Case.add_owner(edit self, owner: Party) {
   @owners.push(owner)
 }
 
-// Whether an officer has a tie to the business, or to any of its listed or known owners.
-pub spec fn Case.has_tie(self, officer: Str, ties: Ties) -> Bool {
-  bare_business = @application.business.bare_id()
-  ties.has(officer, bare_business)
-    or any owner in @owners { ties.has(officer, owner.bare_id()) }
-    or any bare_owner: Text {
-      ties.known_owners.has((bare_business, bare_owner)) and ties.has(officer, bare_owner)
-    }
-}
-
-pub fn Case.is_tied_to(self, officer: Str, ties: Ties) -> Bool {
-  claim result == @has_tie(officer, ties)
-
-  ties.is_tied_to(officer, @application.business.id)
-    or ties.is_tied_to_any(officer, @owners)
-    or ties.is_tied_to_known_owner(officer, @application.business)
-}
-
-// Whether an agency's latest round was decided, or left to run out, by an officer who has turned
-// out to have a tie.
-pub spec fn Case.has_tied_decision(self, agency: Str, ties: Ties) -> Bool {
-  @referrals.get(agency)?.responsible_officer() is some(officer) and @has_tie(officer, ties)
-}
-
-pub spec fn Case.has_any_tied_decision(self, ties: Ties) -> Bool {
-  any agency, _ in @referrals { @has_tied_decision(agency, ties) }
-}
-
-pub fn Case.decided_with_tie(self, ties: Ties) -> List<Text> {
-  claim every agency: Text { result.has(agency) == @has_tied_decision(agency, ties) }
-  claim result.is_empty() == not @has_any_tied_decision(ties)
-
-  var agencies = List<Text>()
-  for agency, referral in @referrals {
-    officer = referral.responsible_officer() else continue
-    if @is_tied_to(officer, ties) { agencies.push(agency) }
-  }
-
-  agencies
-}
-
-pub fn Case.set_aside(edit self, agency: Str, ties: Ties, today: Day) {
-  claim succeeds == ((old @ending) is none and (old self).has_tied_decision(agency, ties))
-  claim if succeeds {
-    @referrals[agency].is_set_aside_from((old @referrals)[agency], today)
-  }
-
-  claim if fails { self == old self }
-  claim @differs_only_at(old self, agency)
-
-  if @ending is not none { fail Refusal.case_closed }
-  if not @referrals.has(agency) { fail Refusal.not_referred }
-  if not @decided_with_tie(ties).has(agency) { fail Refusal.no_tie }
-  @referrals[agency].set_aside(today)
-}
-
-pub fn Case.appeal(edit self, agency: Str, today: Today) {
+pub fn Case.assign(edit self, agency: Str, officer: Str, ties: Ties, today: Today) {
+  // A referral can be given to any officer who has no tie, for as long as it's open and in time,
+  // unless it's the appeal against their refusal.
   claim succeeds
-    == ((old @ending) is none
+    == (not (old self).has_tie(officer, ties)
       and (old @referrals).get(agency) is some(was)
-      and was.may_appeal(today))
+      and was.is_open()
+      and not was.is_out_of_time(today)
+      and not was.is_appeal_against(officer))
+
   claim if succeeds {
-    @referrals[agency].is_appealed_from((old @referrals)[agency], today.day)
+    @referrals[agency].is_handed_from((old @referrals)[agency], officer)
   }
 
   claim if fails { self == old self }
   claim @differs_only_at(old self, agency)
 
-  if @ending is not none { fail Refusal.case_closed }
+  if @is_tied_to(officer, ties) { fail Refusal.conflict_of_interest }
   edit referral = @referrals.get(agency) else fail Refusal.not_referred
-  referral.appeal(today)
+  referral.assign(officer, today)
 }
 
 pub fn Case.unassign(edit self, agency: Str) {
@@ -228,29 +167,6 @@ pub fn Case.unassign(edit self, agency: Str) {
   claim @differs_only_at(old self, agency)
 
   @referrals[agency].unassign()
-}
-
-// Whether this is `was` as it stands today, once no officer has these agencies' referrals.
-pub spec fn Case.is_taken_back_from(self, was: Case, agencies: Set<Text>, today: Today) -> Bool {
-  @has_file_of(was)
-    and (every agency, _ in was.referrals { @referrals.has(agency) })
-    and every agency, referral in @referrals {
-      was.referrals.get(agency) is some(earlier)
-        and if agencies.has(agency) {
-          referral.is_taken_back_from(earlier, today)
-        } else {
-          referral.is_settled_from(earlier, today)
-        }
-    }
-}
-
-// Whether nothing has happened since `was`, except that referrals may have lapsed or lost officers.
-pub spec fn Case.is_tidied_from(self, was: Case, today: Today) -> Bool {
-  @has_file_of(was)
-    and (every agency, _ in was.referrals { @referrals.has(agency) })
-    and every agency, referral in @referrals {
-      was.referrals.get(agency) is some(earlier) and referral.is_tidied_from(earlier, today)
-    }
 }
 
 // Brings the case up to date and takes the officers off these agencies' referrals. Returns each
@@ -283,26 +199,33 @@ pub fn Case.take_back(edit self, agencies: Set<Text>, today: Today) -> List<(Tex
   taken
 }
 
-pub fn Case.assign(edit self, agency: Str, officer: Str, ties: Ties, today: Today) {
-  // A referral can be given to any officer who has no tie, for as long as it's open and in time,
-  // unless it's the appeal against their refusal.
+pub fn Case.ask(edit self, agency: Str, officer: Str, question: Prose, today: Today) {
   claim succeeds
-    == (not (old self).has_tie(officer, ties)
-      and (old @referrals).get(agency) is some(was)
-      and was.is_open()
-      and not was.is_out_of_time(today)
-      and not was.is_appeal_against(officer))
-
+    == ((old @referrals).get(agency) is some(was)
+      and was.assignee() == officer
+      and was.may_ask(today))
   claim if succeeds {
-    @referrals[agency].is_handed_from((old @referrals)[agency], officer)
+    @referrals[agency].is_paused_from((old @referrals)[agency], question, today)
   }
 
   claim if fails { self == old self }
   claim @differs_only_at(old self, agency)
 
-  if @is_tied_to(officer, ties) { fail Refusal.conflict_of_interest }
   edit referral = @referrals.get(agency) else fail Refusal.not_referred
-  referral.assign(officer, today)
+  referral.ask(officer, question, today)
+}
+
+pub fn Case.answer(edit self, agency: Str, today: Day) {
+  claim succeeds == ((old @referrals).get(agency)?.standing is some(:paused(_)))
+  claim if succeeds {
+    @referrals[agency].is_restarted_from((old @referrals)[agency], today)
+  }
+
+  claim if fails { self == old self }
+  claim @differs_only_at(old self, agency)
+
+  edit referral = @referrals.get(agency) else fail Refusal.not_referred
+  referral.answer(today)
 }
 
 pub fn Case.decide(
@@ -337,40 +260,36 @@ pub fn Case.decide(
   referral.decide(officer, verdict, reason, today)
 }
 
-pub fn Case.ask(edit self, agency: Str, officer: Str, question: Prose, today: Today) {
+pub fn Case.appeal(edit self, agency: Str, today: Today) {
   claim succeeds
-    == ((old @referrals).get(agency) is some(was)
-      and was.assignee() == officer
-      and was.may_ask(today))
+    == ((old @ending) is none
+      and (old @referrals).get(agency) is some(was)
+      and was.may_appeal(today))
   claim if succeeds {
-    @referrals[agency].is_paused_from((old @referrals)[agency], question, today)
+    @referrals[agency].is_appealed_from((old @referrals)[agency], today.day)
   }
 
   claim if fails { self == old self }
   claim @differs_only_at(old self, agency)
 
+  if @ending is not none { fail Refusal.case_closed }
   edit referral = @referrals.get(agency) else fail Refusal.not_referred
-  referral.ask(officer, question, today)
+  referral.appeal(today)
 }
 
-pub fn Case.answer(edit self, agency: Str, today: Day) {
-  claim succeeds == ((old @referrals).get(agency)?.standing is some(:paused(_)))
+pub fn Case.set_aside(edit self, agency: Str, ties: Ties, today: Day) {
+  claim succeeds == ((old @ending) is none and (old self).has_tied_decision(agency, ties))
   claim if succeeds {
-    @referrals[agency].is_restarted_from((old @referrals)[agency], today)
+    @referrals[agency].is_set_aside_from((old @referrals)[agency], today)
   }
 
   claim if fails { self == old self }
   claim @differs_only_at(old self, agency)
 
-  edit referral = @referrals.get(agency) else fail Refusal.not_referred
-  referral.answer(today)
-}
-
-pub fn Case.mark_extra_day(edit self, agency: Str) {
-  claim (old @referrals).get(agency) is some(was) and @referrals[agency].is_marked_from(was)
-  claim @differs_only_at(old self, agency)
-
-  @referrals[agency].mark_extra_day()
+  if @ending is not none { fail Refusal.case_closed }
+  if not @referrals.has(agency) { fail Refusal.not_referred }
+  if not @decided_with_tie(ties).has(agency) { fail Refusal.no_tie }
+  @referrals[agency].set_aside(today)
 }
 
 pub fn Case.issue_license(edit self, ties: Ties, today: Day) {
@@ -429,54 +348,9 @@ pub fn Case.withdraw(edit self, today: Today) {
   @ending = :withdrawn(today.day)
 }
 
-// Whether this case has been referred to another agency, or has gained an owner.
-pub fn Case.is_checked_since(self, earlier: Case?) -> Bool {
-  claim result
-    == ((earlier is some(was) and @owners.size > was.owners.size)
-      or any agency, _ in @referrals { earlier?.referrals.get(agency) is none })
+pub fn Case.mark_extra_day(edit self, agency: Str) {
+  claim (old @referrals).get(agency) is some(was) and @referrals[agency].is_marked_from(was)
+  claim @differs_only_at(old self, agency)
 
-  (earlier is some(was) and @owners.size > was.owners.size)
-    or @referrals.any((agency, _) => earlier?.referrals.get(agency) is none)
-}
-
-pub spec fn Case.has_decisions_of(self, earlier: Case) -> Bool {
-  opaque
-
-  every agency, was in earlier.referrals {
-    @referrals.get(agency) is some(referral) and referral.has_decisions_of(was)
-  }
-}
-
-// Whether this case has every referral of an earlier version, and every decision as it was.
-pub fn Case.keeps_decisions_of(self, earlier: Case) -> Bool {
-  claim result == @has_decisions_of(earlier)
-
-  earlier.referrals.all((agency, was) => {
-    @referrals.get(agency) is some(referral) and referral.keeps_decisions_of(was)
-  })
-}
-
-// Whether this is `was`, with each referral left alone or just its extra day marked.
-pub spec fn Case.is_at_most_marked_from(self, was: Case) -> Bool {
-  @has_file_of(was)
-    and (every agency, _ in was.referrals { @referrals.has(agency) })
-    and every agency, referral in @referrals {
-      was.referrals.get(agency) is some(earlier) and referral.only_marks_extra_day_of(earlier)
-    }
-}
-
-// Whether this case is an earlier version, with nothing changed but that extra days are marked.
-pub fn Case.only_marks_extra_days_of(self, earlier: Case) -> Bool {
-  claim result == @is_at_most_marked_from(earlier)
-
-  Case { applicant, filed_on, application, owners, referrals, ending } = earlier
-  @applicant == applicant
-    and @filed_on == filed_on
-    and @application == application
-    and @owners == owners
-    and @ending == ending
-    and referrals.all((agency, _) => @referrals.has(agency))
-    and @referrals.all((agency, referral) => {
-      referrals.get(agency) is some(was) and referral.only_marks_extra_day_of(was)
-    })
+  @referrals[agency].mark_extra_day()
 }
