@@ -76,6 +76,15 @@ pub fn permit(state: State, user_id: Str, action: Action) -> Caller {
 
 pub fn Caller.own_agency(self) -> Text { @agency else panic("only an officer is asked for this") }
 
+// An officer who has been transferred is still assigned their old referrals until a sweep reaches
+// them, so a request or a decision needs this too. Call it after the step, whose own refusals come
+// first, such as `not_referred` and `already_decided`. If it fails, the step isn't saved.
+pub fn Caller.check_still_at(self, agency: Str) {
+  claim succeeds == (@agency == agency)
+
+  if @agency != agency { fail Refusal.not_assigned }
+}
+
 fn Caller.is_concerned_with(self, case: Case) -> Bool {
   match @role {
     :applicant => case.applicant == @id

@@ -19,6 +19,6 @@ fn ring(edit state: State, edit tx: Tx, id: Str) {
   if case == saved {
     desk.set_alarm(edit state, id, case, today)
   } else {
-    desk.save(edit state, tx, id, case, [], "", today)
+    desk.save(edit state, tx, id, case, [], none, today)
   }
 }

@@ -62,14 +62,14 @@ pub fn change_case(
 }
 
 // Saves a new or changed case, with its new deemed decisions and the events that `by` brought
-// about. If nobody did, `by` is "".
+// about, if anybody did.
 pub fn save(
   edit state: State,
   tx: Tx,
   id: Str,
   case: Case,
   events: [Event],
-  by: Str,
+  by: Str?,
   today: Today,
 ) {
   claim state.cases.differs_only_at(old state.cases, id)
@@ -86,9 +86,8 @@ pub fn save(
     }
   }
 
-  author: Text? = if by.is_empty() { none } else { by }
   for event in events {
-    state.history.append(id, Entry { event, on: today.day, by: author, recorded_at: tx.now })
+    state.history.append(id, Entry { event, on: today.day, by, recorded_at: tx.now })
   }
 
   state.cases.put(id, case)
@@ -159,7 +158,7 @@ fn lost_referrals(state: State, officers: Set<Text>, case: Case) -> Set<Text> {
 }
 
 // Takes these officers off those of a case's referrals that they may no longer have.
-pub fn take_off(edit state: State, tx: Tx, officers: Set<Text>, id: Str, by: Str, today: Today) {
+pub fn take_off(edit state: State, tx: Tx, officers: Set<Text>, id: Str, by: Str?, today: Today) {
   claim state.cases.differs_only_at(old state.cases, id)
   claim every officer in officers { holds_fitly(state, officer, id) }
   claim spares_the_fit(old state, state, today)

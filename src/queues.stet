@@ -2,7 +2,7 @@
 import json { Json }
 import time
 import ./access { Caller }
-import ./calendar { Today, date_of }
+import ./calendar { Day, Today, date_of }
 import ./cases { Case }
 import ./referrals { Referral }
 import ./state { State }
@@ -44,18 +44,8 @@ pub fn tasks_of(state: State, caller: Caller, today: Today) -> List<Task> {
     }
 
     for agency, referral in case.referrals {
-      if caller.role is :applicant and referral.appeal_by(today) is some(day) {
-        tasks.push(Task {
-          task: :appeal,
-          case: row.key(),
-          business,
-          agency,
-          deadline: date_of(day),
-        })
-      }
-
-      task = referral_task(caller, agency, referral) else continue
-      deadline = referral.deadline(today.calendar).map(date_of)
+      (task, last_day) = referral_task(caller, agency, referral, today) else continue
+      deadline = last_day.map(date_of)
       tasks.push(Task { task, case: row.key(), business, agency, deadline })
     }
   }
@@ -79,7 +69,22 @@ fn case_tasks(caller: Caller, case: Case, ties: Ties) -> List<(TaskKind, Text?)>
   }
 }
 
-fn referral_task(caller: Caller, agency: Str, referral: Referral) -> TaskKind? {
+// Returns the caller's task for a referral, with its last day if it has one.
+fn referral_task(
+  caller: Caller,
+  agency: Str,
+  referral: Referral,
+  today: Today,
+) -> (TaskKind, Day?)? {
+  if open_task(caller, agency, referral) is some(task) {
+    return (task, referral.deadline(today.calendar))
+  }
+
+  if caller.role is :applicant and referral.appeal_by(today) is some(day) { return (:appeal, day) }
+  none
+}
+
+fn open_task(caller: Caller, agency: Str, referral: Referral) -> TaskKind? {
   // An open referral is a task for its officer, or for the clerks if it has none.
   claim if referral.is_open() and referral.assignee() is none and caller.role is :clerk {
     result == :assign

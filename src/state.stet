@@ -188,8 +188,10 @@ pub State is saved_state.Stored {
         or case.decided_with_tie(ties).is_empty()
     })
 
-    kept_licensed_without_tie =
-      tx.keeps_rule("no license issues on the approval of a tied officer", licensed_without_tie)
+    kept_licensed_without_tie = tx.keeps_rule(
+      "no license issues on a tied officer's approval or default",
+      licensed_without_tie,
+    )
     proved require kept_licensed_without_tie
 
     clocks_keep_time = cases.all_changes(before.cases, (_, old_case, new_case) => {

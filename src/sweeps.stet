@@ -41,7 +41,8 @@ fn go_on(edit state: State, edit tx: Tx, key: (Text, Text)) {
   }
 
   tx.allow_when_full()  // A tie or a revocation has to take full effect even then.
-  (by, officer) = key
+  (user_id, officer) = key
+  by: Str? = if user_id.is_empty() { none } else { user_id }  // The upgrade's changes have no user.
   sweep = state.sweeps.get(key) else panic("a sweep that's due is there")
   limit = caseloads.batch_size(state, officer, sweep.done_through)
   ids = caseloads.next_cases(state, officer, sweep.done_through, limit)
@@ -53,7 +54,7 @@ fn go_on(edit state: State, edit tx: Tx, key: (Text, Text)) {
   }
 }
 
-fn take_off_each(edit state: State, tx: Tx, officer: Str, ids: [Text], by: Str, today: Today) {
+fn take_off_each(edit state: State, tx: Tx, officer: Str, ids: [Text], by: Str?, today: Today) {
   claim every id: Text {
     if ids.has(id) or desk.holds_fitly(old state, officer, id) {
       desk.holds_fitly(state, officer, id)

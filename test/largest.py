@@ -83,7 +83,7 @@ def busy_desk(clerk):
     assert call(clerk, "GET", "/cases?status=refused")["items"] == []
     hand_over_and_back(clerk, "b0", CASES)
 
-    # This takes the officer off every one of the cases, in one change.
+    # This starts a sweep that takes the officer off every one of the cases.
     call(clerk, "POST", "/people/officer-b0/ties", {"party": "B1", "reason": PROSE}, 201)
 
     # So does a new owner on one of them. The business has 1,000 known owners from the largest case.

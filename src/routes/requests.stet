@@ -4,7 +4,6 @@ import server/http { Request, Response, SignedIn }
 import server/verbs { Verbs }
 import ../desk
 import ../history { Event }
-import ../refusals { Refusal }
 import ../state { database }
 import ../words { Prose }
 
@@ -19,7 +18,7 @@ fn ask(user: SignedIn<Text>, request: Request, id: Str, agency: Str, new: Questi
   database.write(request, user, (state, tx) => {
     desk.change_case(edit state, edit tx, id, :review, (case, context) => {
       case.ask(agency, context.caller.id, new.question, context.today)
-      if context.caller.agency != agency { fail Refusal.not_assigned }
+      context.caller.check_still_at(agency)
       [Event { kind: :information_requested, agency, text: new.question }]
     })
   })

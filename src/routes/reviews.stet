@@ -63,7 +63,7 @@ fn decide(
       case.decide(
         agency, context.caller.id, new.verdict, new.reason, context.state.ties, context.today,
       )
-      if context.caller.agency != agency { fail Refusal.not_assigned }
+      context.caller.check_still_at(agency)
       kind: Kind = match new.verdict {
         :approved => :approved
         :refused => :refused
